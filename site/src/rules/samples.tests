@@ -1,0 +1,15 @@
+// Round numbers for the other tests to start from.
+import ./product { Product, Sales }
+import ./shelf { Shelf }
+
+// One row of these on `ledge` holds three.
+pub const mug = Product {
+  name: "Mug",
+  width: 10,
+  height: 10,
+  depth: 10,
+  profit: 4,
+  sales: Sales { weekday: 2, weekend: 6, holiday: 8, opening: 12 },
+}
+
+pub const ledge = Shelf { name: "Ledge", width: 50, depth: 30, headroom: 25, elevation: 140 }
