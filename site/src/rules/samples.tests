@@ -1,4 +1,5 @@
 // Round numbers for the other tests to start from.
+import ./forecast { Hours, Trading, o_clock }
 import ./product { Product, Sales }
 import ./shelf { Shelf }
 
@@ -13,3 +14,10 @@ pub const mug = Product {
 }
 
 pub const ledge = Shelf { name: "Ledge", width: 50, depth: 30, headroom: 25, elevation: 140 }
+
+// The shop is open for eight hours, and sells six mugs in that time.
+pub const weekend = Trading {
+  day: :weekend,
+  restocking: :daily,
+  hours: Hours { opens: o_clock(9), closes: o_clock(17) },
+}
