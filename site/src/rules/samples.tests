@@ -1,7 +1,8 @@
 // Round numbers for the other tests to start from.
 import ./forecast { Hours, Trading, o_clock }
+import ./plan { Plan, Shop }
 import ./product { Product, Sales }
-import ./shelf { Shelf }
+import ./shelf { Rows, Shelf }
 
 // One row of these on `ledge` holds three.
 pub const mug = Product {
@@ -20,4 +21,17 @@ pub const weekend = Trading {
   day: :weekend,
   restocking: :daily,
   hours: Hours { opens: o_clock(9), closes: o_clock(17) },
+}
+
+// A plan whose one shelf has the id 1. The products stand on it in order, with ids from 2.
+pub fn plan_of(products: [(Product, Rows)], shelf: Shelf = ledge) -> Plan {
+  var plan = Plan(Shop { hours: weekend.hours })
+  shelf_id = plan.add_shelf(shelf)
+  for (product, rows) in products {
+    id = plan.add_product(product)
+    plan.move(id, shelf_id)
+    plan.set_rows(id, rows)
+  }
+
+  plan
 }

@@ -1,0 +1,127 @@
+// The whole plan: the shelves, the products, and where each product stands.
+import json { Json }
+import ./forecast { Hours, Restocking, Trading, o_clock }
+import ./product { Day, Name, Product }
+import ./shelf { Elevation, Rows, Shelf }
+
+pub table Currency | code: Str | label: Str {
+  gbp              | "GBP"     | "Pounds"
+  eur              | "EUR"     | "Euros"
+  usd              | "USD"     | "US dollars"
+  cad              | "CAD"     | "Canadian dollars"
+  aud              | "AUD"     | "Australian dollars"
+}
+
+pub data Shop {
+  name: Name = "Museum shop",
+  hours: Hours = Hours { opens: o_clock(10), closes: o_clock(18) },
+  restocking: Restocking = :daily,
+  toddler_reach: Elevation = 110,
+  currency: Currency = :gbp,
+}
+
+// A product and its place. One with no shelf is in the stockroom, and `rows` is what it will get.
+pub data Slot { key id: Int, product: Product, shelf_id: Int? = none, rows: Rows = 1 }
+
+// In millimeters.
+pub fn Slot.width(self) -> Size { @rows * @product.width.units }
+
+// The slots of one shelf stand from left to right in the order that `slots` has them.
+pub type Plan {
+  pub shop: Shop,
+  pub readonly shelves: List<Shelf>,
+  pub readonly slots: List<Slot>,
+  next_id: Int,
+}
+  claim every slot in @slots { slot.id < @next_id }
+  claim every shelf in @shelves { shelf.id < @next_id }
+  // No id is used twice.
+  // allow(slow-guard): A gift shop has a few hundred products at most.
+  claim every i in 0..@slots.size {
+    every j in 0..i { @slots[i].id != @slots[j].id }
+  }
+  // allow(slow-guard): It has fewer shelves than that.
+  claim every i in 0..@shelves.size {
+    every j in 0..i { @shelves[i].id != @shelves[j].id }
+  }
+  // A product is never lost on a shelf that isn't there.
+  // allow(slow-guard): Both lists are short.
+  claim every slot in @slots { is_a_place(slot.shelf_id, @shelves) }
+
+pub Plan is Json
+
+fn is_a_place(shelf_id: Int?, shelves: [Shelf]) -> Bool {
+  shelf_id is none or shelves.any(shelf => shelf.id == shelf_id)
+}
+
+pub fn Plan.new(take shop: Shop = Shop {}) -> Plan {
+  Plan { shop, shelves: [], slots: [], next_id: 1 }
+}
+
+pub fn Plan.trading(self, day: Day) -> Trading {
+  claim result.day == day
+
+  Trading { day, restocking: @shop.restocking, hours: @shop.hours }
+}
+
+pub fn Plan.slot(self, id: Int?) -> read Slot? { @slots.first_where(slot => slot.id == id) }
+
+pub fn Plan.shelf(self, id: Int?) -> read Shelf? { @shelves.first_where(shelf => shelf.id == id) }
+
+pub fn Plan.slots_on(self, shelf_id: Int?) -> List<Slot> {
+  @slots.filter(slot => slot.shelf_id == shelf_id)
+}
+
+// Puts a new product in the stockroom, and returns its slot's id.
+pub fn Plan.add_product(edit self, take product: Product) -> ignorable Int {
+  @slots.push(Slot { id: @next_id, product })
+  @next_id += 1
+  @next_id - 1
+}
+
+pub fn Plan.change_product(edit self, id: Int, take product: Product) {
+  at = @slots.find_where(slot => slot.id == id) else return
+  @slots[at].product = product
+}
+
+pub fn Plan.delete_product(edit self, id: Int) {
+  at = @slots.find_where(slot => slot.id == id) else return
+  _ = @slots.remove(at)
+}
+
+pub fn Plan.set_rows(edit self, id: Int, rows: Rows) {
+  at = @slots.find_where(slot => slot.id == id) else return
+  @slots[at].rows = rows
+}
+
+// Moves a product to a shelf or the stockroom. It stands to the left of `before`, or else last.
+pub fn Plan.move(edit self, id: Int, shelf_id: Int?, before: Int? = none) {
+  claim @slots.size == old @slots.size
+
+  if not is_a_place(shelf_id, @shelves) { return }
+  from = @slots.find_where(slot => slot.id == id) else return
+  moved = Slot { ..@slots.remove(from), shelf_id }
+  @slots.insert(@slots.find_where(slot => slot.id == before) else @slots.size, moved)
+}
+
+// Returns the id that the shelf is given.
+pub fn Plan.add_shelf(edit self, take shelf: Shelf) -> ignorable Int {
+  @shelves.push(Shelf { ..shelf, id: @next_id })
+  @next_id += 1
+  @next_id - 1
+}
+
+pub fn Plan.change_shelf(edit self, take changed: Shelf) {
+  at = @shelves.find_where(shelf => shelf.id == changed.id) else return
+  @shelves[at] = changed
+}
+
+// The shelf's products go back to the stockroom.
+pub fn Plan.delete_shelf(edit self, id: Int) {
+  claim @slots.map(slot => slot.product) == (old @slots).map(slot => slot.product)
+
+  at = @shelves.find_where(shelf => shelf.id == id) else return
+  @slots =
+    @slots.map(slot => if slot.shelf_id == id { Slot { ..slot, shelf_id: none } } else { slot })
+  _ = @shelves.remove(at)
+}

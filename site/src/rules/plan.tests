@@ -1,0 +1,36 @@
+import ./samples { ledge, mug, plan_of }
+
+fn ids_on(plan: Plan, shelf_id: Int?) -> List<Int> { plan.slots_on(shelf_id).map(slot => slot.id) }
+
+test "a moved product stands where it was put, and keeps its rows" {
+  var plan = plan_of([(mug, 1), (mug, 1), (mug, 3)])
+  plan.move(4, 1, before: 3)
+  expect ids_on(plan, 1) == [2, 4, 3]
+  plan.move(2, 1)
+  expect ids_on(plan, 1) == [4, 3, 2]
+  plan.move(4, none)
+  expect ids_on(plan, none) == [4] and plan.slot(4)?.rows == 3
+}
+
+test "nothing moves to a shelf that has gone" {
+  var plan = plan_of([(mug, 1)])
+  plan.move(2, 99)
+  expect ids_on(plan, 1) == [2]
+}
+
+test "deleting a shelf sends only its own products to the stockroom" {
+  var plan = plan_of([(mug, 1), (mug, 1)])
+  other = plan.add_shelf(ledge)
+  plan.move(3, other)
+  plan.delete_shelf(1)
+  expect ids_on(plan, none) == [2] and ids_on(plan, other) == [3]
+}
+
+test "a saved plan reads back, unless it breaks a rule" {
+  plan = plan_of([(mug, 1), (mug, 2)])
+  text = json.encode(plan)
+  expect json.try_decode<Plan>(text) == plan
+  expect json.try_decode<Plan>(text.replace(`"shelf_id":1`, `"shelf_id":7`)) is none
+  expect json.try_decode<Plan>(text.replace(`"id":3`, `"id":2`)) is none
+  expect json.try_decode<Plan>(text.replace(`"rows":2`, `"rows":0`)) is none
+}
