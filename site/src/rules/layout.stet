@@ -1,0 +1,73 @@
+// Stands the products on their shelves, and works out what comes of it.
+import unicode
+import ./forecast { Outlook }
+import ./plan { Plan, Slot }
+import ./product { Day }
+import ./shelf { Block, Shelf }
+
+// A piece of furniture, with its shelves from top to bottom.
+pub data Fixture { key name: Text, shelves: List<Shelf> }
+
+pub fn fixtures(plan: Plan) -> List<Fixture> {
+  var found = Map<Text, Fixture>()
+  for shelf in plan.shelves {
+    empty = Fixture { name: shelf.fixture.trim(), shelves: [] }
+    found.get_or_insert(unicode.name_key(shelf.fixture), empty).shelves.push(shelf)
+  }
+
+  found.map((_, it) => Fixture {
+    ..it,
+    shelves: it.shelves.sorted_by(shelf => -shelf.elevation.units),
+  })
+}
+
+// The shelves in the order that staff pass them.
+pub fn walking_order(plan: Plan) -> List<Shelf> { fixtures(plan).flat_map(it => it.shelves) }
+
+// The millimeters that are left on a shelf, which are negative if it's too full.
+pub fn spare_width(plan: Plan, shelf: Shelf) -> Int {
+  shelf.width.units - plan.slots_on(shelf.id).sum(slot => slot.width())
+}
+
+// A product as it stands on its shelf, `start` millimeters from the left end.
+pub data Display {
+  slot: Slot,
+  shelf: Shelf,
+  start: Size,
+  block: Block,
+  outlook: Outlook,
+  loss: Int,
+}
+
+pub fn Display.capacity(self) -> Size { @block.units() }
+
+pub fn Display.sells_out(self) -> Bool { @outlook is :sells_out(_) }
+
+pub fn displays_on(plan: Plan, shelf: Shelf, day: Day) -> List<Display> {
+  spec standing = plan.slots_on(shelf.id)
+  claim result.size == standing.size
+  claim every i, it in result {
+    it.slot == standing[i] and it.start == standing[..i].sum(slot => slot.width())
+  }
+
+  claim every it in result {
+    it.block == shelf.block(it.slot.product, it.slot.rows, start: it.start)
+      and it.outlook == plan.trading(day).outlook(it.slot.product, it.block.units())
+  }
+
+  trading = plan.trading(day)
+  var displays = List<Display>(), start: Size = 0
+  for slot in plan.slots_on(shelf.id) {
+    block = shelf.block(slot.product, slot.rows, start: start)
+    outlook = trading.outlook(slot.product, block.units())
+    loss = trading.loss(slot.product, block.units())
+    displays.push(Display { slot, shelf, start, block, outlook, loss })
+    start += slot.width()
+  }
+
+  displays
+}
+
+pub fn all_displays(plan: Plan, day: Day) -> List<Display> {
+  walking_order(plan).flat_map(shelf => displays_on(plan, shelf, day))
+}

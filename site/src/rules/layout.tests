@@ -1,0 +1,19 @@
+import ./samples { ledge, mug, plan_of }
+
+test "products stand side by side, and only the rows that are on the shelf hold stock" {
+  plan = plan_of([(mug, 4), (mug, 2), (mug, 1)])
+  displays = all_displays(plan, :weekend)
+  expect displays.map(it => it.start) == [0, 400, 600]
+  expect displays.map(it => it.capacity()) == [12, 3, 0]
+  expect displays.map(it => it.outlook) == [:lasts, :sells_out(240), :sells_out(0)]
+  expect spare_width(plan, plan.shelves[0]) == -200
+}
+
+test "staff walk fixture by fixture, from the top down, however a fixture's name was typed" {
+  var plan = Plan()
+  plan.add_shelf(Shelf { ..ledge, name: "Low", fixture: "Oak case", elevation: 20 })
+  plan.add_shelf(Shelf { ..ledge, name: "Till" })
+  plan.add_shelf(Shelf { ..ledge, name: "High", fixture: " oak CASE" })
+  expect fixtures(plan).map(it => it.name) == ["Oak case", ""]
+  expect walking_order(plan).map(it => it.name) == ["High", "Low", "Till"]
+}
