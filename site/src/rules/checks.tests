@@ -1,0 +1,44 @@
+import ./samples { ledge, mug, plan_of }
+
+const vase = Product { ..mug, is_breakable: true }
+const cup = Product { ..mug, set_name: "Tea set" }
+const saucer = Product { ..mug, set_name: " tea SET" }
+
+fn is_flagged(product: Product, shelf: Shelf) -> Bool {
+  plan = plan_of([(product, 1)], shelf)
+  is_hazard(plan, plan.slots[0])
+}
+
+test "a breakable is flagged up to the very height that a toddler reaches" {
+  expect is_flagged(vase, Shelf { ..ledge, elevation: 110 })
+  expect not is_flagged(vase, Shelf { ..ledge, elevation: 110.1 })
+  expect not is_flagged(mug, Shelf { ..ledge, elevation: 20 })
+}
+
+test "a set is separated by a stranger between its members" {
+  expect separated_sets(plan_of([(mug, 1), (cup, 1), (saucer, 1), (mug, 1)])).is_empty()
+  split = separated_sets(plan_of([(cup, 1), (mug, 1), (saucer, 1)]))
+  expect split.map(set => set.name) == ["Tea set"]
+}
+
+type Spot = stockroom | upper | lower
+
+test "a set is flagged just when two of its members are apart" (spots: List<(Bool, Spot)>) {
+  var plan = Plan()
+  places: [Int?; 3] = [none, plan.add_shelf(ledge), plan.add_shelf(ledge)]
+  for (is_member, spot) in spots {
+    id = plan.add_product(if is_member { cup } else { mug })
+    plan.move(id, places[Int(spot)])
+  }
+
+  var is_apart = false
+  for right, (is_member, spot) in spots {
+    for left in 0..right {
+      if not (is_member and spots[left].0) { continue }
+      if spots[left].1 != spot { is_apart = true }
+      if spot != :stockroom and spots[left..right].has((false, spot)) { is_apart = true }
+    }
+  }
+
+  expect separated_sets(plan).size == if is_apart { 1 } else { 0 }
+}
