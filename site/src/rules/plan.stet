@@ -94,6 +94,11 @@ pub fn Plan.set_rows(edit self, id: Int, rows: Rows) {
   @slots[at].rows = rows
 }
 
+pub fn Plan.take_off_shelf(edit self, id: Int) {
+  at = @slots.find_where(slot => slot.id == id) else return
+  @slots[at].shelf_id = none
+}
+
 // Moves a product to a shelf or the stockroom. It stands to the left of `before`, or else last.
 pub fn Plan.move(edit self, id: Int, shelf_id: Int?, before: Int? = none) {
   claim @slots.size == old @slots.size

@@ -1,0 +1,139 @@
+// Suggests which rows a shelf should give up, to fit its products or to stop one from selling out.
+import ./forecast { Trading }
+import ./knapsack { Choice, Cost }
+import ./plan { Plan, Slot }
+import ./product { Day }
+import ./shelf { Shelf, max_rows }
+
+// The rows that a product should have. With none, it goes back to the stockroom.
+pub data Share { slot: Slot, rows: Size }
+
+pub fn Share.is_change(self) -> Bool { @rows != @slot.rows }
+
+// A shelf is `stuck` if it can't hold even one row of each of its required products.
+pub type Advice = leave_alone | stuck | rearrange(List<Share>)
+
+// A shelf that's too full only gives rows up. One that isn't may trade them, but drops no product.
+type Goal = make_room | earn_more
+
+fn fewest_rows(slot: Slot, goal: Goal) -> Size {
+  if goal == :make_room and not slot.product.is_required { 0 } else { 1 }
+}
+
+fn most_rows(slot: Slot, goal: Goal, shelf: Shelf, trading: Trading) -> Size {
+  claim slot.rows <= result <= max_rows
+
+  per_row = shelf.block(slot.product, 1).units()
+  if goal == :make_room or per_row == 0 { return slot.rows }
+  trading.needed(slot.product).ceil_div(per_row).clamp(slot.rows, max_rows)
+}
+
+// What the product would hold, once the shelf is no longer too full.
+pub fn Share.capacity(self, shelf: Shelf) -> Size { shelf.block(@slot.product, @rows).units() }
+
+pub fn Share.loss(self, shelf: Shelf, trading: Trading) -> Int {
+  trading.loss(@slot.product, @capacity(shelf))
+}
+
+// It's worst to take a product off sale, and next worst to miss profit. After that, the best change
+// moves few rows, and takes them from the products that have the most stock to spare.
+fn Share.cost(self, shelf: Shelf, trading: Trading) -> Cost {
+  moved = (@rows - @slot.rows).abs()
+  if shelf.misfit(@slot.product) is not none { return (0, 0, moved) }
+
+  percent_sold = min(100 * trading.needed(@slot.product) / max(@capacity(shelf), 1), 100)
+  (if @rows == 0 { 1 } else { 0 }, @loss(shelf, trading), moved * (100 + percent_sold))
+}
+
+// The fewest rows aren't the search's to take, so it only chooses how many to add to them.
+fn extra_rows(slot: Slot, goal: Goal, shelf: Shelf, trading: Trading) -> Choice {
+  fewest = fewest_rows(slot, goal)
+  options = most_rows(slot, goal, shelf, trading) - fewest + 1
+  costs =
+    List.filled_by(options, extra => Share { slot, rows: fewest + extra }.cost(shelf, trading))
+  Choice { width: slot.product.width.units, costs }
+}
+
+fn best_shares(slots: [Slot], goal: Goal, shelf: Shelf, trading: Trading) -> List<Share>? {
+  spec reserved = slots.sum(slot => fewest_rows(slot, goal) * slot.product.width.units)
+  claim (result is none) == (reserved > shelf.width.units)
+  claim if result is some(shares) { is_sound(shares, slots, shelf) }
+
+  room = shelf.width.units - slots.sum(slot => fewest_rows(slot, goal) * slot.product.width.units)
+  if room < 0 { return none }
+
+  choices = slots.map(slot => extra_rows(slot, goal, shelf, trading))
+  extras = knapsack.cheapest(choices, room)
+  var shares = List<Share>()
+  for i, slot in slots {
+    invariant width_of(shares)
+      == knapsack.total_width(choices, extras[..i])
+        + slots[..i].sum(it => fewest_rows(it, goal) * it.product.width.units)
+
+    shares.push(Share { slot, rows: fewest_rows(slot, goal) + extras[i] })
+  }
+
+  shares
+}
+
+spec fn width_of(shares: [Share]) -> Int {
+  shares.sum(share => share.rows * share.slot.product.width.units)
+}
+
+// Every product gets a share, a required one keeps a row, and all the rows fit on the shelf, so
+// that a required row can't be lost over its end either.
+spec fn is_sound(shares: [Share], slots: [Slot], shelf: Shelf) -> Bool {
+  shares.size == slots.size
+    and (every i, share in shares { share.slot == slots[i] and share.rows <= max_rows })
+    and (every share in shares { share.rows >= 1 or not share.slot.product.is_required })
+    and width_of(shares) <= shelf.width.units
+}
+
+pub fn advise(plan: Plan, shelf: Shelf, day: Day) -> Advice {
+  claim if result is :rearrange(shares) { is_sound(shares, plan.slots_on(shelf.id), shelf) }
+
+  // A shelf that's too full is never left alone.
+  claim if result is :leave_alone {
+    plan.slots_on(shelf.id).sum(it => it.width()) <= shelf.width.units
+  }
+
+  (slots, trading) = (plan.slots_on(shelf.id), plan.trading(day))
+  if slots.sum(it => it.width()) > shelf.width.units {
+    return :rearrange(best_shares(slots, :make_room, shelf, trading) else return :stuck)
+  }
+
+  loss_now = slots.sum(slot => Share { slot, rows: slot.rows }.loss(shelf, trading))
+  if loss_now == 0 { return :leave_alone }
+  shares = best_shares(slots, :earn_more, shelf, trading) else panic("the present rows fit")
+  if shares.sum(it => it.loss(shelf, trading)) < loss_now {
+    :rearrange(shares)
+  } else {
+    :leave_alone
+  }
+}
+
+// Makes the suggested change, and returns false if it's no longer what would be suggested, as when
+// another tab has changed the plan since it was shown.
+pub fn follow(edit plan: Plan, shelf_id: Int, day: Day, shares: [Share]) -> Bool {
+  // Every required product stays on its shelf, where a slot always has at least one row.
+  claim plan.slots.size == old plan.slots.size
+  claim every i, slot in old plan.slots {
+    plan.slots[i].product == slot.product
+      and (plan.slots[i].shelf_id == slot.shelf_id or not slot.product.is_required)
+  }
+
+  claim result or identical(plan, old plan)
+
+  shelf = plan.shelf(shelf_id) else return false
+  :rearrange(advised) = advise(plan, shelf, day) else return false
+  if advised != shares { return false }
+  for share in advised {
+    if share.rows == 0 {
+      plan.take_off_shelf(share.slot.id)
+    } else {
+      plan.set_rows(share.slot.id, share.rows)
+    }
+  }
+
+  true
+}

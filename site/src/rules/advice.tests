@@ -1,0 +1,93 @@
+import ./layout
+import ./product { Product, Sales }
+import ./samples { mug, plan_of }
+import ./shelf { Rows }
+
+// The shelf has room for five rows of three.
+fn selling(a_day: u8, profit: u8 = 4) -> Product {
+  sales = Sales { ..mug.sales, weekend: product.Tenths.units(Int(a_day) * 10) }
+  Product { ..mug, sales, profit: product.Money.units(Int(profit) * 100) }
+}
+
+fn required(plain: Product) -> Product { Product { ..plain, is_required: true } }
+
+fn advised_rows(plan: Plan, day: Day = :weekend) -> List<Size> {
+  :rearrange(shares) = advise(plan, plan.shelves[0], day) else return []
+  shares.map(share => share.rows)
+}
+
+test "the row to give up is the one that earns least" {
+  expect advised_rows(plan_of([(selling(9, profit: 5), 3), (selling(9), 3)])) == [3, 2]
+  expect advised_rows(plan_of([(selling(7, profit: 5), 3), (selling(9), 3)])) == [2, 3]
+}
+
+test "of two rows that earn nothing, the one with more stock to spare goes" {
+  expect advised_rows(plan_of([(selling(6), 3), (selling(1), 3)])) == [3, 2]
+  expect advised_rows(plan_of([(selling(1), 3), (selling(6), 3)])) == [2, 3]
+}
+
+test "a last row goes only if nothing else will do, and never a required one" {
+  expect advised_rows(plan_of([(selling(0), 1), (selling(99), 5)])) == [1, 4]
+  (dud, hit) = (Product { ..selling(0), width: 30 }, Product { ..selling(99), width: 30 })
+  expect advised_rows(plan_of([(dud, 1), (hit, 1)])) == [0, 1]
+  expect advised_rows(plan_of([(required(dud), 1), (hit, 1)])) == [1, 0]
+  plan = plan_of([(required(dud), 1), (required(hit), 1)])
+  expect advise(plan, plan.shelves[0], :weekend) == :stuck
+}
+
+test "rows that hold nothing go first" {
+  expect advised_rows(plan_of([(selling(0), 5), (Product { ..mug, height: 99 }, 1)])) == [5, 0]
+}
+
+test "a product that sells out gets free room, and then a neighbor's spare row" {
+  expect advised_rows(plan_of([(selling(6), 1), (selling(1), 2)])) == [2, 2]
+  expect advised_rows(plan_of([(selling(99), 1), (selling(1), 2)])) == [4, 1]
+  expect advised_rows(plan_of([(selling(99), 1), (selling(1), 2)]), day: :weekday) == []
+}
+
+test "advice that's out of date is refused" {
+  var plan = plan_of([(Product { ..selling(0), width: 45 }, 1), (mug, 1)])
+  :rearrange(shares) = advise(plan, plan.shelves[0], :weekend) else panic("the shelf is too full")
+  plan.change_product(2, required(plan.slots[0].product))
+  expect not follow(edit plan, 1, :weekend, shares)
+}
+
+type Small = Int where 1 <= it <= 4
+data Drawn { width: u8, a_day: u8, profit: u8, is_required: Bool, rows: Small }
+
+fn Drawn.slot(self) -> (Product, Rows) {
+  width = product.Tenths.units(Int(@width) + 20)
+  (Product { ..selling(@a_day / 8, profit: @profit), width, is_required: @is_required }, @rows)
+}
+
+// How many products are on sale, and what they earn, worked out without the rules' own code.
+fn worth(drawn: [Drawn], rows: [Int]) -> (Int, Int) {
+  var earned = 0
+  for i, it in drawn { earned += min(Int(it.a_day / 8), rows[i] * 3) * it.profit }
+
+  (rows.count(count => count > 0), earned)
+}
+
+test "no other way to make room keeps more on sale, or earns more" (drawn: [Drawn; 3]) {
+  var plan = plan_of(drawn.map(it => it.slot()))
+  shelf = copy plan.shelves[0]
+  if layout.spare_width(plan, shelf) >= 0 { return }
+
+  var worths = List<(Int, Int)>()
+  for code in 0..125 {
+    rows = [code % 5, code / 5 % 5, code / 25]
+    is_allowed =
+      [0, 1, 2].all(i => rows[i] <= drawn[i].rows and (rows[i] > 0 or not drawn[i].is_required))
+    width = [0, 1, 2].sum(i => rows[i] * (Int(drawn[i].width) + 20))
+    if is_allowed and width <= 500 { worths.push(worth(drawn, rows)) }
+  }
+
+  :rearrange(shares) = advise(plan, shelf, :weekend) else {
+    expect worths.is_empty()
+    return
+  }
+
+  expect worths.max() == worth(drawn, shares.map(share => Int(share.rows)))
+  expect follow(edit plan, 1, :weekend, shares)
+  expect layout.spare_width(plan, shelf) >= 0
+}
