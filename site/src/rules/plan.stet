@@ -1,5 +1,6 @@
 // The whole plan: the shelves, the products, and where each product stands.
 import json { Json }
+import unicode
 import ./forecast { Hours, Restocking, Trading, o_clock }
 import ./product { Day, Name, Product }
 import ./shelf { Elevation, Rows, Shelf }
@@ -65,6 +66,11 @@ pub fn Plan.trading(self, day: Day) -> Trading {
 }
 
 pub fn Plan.slot(self, id: Int?) -> read Slot? { @slots.first_where(slot => slot.id == id) }
+
+pub fn Plan.slot_named(self, name: Str) -> read Slot? {
+  key = unicode.name_key(name)
+  @slots.first_where(slot => unicode.name_key(slot.product.name) == key)
+}
 
 pub fn Plan.shelf(self, id: Int?) -> read Shelf? { @shelves.first_where(shelf => shelf.id == id) }
 

@@ -1,0 +1,135 @@
+// Reads and writes the product list as CSV, so that it can come from a till's report.
+import csv
+import unicode
+import ./plan { Plan }
+import ./product { Color, Length, Name, Product, Profit, Rate, Sales, Shape }
+
+pub data Unreadable { reason: Text }
+
+pub data Imported { added: Int = 0, updated: Int = 0 }
+
+// The columns that every file has to have.
+data Line {
+  name: Name,
+  width: Length,
+  height: Length,
+  depth: Length,
+  profit: Profit,
+  weekday: Rate,
+  weekend: Rate,
+  holiday: Rate,
+  opening: Rate,
+}
+
+Line is csv.Csv
+
+const header = "name,width,height,depth,profit,weekday,weekend,holiday,opening,"
+  + "stackable,breakable,required,set,shape,color"
+
+pub fn write(products: [Product]) -> Text {
+  var out = csv.Writer.for_people(',')
+  for it in products {
+    out.write_cell(it.name)
+    for length in [it.width, it.height, it.depth] { out.write_cell("{length}") }
+    out.write_cell("{it.profit}")
+    for day in product.Day.all { out.write_cell("{it.sales.on(day)}") }
+    for is_marked in [it.is_stackable, it.is_breakable, it.is_required] {
+      out.write_cell(if is_marked { "yes" } else { "no" })
+    }
+
+    out.write_cell(it.set_name)
+    out.write_cell(it.shape.name)
+    out.write_cell(it.color.name)
+    out.end_row()
+  }
+
+  // Excel needs this mark to read accents.
+  "\u{feff}{header}\r\n{out.take_text()}"
+}
+
+// Returns `otherwise` if the file has no such column.
+fn read_mark(reader: csv.Reader, column: Str, otherwise: Bool) -> Bool {
+  cell = reader.get(column) else return otherwise
+  match unicode.name_key(cell) {
+    "yes" | "y" | "true" | "1" | "x" => true
+    "no" | "n" | "false" | "0" | "" => false
+    else => fail Unreadable { reason: "Line {reader.line}, {column}: Enter yes or no." }
+  }
+}
+
+// Much of Europe writes 1,5 for 1.5, and so puts semicolons between the cells.
+fn decimal_mark(row: [Text], separator: csv.Separator) -> csv.DecimalMark? {
+  has_comma = row.any(cell => cell.has(',') and cell.trim().replace(",", "").to_int() is not none)
+  if separator == ';' and has_comma { :comma } else { none }
+}
+
+// A column that the file leaves out keeps what the plan has, so new sales figures can't make a
+// product stop being required or breakable.
+fn read_product(reader: csv.Reader, separator: csv.Separator, plan: Plan) -> Product {
+  line = reader.decode<Line>(csv.RecordOptions {
+    trim_cells: true,
+    unescape_formulas: true,
+    decimal_mark: decimal_mark(reader.row, separator),
+  })
+
+  Line { name, width, height, depth, profit, weekday, weekend, holiday, opening } = line
+  bare = Product {
+    name,
+    width,
+    height,
+    depth,
+    profit,
+    sales: Sales { weekday, weekend, holiday, opening },
+  }
+
+  known = plan.slot_named(name)?.product else bare
+  Product {
+    ..bare,
+    is_stackable: read_mark(reader, "stackable", known.is_stackable),
+    is_breakable: read_mark(reader, "breakable", known.is_breakable),
+    is_required: read_mark(reader, "required", known.is_required),
+    set_name: reader.get("set").map(cell => csv.unescape_formula(cell.trim())) else known.set_name,
+    shape: Shape.from_name(unicode.name_key(reader.get("shape") else "")) else known.shape,
+    color: Color.from_name(unicode.name_key(reader.get("color") else "")) else known.color,
+  }
+}
+
+fn read_products(text: Str, plan: Plan) -> List<Product> {
+  separator = csv.guess_separator(text)
+  var reader = csv.named_reader(text, separator)
+  reader.rename_columns(name => unicode.name_key(name))
+  var products = List<Product>()
+  while reader.next() {
+    if reader.row.any(cell => not cell.is_blank()) {
+      products.push(read_product(reader, separator, plan))
+    }
+  }
+
+  products
+}
+
+// Updates the products that the plan has by the same names, and puts the rest in the stockroom.
+pub fn read_into(edit plan: Plan, text: Str) -> Imported fails Unreadable {
+  claim if fails { identical(plan, old plan) }
+
+  products = read_products(text, plan) catch problem {
+    match problem {
+      Unreadable(own) => fail own
+      csv.ParseError(e) => fail Unreadable { reason: "{e}" }
+      csv.RecordError(e) => fail Unreadable { reason: "Line {e.line}, {e.column}: {e.message}" }
+    }
+  }
+
+  var imported = Imported {}
+  for it in products {
+    if plan.slot_named(it.name)?.id is some(id) {
+      plan.change_product(id, it)
+      imported.updated += 1
+    } else {
+      plan.add_product(it)
+      imported.added += 1
+    }
+  }
+
+  imported
+}
