@@ -1,0 +1,81 @@
+// One product, as it's drawn on a shelf or in the stockroom.
+import icons { Icon }
+import ../planner
+import ../rules/checks
+import ../rules/layout { Display }
+import ../rules/plan { Slot }
+import ../rules/shelf { Shelf }
+import ./art
+import ./words
+
+pub view Waiting(slot: Slot) {
+  <button class="plain waiting" aria-label={slot.product.name}>
+    <art.Thumbnail product={slot.product}/>
+    {slot.product.name}
+    <Marks slot={slot}/>
+  </button>
+}
+
+pub view Standing(slot: Slot, shelf: Shelf) {
+  // A product that's being dragged over this shelf has no display here yet.
+  live display =
+    planner.displays.first_where(it => it.slot.id == slot.id and it.shelf.id == shelf.id)
+  live block = @display?.block else shelf.block(slot.product, slot.rows)
+
+  <button
+    class="plain standing"
+    aria-label={slot.product.name}
+    data-tip={slot.product.name}
+    style.--run="{slot.width()}"
+  >
+    <span class="space">
+      <span class="pile" style.--rise="{slot.product.height.units * max(@block.high, 1)}">
+        <art.Units product={slot.product} rows={slot.rows} block={@block}/>
+      </span>
+      <Marks slot={slot}/>
+    </span>
+    <span
+      class="ticket"
+      class.sold-out={@display?.sells_out() == true}
+      class.tight={@display?.outlook == :tight}
+    >
+      <b>{slot.product.name}</b>
+      if @display is some(display) { <small>{ticket_line(display)}</small> }
+    </span>
+  </button>
+}
+
+fn ticket_line(display: Display) -> Text {
+  if display.capacity() == 0 { return words.why_empty(display) }
+  if display.outlook is :sells_out(minutes) {
+    return "{display.capacity()} · out {words.clock(minutes)}"
+  }
+
+  "holds {display.capacity()}"
+}
+
+view Marks(slot: Slot) {
+  <span class="marks">
+    if slot.product.is_required {
+      <span class="mark required"><Icon name={icons.pin}/></span>
+    }
+    if checks.is_hazard(planner.plan, slot) {
+      <span class="mark hazard"><Icon name={icons.baby}/></span>
+    }
+    if planner.separated_sets.any(set => set.members.any(member => member.id == slot.id)) {
+      <span class="mark apart"><Icon name={icons.unlink}/></span>
+    }
+  </span>
+}
+
+pub view Legend() {
+  <ul class="legend" aria-label="Key">
+    <li><span class="mark required"><Icon name={icons.pin}/></span>"Required"</li>
+    <li>
+      <span class="mark hazard"><Icon name={icons.baby}/></span>"Breakable in toddlers’ reach"
+    </li>
+    <li><span class="mark apart"><Icon name={icons.unlink}/></span>"Separated set"</li>
+    <li><span class="ticket sold-out"></span>"Sells out"</li>
+    <li><span class="ticket tight"></span>"Only just lasts"</li>
+  </ul>
+}

@@ -1,0 +1,73 @@
+.wall { display: grid; grid-template-columns: minmax(0, 1fr); gap: 1rem; }
+h2, h3, p { margin: 0; }
+h2 { font-size: 1.1rem; }
+
+.stockroom { padding: 0.6rem 0.9rem 0.75rem; border: 1.5px dashed var(--wood); border-radius: 12px; }
+.stockroom header { display: flex; flex-wrap: wrap; align-items: baseline; gap: 0.25rem 0.75rem; margin-bottom: 0.4rem; }
+.crates { min-height: 2.6rem; }
+.crates :global(.sortable-row) { gap: 0; padding: 0 0.6rem 0 0; background: var(--card); }
+
+.fixtures { display: flex; flex-wrap: wrap; gap: 1rem; }
+
+.fixture {
+  flex: var(--fixture-width) 1 max(17rem, var(--fixture-width) * 0.38px);
+  min-width: 0;
+  max-width: max(20rem, var(--span) * 0.8px + 2rem);
+  padding: 0.75rem 0.9rem 0.6rem;
+  border: 1px solid var(--border);
+  border-radius: 12px;
+  background: var(--card);
+  container-type: inline-size;
+}
+
+/* Every length in a drawing is a number of millimeters times --mm. */
+.case { --mm: clamp(0.22px, (100cqw - 2px) / var(--span), 0.8px); overflow-x: auto; padding-bottom: 0.5rem; }
+
+.shelf header { position: sticky; left: 0; display: flex; align-items: center; gap: 0.5rem; min-height: 2rem; margin-top: 0.3rem; }
+.shelf h3 { font-family: var(--font-sans); font-size: 0.9rem; overflow-wrap: anywhere; }
+.shelf small { white-space: nowrap; }
+.reach { display: flex; color: var(--warning); }
+.reach :global(svg) { width: 1rem; height: 1rem; }
+.spare { margin-inline-start: auto; color: var(--muted-foreground); }
+.spare.over { padding: 0 0.5rem; border-radius: 1rem; background: var(--destructive-soft); color: var(--destructive); font-weight: 600; }
+
+/* The back wall and the plank are drawn behind the goods. */
+.bay { --plank: 2.75rem; position: relative; }
+.bay::before, .bay::after { content: ""; position: absolute; left: 0; width: calc(var(--width) * var(--mm)); }
+.bay::before {
+  top: 0;
+  bottom: var(--plank);
+  border-radius: 4px 4px 0 0;
+  background: var(--back-wall);
+  box-shadow: inset 0 10px 12px -8px #0003;
+}
+.bay.in-reach::before {
+  background: repeating-linear-gradient(135deg, #d9a02018 0 9px, transparent 9px 18px), var(--back-wall);
+}
+.bay::after {
+  bottom: 0;
+  height: var(--plank);
+  border-radius: 0 0 4px 4px;
+  background: linear-gradient(#fff4 0 2px, transparent 2px, #0002), var(--wood);
+  box-shadow: 0 3px 4px -1px #0004;
+}
+
+.goods { position: relative; z-index: 1; flex-wrap: nowrap; gap: 0; min-height: calc(var(--headroom) * var(--mm) + var(--plank)); }
+.goods :global(.sortable-row) { position: relative; flex: none; gap: 0; padding: 0; border: 0; background: none; }
+
+/* The handle is how the keyboard moves a product, so it shows on focus as well as on hover. */
+.goods :global(.sortable-handle) {
+  position: absolute;
+  z-index: 1;
+  top: 2px;
+  left: 2px;
+  width: 1.5rem;
+  min-width: 0;
+  max-width: 100%;
+  height: 1.5rem;
+  min-height: 0;
+  padding: 0;
+  background-color: var(--card);
+  opacity: 0;
+}
+.goods :global(.sortable-row:is(:hover, :focus-within) .sortable-handle) { opacity: 0.9; }

@@ -1,0 +1,111 @@
+// The stockroom and the shop's shelves, which products are dragged among.
+import icons { Icon }
+import extra/sortable
+import ../planner
+import ../rules/checks
+import ../rules/layout { Fixture }
+import ../rules/plan { Slot }
+import ../rules/shelf { Shelf }
+import ./goods
+import ./words
+
+// The board's first list is the stockroom, and the shelves follow.
+live places: List<Int?> = [none] + layout.walking_order(planner.plan).map(shelf => some(shelf.id))
+
+pub view Wall() {
+  live lists = @places.map(place => planner.plan.slots_on(place))
+  live board = sortable.board(
+    @lists,
+    slot => slot.id,
+    slot => slot.product.name,
+    flow: :across,
+    on.move: planner.move(value.id, @places[value.to.list], before: value.before),
+  )
+
+  <div class="wall">
+    <Stockroom board={@board}/>
+    <div class="fixtures">
+      for fixture in layout.fixtures(planner.plan) {
+        <FixtureCase fixture={fixture} board={@board}/>
+      }
+    </div>
+    <goods.Legend/>
+  </div>
+}
+
+view Stockroom(board: sortable.board<Slot, Int>) {
+  <section class="stockroom">
+    <header>
+      <h2>"Stockroom"</h2>
+      <p class="muted">
+        if planner.plan.slots.is_empty() {
+          "There are no products yet."
+        } else if planner.plan.slots_on(none).is_empty() {
+          "Every product has a place. Drag one here to take it off sale."
+        } else {
+          "Drag a product to a shelf, or select it to see where it fits."
+        }
+      </p>
+    </header>
+    <sortable.Column board={board} index={0} label="Stockroom" class="crates">
+      view row(slot) { <goods.Waiting slot={slot}/> }
+    </sortable.Column>
+  </section>
+}
+
+// The millimeters that a fixture's drawing spans. It shrinks a little to show what hangs over the
+// end of a shelf, and beyond that it scrolls.
+fn span(fixture: Fixture) -> Int {
+  spans = fixture.shelves.map(shelf => {
+    overhang = -layout.spare_width(planner.plan, shelf)
+    shelf.width.units + overhang.clamp(0, shelf.width.units / 2)
+  })
+
+  spans.max() else 1
+}
+
+view FixtureCase(fixture: Fixture, board: sortable.board<Slot, Int>) {
+  live width = fixture.shelves.map(shelf => shelf.width.units).max() else 1
+
+  <section class="fixture" style.--fixture-width="{@width}" style.--span="{span(fixture)}">
+    <h2>
+      if fixture.name.is_empty() { "Shelves" } else { {fixture.name} }
+    </h2>
+    <div class="case">
+      for shelf in fixture.shelves { <ShelfDrawing shelf={shelf} board={board}/> }
+    </div>
+  </section>
+}
+
+view ShelfDrawing(shelf: Shelf, board: sortable.board<Slot, Int>) {
+  index = @places.find(shelf.id) else return
+
+  <div class="shelf" style.--width="{shelf.width.units}" style.--headroom="{shelf.headroom.units}">
+    <ShelfHeading shelf={shelf}/>
+    <div class="bay" class.in-reach={checks.is_in_reach(planner.plan, shelf)}>
+      <sortable.Column board={board} index={index} label={shelf.name} class="goods">
+        view row(slot) { <goods.Standing slot={slot} shelf={shelf}/> }
+      </sortable.Column>
+    </div>
+  </div>
+}
+
+view ShelfHeading(shelf: Shelf) {
+  live spare = layout.spare_width(planner.plan, shelf)
+
+  <header>
+    <h3>{shelf.name}</h3>
+    <small class="muted">"{words.cm(shelf.elevation.units)} up"</small>
+    if checks.is_in_reach(planner.plan, shelf) {
+      <span
+        class="reach"
+        role="img"
+        aria-label="Toddlers can reach"
+        data-tip="Toddlers can reach this shelf"
+      >
+        <Icon name={icons.baby}/>
+      </span>
+    }
+    <small class="spare" class.over={@spare < 0}>{words.spare(@spare)}</small>
+  </header>
+}

@@ -1,0 +1,64 @@
+import test_tabs { css, open_tab }
+import ../reading { names_on, part_of, stockroom, tickets_on }
+
+with test_tabs
+
+test "each shelf shows what it holds, and the room that's left" {
+  tab = open_tab("/")
+  expect names_on(tab, "Exhibition") == ["Giants catalogue", "Fossil dig kit", "Poster"]
+
+  // These are 2 × 12 deep, 2 × 2 deep × 3 high, and 2 × 4 deep with a third row off the end.
+  expect tickets_on(tab, "Exhibition") == ["holds 24", "holds 12", "holds 8"]
+
+  // Eight bears sell in eight hours, so six last from 10:00 to 16:00.
+  expect tickets_on(tab, "Toys") == ["6 · out 16:00", "holds 6", "holds 6"]
+  expect tab.texts(css(".spare"))
+    == ["7 cm too full", "4 cm free", "12 cm free", "8 cm free", "24 cm free", "Full"]
+}
+
+test "the drawing has the units that face the customer" {
+  tab = open_tab("/")
+  expect tab.count(part_of("Fossil dig kit", ".unit")) == 6
+  expect tab.count(part_of("Fern mug", ".unit")) == 3
+  expect tab.count(part_of("Poster", ".unit.hollow")) == 1
+  expect tab.count(css(".unit.hollow")) == 1
+}
+
+test "the drawing is to scale" {
+  tab = open_tab("/")
+  books = tab.bounding_box(part_of("Giants catalogue", ".pile"))
+  kits = tab.bounding_box(part_of("Fossil dig kit", ".pile"))
+  pixels_per_cm = books.width / 44.0
+  lengths = [books.height, kits.x - books.x, kits.width, kits.height]
+  expect lengths.map(pixels => (pixels / pixels_per_cm).round()) == [28.0, 44.0, 32.0, 30.0]
+}
+
+test "low breakables and separated sets are marked" {
+  tab = open_tab("/")
+  expect tab.count(css(".shelf .reach")) == 3
+  expect tab.count(part_of("Snow globe", ".hazard")) == 1
+  expect tab.count(css(".standing .hazard")) == 1
+  expect tab.count(css(".standing .apart")) == 3
+}
+
+test "a product is dragged to a shelf, and back to the stockroom" {
+  tab = open_tab("/")
+  tab.drag("Giants mug", "Fossil dig kit")
+  expect names_on(tab, "Exhibition").has("Giants mug")
+  expect stockroom(tab) == ["Plush diplodocus", "Amber globe"]
+  tab.drag("Giants catalogue", "Amber globe")
+  expect stockroom(tab).has("Giants catalogue")
+}
+
+test "the keys move a product too, and Escape puts it back" {
+  tab = open_tab("/")
+  tab.press_in("Move Poster", "space")
+  tab.press("left")
+  tab.press("escape")
+  expect names_on(tab, "Exhibition") == ["Giants catalogue", "Fossil dig kit", "Poster"]
+  tab.press_in("Move Poster", "space")
+  tab.press("left")
+  tab.press("space")
+  expect names_on(tab, "Exhibition") == ["Giants catalogue", "Poster", "Fossil dig kit"]
+  expect tickets_on(tab, "Exhibition") == ["holds 24", "holds 12", "6 · out 14:21"]
+}
