@@ -8,7 +8,3 @@
   --back-wall: light-dark(#f1e9da, #2f2a23);
   --wood: light-dark(#c39a68, #7d5c38);
 }
-
-@media screen {
-  body { background: var(--paper); }
-}

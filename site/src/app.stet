@@ -1,8 +1,71 @@
-// A planner for a museum gift shop's shelves.
+// A planner for a museum gift shop's shelves. This file has the page's frame.
+import icons { Icon }
+import widgets/shortcuts { Command }
+import widgets/toasts
 import widgets/tooltips
+import ./planner
+import ./views/day_bar { DayBar }
 import ./views/wall { Wall }
 
+type Shortcut = undo | redo
+
+live commands = [
+  Command { id: Shortcut.undo, label: "Undo", keys: "mod+z" },
+  Command { id: Shortcut.redo, label: "Redo", keys: "mod+shift+z" },
+]
+
+fn run(shortcut: Shortcut) {
+  match shortcut {
+    :undo => planner.undo()
+    :redo => planner.redo()
+  }
+}
+
 view Page() {
-  <main><Wall/></main>
-  <tooltips.Tooltips/>
+  var listener = shortcuts.Listener()
+
+  <div
+    class="page"
+    on.keydown={if @listener.press(event, @commands) is some(shortcut) { run(shortcut) }}
+  >
+    <Masthead/>
+    <main>
+      if planner.is_unreadable {
+        <p class="alert warning" role="alert">
+          "The saved plan couldn’t be read, so this is the example shop."
+        </p>
+      }
+      <DayBar/>
+      <Wall/>
+    </main>
+    <toasts.ToastList/>
+    <tooltips.Tooltips/>
+  </div>
+}
+
+view Masthead() {
+  <header class="masthead">
+    <span class="logo"><Icon name={icons.landmark}/></span>
+    <hgroup><h1>"Shelf Slots"</h1><p>{planner.plan.shop.name}</p></hgroup>
+    <div class="tools">
+      <button
+        class="ghost icon"
+        aria-label="Undo"
+        data-tip="Undo"
+        disabled={not planner.can_undo}
+        on.click={planner.undo()}
+      >
+        <Icon name={icons.undo_2}/>
+      </button>
+      <button
+        class="ghost icon"
+        aria-label="Redo"
+        data-tip="Redo"
+        disabled={not planner.can_redo}
+        on.click={planner.redo()}
+      >
+        <Icon name={icons.redo_2}/>
+      </button>
+    </div>
+  </header>
 }

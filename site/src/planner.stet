@@ -1,18 +1,55 @@
-// The page's state. Other files read the plan here, and change it only through these functions.
+// The plan, which is saved in the browser. Other files change it only through `change`, so every
+// change is saved and can be undone.
+import storage
+import extra/undo { History }
 import ./rules/checks
 import ./rules/example
 import ./rules/layout
+import ./rules/plan { Plan }
 import ./rules/product { Day }
 
-pub var plan = example.example_plan()
-pub var day = Day.weekend
+var history = History<Plan>.new(max_steps: 200)
+
+// Undo is forgotten when another tab saves, since it would erase that tab's work.
+live saved_plan =
+  storage.slot("shelf-plan", example.example_plan(), on.outside_change: @history.clear())
+
+// The day is a way of looking at the plan, so it's saved apart, and Undo leaves it alone.
+live saved_day = storage.slot("shelf-day", Day.weekend)
+
+pub live plan = @saved_plan.value
+pub live day = @saved_day.value
+pub live is_unreadable = @saved_plan.is_unreadable
+pub live can_undo = @history.can_undo()
+pub live can_redo = @history.can_redo()
 
 pub live trading = @plan.trading(@day)
 pub live displays = layout.all_displays(@plan, @day)
 pub live separated_sets = checks.separated_sets(@plan)
 
-pub fn choose_day(chosen: Day) { @day = chosen }
+pub fn choose_day(chosen: Day) { @saved_day.set(chosen) }
+
+// Makes a change as one step for Undo, and returns the closure's result.
+pub fn change<R: Owned, E>(make_change: pure fn(edit Plan) -> R fails E) -> ignorable R fails E {
+  (before, outcome) = @saved_plan.change(newest => {
+    was = copy newest
+    (was, make_change(edit newest))
+  })
+
+  if before != @plan { @history.record(before) }
+  outcome
+}
+
+pub fn undo() {
+  var restored = copy @plan
+  if @history.undo(edit restored) { @saved_plan.set(restored) }
+}
+
+pub fn redo() {
+  var restored = copy @plan
+  if @history.redo(edit restored) { @saved_plan.set(restored) }
+}
 
 pub fn move(id: Int, shelf_id: Int?, before: Int? = none) {
-  @plan.move(id, shelf_id, before: before)
+  change(it => it.move(id, shelf_id, before: before))
 }

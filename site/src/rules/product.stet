@@ -1,5 +1,6 @@
 // What the manager knows about a product. The upper limits are far beyond any gift shop's needs,
 // and are there to catch a slip of the finger.
+import json { Json }
 
 pub type Tenths = Decimal(1)
 pub type Money = Decimal(2)
@@ -19,6 +20,8 @@ pub table Day | label: Str           | phrase: Str {
   holiday     | "School holiday"     | "a school holiday"
   opening     | "Exhibition opening" | "an opening day"
 }
+
+pub Day is Json
 
 pub data Sales { weekday: Rate, weekend: Rate, holiday: Rate, opening: Rate }
 

@@ -19,6 +19,7 @@
   margin: 6px 2px 4px;
   border-radius: 2px;
   background: #fffdf6;
+  box-shadow: 0 0 0 1px #0002;
   color: #2b241b;
   font-size: 0.72rem;
   line-height: 1.25;

@@ -47,11 +47,12 @@ pub view Standing(slot: Slot, shelf: Shelf) {
 
 fn ticket_line(display: Display) -> Text {
   if display.capacity() == 0 { return words.why_empty(display) }
-  if display.outlook is :sells_out(minutes) {
-    return "{display.capacity()} · out {words.clock(minutes)}"
-  }
+  :sells_out(minutes) = display.outlook else return "holds {display.capacity()}"
 
-  "holds {display.capacity()}"
+  // A ticket has no room for both a day and a time.
+  day = planner.trading.hours.after(minutes).day
+  when = if day == 1 { words.clock(minutes) } else { "day {day}" }
+  "{display.capacity()} · out {when}"
 }
 
 view Marks(slot: Slot) {

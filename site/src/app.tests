@@ -1,0 +1,66 @@
+import test_tabs { css, open_tab }
+import ./reading { tickets_on }
+
+with test_tabs
+
+test "the warnings and the totals follow the kind of day" {
+  tab = open_tab("/")
+
+  // The shelves hold 44 + 98 + 18 + 15 + 45 + 258. Two bears at 7.25 are missed, and six
+  // dinosaurs at 1.60.
+  expect tab.texts(css(".totals dd")) == ["478", "2 of 18", "£24.10"]
+  tab.click("Weekday")
+  expect tab.texts(css(".totals dd")) == ["478", "0 of 18", "£0.00"]
+  expect tickets_on(tab, "Toys")[0] == "holds 6"
+
+  // That's 8 dig kits at 6.50, 7 bears and 27 dinosaurs.
+  tab.click("School holiday")
+  expect tab.texts(css(".totals dd")) == ["478", "3 of 18", "£145.95"]
+  expect tickets_on(tab, "Toys")[0] == "6 · out 13:41"
+  tab.click("Exhibition opening")
+  expect tickets_on(tab, "Exhibition") == ["24 · out 14:48", "12 · out 15:20", "8 · out 14:16"]
+}
+
+test "they follow how often staff restock, too" {
+  tab = open_tab("/")
+  tab.type("Staff restock", "twice a day")
+  expect tab.texts(css(".totals dd")) == ["478", "0 of 18", "£0.00"]
+  tab.type("Staff restock", "every 2 days")
+  expect tickets_on(tab, "Toys") == ["6 · out 16:00", "6 · out day 2", "holds 6"]
+}
+
+test "changes outlast a reload" {
+  tab = open_tab("/")
+  tab.click("School holiday")
+  tab.type("Staff restock", "twice a day")
+  tab.reload()
+
+  // Two fillings supply 12 of 13 bears, and 36 of 45 dinosaurs.
+  expect tab.texts(css(".totals dd")) == ["478", "2 of 18", "£21.65"]
+}
+
+test "a change is undone and redone, by button or by key" {
+  tab = open_tab("/")
+  expect tab.is_disabled("Undo")
+  tab.type("Staff restock", "twice a day")
+  tab.click("Undo")
+  expect tab.value("Staff restock") == "daily" and tab.is_disabled("Undo")
+  tab.press("ctrl+shift+z")
+  expect tab.value("Staff restock") == "twice_a_day"
+  tab.press("ctrl+z")
+  expect tab.value("Staff restock") == "daily"
+}
+
+test "Undo can't erase another tab's work" {
+  (first, second) = (open_tab("/"), open_tab("/"))
+  first.type("Staff restock", "twice a day")
+  second.type("Staff restock", "every 7 days")
+  expect first.value("Staff restock") == "weekly" and first.is_disabled("Undo")
+}
+
+test "a damaged save is reported" {
+  tab = open_tab("/")
+  tab.store(:local, "shelf-plan", "nonsense")
+  tab.reload()
+  expect tab.is_visible("The saved plan couldn’t be read, so this is the example shop.")
+}
