@@ -4,20 +4,28 @@ import widgets/shortcuts { Command }
 import widgets/toasts
 import widgets/tooltips
 import ./planner
+import ./selection
 import ./views/day_bar { DayBar }
-import ./views/wall { Wall }
+import ./views/shelves_screen { ShelvesScreen }
 
-type Shortcut = undo | redo
+type Shortcut = undo | redo | more_rows | fewer_rows | deselect
 
 live commands = [
   Command { id: Shortcut.undo, label: "Undo", keys: "mod+z" },
   Command { id: Shortcut.redo, label: "Redo", keys: "mod+shift+z" },
+  Command { id: Shortcut.more_rows, label: "One row more", keys: "plus" },
+  Command { id: Shortcut.more_rows, label: "One row more", keys: "=" },
+  Command { id: Shortcut.fewer_rows, label: "One row fewer", keys: "-" },
+  Command { id: Shortcut.deselect, label: "Select nothing", keys: "escape" },
 ]
 
 fn run(shortcut: Shortcut) {
   match shortcut {
     :undo => planner.undo()
     :redo => planner.redo()
+    :more_rows => planner.add_rows(selection.id else return, 1)
+    :fewer_rows => planner.add_rows(selection.id else return, -1)
+    :deselect => selection.select(none)
   }
 }
 
@@ -36,7 +44,7 @@ view Page() {
         </p>
       }
       <DayBar/>
-      <Wall/>
+      <ShelvesScreen/>
     </main>
     <toasts.ToastList/>
     <tooltips.Tooltips/>

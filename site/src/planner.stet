@@ -7,6 +7,7 @@ import ./rules/example
 import ./rules/layout
 import ./rules/plan { Plan }
 import ./rules/product { Day }
+import ./rules/shelf { Rows }
 
 var history = History<Plan>.new(max_steps: 200)
 
@@ -52,4 +53,12 @@ pub fn redo() {
 
 pub fn move(id: Int, shelf_id: Int?, before: Int? = none) {
   change(it => it.move(id, shelf_id, before: before))
+}
+
+// Does nothing if that would leave no rows, or too many.
+pub fn add_rows(id: Int, count: Int) {
+  change(it => {
+    rows = it.slot(id)?.rows else return
+    it.set_rows(id, Rows.of(rows + count) else return)
+  })
 }

@@ -14,3 +14,10 @@ pub fn stockroom(tab: BrowserTab) -> List<Text> { tab.texts(within("Stockroom", 
 pub fn part_of(product: Str, selector: Str) -> Text {
   css(".standing[aria-label='{product}'] {selector}")
 }
+
+pub fn select(tab: BrowserTab, product: Str) {
+  tab.click(css(".wall button[aria-label='{product}']"))
+}
+
+// Picks a shelf in the open menu.
+pub fn pick_shelf(tab: BrowserTab, shelf: Str) { tab.click(css(".place b", text: shelf)) }

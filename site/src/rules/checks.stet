@@ -48,3 +48,10 @@ fn ProductSet.is_together(self, plan: Plan) -> Bool {
 pub fn separated_sets(plan: Plan) -> List<ProductSet> {
   sets(plan).filter(set => not set.is_together(plan))
 }
+
+// The id of the leftmost other member of a product's set on a shelf.
+pub fn set_mate_on(plan: Plan, slot: Slot, shelf: Shelf) -> Int? {
+  key = set_key(slot.product)
+  if key.is_empty() { return none }
+  plan.slots_on(shelf.id).first_where(it => it.id != slot.id and set_key(it.product) == key)?.id
+}

@@ -5,11 +5,17 @@ import ../rules/checks
 import ../rules/layout { Display }
 import ../rules/plan { Slot }
 import ../rules/shelf { Shelf }
+import ../selection
 import ./art
 import ./words
 
 pub view Waiting(slot: Slot) {
-  <button class="plain waiting" aria-label={slot.product.name}>
+  <button
+    class="plain waiting"
+    aria-label={slot.product.name}
+    aria-pressed={selection.id == slot.id}
+    on.click={selection.toggle(slot.id)}
+  >
     <art.Thumbnail product={slot.product}/>
     {slot.product.name}
     <Marks slot={slot}/>
@@ -27,6 +33,8 @@ pub view Standing(slot: Slot, shelf: Shelf) {
     aria-label={slot.product.name}
     data-tip={slot.product.name}
     style.--run="{slot.width()}"
+    aria-pressed={selection.id == slot.id}
+    on.click={selection.toggle(slot.id)}
   >
     <span class="space">
       <span class="pile" style.--rise="{slot.product.height.units * max(@block.high, 1)}">

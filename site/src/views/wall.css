@@ -6,6 +6,7 @@ h2 { font-size: 1.1rem; }
 .stockroom header { display: flex; flex-wrap: wrap; align-items: baseline; gap: 0.25rem 0.75rem; margin-bottom: 0.4rem; }
 .crates { min-height: 2.6rem; }
 .crates :global(.sortable-row) { gap: 0; padding: 0 0.6rem 0 0; background: var(--card); }
+.crates :global(.sortable-row:has(.waiting[aria-pressed="true"])) { box-shadow: 0 0 0 2px var(--ring); }
 
 .fixtures { display: flex; flex-wrap: wrap; gap: 1rem; }
 

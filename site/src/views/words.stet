@@ -1,8 +1,9 @@
 // How the page writes lengths, money and times.
 import locale
 import ../planner
+import ../rules/forecast { Outlook }
 import ../rules/layout { Display }
-import ../rules/product { Money, Tenths }
+import ../rules/product { Money, Product, Tenths }
 import ../rules/shelf { Block }
 
 pub fn cm(millimeters: Int) -> Text { "{locale.number(Tenths.units(millimeters))} cm" }
@@ -29,4 +30,18 @@ pub fn arrangement(block: Block) -> Text {
 // Why a display holds nothing.
 pub fn why_empty(display: Display) -> Text {
   display.shelf.misfit(display.slot.product)?.label else "off the end"
+}
+
+pub fn size(product: Product) -> Text {
+  "{[product.width, product.height, product.depth].map(it => locale.number(it)).join(" × ")} cm"
+}
+
+pub fn loss(amount: Int) -> Text { money(planner.trading.per_day(amount)) }
+
+pub fn outlook(expected: Outlook) -> Text {
+  match expected {
+    :lasts => "Lasts"
+    :tight => "Only just lasts"
+    :sells_out(minutes) => "Sells out at {clock(minutes)}"
+  }
 }

@@ -1,0 +1,50 @@
+import test_tabs { css, open_tab }
+import ../reading { names_on, pick_shelf, select, stockroom, tickets_on }
+
+with test_tabs
+
+test "another row changes the capacity and the forecast" {
+  tab = open_tab("/")
+  select(tab, "Cave bear")
+  expect tab.texts(css(".figures dd")) == ["6 units", "8", "Sells out at 16:00"]
+  tab.click("One row more")
+  expect tab.texts(css(".figures dt")) == ["3 rows × 3 deep", "Sales on a weekend day", "Forecast"]
+  expect tab.texts(css(".figures dd")) == ["9 units", "8", "Only just lasts"]
+  expect tickets_on(tab, "Toys") == ["holds 9", "holds 6", "off the end"]
+}
+
+test "the keys change the rows, down to one" {
+  tab = open_tab("/")
+  select(tab, "Fossil dig kit")
+  tab.press("-")
+  tab.press("-")
+  expect tab.is_visible("1 row × 2 deep × 3 high") and tab.is_disabled("One row fewer")
+  tab.press("=")
+  expect tab.is_visible("12 units")
+  tab.press("escape")
+  tab.press("-")
+  expect tickets_on(tab, "Exhibition")[1] == "holds 12"
+}
+
+test "the menu of shelves says what would come of each" {
+  tab = open_tab("/")
+  select(tab, "Giants mug")
+  tab.click("Choose a shelf")
+  expect tab.texts(css(".place > *")).join(", ")
+    == "Exhibition, needs 19 cm, Books, toddlers, needs 8 cm, Toys, toddlers, fits, "
+      + "China, needs 4 cm, Gifts, fits, Pocket money, toddlers, needs 12 cm"
+  pick_shelf(tab, "Gifts")
+  expect names_on(tab, "Gifts").last() == "Giants mug"
+  tab.click("Move to")
+  tab.click("Back to the stockroom")
+  expect stockroom(tab).has("Giants mug")
+}
+
+test "a product that's moved to its set's shelf stands beside the set" {
+  tab = open_tab("/")
+  select(tab, "Fern tea tin")
+  tab.click("Move to")
+  pick_shelf(tab, "China")
+  expect names_on(tab, "China") == ["Glass vase", "Fern tea tin", "Fern teapot", "Fern mug"]
+  expect tab.count(css(".standing .apart")) == 0
+}
