@@ -6,5 +6,8 @@
   --font-heading: "Iowan Old Style", "Palatino Linotype", Palatino, Georgia, serif;
   --paper: light-dark(#f8f4ec, #171512);
   --back-wall: light-dark(#f1e9da, #2f2a23);
+  --alarm: #b3261e;
+  --required: #24594f;
+  --separated: #6b4aa8;
   --wood: light-dark(#c39a68, #7d5c38);
 }

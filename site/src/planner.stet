@@ -2,6 +2,7 @@
 // change is saved and can be undone.
 import storage
 import extra/undo { History }
+import ./rules/advice
 import ./rules/checks
 import ./rules/example
 import ./rules/layout
@@ -61,4 +62,9 @@ pub fn add_rows(id: Int, count: Int) {
     rows = it.slot(id)?.rows else return
     it.set_rows(id, Rows.of(rows + count) else return)
   })
+}
+
+pub fn follow_advice(shelf_id: Int, shares: [advice.Share]) -> Bool {
+  chosen_day = copy @day
+  change(it => advice.follow(edit it, shelf_id, chosen_day, shares))
 }

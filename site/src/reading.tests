@@ -1,5 +1,7 @@
 // Ways for the page tests to read the page.
-import test_tabs { BrowserTab, css }
+import json
+import test_tabs { BrowserTab, css, open_tab }
+import ./rules/plan { Plan }
 
 pub fn within(place: Str, selector: Str) -> Text { css("ul[aria-label='{place}'] {selector}") }
 
@@ -21,3 +23,9 @@ pub fn select(tab: BrowserTab, product: Str) {
 
 // Picks a shelf in the open menu.
 pub fn pick_shelf(tab: BrowserTab, shelf: Str) { tab.click(css(".place b", text: shelf)) }
+
+pub fn open_with(plan: Plan) -> BrowserTab {
+  tab = open_tab("/")
+  tab.store(:local, "shelf-plan", json.encode(plan))
+  tab
+}

@@ -31,8 +31,13 @@ fn most_rows(slot: Slot, goal: Goal, shelf: Shelf, trading: Trading) -> Size {
 // What the product would hold, once the shelf is no longer too full.
 pub fn Share.capacity(self, shelf: Shelf) -> Size { shelf.block(@slot.product, @rows).units() }
 
-pub fn Share.loss(self, shelf: Shelf, trading: Trading) -> Int {
+fn Share.loss(self, shelf: Shelf, trading: Trading) -> Int {
   trading.loss(@slot.product, @capacity(shelf))
+}
+
+// How much less profit is missed than with all of the present rows. It's negative for a sacrifice.
+pub fn Share.gain(self, shelf: Shelf, trading: Trading) -> Int {
+  Share { slot: @slot, rows: @slot.rows }.loss(shelf, trading) - @loss(shelf, trading)
 }
 
 // It's worst to take a product off sale, and next worst to miss profit. After that, the best change

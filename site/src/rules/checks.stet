@@ -45,6 +45,12 @@ fn ProductSet.is_together(self, plan: Plan) -> Bool {
   neighbors[first..first + @members.size] == @members
 }
 
+// The member that has the least company where it is, and so is the one to move.
+pub fn ProductSet.stray(self) -> read Slot {
+  @members.min_by(slot => @members.count(other => other.shelf_id == slot.shelf_id))
+    else panic("a set has a member")
+}
+
 pub fn separated_sets(plan: Plan) -> List<ProductSet> {
   sets(plan).filter(set => not set.is_together(plan))
 }

@@ -43,6 +43,10 @@ pub fn Display.capacity(self) -> Size { @block.units() }
 
 pub fn Display.sells_out(self) -> Bool { @outlook is :sells_out(_) }
 
+pub fn Display.minutes_to_sell_out(self) -> Int? {
+  if @outlook is :sells_out(minutes) { minutes } else { none }
+}
+
 pub fn displays_on(plan: Plan, shelf: Shelf, day: Day) -> List<Display> {
   spec standing = plan.slots_on(shelf.id)
   claim result.size == standing.size
@@ -70,4 +74,9 @@ pub fn displays_on(plan: Plan, shelf: Shelf, day: Day) -> List<Display> {
 
 pub fn all_displays(plan: Plan, day: Day) -> List<Display> {
   walking_order(plan).flat_map(shelf => displays_on(plan, shelf, day))
+}
+
+// The displays that sell out, with the soonest first.
+pub fn sell_outs(displays: [Display]) -> List<Display> {
+  displays.filter(it => it.sells_out()).sorted_by(it => it.minutes_to_sell_out() else 0)
 }

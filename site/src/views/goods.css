@@ -29,15 +29,15 @@
 }
 .ticket > * { overflow: hidden; padding: 0 2px; color: inherit; font-size: inherit; text-overflow: ellipsis; white-space: nowrap; }
 .ticket.tight { background: #ffe49a; }
-.ticket.sold-out { background: #b3261e; color: white; }
+.ticket.sold-out { background: var(--alarm); color: white; }
 
 .marks { display: flex; gap: 2px; }
 .space .marks { position: absolute; top: 3px; right: 3px; flex-wrap: wrap; justify-content: end; }
 .mark { display: grid; place-items: center; width: 1.3rem; height: 1.3rem; border-radius: 50%; color: white; box-shadow: 0 0 0 1.5px #fffdf6; }
 .mark :global(svg) { width: 0.85rem; height: 0.85rem; }
-.required { background: #24453f; }
-.hazard { background: #b3261e; }
-.apart { background: #6b4aa8; }
+.required { background: var(--required); }
+.hazard { background: var(--alarm); }
+.apart { background: var(--separated); }
 
 .legend { display: flex; flex-wrap: wrap; gap: 0.5rem 1.25rem; margin: 0; padding: 0; color: var(--muted-foreground); font-size: 0.8rem; }
 .legend li { display: flex; align-items: center; gap: 0.4rem; margin: 0; }

@@ -1,5 +1,6 @@
 // The main screen, which has the shelves, and beside them what needs doing.
 import ../selection
+import ./findings { Findings }
 import ./inspector { Inspector }
 import ./wall { Wall }
 
@@ -8,6 +9,7 @@ pub view ShelvesScreen() {
     <Wall/>
     <aside tabindex="-1">
       if selection.slot is some(slot) { <Inspector slot={slot} key={slot.id}/> }
+      <Findings/>
     </aside>
   </div>
 }

@@ -1,0 +1,97 @@
+import json
+import test_tabs { BrowserTab, css, open_tab }
+import ../reading { names_on, open_with, stockroom, tickets_on }
+import ../rules/product { Product }
+import ../rules/samples { mug, plan_of }
+
+with test_tabs
+
+const atlas = Product { ..mug, name: "Atlas", width: 30, profit: 1 }
+const bust = Product { ..mug, name: "Bust", width: 30, profit: 20 }
+
+fn suggestions(tab: BrowserTab) -> List<Text> { tab.texts(css(".suggestion :is(h3, p, small, b)")) }
+
+test "each of the example's troubles is listed, and pressing one selects its product" {
+  tab = open_tab("/")
+  expect tab.texts(css(".finding span > *")) == [
+    "Toddlers can reach Snow globe",
+    "It’s breakable, and Toys is 55 cm up.",
+    "Plush diplodocus needs a shelf",
+    "It’s required, but is in the stockroom.",
+    "Fern tea set is separated",
+    "It’s split between China and Gifts.",
+    "Cave bear won’t last",
+    "Sells out at 16:00, missing £14.50 a day.",
+    "Pocket dinosaur won’t last",
+    "Sells out at 16:00, missing £9.60 a day.",
+  ]
+  tab.click(css(".finding[data-kind=separated]"))
+  expect tab.texts(css(".inspector h2")) == ["Fern tea tin"]
+}
+
+test "the soonest sell-out is listed first" {
+  tab = open_tab("/")
+  tab.click("School holiday")
+  expect tab.texts(css(".finding[data-kind=sell_out] small")) == [
+    "Sells out at 13:12, missing £43.20 a day.",
+    "Sells out at 13:41, missing £50.75 a day.",
+    "Sells out at 14:48, missing £52.00 a day.",
+  ]
+}
+
+test "a suggestion does what it says, once, and can be undone" {
+  tab = open_tab("/")
+  expect suggestions(tab)[..4] == [
+    "Exhibition is 7 cm too full",
+    "Give up 1 row of Poster",
+    "Holds 8 · Lasts",
+    "Costs no profit",
+  ]
+  tab.double_click("Make this change on Exhibition")
+  expect tab.texts(css(".spare"))[0] == "Full"
+  tab.click("Undo")
+  expect tab.texts(css(".spare"))[0] == "7 cm too full" and tab.is_disabled("Undo")
+}
+
+test "a trade of rows gains what it promised" {
+  tab = open_tab("/")
+  expect suggestions(tab)[4..10] == [
+    "Toys could earn more",
+    "Give up 1 row of Snow globe", "Holds 3 · Sells out at 16:00",
+    "Add 1 row of Cave bear", "Holds 9 · Only just lasts",
+    "Gains £9.60 a day",  // That's two bears at 7.25, less one globe at 4.90.
+  ]
+  tab.click("Make this change on Toys")
+  expect tickets_on(tab, "Toys") == ["holds 9", "3 · out 16:00", "holds 6"]
+  expect tab.texts(css(".totals dd"))[2] == "£14.50"
+}
+
+test "a required product keeps its last row, even at a cost" {
+  tab = open_with(plan_of([(bust, 1), (Product { ..atlas, is_required: true }, 1)]))
+  expect suggestions(tab)[1..]
+    == ["Take off Bust", "It goes back to the stockroom", "Costs £60.00 a day"]
+  tab.click("Make this change on Ledge")
+  expect names_on(tab, "Ledge") == ["Atlas"] and stockroom(tab) == ["Bust"]
+}
+
+test "it keeps it even if another tab has only just made it required" {
+  tab = open_with(plan_of([(bust, 1), (atlas, 1)]))
+  expect tab.is_visible("Take off Atlas")
+  newer = plan_of([(bust, 1), (Product { ..atlas, is_required: true }, 1)])
+  tab.store(:local, "shelf-plan", json.encode(newer), is_heard: false)
+  tab.click("Make this change on Ledge")
+  expect tab.is_visible("The plan has changed since that was suggested.")
+  expect names_on(tab, "Ledge") == ["Bust", "Atlas"]
+}
+
+test "nothing is suggested if the required products alone don't fit" {
+  tab = open_with(plan_of([bust, atlas].map(it => (Product { ..it, is_required: true }, 1))))
+  expect suggestions(tab).is_empty() and tab.count(css(".stuck")) == 1
+}
+
+test "a product that's too tall is reported, and a sound plan is called ready" {
+  tab = open_with(plan_of([(Product { ..mug, height: 26 }, 2)]))
+  expect tab.is_visible("It’s too tall for Ledge.") and tickets_on(tab, "Ledge") == ["too tall"]
+  expect not tab.is_visible("Ready for a weekend day")
+  expect open_with(plan_of([(mug, 2)])).is_visible("Ready for a weekend day")
+}

@@ -1,0 +1,73 @@
+// A card that offers a change to one shelf's rows, and says what would come of it.
+import widgets/toasts
+import ../planner
+import ../rules/advice { Share }
+import ../rules/layout
+import ../rules/shelf { Shelf }
+import ./art
+import ./words
+
+pub view Suggestion(shelf: Shelf, shares: List<Share>) {
+  live spare = layout.spare_width(planner.plan, shelf)
+  live gain = shares.sum(share => share.gain(shelf, planner.trading))
+
+  fn follow() {
+    if planner.follow_advice(shelf.id, shares) {
+      toasts.show("Changed the rows on {shelf.name}.", kind: :success)
+    } else {
+      toasts.show("The plan has changed since that was suggested.", kind: :warning)
+    }
+  }
+
+  <li class="suggestion" class.urgent={@spare < 0}>
+    <h3>
+      if @spare < 0 {
+        "{shelf.name} is {words.spare(@spare)}"
+      } else {
+        "{shelf.name} could earn more"
+      }
+    </h3>
+    for share in shares.filter(it => it.is_change()).sorted_by(it => it.rows > it.slot.rows)
+        key share.slot.id {
+      <Step share={share} shelf={shelf}/>
+    }
+    <footer>
+      <b>{worth(@gain)}</b>
+      // The second half of a double click would land on whichever suggestion takes this one's
+      // place.
+      <button
+        class="small"
+        class.primary={@spare < 0}
+        aria-label="Make this change on {shelf.name}"
+        on.click={if event.click_count < 2 { follow() }}
+      >
+        "Make this change"
+      </button>
+    </footer>
+  </li>
+}
+
+fn worth(gain: Int) -> Text {
+  if gain == 0 { return "Costs no profit" }
+  if gain > 0 { "Gains {words.loss(gain)} a day" } else { "Costs {words.loss(-gain)} a day" }
+}
+
+view Step(share: Share, shelf: Shelf) {
+  <div class="step">
+    <art.Thumbnail product={share.slot.product}/>
+    <div><p>{instruction(share)}</p><small class="muted">{consequence(share, shelf)}</small></div>
+  </div>
+}
+
+fn instruction(share: Share) -> Text {
+  name = share.slot.product.name
+  if share.rows == 0 { return "Take off {name}" }
+  rows = (share.rows - share.slot.rows).abs().with_noun("row", "rows")
+  if share.rows < share.slot.rows { "Give up {rows} of {name}" } else { "Add {rows} of {name}" }
+}
+
+fn consequence(share: Share, shelf: Shelf) -> Text {
+  if share.rows == 0 { return "It goes back to the stockroom" }
+  capacity = share.capacity(shelf)
+  "Holds {capacity} · {words.outlook(planner.trading.outlook(share.slot.product, capacity))}"
+}
