@@ -11,3 +11,5 @@
   --separated: #6b4aa8;
   --wood: light-dark(#c39a68, #7d5c38);
 }
+
+h2 { font-family: var(--font-heading); }

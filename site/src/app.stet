@@ -3,9 +3,11 @@ import icons { Icon }
 import widgets/shortcuts { Command }
 import widgets/toasts
 import widgets/tooltips
+import ./editor
 import ./planner
 import ./selection
 import ./views/day_bar { DayBar }
+import ./views/product_form { ProductForm }
 import ./views/shelves_screen { ShelvesScreen }
 
 type Shortcut = undo | redo | more_rows | fewer_rows | deselect
@@ -46,9 +48,18 @@ view Page() {
       <DayBar/>
       <ShelvesScreen/>
     </main>
+    <OpenForm/>
     <toasts.ToastList/>
     <tooltips.Tooltips/>
   </div>
+}
+
+view OpenForm() {
+  subject = editor.subject else return
+
+  match subject {
+    :product(id) => <ProductForm id={id}/>
+  }
 }
 
 view Masthead() {

@@ -7,7 +7,7 @@ import ./rules/checks
 import ./rules/example
 import ./rules/layout
 import ./rules/plan { Plan }
-import ./rules/product { Day }
+import ./rules/product { Day, Product }
 import ./rules/shelf { Rows }
 
 var history = History<Plan>.new(max_steps: 200)
@@ -50,6 +50,10 @@ pub fn undo() {
 pub fn redo() {
   var restored = copy @plan
   if @history.redo(edit restored) { @saved_plan.set(restored) }
+}
+
+pub fn save_product(id: Int?, product: Product) -> Int {
+  change(it => it.save_product(id, product))
 }
 
 pub fn move(id: Int, shelf_id: Int?, before: Int? = none) {

@@ -1,6 +1,6 @@
 // Ways for the page tests to read the page.
 import json
-import test_tabs { BrowserTab, css, open_tab }
+import test_tabs { BrowserTab, css, open_tab, role }
 import ./rules/plan { Plan }
 
 pub fn within(place: Str, selector: Str) -> Text { css("ul[aria-label='{place}'] {selector}") }
@@ -28,4 +28,9 @@ pub fn open_with(plan: Plan) -> BrowserTab {
   tab = open_tab("/")
   tab.store(:local, "shelf-plan", json.encode(plan))
   tab
+}
+
+// Types into the fields of the open form, by their labels.
+pub fn fill(tab: BrowserTab, entries: [(Str, Str)]) {
+  for (label, text) in entries { tab.type(role(:field, label), text) }
 }

@@ -90,6 +90,13 @@ pub fn Plan.change_product(edit self, id: Int, take product: Product) {
   @slots[at].product = product
 }
 
+// Changes the product that has this id, or adds it if there's none. Returns its id.
+pub fn Plan.save_product(edit self, id: Int?, take product: Product) -> ignorable Int {
+  known = @slot(id)?.id else return @add_product(product)
+  @change_product(known, product)
+  known
+}
+
 pub fn Plan.delete_product(edit self, id: Int) {
   at = @slots.find_where(slot => slot.id == id) else return
   _ = @slots.remove(at)

@@ -1,5 +1,5 @@
 // Little pictures of the products.
-import ../rules/product { Product, Shape }
+import ../rules/product { Color, Product, Shape }
 import ../rules/shelf { Block }
 
 // Three SVG paths in a square of 100, which is stretched to the product's real proportions.
@@ -80,6 +80,24 @@ fn outline(shape: Shape) -> Outline {
   }
 }
 
+view Paths(shape: Shape) {
+  live drawing = outline(shape)
+
+  <path class="body" d={@drawing.body}/>
+  <path class="shade" d={@drawing.shade}/>
+  <path class="shine" d={@drawing.light}/>
+}
+
+pub view Sample(shape: Shape, color: Color) {
+  <svg class="thumbnail" data-color={color} viewBox="0 0 100 100" aria-hidden="true">
+    <Paths shape={shape}/>
+  </svg>
+}
+
+pub view Swatch(color: Color) {
+  <span class="thumbnail swatch" data-color={color}></span>
+}
+
 // One unit, as an icon beside the product's name.
 pub view Thumbnail(product: Product) {
   <span class="thumbnail">
@@ -96,7 +114,6 @@ pub view Units(product: Product, rows: Int, block: Block) {
   live width = F64(product.width.units)
   live height = F64(product.height.units * max(block.high, 1))
   live layer_height = @height / F64(@layers)
-  live drawing = outline(product.shape)
 
   <svg
     class="units"
@@ -112,9 +129,7 @@ pub view Units(product: Product, rows: Int, block: Block) {
           class.hollow={row >= block.across or block.units() == 0}
           transform="translate({x} {y}) scale({@width / 100.0} {@layer_height / 100.0})"
         >
-          <path class="body" d={@drawing.body}/>
-          <path class="shade" d={@drawing.shade}/>
-          <path class="shine" d={@drawing.light}/>
+          <Paths shape={product.shape}/>
         </g>
       }
     }

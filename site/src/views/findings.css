@@ -5,6 +5,7 @@ li { margin: 0; }
 .finding {
   display: flex;
   align-items: center;
+  justify-content: start;
   gap: 0.65rem;
   width: 100%;
   padding: 0.55rem 0.7rem;

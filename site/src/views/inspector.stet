@@ -2,6 +2,7 @@
 import icons { Icon }
 import locale
 import widgets/menus
+import ../editor
 import ../planner
 import ../rules/checks
 import ../rules/layout { Display }
@@ -33,6 +34,7 @@ pub view Inspector(slot: Slot) {
     }
     <footer class="row">
       <PlaceMenu slot={slot}/>
+      <button on.click={editor.open(:product(slot.id))}><Icon name={icons.pencil}/>"Edit"</button>
     </footer>
   </section>
 }

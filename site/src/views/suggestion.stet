@@ -33,13 +33,11 @@ pub view Suggestion(shelf: Shelf, shares: List<Share>) {
     }
     <footer>
       <b>{worth(@gain)}</b>
-      // The second half of a double click would land on whichever suggestion takes this one's
-      // place.
       <button
         class="small"
         class.primary={@spare < 0}
         aria-label="Make this change on {shelf.name}"
-        on.click={if event.click_count < 2 { follow() }}
+        on.click={follow()}
       >
         "Make this change"
       </button>

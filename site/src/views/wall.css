@@ -4,6 +4,7 @@ h2 { font-size: 1.1rem; }
 
 .stockroom { padding: 0.6rem 0.9rem 0.75rem; border: 1.5px dashed var(--wood); border-radius: 12px; }
 .stockroom header { display: flex; flex-wrap: wrap; align-items: baseline; gap: 0.25rem 0.75rem; margin-bottom: 0.4rem; }
+.add { margin-inline-start: auto; }
 .crates { min-height: 2.6rem; }
 .crates :global(.sortable-row) { gap: 0; padding: 0 0.6rem 0 0; background: var(--card); }
 .crates :global(.sortable-row:has(.waiting[aria-pressed="true"])) { box-shadow: 0 0 0 2px var(--ring); }

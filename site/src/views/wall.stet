@@ -1,6 +1,7 @@
 // The stockroom and the shop's shelves, which products are dragged among.
 import icons { Icon }
 import extra/sortable
+import ../editor
 import ../planner
 import ../rules/checks
 import ../rules/layout { Fixture }
@@ -46,6 +47,9 @@ view Stockroom(board: sortable.board<Slot, Int>) {
           "Drag a product to a shelf, or select it to see where it fits."
         }
       </p>
+      <button class="small add" on.click={editor.open(:product(none))}>
+        <Icon name={icons.plus}/>"New product"
+      </button>
     </header>
     <sortable.Column board={board} index={0} label="Stockroom" class="crates">
       view row(slot) { <goods.Waiting slot={slot}/> }

@@ -1,0 +1,106 @@
+// Adds a product, or changes or deletes one.
+import editing { Draft }
+import widgets/toasts
+import ../editor
+import ../planner
+import ../rules/checks
+import ../rules/product { Color, Product, Shape }
+import ../selection
+import ./art
+import ./form_parts { FieldGroup, FormButtons, FormDialog }
+
+pub view ProductForm(id: Int?) {
+  live saved = planner.plan.slot(id)?.product
+  var draft = Draft.of(@saved)
+  var problem: Text? = none
+
+  fn save(entered: Product) {
+    product = Product { ..entered, name: entered.name.trim(), set_name: entered.set_name.trim() }
+    if planner.plan.slot_named(product.name) is some(other) and other.id != id {
+      @problem = "There’s already a product called {other.product.name}."
+      return
+    }
+
+    selection.select(planner.save_product(id, product))
+    editor.close()
+  }
+
+  fn delete() {
+    doomed = id else return
+    planner.change(plan => plan.delete_product(doomed))
+    toasts.show("Deleted the product. Undo brings it back.")
+    editor.close()
+  }
+
+  <FormDialog title={if id is none { "New product" } else { "Edit product" }}>
+    <form edits={edit @draft} key={id} on.submit={save(form)} on.input={@problem = none}>
+      <div class="field-row">
+        <label>"Name" <input value={edit @draft.name} autocomplete="off" autofocus/></label>
+        <label>"Profit on each" <input inputmode="decimal" value={edit @draft.profit}/></label>
+      </div>
+      <FieldGroup title="Size of one, facing the customer">
+        <label>"Width (cm)" <input inputmode="decimal" value={edit @draft.width}/></label>
+        <label>"Height (cm)" <input inputmode="decimal" value={edit @draft.height}/></label>
+        <label>"Depth (cm)" <input inputmode="decimal" value={edit @draft.depth}/></label>
+      </FieldGroup>
+      <FieldGroup title="Units sold in a day">
+        <label>"Weekday" <input inputmode="decimal" value={edit @draft.sales.weekday}/></label>
+        <label>"Weekend" <input inputmode="decimal" value={edit @draft.sales.weekend}/></label>
+        <label>
+          "School holiday" <input inputmode="decimal" value={edit @draft.sales.holiday}/>
+        </label>
+        <label>
+          "Exhibition opening" <input inputmode="decimal" value={edit @draft.sales.opening}/>
+        </label>
+      </FieldGroup>
+      <FieldGroup title="On the shelf">
+        <label><input type="checkbox" checked={edit @draft.is_stackable}/>"Stackable"</label>
+        <label><input type="checkbox" checked={edit @draft.is_breakable}/>"Breakable"</label>
+        <label data-tip="No suggestion will take its last row">
+          <input type="checkbox" checked={edit @draft.is_required}/>"Required"
+        </label>
+      </FieldGroup>
+      <form_parts.NameField
+        label="Set"
+        hint="Optional. Products of one set should stand side by side."
+        value={edit @draft.set_name}
+        known={checks.sets(planner.plan).map(set => set.name)}
+      />
+      <PicturePicker shape={edit @draft.shape} color={edit @draft.color}/>
+      <FormButtons problem={@problem} can_delete={@saved is not none} on.delete={delete()}/>
+    </form>
+  </FormDialog>
+}
+
+view PicturePicker(edit shape: Draft<Shape>, edit color: Draft<Color>) {
+  <FieldGroup title="Picture">
+    <div class="choices" role="radiogroup" aria-label="Shape">
+      for choice in Shape.all {
+        <label class="choice">
+          <input
+            type="radio"
+            name="shape"
+            aria-label={choice.name}
+            value={choice.name}
+            checked={edit @shape}
+          />
+          <art.Sample shape={choice} color={@color.value() else :blue}/>
+        </label>
+      }
+    </div>
+    <div class="choices" role="radiogroup" aria-label="Color">
+      for choice in Color.all {
+        <label class="choice">
+          <input
+            type="radio"
+            name="color"
+            aria-label={choice.name}
+            value={choice.name}
+            checked={edit @color}
+          />
+          <art.Swatch color={choice}/>
+        </label>
+      }
+    </div>
+  </FieldGroup>
+}

@@ -1,0 +1,66 @@
+import test_tabs { BrowserTab, css, open_tab, role }
+import ../reading { fill, names_on, part_of, pick_shelf, select, stockroom, tickets_on }
+
+with test_tabs
+
+fn begin_soap(tab: BrowserTab) {
+  tab.click("New product")
+  fill(tab, [("Name", " Soap "), ("Profit on each", "1.25")])
+  fill(tab, [("Width (cm)", "8"), ("Height (cm)", "4.5"), ("Depth (cm)", "7")])
+  fill(tab, [
+    ("Weekday", "1"), ("Weekend", "48"), ("School holiday", "3"), ("Exhibition opening", "4"),
+  ])
+}
+
+test "a new product is entered, and put on a shelf" {
+  tab = open_tab("/")
+  begin_soap(tab)
+  tab.click(role(:checkbox, "Stackable"))
+  tab.click("pink")
+  fill(tab, [("Set", "fern")])
+  tab.click(role(:option, "Fern tea set"))
+  tab.click("Save")
+  expect stockroom(tab).last() == "Soap"
+  expect tab.is_visible("8 × 4.5 × 7 cm · £1.25 profit")
+  expect tab.texts(css(".inspector .badge")) == ["Stackable", "Fern tea set"]
+  tab.click("Choose a shelf")
+  pick_shelf(tab, "Gifts")
+  expect tab.texts(css(".figures dd")) == ["24 units", "48", "Sells out at 14:00"]
+  expect tab.attribute(part_of("Soap", ".units"), "data-color") == "pink"
+}
+
+test "a bad size or a name that's taken is refused, and what was typed stays" {
+  tab = open_tab("/")
+  begin_soap(tab)
+  fill(tab, [("Depth (cm)", "0")])
+  tab.click("Save")
+  expect tab.is_visible("Enter 0.1 to 1,000 cm.")
+  fill(tab, [("Depth (cm)", "7"), ("Name", "cave BEAR")])
+  tab.click("Save")
+  expect tab.is_visible("There’s already a product called Cave bear.")
+  expect tab.value("Height (cm)") == "4.5"
+  tab.click("Cancel")
+  expect stockroom(tab).size == 3 and tab.is_disabled("Undo")
+  tab.click("New product")
+  expect tab.value("Name") == ""
+}
+
+test "a product that's no longer stackable is no longer stacked" {
+  tab = open_tab("/")
+  select(tab, "Jigsaw")
+  tab.click("Edit")
+  tab.click(role(:checkbox, "Stackable"))
+  tab.click("Save")
+  expect tickets_on(tab, "Toys")[2] == "2 · out 15:20"
+  expect tab.count(part_of("Jigsaw", ".unit")) == 1
+}
+
+test "a deleted product comes back to its place with Undo" {
+  tab = open_tab("/")
+  select(tab, "Snow globe")
+  tab.click("Edit")
+  tab.click("Delete")
+  expect names_on(tab, "Toys") == ["Cave bear", "Jigsaw"] and tab.count(css(".inspector")) == 0
+  tab.click("Undo")
+  expect names_on(tab, "Toys") == ["Cave bear", "Snow globe", "Jigsaw"]
+}
