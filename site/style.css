@@ -12,4 +12,5 @@
   --wood: light-dark(#c39a68, #7d5c38);
 }
 
-h2 { font-family: var(--font-heading); }
+h2 { font-family: var(--font-heading); letter-spacing: 0; }
+dialog h2 { font-size: 1.3rem; }

@@ -8,7 +8,9 @@ import ./planner
 import ./selection
 import ./views/day_bar { DayBar }
 import ./views/product_form { ProductForm }
+import ./views/shelf_form { ShelfForm }
 import ./views/shelves_screen { ShelvesScreen }
+import ./views/shop_form { ShopForm }
 
 type Shortcut = undo | redo | more_rows | fewer_rows | deselect
 
@@ -58,7 +60,11 @@ view OpenForm() {
   subject = editor.subject else return
 
   match subject {
+    :new_product => <ProductForm id={none}/>
     :product(id) => <ProductForm id={id}/>
+    :new_shelf(like) => <ShelfForm id={none} like={like}/>
+    :shelf(id) => <ShelfForm id={id}/>
+    :shop => <ShopForm/>
   }
 }
 
@@ -84,6 +90,14 @@ view Masthead() {
         on.click={planner.redo()}
       >
         <Icon name={icons.redo_2}/>
+      </button>
+      <button
+        class="ghost icon"
+        aria-label="Shop settings"
+        data-tip="Shop settings"
+        on.click={editor.open(:shop)}
+      >
+        <Icon name={icons.settings}/>
       </button>
     </div>
   </header>

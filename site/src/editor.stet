@@ -1,6 +1,7 @@
-// Which form is open. One that has no id adds something new.
+// Which form is open.
+import ./rules/shelf { Shelf }
 
-pub type Subject = product(id: Int?)
+pub type Subject = new_product | product(id: Int) | new_shelf(like: Shelf?) | shelf(id: Int) | shop
 
 pub var subject: Subject? = none
 

@@ -74,6 +74,11 @@ pub fn Plan.slot_named(self, name: Str) -> read Slot? {
 
 pub fn Plan.shelf(self, id: Int?) -> read Shelf? { @shelves.first_where(shelf => shelf.id == id) }
 
+pub fn Plan.shelf_named(self, name: Str) -> read Shelf? {
+  key = unicode.name_key(name)
+  @shelves.first_where(shelf => unicode.name_key(shelf.name) == key)
+}
+
 pub fn Plan.slots_on(self, shelf_id: Int?) -> List<Slot> {
   @slots.filter(slot => slot.shelf_id == shelf_id)
 }
@@ -129,9 +134,13 @@ pub fn Plan.add_shelf(edit self, take shelf: Shelf) -> ignorable Int {
   @next_id - 1
 }
 
-pub fn Plan.change_shelf(edit self, take changed: Shelf) {
-  at = @shelves.find_where(shelf => shelf.id == changed.id) else return
-  @shelves[at] = changed
+// Replaces the shelf that has the same id, or adds this one if there's none.
+pub fn Plan.save_shelf(edit self, take shelf: Shelf) {
+  if @shelves.find_where(it => it.id == shelf.id) is some(at) {
+    @shelves[at] = shelf
+  } else {
+    @add_shelf(shelf)
+  }
 }
 
 // The shelf's products go back to the stockroom.

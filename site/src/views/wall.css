@@ -27,6 +27,8 @@ h2 { font-size: 1.1rem; }
 
 .shelf header { position: sticky; left: 0; display: flex; align-items: center; gap: 0.5rem; min-height: 2rem; margin-top: 0.3rem; }
 .shelf h3 { font-family: var(--font-sans); font-size: 0.9rem; overflow-wrap: anywhere; }
+.shelf h3 button { display: flex; align-items: center; gap: 0.3rem; min-height: 1.5rem; padding: 0; font: inherit; }
+.shelf h3 :global(svg) { width: 0.75rem; height: 0.75rem; margin: 0; color: var(--muted-foreground); }
 .shelf small { white-space: nowrap; }
 .reach { display: flex; color: var(--warning); }
 .reach :global(svg) { width: 1rem; height: 1rem; }

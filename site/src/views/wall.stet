@@ -30,7 +30,20 @@ pub view Wall() {
         <FixtureCase fixture={fixture} board={@board}/>
       }
     </div>
-    <goods.Legend/>
+    if planner.plan.shelves.is_empty() {
+      <div class="empty">
+        <h2>"Start with a shelf"</h2>
+        <p>"Measure its width, its depth, the headroom above it and its height from the floor."</p>
+        <button class="primary" on.click={editor.open(:new_shelf(none))}>"New shelf"</button>
+      </div>
+    } else {
+      <footer class="row">
+        <goods.Legend/>
+        <button class="small add" on.click={editor.open(:new_shelf(none))}>
+          <Icon name={icons.plus}/>"New shelf"
+        </button>
+      </footer>
+    }
   </div>
 }
 
@@ -47,7 +60,7 @@ view Stockroom(board: sortable.board<Slot, Int>) {
           "Drag a product to a shelf, or select it to see where it fits."
         }
       </p>
-      <button class="small add" on.click={editor.open(:product(none))}>
+      <button class="small add" on.click={editor.open(:new_product)}>
         <Icon name={icons.plus}/>"New product"
       </button>
     </header>
@@ -69,12 +82,20 @@ fn span(fixture: Fixture) -> Int {
 }
 
 view FixtureCase(fixture: Fixture, board: sortable.board<Slot, Int>) {
+  live title = if fixture.name.is_empty() { "Shop floor" } else { fixture.name }
   live width = fixture.shelves.map(shelf => shelf.width.units).max() else 1
 
   <section class="fixture" style.--fixture-width="{@width}" style.--span="{span(fixture)}">
-    <h2>
-      if fixture.name.is_empty() { "Shelves" } else { {fixture.name} }
-    </h2>
+    <header class="row">
+      <h2>{@title}</h2>
+      <button
+        class="ghost small add"
+        aria-label="Add a shelf to {@title}"
+        on.click={editor.open(:new_shelf(fixture.shelves.first()))}
+      >
+        <Icon name={icons.plus}/>"Shelf"
+      </button>
+    </header>
     <div class="case">
       for shelf in fixture.shelves { <ShelfDrawing shelf={shelf} board={board}/> }
     </div>
@@ -98,7 +119,15 @@ view ShelfHeading(shelf: Shelf) {
   live spare = layout.spare_width(planner.plan, shelf)
 
   <header>
-    <h3>{shelf.name}</h3>
+    <h3>
+      <button
+        class="plain"
+        aria-label="Edit the shelf {shelf.name}"
+        on.click={editor.open(:shelf(shelf.id))}
+      >
+        {shelf.name}<Icon name={icons.pencil}/>
+      </button>
+    </h3>
     <small class="muted">"{words.cm(shelf.elevation.units)} up"</small>
     if checks.is_in_reach(planner.plan, shelf) {
       <span

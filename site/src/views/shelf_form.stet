@@ -1,0 +1,60 @@
+// Adds a shelf, or changes or deletes one.
+import editing { Draft }
+import widgets/toasts
+import ../editor
+import ../planner
+import ../rules/layout
+import ../rules/shelf { Shelf }
+import ./form_parts { FieldGroup, FormButtons, FormDialog, NameField }
+
+// A new shelf starts with the measurements of the one that it's `like`.
+pub view ShelfForm(id: Int?, like: Shelf? = none) {
+  live saved = planner.plan.shelf(id)
+  var draft = Draft.of(@saved).preset((edit new) => if like is some(model) {
+    new.fixture.set(model.fixture)
+    new.width.set(model.width)
+    new.depth.set(model.depth)
+    new.headroom.set(model.headroom)
+  })
+
+  var problem: Text? = none
+
+  fn save(entered: Shelf) {
+    shelf = Shelf { ..entered, name: entered.name.trim(), fixture: entered.fixture.trim() }
+    if planner.plan.shelf_named(shelf.name) is some(other) and other.id != id {
+      @problem = "There’s already a shelf called {other.name}."
+      return
+    }
+
+    planner.change(plan => plan.save_shelf(shelf))
+    editor.close()
+  }
+
+  fn delete() {
+    doomed = id else return
+    planner.change(plan => plan.delete_shelf(doomed))
+    toasts.show("Deleted the shelf. Whatever stood on it is in the stockroom.")
+    editor.close()
+  }
+
+  <FormDialog title={if id is none { "New shelf" } else { "Edit shelf" }}>
+    <form edits={edit @draft} key={id} on.submit={save(form)} on.input={@problem = none}>
+      <label>"Name" <input value={edit @draft.name} autocomplete="off" autofocus/></label>
+      <NameField
+        label="Fixture"
+        hint="Optional. The shelves of one bookcase or cabinet are drawn together."
+        value={edit @draft.fixture}
+        known={layout.fixtures(planner.plan).map(it => it.name)}
+      />
+      <FieldGroup title="Room on the shelf">
+        <label>"Width (cm)" <input inputmode="decimal" value={edit @draft.width}/></label>
+        <label>"Headroom (cm)" <input inputmode="decimal" value={edit @draft.headroom}/></label>
+        <label>"Depth (cm)" <input inputmode="decimal" value={edit @draft.depth}/></label>
+      </FieldGroup>
+      <label>
+        "Height above the floor (cm)" <input inputmode="decimal" value={edit @draft.elevation}/>
+      </label>
+      <FormButtons problem={@problem} can_delete={@saved is not none} on.delete={delete()}/>
+    </form>
+  </FormDialog>
+}

@@ -1,0 +1,33 @@
+import test_tabs { css, open_tab }
+import ../reading { fill, names_on, stockroom, tickets_on }
+
+with test_tabs
+
+test "a new shelf takes after its fixture, and can be dropped on while it's empty" {
+  tab = open_tab("/")
+  tab.click("Add a shelf to Entrance bay")
+  fill(tab, [("Name", "toys"), ("Height above the floor (cm)", "170")])
+  tab.click("Save")
+  expect tab.is_visible("There’s already a shelf called Toys.")
+  fill(tab, [("Name", "Top")])
+  tab.click("Save")
+  expect tab.texts(css(".shelf h3"))[..2] == ["Top", "Exhibition"]
+  tab.drag("Amber globe", css("ul[aria-label=Top]"))
+  expect names_on(tab, "Top") == ["Amber globe"] and tab.texts(css(".spare"))[0] == "81 cm free"
+}
+
+test "a shelf that's measured again holds what now fits" {
+  tab = open_tab("/")
+  tab.click("Edit the shelf Toys")
+  fill(tab, [("Headroom (cm)", "21.9"), ("Depth (cm)", "50")])
+  tab.click("Save")
+  expect tickets_on(tab, "Toys") == ["too tall", "holds 10", "holds 4"]
+}
+
+test "deleting a shelf keeps its products" {
+  tab = open_tab("/")
+  tab.click("Edit the shelf Toys")
+  tab.click("Delete")
+  expect tab.count(css(".shelf")) == 5
+  expect stockroom(tab)[3..] == ["Cave bear", "Snow globe", "Jigsaw"]
+}
