@@ -13,6 +13,14 @@ hgroup { display: block; min-width: 0; max-width: 16rem; }
 h1 { margin: 0; font-size: 1.25rem; line-height: 1.2; }
 hgroup p { overflow: hidden; margin: 0; font-size: 0.8rem; text-overflow: ellipsis; white-space: nowrap; }
 .tools { display: flex; gap: 0.25rem; margin-inline-start: auto; }
+.screens { margin: 0 0 -0.5rem 1.5rem; align-self: end; border: 0; box-shadow: none; }
+.screens :global([role="tab"]) { min-height: 2.9rem; font-size: 0.95rem; }
+.screen { margin: 0; padding: 0; }
+
+@media (max-width: 48rem) {
+  hgroup { flex: 1; }
+  .screens { order: 1; width: 100%; margin-inline: 0; justify-content: space-around; }
+}
 
 @media screen {
   .page { --gutter: max(clamp(0.75rem, 2vw, 1.5rem), 50vw - 50rem); min-height: 100dvh; background: var(--paper); }

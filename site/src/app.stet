@@ -1,6 +1,7 @@
 // A planner for a museum gift shop's shelves. This file has the page's frame.
 import icons { Icon }
 import widgets/shortcuts { Command }
+import widgets/tabs
 import widgets/toasts
 import widgets/tooltips
 import ./editor
@@ -8,9 +9,17 @@ import ./planner
 import ./selection
 import ./views/day_bar { DayBar }
 import ./views/product_form { ProductForm }
+import ./views/products_screen { ProductsScreen }
 import ./views/shelf_form { ShelfForm }
 import ./views/shelves_screen { ShelvesScreen }
 import ./views/shop_form { ShopForm }
+
+table Screen | label: Str {
+  shelves    | "Shelves"
+  products   | "Products"
+}
+
+var screen = Screen.shelves
 
 type Shortcut = undo | redo | more_rows | fewer_rows | deselect
 
@@ -27,10 +36,15 @@ fn run(shortcut: Shortcut) {
   match shortcut {
     :undo => planner.undo()
     :redo => planner.redo()
-    :more_rows => planner.add_rows(selection.id else return, 1)
-    :fewer_rows => planner.add_rows(selection.id else return, -1)
+    :more_rows => add_rows(1)
+    :fewer_rows => add_rows(-1)
     :deselect => selection.select(none)
   }
+}
+
+// A key never changes a product that's out of sight.
+fn add_rows(count: Int) {
+  if @screen == :shelves and selection.id is some(id) { planner.add_rows(id, count) }
 }
 
 view Page() {
@@ -48,7 +62,12 @@ view Page() {
         </p>
       }
       <DayBar/>
-      <ShelvesScreen/>
+      <tabs.Panel id="screens" class="screen">
+        match @screen {
+          :shelves => <ShelvesScreen/>
+          :products => <ProductsScreen/>
+        }
+      </tabs.Panel>
     </main>
     <OpenForm/>
     <toasts.ToastList/>
@@ -72,6 +91,16 @@ view Masthead() {
   <header class="masthead">
     <span class="logo"><Icon name={icons.landmark}/></span>
     <hgroup><h1>"Shelf Slots"</h1><p>{planner.plan.shop.name}</p></hgroup>
+    <tabs.Tabs
+      id="screens"
+      class="screens"
+      aria-label="Screens"
+      items={Screen.all}
+      selected={@screen}
+      on.select={@screen = value}
+    >
+      view label(choice) { {choice.label} }
+    </tabs.Tabs>
     <div class="tools">
       <button
         class="ghost icon"

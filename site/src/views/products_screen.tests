@@ -1,0 +1,51 @@
+import test_tabs { BrowserTab, css, open_tab, role }
+import ../reading { fill, stockroom, tickets_on }
+
+with test_tabs
+
+const header = "name,width,height,depth,profit,weekday,weekend,holiday,opening"
+
+fn open_products() -> BrowserTab {
+  tab = open_tab("/")
+  tab.click(role(:tab, "Products"))
+  tab
+}
+
+fn import_sheet(tab: BrowserTab, text: Str) {
+  tab.add_file("sheet.csv", "text/csv", text.bytes)
+  tab.type(css("main input[type=file]"), "sheet.csv")
+}
+
+test "the table shows a product's details, and opens them for editing" {
+  tab = open_products()
+  expect tab.count(css("tbody tr")) == 21
+  expect tab.texts(css("tbody tr:first-child > *"))
+    == ["Amber globe", "Stockroom", "9 × 12 × 9 cm", "£8.00", "1", "3", "3", "6", "Breakable"]
+  tab.click("Edit Bird spotter")
+  fill(tab, [("Weekday", "2.5")])
+  tab.click("Save")
+  expect tab.texts(css("tbody tr:nth-child(2) > *"))[..8]
+    == ["Bird spotter", "Books", "13 × 19 × 2 cm", "£2.80", "2.5", "5", "6", "4"]
+}
+
+test "an imported sheet adds some products and updates others" {
+  tab = open_products()
+  import_sheet(tab, "{header}\nPen,1,14,1,1,1,1,1,1\nCave bear,18,22,12,7,1,12,1,1")
+  expect tab.is_visible("Added 1 product, and updated 1.")
+  tab.click(role(:tab, "Shelves"))
+  expect stockroom(tab).last() == "Pen" and tickets_on(tab, "Toys")[0] == "6 · out 14:00"
+}
+
+test "a sheet with one bad line changes nothing" {
+  tab = open_products()
+  import_sheet(tab, "{header}\nPen,1,14,1,1,1,1,1,1\nMap,1,1,1,1,-1,1,1,1")
+  expect tab.is_visible("Nothing was changed. Line 3, weekday: Enter 0 to 10,000 a day.")
+  expect tab.count(css("tbody tr")) == 21 and tab.is_disabled("Undo")
+}
+
+test "importing the downloaded sheet changes nothing" {
+  tab = open_products()
+  tab.click("Download CSV")
+  import_sheet(tab, tab.downloads()[0].text())
+  expect tab.is_visible("Added 0 products, and updated 21.") and tab.is_disabled("Undo")
+}
