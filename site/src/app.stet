@@ -8,6 +8,7 @@ import ./editor
 import ./planner
 import ./selection
 import ./views/day_bar { DayBar }
+import ./views/forecast_screen { ForecastScreen }
 import ./views/product_form { ProductForm }
 import ./views/products_screen { ProductsScreen }
 import ./views/shelf_form { ShelfForm }
@@ -17,6 +18,7 @@ import ./views/shop_form { ShopForm }
 table Screen | label: Str {
   shelves    | "Shelves"
   products   | "Products"
+  forecast   | "Forecast"
 }
 
 var screen = Screen.shelves
@@ -66,6 +68,7 @@ view Page() {
         match @screen {
           :shelves => <ShelvesScreen/>
           :products => <ProductsScreen/>
+          :forecast => <ForecastScreen/>
         }
       </tabs.Panel>
     </main>
