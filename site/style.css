@@ -32,3 +32,5 @@ dialog h2 { font-size: 1.3rem; }
   .panel > header { display: flex; flex-wrap: wrap; align-items: center; justify-content: space-between; gap: 0.75rem; }
   .panel > header h2 { margin: 0; font-size: 1.3rem; }
 }
+
+@page { margin: 1.2cm; }

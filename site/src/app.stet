@@ -9,6 +9,7 @@ import ./planner
 import ./selection
 import ./views/day_bar { DayBar }
 import ./views/forecast_screen { ForecastScreen }
+import ./views/print_screen { PrintScreen }
 import ./views/product_form { ProductForm }
 import ./views/products_screen { ProductsScreen }
 import ./views/shelf_form { ShelfForm }
@@ -19,6 +20,7 @@ table Screen | label: Str {
   shelves    | "Shelves"
   products   | "Products"
   forecast   | "Forecast"
+  print      | "Print"
 }
 
 var screen = Screen.shelves
@@ -69,6 +71,7 @@ view Page() {
           :shelves => <ShelvesScreen/>
           :products => <ProductsScreen/>
           :forecast => <ForecastScreen/>
+          :print => <PrintScreen/>
         }
       </tabs.Panel>
     </main>

@@ -49,6 +49,11 @@ pub fn Trading.needed(self, product: Product) -> Int {
   (product.sales.on(@day).units * @restocking.days).ceil_div(10 * @restocking.rounds)
 }
 
+// What staff should bring on a round. No more can have sold than the shelf held.
+pub fn Trading.to_bring(self, product: Product, capacity: Size) -> Int {
+  min(@needed(product), capacity)
+}
+
 // The sales that an empty shelf turns away in one restocking cycle, in tenths of a unit.
 fn Trading.missed_tenths(self, product: Product, capacity: Size) -> Int {
   max(product.sales.on(@day).units * @restocking.days - capacity * 10 * @restocking.rounds, 0)

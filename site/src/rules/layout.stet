@@ -29,6 +29,10 @@ pub fn spare_width(plan: Plan, shelf: Shelf) -> Int {
   shelf.width.units - plan.slots_on(shelf.id).sum(slot => slot.width())
 }
 
+pub fn too_full(plan: Plan) -> List<Shelf> {
+  walking_order(plan).filter(shelf => spare_width(plan, shelf) < 0)
+}
+
 // A product as it stands on its shelf, `start` millimeters from the left end.
 pub data Display {
   slot: Slot,

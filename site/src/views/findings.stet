@@ -64,7 +64,7 @@ fn whereabouts(set: ProductSet) -> Text {
 
 pub view Findings() {
   live shelves = layout.walking_order(planner.plan)
-  live too_full = @shelves.filter(shelf => layout.spare_width(planner.plan, shelf) < 0)
+  live too_full = layout.too_full(planner.plan)
   live flags = @hazards + @misfits + @unplaced + @separated
 
   <section class="findings" aria-label="Needs attention">
