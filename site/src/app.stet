@@ -1,5 +1,6 @@
 // A planner for a museum gift shop's shelves. This file has the page's frame.
 import icons { Icon }
+import widgets/dialog
 import widgets/shortcuts { Command }
 import widgets/tabs
 import widgets/toasts
@@ -9,6 +10,7 @@ import ./planner
 import ./selection
 import ./views/day_bar { DayBar }
 import ./views/forecast_screen { ForecastScreen }
+import ./views/plan_tools { PlanTools }
 import ./views/print_screen { PrintScreen }
 import ./views/product_form { ProductForm }
 import ./views/products_screen { ProductsScreen }
@@ -76,6 +78,7 @@ view Page() {
       </tabs.Panel>
     </main>
     <OpenForm/>
+    <dialog.ConfirmDialog/>
     <toasts.ToastList/>
     <tooltips.Tooltips/>
   </div>
@@ -107,33 +110,6 @@ view Masthead() {
     >
       view label(choice) { {choice.label} }
     </tabs.Tabs>
-    <div class="tools">
-      <button
-        class="ghost icon"
-        aria-label="Undo"
-        data-tip="Undo"
-        disabled={not planner.can_undo}
-        on.click={planner.undo()}
-      >
-        <Icon name={icons.undo_2}/>
-      </button>
-      <button
-        class="ghost icon"
-        aria-label="Redo"
-        data-tip="Redo"
-        disabled={not planner.can_redo}
-        on.click={planner.redo()}
-      >
-        <Icon name={icons.redo_2}/>
-      </button>
-      <button
-        class="ghost icon"
-        aria-label="Shop settings"
-        data-tip="Shop settings"
-        on.click={editor.open(:shop)}
-      >
-        <Icon name={icons.settings}/>
-      </button>
-    </div>
+    <div class="tools"><PlanTools/></div>
   </header>
 }

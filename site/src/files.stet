@@ -1,8 +1,12 @@
-// Brings products in from files, and sends them out again.
+// Brings products and whole plans in from files, and sends them out again.
 import browser
+import json
+import widgets/dialog
 import widgets/toasts
 import ./planner
+import ./rules/plan { Plan }
 import ./rules/spreadsheet
+import ./selection
 
 pub fn download_products() {
   text = spreadsheet.write(planner.plan.slots.map(slot => slot.product))
@@ -19,6 +23,37 @@ pub action import_products(file: File) {
 
   added = imported.added.with_noun("product", "products")
   toasts.show("Added {added}, and updated {imported.updated}.", kind: :success)
+}
+
+pub fn download_plan() {
+  Files.download(File([json.encode(planner.plan)], "shelf-plan.json"))
+}
+
+pub action open_plan(file: File) {
+  queue if running
+
+  text = await Files.read_text(file)
+  opened = json.try_decode<Plan>(text else "") else return refuse("That file isn’t a shelf plan.")
+  replace_plan(opened)
+}
+
+pub action replace_plan(new_plan: Plan) {
+  skip if running
+
+  detail = "Undo can bring it back until you leave this page. To keep it, download a backup first."
+  if planner.has_own_plan {
+    if not await dialog.confirm(
+      "Replace your plan?",
+      detail: detail,
+      accept: "Replace",
+      is_destructive: true,
+    ) {
+      return
+    }
+  }
+
+  planner.change(it => it = copy new_plan)
+  selection.select(none)
 }
 
 fn refuse(reason: Str) {

@@ -21,6 +21,7 @@ live saved_day = storage.slot("shelf-day", Day.weekend)
 
 pub live plan = @saved_plan.value
 pub live day = @saved_day.value
+pub live has_own_plan = @saved_plan.found is not none
 pub live is_unreadable = @saved_plan.is_unreadable
 pub live can_undo = @history.can_undo()
 pub live can_redo = @history.can_redo()

@@ -1,0 +1,58 @@
+import test_tabs { BrowserTab, css, open_tab, role }
+import ../reading { fill }
+
+with test_tabs
+
+fn open_backup(tab: BrowserTab, text: Str) {
+  tab.click(role(:button, "Plan"))
+  tab.add_file("plan.json", "application/json", text.bytes)
+  tab.type(css("input[type=file]"), "plan.json")
+}
+
+test "every screen of an empty shop says what to do next" {
+  tab = open_tab("/")
+  tab.click(role(:button, "Plan"))
+  tab.click("Start an empty shop")
+  expect tab.texts(css(".totals dd")) == ["0", "0 of 0", "£0.00"]
+  for (screen, hint) in [
+    ("Products", "There are no products yet."),
+    ("Forecast", "Put a product on a shelf to see how long it lasts."),
+    ("Print", "There’s nothing to print until a product is on a shelf."),
+    ("Shelves", "Start with a shelf"),
+  ] {
+    tab.click(role(:tab, screen))
+    expect tab.is_visible(hint)
+  }
+
+  tab.click("New shelf")
+  fill(tab, [("Name", "Till"), ("Width (cm)", "60"), ("Headroom (cm)", "20"), ("Depth (cm)", "25")])
+  fill(tab, [("Height above the floor (cm)", "0")])
+  tab.click("Save")
+  expect tab.texts(css(".spare")) == ["60 cm free"]
+}
+
+test "a backup opens in another browser" {
+  tab = open_tab("/")
+  tab.click("Make this change on Toys")
+  tab.click(role(:button, "Plan"))
+  tab.click("Download a backup")
+  other = open_tab("/", browser: "office")
+  open_backup(other, tab.downloads()[0].text())
+  expect other.texts(css(".totals dd")) == ["478", "2 of 18", "£14.50"]
+}
+
+test "work isn't replaced by a file that isn't a plan, or without asking" {
+  tab = open_tab("/")
+  tab.click("Make this change on Toys")
+  open_backup(tab, "[1, 2]")
+  expect tab.is_visible("Nothing was changed. That file isn’t a shelf plan.")
+  for (answer, shelves) in [("Cancel", 6), ("Replace", 0)] {
+    tab.click(role(:button, "Plan"))
+    tab.click("Start an empty shop")
+    tab.click(answer)
+    expect tab.count(css(".shelf")) == shelves
+  }
+
+  tab.click("Undo")
+  expect tab.texts(css(".totals dd"))[2] == "£14.50"
+}
