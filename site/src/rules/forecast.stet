@@ -54,6 +54,11 @@ pub fn Trading.to_bring(self, product: Product, capacity: Size) -> Int {
   min(@needed(product), capacity)
 }
 
+// The stock that's left this long after a restock.
+pub fn Trading.left_after(self, open_minutes: Int, product: Product, capacity: Size) -> Size {
+  max(capacity - product.sales.on(@day).units * open_minutes / (10 * @hours.minutes()), 0)
+}
+
 // The sales that an empty shelf turns away in one restocking cycle, in tenths of a unit.
 fn Trading.missed_tenths(self, product: Product, capacity: Size) -> Int {
   max(product.sales.on(@day).units * @restocking.days - capacity * 10 * @restocking.rounds, 0)

@@ -6,6 +6,9 @@
 .shade { fill: #1c1208; opacity: 0.34; }
 .shine { fill: #fffaf0; opacity: 0.78; }
 
+.unit { transition: opacity 0.25s; }
+.sold:not(.hollow) { opacity: 0.1; }
+
 .hollow .body {
   fill-opacity: 0.08;
   stroke: currentColor;

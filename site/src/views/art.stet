@@ -109,7 +109,9 @@ pub view Thumbnail(product: Product) {
 const most_layers_drawn = 30
 
 // The product's rows as a customer sees them, in millimeters. Rows that hold nothing are hollow.
-pub view Units(product: Product, rows: Int, block: Block) {
+// If only some units are `left`, each one at the front fades once all those behind it have sold.
+pub view Units(product: Product, rows: Int, block: Block, left: Int? = none) {
+  live fronts_left = left.map(units => units.ceil_div(max(block.deep, 1)))
   live layers = block.high.clamp(1, most_layers_drawn)
   live width = F64(product.width.units)
   live height = F64(product.height.units * max(block.high, 1))
@@ -127,6 +129,7 @@ pub view Units(product: Product, rows: Int, block: Block) {
         <g
           class="unit"
           class.hollow={row >= block.across or block.units() == 0}
+          class.sold={@fronts_left is some(fronts) and layer * block.across + row >= fronts}
           transform="translate({x} {y}) scale({@width / 100.0} {@layer_height / 100.0})"
         >
           <Paths shape={product.shape}/>

@@ -1,6 +1,7 @@
 // One product, as it's drawn on a shelf or in the stockroom.
 import icons { Icon }
 import ../planner
+import ../playback
 import ../rules/checks
 import ../rules/layout { Display }
 import ../rules/plan { Slot }
@@ -27,6 +28,7 @@ pub view Standing(slot: Slot, shelf: Shelf) {
   live display =
     planner.displays.first_where(it => it.slot.id == slot.id and it.shelf.id == shelf.id)
   live block = @display?.block else shelf.block(slot.product, slot.rows)
+  live left = if @display is some(display) { stock_left(display) } else { none }
 
   <button
     class="plain standing"
@@ -38,19 +40,39 @@ pub view Standing(slot: Slot, shelf: Shelf) {
   >
     <span class="space">
       <span class="pile" style.--rise="{slot.product.height.units * max(@block.high, 1)}">
-        <art.Units product={slot.product} rows={slot.rows} block={@block}/>
+        <art.Units product={slot.product} rows={slot.rows} block={@block} left={@left}/>
       </span>
       <Marks slot={slot}/>
     </span>
-    <span
-      class="ticket"
-      class.sold-out={@display?.sells_out() == true}
-      class.tight={@display?.outlook == :tight}
-    >
-      <b>{slot.product.name}</b>
-      if @display is some(display) { <small>{ticket_line(display)}</small> }
-    </span>
+    if @display is some(display) {
+      <Ticket display={display} left={@left}/>
+    } else {
+      <span class="ticket"><b>{slot.product.name}</b></span>
+    }
   </button>
+}
+
+// It's none while the shelves show the plan, and not a time of day.
+fn stock_left(display: Display) -> Int? {
+  if playback.minutes == 0 or display.capacity() == 0 { return none }
+  planner.trading.left_after(playback.minutes, display.slot.product, display.capacity())
+}
+
+view Ticket(display: Display, left: Int?) {
+  <span
+    class="ticket"
+    class.sold-out={if left is none { display.sells_out() } else { left == 0 }}
+    class.tight={left is none and display.outlook == :tight}
+  >
+    <b>{display.slot.product.name}</b>
+    <small>
+      match left {
+        none => "{ticket_line(display)}"
+        some(0) => "sold out"
+        some(units) => "{units} of {display.capacity()} left"
+      }
+    </small>
+  </span>
 }
 
 fn ticket_line(display: Display) -> Text {

@@ -7,6 +7,7 @@ import ../rules/checks
 import ../rules/layout { Fixture }
 import ../rules/plan { Slot }
 import ../rules/shelf { Shelf }
+import ./clock_bar { ClockBar }
 import ./goods
 import ./words
 
@@ -25,6 +26,7 @@ pub view Wall() {
 
   <div class="wall">
     <Stockroom board={@board}/>
+    if not planner.displays.is_empty() { <ClockBar/> }
     <div class="fixtures">
       for fixture in layout.fixtures(planner.plan) {
         <FixtureCase fixture={fixture} board={@board}/>

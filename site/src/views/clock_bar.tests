@@ -1,0 +1,38 @@
+import test_tabs { css, open_tab, wait }
+import ../reading { part_of, tickets_on }
+
+with test_tabs
+
+test "the slider shows what's left at each time of the chosen day" {
+  tab = open_tab("/")
+  tab.type("Time", "240")
+  expect tab.texts(css(".time")) == ["14:00"]
+  expect tickets_on(tab, "Toys") == ["2 of 6 left", "4 of 6 left", "5 of 6 left"]
+  expect tab.count(part_of("Cave bear", ".sold")) == 1
+  tab.click("School holiday")
+  expect tickets_on(tab, "Toys") == ["sold out", "3 of 6 left", "4 of 6 left"]
+  expect tab.count(part_of("Cave bear", ".sold")) == 2
+  tab.click("Refill")
+  expect tab.count(css(".unit.sold")) == 0
+}
+
+test "playing can be paused, and ends at the restock" {
+  tab = open_tab("/")
+  tab.click("Watch it sell")
+  wait(3050ms)
+  tab.click("Pause")
+  wait(10s)
+  expect tab.texts(css(".time")) == ["14:00"]
+  tab.click("Watch it sell")
+  wait(10s)
+  expect tab.texts(css(".time")) == ["18:00"] and tab.is_visible("Watch it sell")
+}
+
+test "changing the plan stops the clock, and fills the shelves" {
+  tab = open_tab("/")
+  tab.click("Watch it sell")
+  wait(5s)
+  tab.type("Staff restock", "twice a day")
+  wait(1s)
+  expect tab.texts(css(".time")) == ["10:00"] and tickets_on(tab, "Toys")[0] == "holds 6"
+}
