@@ -16,11 +16,12 @@ h2 { font-family: var(--font-heading); letter-spacing: 0; }
 dialog h2 { font-size: 1.3rem; }
 
 /* A product's picture and its name. */
-.named { display: inline-flex; align-items: center; gap: 0.6rem; font-weight: 600; }
+.named { display: inline-flex; align-items: center; gap: 0.6rem; font-weight: 600; vertical-align: middle; }
 
 /* The frame of each screen but the shelves. */
 @media screen {
   .panel {
+    --background: var(--card);
     display: grid;
     grid-template-columns: minmax(0, 1fr);
     gap: 0.9rem;

@@ -1,4 +1,4 @@
-import test_tabs { css, open_tab }
+import test_tabs { css, open_tab, role }
 import ./reading { tickets_on }
 
 with test_tabs
@@ -63,4 +63,13 @@ test "a damaged save is reported" {
   tab.store(:local, "shelf-plan", "nonsense")
   tab.reload()
   expect tab.is_visible("The saved plan couldn’t be read, so this is the example shop.")
+}
+
+test "every screen fits a phone" {
+  tab = open_tab("/")
+  tab.resize(360, 740)
+  for screen in Screen.all {
+    tab.click(role(:tab, screen.label))
+    expect not tab.overflows_horizontally(css("html"))
+  }
 }

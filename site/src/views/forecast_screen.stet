@@ -43,7 +43,7 @@ pub view ForecastScreen() {
     column("shelf", "Shelf"),
     column("holds", "Holds"),
     column("wanted", "Wanted"),
-    column("lasts", "In stock, {@period}", cell_class: "timeline-cell"),
+    column("lasts", "In stock, {@period}", cell_class: "timeline-cell", has_data: false),
     column("loss", "Missed a day"),
   ]
   live table = data_table.table(@lines, it => "{it.id}", @columns)

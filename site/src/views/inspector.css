@@ -20,7 +20,7 @@ h2 { margin: 0; font-size: 1.15rem; overflow-wrap: anywhere; }
 .stepper span { flex: 1; font-weight: 600; }
 .stepper output { width: 2.25rem; font-size: 1.25rem; font-weight: 600; text-align: center; }
 
-.figures { display: grid; grid-template-columns: auto auto; gap: 0.25rem 0.5rem; margin: 0; }
+.figures { display: grid; grid-template-columns: auto auto; align-items: baseline; gap: 0.25rem 0.5rem; margin: 0; }
 dt { margin: 0; color: var(--muted-foreground); font-weight: 400; }
 dd { margin: 0; font-weight: 600; text-align: end; }
 

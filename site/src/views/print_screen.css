@@ -4,7 +4,7 @@ h2 { margin: 0; font-size: 1.6rem; }
 
 @media screen {
   .print-screen { display: grid; grid-template-columns: minmax(0, 1fr); gap: 0.75rem; max-width: 21cm; margin: 0.5rem auto 0; }
-  .paper { padding: min(1.4cm, 4vw); background: white; color: #1a1a1a; box-shadow: 0 2px 14px #0002; }
+  .paper { --background: white; padding: min(1.4cm, 4vw); background: white; color: #1a1a1a; box-shadow: 0 2px 14px #0002; }
 }
 
 @media print {

@@ -5,7 +5,7 @@ h2 { font-size: 1.1rem; }
 .stockroom { padding: 0.6rem 0.9rem 0.75rem; border: 1.5px dashed var(--wood); border-radius: 12px; }
 .stockroom header { display: flex; flex-wrap: wrap; align-items: baseline; gap: 0.25rem 0.75rem; margin-bottom: 0.4rem; }
 .add { margin-inline-start: auto; }
-.crates { min-height: 2.6rem; }
+.crates { min-height: 3rem; max-height: 11rem; overflow-y: auto; margin: -3px; padding: 3px; }
 .crates :global(.sortable-row) { gap: 0; padding: 0 0.6rem 0 0; background: var(--card); }
 .crates :global(.sortable-row:has(.waiting[aria-pressed="true"])) { box-shadow: 0 0 0 2px var(--ring); }
 
@@ -75,3 +75,7 @@ h2 { font-size: 1.1rem; }
   opacity: 0;
 }
 .goods :global(.sortable-row:is(:hover, :focus-within) .sortable-handle) { opacity: 0.9; }
+
+/* A drag's gap takes the size of what was lifted, which is wrong when that's from the other kind of list. */
+.goods > :global(li:not(:has(.standing))) { align-self: stretch; height: auto !important; max-width: 5rem; }
+.crates > :global(li:not(:has(.waiting))) { max-height: 2.6rem; }
