@@ -7,7 +7,7 @@ import widgets/toasts
 import widgets/tooltips
 import ./editor
 import ./planner
-import ./selection
+import ./selection { Screen }
 import ./views/day_bar { DayBar }
 import ./views/forecast_screen { ForecastScreen }
 import ./views/plan_tools { PlanTools }
@@ -17,15 +17,6 @@ import ./views/products_screen { ProductsScreen }
 import ./views/shelf_form { ShelfForm }
 import ./views/shelves_screen { ShelvesScreen }
 import ./views/shop_form { ShopForm }
-
-table Screen | label: Str {
-  shelves    | "Shelves"
-  products   | "Products"
-  forecast   | "Forecast"
-  print      | "Print"
-}
-
-var screen = Screen.shelves
 
 type Shortcut = undo | redo | more_rows | fewer_rows | deselect
 
@@ -50,7 +41,7 @@ fn run(shortcut: Shortcut) {
 
 // A key never changes a product that's out of sight.
 fn add_rows(count: Int) {
-  if @screen == :shelves and selection.id is some(id) { planner.add_rows(id, count) }
+  if selection.screen == :shelves and selection.id is some(id) { planner.add_rows(id, count) }
 }
 
 view Page() {
@@ -69,7 +60,7 @@ view Page() {
       }
       <DayBar/>
       <tabs.Panel id="screens" class="screen">
-        match @screen {
+        match selection.screen {
           :shelves => <ShelvesScreen/>
           :products => <ProductsScreen/>
           :forecast => <ForecastScreen/>
@@ -105,8 +96,8 @@ view Masthead() {
       class="screens"
       aria-label="Screens"
       items={Screen.all}
-      selected={@screen}
-      on.select={@screen = value}
+      selected={selection.screen}
+      on.select={selection.go_to(value)}
     >
       view label(choice) { {choice.label} }
     </tabs.Tabs>

@@ -116,7 +116,7 @@ view FindingRow(finding: Finding) {
     <button
       class="plain finding"
       data-kind={finding.kind}
-      on.click={selection.select(finding.slot_id)}
+      on.click={selection.show(finding.slot_id)}
     >
       <Icon name={icon(finding.kind)}/>
       <span><b>{finding.title}</b><small class="muted">{finding.detail}</small></span>

@@ -12,6 +12,7 @@ import ./words
 
 pub view Waiting(slot: Slot) {
   <button
+    id="slot-{slot.id}"
     class="plain waiting"
     aria-label={slot.product.name}
     aria-pressed={selection.id == slot.id}
@@ -31,6 +32,7 @@ pub view Standing(slot: Slot, shelf: Shelf) {
   live left = if @display is some(display) { stock_left(display) } else { none }
 
   <button
+    id="slot-{slot.id}"
     class="plain standing"
     aria-label={slot.product.name}
     data-tip={slot.product.name}

@@ -8,6 +8,7 @@ import ../editor
 import ../files
 import ../planner
 import ../rules/product { Day, Product }
+import ../selection
 import ./art
 import ./inspector { Badges }
 import ./words
@@ -83,7 +84,13 @@ view Cell(listing: Listing, field: Str) {
       <art.Thumbnail product={listing.product}/>
       {listing.product.name}
     </button>
-    "place" => "{listing.place}"
+    "place" => <button
+      class="link"
+      aria-label="Show {listing.product.name} in {listing.place}"
+      on.click={selection.show(listing.id)}
+    >
+      {listing.place}
+    </button>
     "size" => "{words.size(listing.product)}"
     "product.profit" => "{words.money(listing.product.profit)}"
     "marks" => <Badges product={listing.product}/>

@@ -49,3 +49,9 @@ test "importing the downloaded sheet changes nothing" {
   import_sheet(tab, tab.downloads()[0].text())
   expect tab.is_visible("Added 0 products, and updated 21.") and tab.is_disabled("Undo")
 }
+
+test "a product's place leads to it on the shelves" {
+  tab = open_products()
+  tab.click("Show Gem box in Pocket money")
+  expect tab.texts(css(".inspector h2")) == ["Gem box"]
+}
