@@ -68,8 +68,11 @@ test "a trade of rows gains what it promised" {
 
 test "a required product keeps its last row, even at a cost" {
   tab = open_with(plan_of([(bust, 1), (Product { ..atlas, is_required: true }, 1)]))
-  expect suggestions(tab)[1..]
-    == ["Take off Bust", "It goes back to the stockroom", "Costs £60.00 a day"]
+  expect suggestions(tab)[1..] == [
+    "Take off Bust",
+    "It goes back to the stockroom",
+    "Earns £60.00 a day less than if every row fitted",
+  ]
   tab.click("Make this change on Ledge")
   expect names_on(tab, "Ledge") == ["Atlas"] and stockroom(tab) == ["Bust"]
 }
@@ -92,6 +95,7 @@ test "nothing is suggested if the required products alone don't fit" {
 test "a product that's too tall is reported, and a sound plan is called ready" {
   tab = open_with(plan_of([(Product { ..mug, height: 26 }, 2)]))
   expect tab.is_visible("It’s too tall for Ledge.") and tickets_on(tab, "Ledge") == ["too tall"]
+  expect tab.is_visible("Empty from opening, missing £24.00 a day.")
   expect not tab.is_visible("Ready for a weekend day")
   expect open_with(plan_of([(mug, 2)])).is_visible("Ready for a weekend day")
 }

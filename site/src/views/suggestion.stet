@@ -47,7 +47,8 @@ pub view Suggestion(shelf: Shelf, shares: List<Share>) {
 
 fn worth(gain: Int) -> Text {
   if gain == 0 { return "Costs no profit" }
-  if gain > 0 { "Gains {words.loss(gain)} a day" } else { "Costs {words.loss(-gain)} a day" }
+  if gain > 0 { return "Gains {words.loss(gain)} a day" }
+  "Earns {words.loss(-gain)} a day less than if every row fitted"
 }
 
 view Step(share: Share, shelf: Shelf) {

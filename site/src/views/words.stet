@@ -42,6 +42,7 @@ pub fn outlook(expected: Outlook) -> Text {
   match expected {
     :lasts => "Lasts"
     :tight => "Only just lasts"
+    :sells_out(0) => "Empty from opening"
     :sells_out(minutes) => "Sells out at {clock(minutes)}"
   }
 }
