@@ -126,10 +126,11 @@ pub view Units(product: Product, rows: Int, block: Block, left: Int? = none) {
     for row in 0..rows {
       for layer in 0..@layers {
         (x, y) = (F64(row) * @width, @height - F64(layer + 1) * @layer_height)
+        fronts_before = layer * block.high / @layers * block.across + row
         <g
           class="unit"
           class.hollow={row >= block.across or block.units() == 0}
-          class.sold={@fronts_left is some(fronts) and layer * block.across + row >= fronts}
+          class.sold={@fronts_left is some(fronts) and fronts_before >= fronts}
           transform="translate({x} {y}) scale({@width / 100.0} {@layer_height / 100.0})"
         >
           <Paths shape={product.shape}/>

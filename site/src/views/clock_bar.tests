@@ -1,5 +1,7 @@
 import test_tabs { css, open_tab, wait }
-import ../reading { part_of, tickets_on }
+import ../reading { open_with, part_of, tickets_on }
+import ../rules/product { Product }
+import ../rules/samples { mug, plan_of }
 
 with test_tabs
 
@@ -35,4 +37,12 @@ test "changing the plan stops the clock, and fills the shelves" {
   tab.type("Staff restock", "twice a day")
   wait(1s)
   expect tab.texts(css(".time")) == ["10:00"] and tickets_on(tab, "Toys")[0] == "holds 6"
+}
+
+test "a stack that's too high to draw in full still empties in proportion" {
+  // Fifty coasters are drawn as thirty layers, and five of them have sold by 15:40.
+  tab = open_with(plan_of([(Product { ..mug, height: 0.5, depth: 30, is_stackable: true }, 1)]))
+  tab.type("Time", "400")
+  expect tickets_on(tab, "Ledge") == ["45 of 50 left"]
+  expect tab.count(css(".unit.sold")) == 3
 }
