@@ -94,8 +94,15 @@ spec fn is_sound(shares: [Share], slots: [Slot], shelf: Shelf) -> Bool {
     and width_of(shares) <= shelf.width.units
 }
 
+spec fn required_width(slot: Slot) -> Int {
+  if slot.product.is_required { slot.product.width.units } else { 0 }
+}
+
 pub fn advise(plan: Plan, shelf: Shelf, day: Day) -> Advice {
   claim if result is :rearrange(shares) { is_sound(shares, plan.slots_on(shelf.id), shelf) }
+
+  // It only gives up if one row of each required product is already too much.
+  claim (result is :stuck) == (plan.slots_on(shelf.id).sum(required_width) > shelf.width.units)
 
   // A shelf that's too full is never left alone.
   claim if result is :leave_alone {

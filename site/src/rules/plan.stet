@@ -35,7 +35,8 @@ pub type Plan {
   next_id: Int,
 }
   claim every slot in @slots { slot.id < @next_id }
-  claim every shelf in @shelves { shelf.id < @next_id }
+  // The id 0 is left for a shelf that hasn't been added yet.
+  claim @next_id > 0 and every shelf in @shelves { 0 < shelf.id < @next_id }
   // No id is used twice.
   // allow(slow-guard): A gift shop has a few hundred products at most.
   claim every i in 0..@slots.size {
