@@ -1,5 +1,8 @@
 import test_tabs { css, open_tab, role }
-import ./reading { tickets_on }
+import ./reading { fill, open_with, select, tickets_on }
+import ./rules/product { Product, Sales }
+import ./rules/samples { ledge, mug, plan_of }
+import ./rules/shelf { Shelf }
 
 with test_tabs
 
@@ -72,4 +75,47 @@ test "every screen fits a phone" {
     tab.click(role(:tab, screen.label))
     expect not tab.overflows_horizontally(css("html"))
   }
+}
+
+test "a form that's open while another tab works keeps both changes" {
+  (first, second) = (open_tab("/"), open_tab("/"))
+  select(first, "Cave bear")
+  first.click("Edit")
+  fill(first, [("Weekend", "18")])
+  second.click("Make this change on Toys")
+  first.click("Save")
+  expect tickets_on(second, "Toys") == ["9 · out 14:00", "3 · out 16:00", "holds 6"]
+}
+
+test "work goes on, and can be undone, when the browser's storage is full" {
+  tab = open_tab("/")
+  tab.set_storage_full(true)
+  tab.click("Make this change on Toys")
+  expect tab.texts(css("#notices")) == ["Your changes couldn't be saved on this device. Dismiss"]
+  expect tickets_on(tab, "Toys")[0] == "holds 9"
+  tab.click("Undo")
+  expect tickets_on(tab, "Toys")[0] == "6 · out 16:00"
+}
+
+test "the most extreme product that the forms allow is planned for" {
+  most = Sales { weekday: 10_000, weekend: 10_000, holiday: 10_000, opening: 10_000 }
+  speck = Product { ..mug, width: 0.1, height: 0.1, depth: 0.1, is_stackable: true }
+  boulder = Product {
+    ..mug,
+    name: "Boulder",
+    width: 1000,
+    depth: 1000,
+    profit: 10_000,
+    sales: most,
+  }
+
+  hall = Shelf { ..ledge, width: 1000, depth: 1000, headroom: 1000 }
+  tab = open_with(plan_of([(speck, 2), (boulder, 99)], hall))
+  expect tab.texts(css(".totals dd")) == ["200,000,000", "1 of 2", "£100,000,000.00"]
+  expect tab.texts(css(".step p")) == ["Take off Mug", "Give up 98 rows of Boulder"]
+}
+
+test "no run of clicks and keys makes the page panic" {
+  set_time_limit(120s)
+  open_tab("/").run_random_steps(150)
 }
