@@ -1,5 +1,7 @@
 // Adds a product, or changes or deletes one.
+import calls
 import editing { Draft }
+import form_state
 import widgets/toasts
 import ../editor
 import ../planner
@@ -25,6 +27,9 @@ pub view ProductForm(id: Int?) {
     editor.close()
   }
 
+  // Taking an Edit makes the form ask first, if another tab has changed this product meanwhile.
+  fn update(change: calls.Edit<Product>) { save(form_state.typed(change)) }
+
   fn delete() {
     doomed = id else return
     planner.change(plan => plan.delete_product(doomed))
@@ -33,7 +38,12 @@ pub view ProductForm(id: Int?) {
   }
 
   <FormDialog title={if id is none { "New product" } else { "Edit product" }}>
-    <form edits={edit @draft} key={id} on.submit={save(form)} on.input={@problem = none}>
+    <form
+      edits={edit @draft}
+      key={id}
+      on.submit={if @saved is none { save(form) } else { update(form) }}
+      on.input={@problem = none}
+    >
       <div class="field-row">
         <label>"Name" <input value={edit @draft.name} autocomplete="off" autofocus/></label>
         <label>"Profit on each" <input inputmode="decimal" value={edit @draft.profit}/></label>

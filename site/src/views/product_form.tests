@@ -64,3 +64,22 @@ test "a deleted product comes back to its place with Undo" {
   tab.click("Undo")
   expect names_on(tab, "Toys") == ["Cave bear", "Snow globe", "Jigsaw"]
 }
+
+test "saving doesn't undo what another tab has just done to the same product" {
+  (first, second) = (open_tab("/"), open_tab("/"))
+  for tab in [first, second] {
+    select(tab, "Cave bear")
+    tab.click("Edit")
+  }
+
+  fill(first, [("Profit on each", "9")])
+  second.click(role(:checkbox, "Required"))
+  second.click("Save")
+
+  // The first press is stopped, to point out the other change.
+  first.click("Save")
+  expect first.is_checked(role(:checkbox, "Required"))
+  first.click("Save")
+  expect second.is_visible("18 × 22 × 12 cm · £9.00 profit")
+  expect second.texts(css(".inspector .badge")) == ["Required"]
+}

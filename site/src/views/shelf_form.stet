@@ -1,5 +1,7 @@
 // Adds a shelf, or changes or deletes one.
+import calls
 import editing { Draft }
+import form_state
 import widgets/toasts
 import ../editor
 import ../planner
@@ -30,6 +32,8 @@ pub view ShelfForm(id: Int?, like: Shelf? = none) {
     editor.close()
   }
 
+  fn update(change: calls.Edit<Shelf>) { save(form_state.typed(change)) }
+
   fn delete() {
     doomed = id else return
     planner.change(plan => plan.delete_shelf(doomed))
@@ -38,7 +42,12 @@ pub view ShelfForm(id: Int?, like: Shelf? = none) {
   }
 
   <FormDialog title={if id is none { "New shelf" } else { "Edit shelf" }}>
-    <form edits={edit @draft} key={id} on.submit={save(form)} on.input={@problem = none}>
+    <form
+      edits={edit @draft}
+      key={id}
+      on.submit={if @saved is none { save(form) } else { update(form) }}
+      on.input={@problem = none}
+    >
       <label>"Name" <input value={edit @draft.name} autocomplete="off" autofocus/></label>
       <NameField
         label="Fixture"

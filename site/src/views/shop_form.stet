@@ -1,5 +1,7 @@
 // Changes what's true of the whole shop.
+import calls
 import editing { Draft }
+import form_state
 import ../editor
 import ../planner
 import ../rules/plan { Currency, Shop }
@@ -8,7 +10,8 @@ import ./form_parts { FormButtons, FormDialog }
 pub view ShopForm() {
   var draft = Draft.of(planner.plan.shop)
 
-  fn save(shop: Shop) {
+  fn save(change: calls.Edit<Shop>) {
+    shop = form_state.typed(change)
     planner.change(it => it.shop = copy shop)
     editor.close()
   }
