@@ -92,6 +92,7 @@ fn best_for(choice: Choice, earlier: [Best], room: Size) -> Best {
 
   var best = Best { cost: plus(earlier[room].cost, choice.costs[0]) }
   for count in 1..choice.costs.size {
+    // No count that has been tried so far costs less than `best`.
     invariant is_best(best, choice, earlier, room, count)
 
     if count * choice.width > room { break }
