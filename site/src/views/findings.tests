@@ -99,3 +99,10 @@ test "a product that's too tall is reported, and a sound plan is called ready" {
   expect not tab.is_visible("Ready for a weekend day")
   expect open_with(plan_of([(mug, 2)])).is_visible("Ready for a weekend day")
 }
+
+test "a plan isn't ready while a shelf is too full, even if nothing sells out" {
+  tab = open_with(plan_of([(mug, 6)]))
+  expect not tab.is_visible("Ready for a weekend day")
+  tab.click("Make this change on Ledge")
+  expect tab.is_visible("Ready for a weekend day")
+}

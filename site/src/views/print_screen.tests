@@ -54,3 +54,9 @@ test "a long restocking list is printed whole" {
   tab.set_printing(true)
   expect tab.count(css(".tick-box")) == 90
 }
+
+test "a product that has no room gets no label" {
+  tab = open_with(plan_of([(mug, 5), (Product { ..mug, name: "Jug" }, 1)]))
+  tab.click(role(:tab, "Print"))
+  expect tab.texts(css(".strip .name")) == ["Mug"]
+}

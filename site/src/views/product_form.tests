@@ -83,3 +83,12 @@ test "saving doesn't undo what another tab has just done to the same product" {
   expect second.is_visible("18 × 22 × 12 cm · £9.00 profit")
   expect second.texts(css(".inspector .badge")) == ["Required"]
 }
+
+test "a low product is flagged once it's marked breakable" {
+  tab = open_tab("/")
+  select(tab, "Jigsaw")
+  tab.click("Edit")
+  tab.click(role(:checkbox, "Breakable"))
+  tab.click("Save")
+  expect tab.is_visible("Toddlers can reach Jigsaw")
+}

@@ -62,3 +62,11 @@ test "the keys move a product too, and Escape puts it back" {
   expect names_on(tab, "Exhibition") == ["Giants catalogue", "Poster", "Fossil dig kit"]
   expect tickets_on(tab, "Exhibition") == ["holds 24", "holds 12", "6 · out 14:21"]
 }
+
+test "tickets are colored by their forecast, and required products are pinned" {
+  tab = open_tab("/")
+  expect tab.texts(css(".ticket.sold-out b")) == ["Cave bear", "Pocket dinosaur"]
+  expect tab.texts(css(".ticket.tight b")) == ["Fossil dig kit"]
+  expect tab.texts(css(".standing:has(.required) b"))
+    == ["Giants catalogue", "Museum guide", "Postcards"]
+}
