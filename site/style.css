@@ -21,7 +21,6 @@ dialog h2 { font-size: 1.3rem; }
 /* The frame of each screen but the shelves. */
 @media screen {
   .panel {
-    --background: var(--card);
     display: grid;
     grid-template-columns: minmax(0, 1fr);
     gap: 0.9rem;
@@ -30,6 +29,7 @@ dialog h2 { font-size: 1.3rem; }
     border-radius: 12px;
     background: var(--card);
   }
+  .panel :is(tr, td, th) { background: var(--card); }
   .panel > header { display: flex; flex-wrap: wrap; align-items: center; justify-content: space-between; gap: 0.75rem; }
   .panel > header h2 { margin: 0; font-size: 1.3rem; }
 }

@@ -1,6 +1,6 @@
 .waiting { display: flex; align-items: center; gap: 0.5rem; padding: 0.35rem 0.25rem; background: none; }
 
-.standing { display: block; width: calc(var(--run) * var(--mm)); min-width: 0; padding: 0; border: 0; border-radius: 4px; background: none; cursor: grab; }
+.standing { display: block; width: calc(var(--run) * var(--mm)); min-width: 0; padding: 0; border: 0; border-radius: 4px; background: none; cursor: grab; scroll-margin-block: 3rem; }
 .standing:hover .space { background: #fff3; }
 .standing[aria-pressed="true"] { background: color-mix(in srgb, var(--primary) 22%, transparent); box-shadow: inset 0 0 0 2px var(--ring); }
 .standing[aria-pressed="true"] .ticket { box-shadow: 0 0 0 3px var(--ring); }

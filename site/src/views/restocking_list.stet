@@ -28,12 +28,12 @@ pub view RestockingList() {
   live errands = planner.displays.map(errand_for)
   live total = @errands.sum(it => it.bring).with_noun("unit", "units")
   live columns = [
-    column("product", "Product", sortable: false, cell_class: "wrap"),
-    column("shelf", "Shelf", sortable: false, cell_class: "wrap"),
-    column("bring", "Bring", sortable: false),
-    column("fill_to", "Fill to", sortable: false),
-    column("note", "Watch for", sortable: false),
-    column("done", "Done", has_data: false),
+    column("product", "Product", sortable: false, width: 160, cell_class: "wrap"),
+    column("shelf", "Shelf", sortable: false, width: 125, cell_class: "wrap"),
+    column("bring", "Bring", sortable: false, width: 70),
+    column("fill_to", "Fill to", sortable: false, width: 70),
+    column("note", "Watch for", sortable: false, width: 185, cell_class: "wrap"),
+    column("done", "Done", width: 60, has_data: false),
   ]
   live table = data_table.table(@errands, it => "{it.id}", @columns, is_paged: false)
 

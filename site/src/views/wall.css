@@ -63,15 +63,8 @@ h2 { font-size: 1.1rem; }
 .goods :global(.sortable-handle) {
   position: absolute;
   z-index: 1;
-  top: 2px;
-  left: 2px;
-  width: 1.5rem;
-  min-width: 0;
-  max-width: 100%;
-  height: 1.5rem;
-  min-height: 0;
-  padding: 0;
-  background-color: var(--card);
+  top: 0;
+  left: 0;
   opacity: 0;
 }
 .goods :global(.sortable-row:is(:hover, :focus-within) .sortable-handle) { opacity: 0.9; }
