@@ -16,7 +16,13 @@ h2 { font-family: var(--font-heading); letter-spacing: 0; }
 dialog h2 { font-size: 1.3rem; }
 
 /* A product's picture and its name. */
-.named { display: inline-flex; align-items: center; gap: 0.6rem; font-weight: 600; vertical-align: middle; }
+.named {
+  display: inline-flex;
+  align-items: center;
+  gap: 0.6rem;
+  font-weight: 600;
+  vertical-align: middle;
+}
 
 /* The frame of each screen but the shelves. */
 @media screen {
@@ -30,7 +36,13 @@ dialog h2 { font-size: 1.3rem; }
     background: var(--card);
   }
   .panel :is(tr, td, th) { background: var(--card); }
-  .panel > header { display: flex; flex-wrap: wrap; align-items: center; justify-content: space-between; gap: 0.75rem; }
+  .panel > header {
+    display: flex;
+    flex-wrap: wrap;
+    align-items: center;
+    justify-content: space-between;
+    gap: 0.75rem;
+  }
   .panel > header h2 { margin: 0; font-size: 1.3rem; }
 }
 

@@ -1,5 +1,10 @@
 .units { display: block; width: 100%; height: 100%; overflow: visible; }
-.thumbnail { display: inline-block; flex: none; width: var(--thumbnail, 1.75rem); height: var(--thumbnail, 1.75rem); }
+.thumbnail {
+  display: inline-block;
+  flex: none;
+  width: var(--thumbnail, 1.75rem);
+  height: var(--thumbnail, 1.75rem);
+}
 .swatch { border-radius: 50%; background: currentColor; }
 
 .body { fill: currentColor; }

@@ -5,7 +5,13 @@
 
 .totals { display: flex; gap: 1.75rem; margin: 0 0 0 auto; }
 .totals div { display: block; }
-dd { margin: 0; font-size: 1.5rem; font-weight: 600; font-variant-numeric: tabular-nums; line-height: 1.3; }
+dd {
+  margin: 0;
+  font-size: 1.5rem;
+  font-weight: 600;
+  font-variant-numeric: tabular-nums;
+  line-height: 1.3;
+}
 .bad { color: var(--destructive); }
 
 @media (max-width: 40rem) {

@@ -8,7 +8,12 @@
   border-radius: 1rem;
   background: repeating-linear-gradient(135deg, var(--destructive) 0 2px, var(--destructive-soft) 2px 6px);
 }
-.in-stock { display: block; height: 100%; background: light-dark(#7db8a6, #3f8672); transition: width 0.3s; }
+.in-stock {
+  display: block;
+  height: 100%;
+  background: light-dark(#7db8a6, #3f8672);
+  transition: width 0.3s;
+}
 .tight .in-stock { background: #e8bb4a; }
 
 .verdict { flex: 0 1 11.5rem; color: var(--muted-foreground); text-align: start; }

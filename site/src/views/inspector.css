@@ -20,7 +20,13 @@ h2 { margin: 0; font-size: 1.15rem; overflow-wrap: anywhere; }
 .stepper span { flex: 1; font-weight: 600; }
 .stepper output { width: 2.25rem; font-size: 1.25rem; font-weight: 600; text-align: center; }
 
-.figures { display: grid; grid-template-columns: auto auto; align-items: baseline; gap: 0.25rem 0.5rem; margin: 0; }
+.figures {
+  display: grid;
+  grid-template-columns: auto auto;
+  align-items: baseline;
+  gap: 0.25rem 0.5rem;
+  margin: 0;
+}
 dt { margin: 0; color: var(--muted-foreground); font-weight: 400; }
 dd { margin: 0; font-weight: 600; text-align: end; }
 
@@ -29,5 +35,14 @@ dd { margin: 0; font-weight: 600; text-align: end; }
 
 /* Where there's no room beside the shelves, it floats over the foot of the window. */
 @media screen and (max-width: 56rem) {
-  .inspector { position: fixed; z-index: 5; inset: auto 0.5rem 0.5rem; max-width: 26rem; max-height: 60dvh; overflow-y: auto; margin-inline-start: auto; box-shadow: 0 4px 30px #0005; }
+  .inspector {
+    position: fixed;
+    z-index: 5;
+    inset: auto 0.5rem 0.5rem;
+    max-width: 26rem;
+    max-height: 60dvh;
+    overflow-y: auto;
+    margin-inline-start: auto;
+    box-shadow: 0 4px 30px #0005;
+  }
 }

@@ -19,7 +19,14 @@ li {
 }
 li small { color: #333; font-size: 8.5pt; }
 .position { grid-area: position; }
-.name { --thumbnail: 0.95cm; grid-area: name; display: flex; align-items: center; gap: 0.2cm; font-size: 11pt; }
+.name {
+  --thumbnail: 0.95cm;
+  grid-area: name;
+  display: flex;
+  align-items: center;
+  gap: 0.2cm;
+  font-size: 11pt;
+}
 .fill { grid-area: fill; font-size: 7.5pt; text-align: center; }
 .fill b { display: block; font-size: 16pt; }
 .how { grid-area: how; }

@@ -13,4 +13,10 @@ h3 { margin: 0; color: var(--primary-text); font-size: 1rem; }
 .urgent h3 { color: var(--destructive); }
 .step { display: flex; align-items: center; gap: 0.6rem; line-height: 1.3; }
 p { margin: 0; }
-footer { display: flex; flex-wrap: wrap; align-items: center; justify-content: space-between; gap: 0.5rem; }
+footer {
+  display: flex;
+  flex-wrap: wrap;
+  align-items: center;
+  justify-content: space-between;
+  gap: 0.5rem;
+}

@@ -2,12 +2,24 @@
 h2, h3, p { margin: 0; }
 h2 { font-size: 1.1rem; }
 
-.stockroom { padding: 0.6rem 0.9rem 0.75rem; border: 1.5px dashed var(--wood); border-radius: 12px; }
-.stockroom header { display: flex; flex-wrap: wrap; align-items: baseline; gap: 0.25rem 0.75rem; margin-bottom: 0.4rem; }
+.stockroom {
+  padding: 0.6rem 0.9rem 0.75rem;
+  border: 1.5px dashed var(--wood);
+  border-radius: 12px;
+}
+.stockroom header {
+  display: flex;
+  flex-wrap: wrap;
+  align-items: baseline;
+  gap: 0.25rem 0.75rem;
+  margin-bottom: 0.4rem;
+}
 .add { margin-inline-start: auto; }
 .crates { min-height: 3rem; max-height: 11rem; overflow-y: auto; margin: -3px; padding: 3px; }
 .crates :global(.sortable-row) { gap: 0; padding: 0 0.6rem 0 0; background: var(--card); }
-.crates :global(.sortable-row:has(.waiting[aria-pressed="true"])) { box-shadow: 0 0 0 2px var(--ring); }
+.crates :global(.sortable-row:has(.waiting[aria-pressed="true"])) {
+  box-shadow: 0 0 0 2px var(--ring);
+}
 
 .fixtures { display: flex; flex-wrap: wrap; gap: 1rem; }
 
@@ -23,21 +35,56 @@ h2 { font-size: 1.1rem; }
 }
 
 /* Every length in a drawing is a number of millimeters times --mm. */
-.case { --mm: clamp(0.22px, (100cqw - 2px) / var(--span), 0.8px); overflow-x: auto; padding-bottom: 0.5rem; }
+.case {
+  --mm: clamp(0.22px, (100cqw - 2px) / var(--span), 0.8px);
+  overflow-x: auto;
+  padding-bottom: 0.5rem;
+}
 
-.shelf header { position: sticky; left: 0; display: flex; align-items: center; gap: 0.5rem; min-height: 2rem; margin-top: 0.3rem; }
+.shelf header {
+  position: sticky;
+  left: 0;
+  display: flex;
+  align-items: center;
+  gap: 0.5rem;
+  min-height: 2rem;
+  margin-top: 0.3rem;
+}
 .shelf h3 { font-family: var(--font-sans); font-size: 0.9rem; overflow-wrap: anywhere; }
-.shelf h3 button { display: flex; align-items: center; gap: 0.3rem; min-height: 1.5rem; padding: 0; font: inherit; }
-.shelf h3 :global(svg) { width: 0.75rem; height: 0.75rem; margin: 0; color: var(--muted-foreground); }
+.shelf h3 button {
+  display: flex;
+  align-items: center;
+  gap: 0.3rem;
+  min-height: 1.5rem;
+  padding: 0;
+  font: inherit;
+}
+.shelf h3 :global(svg) {
+  width: 0.75rem;
+  height: 0.75rem;
+  margin: 0;
+  color: var(--muted-foreground);
+}
 .shelf small { white-space: nowrap; }
 .reach { display: flex; color: var(--warning); }
 .reach :global(svg) { width: 1rem; height: 1rem; }
 .spare { margin-inline-start: auto; color: var(--muted-foreground); }
-.spare.over { padding: 0 0.5rem; border-radius: 1rem; background: var(--destructive-soft); color: var(--destructive); font-weight: 600; }
+.spare.over {
+  padding: 0 0.5rem;
+  border-radius: 1rem;
+  background: var(--destructive-soft);
+  color: var(--destructive);
+  font-weight: 600;
+}
 
 /* The back wall and the plank are drawn behind the goods. */
 .bay { --plank: 2.75rem; position: relative; }
-.bay::before, .bay::after { content: ""; position: absolute; left: 0; width: calc(var(--width) * var(--mm)); }
+.bay::before, .bay::after {
+  content: "";
+  position: absolute;
+  left: 0;
+  width: calc(var(--width) * var(--mm));
+}
 .bay::before {
   top: 0;
   bottom: var(--plank);
@@ -56,8 +103,21 @@ h2 { font-size: 1.1rem; }
   box-shadow: 0 3px 4px -1px #0004;
 }
 
-.goods { position: relative; z-index: 1; flex-wrap: nowrap; gap: 0; min-height: calc(var(--headroom) * var(--mm) + var(--plank)); }
-.goods :global(.sortable-row) { position: relative; flex: none; gap: 0; padding: 0; border: 0; background: none; }
+.goods {
+  position: relative;
+  z-index: 1;
+  flex-wrap: nowrap;
+  gap: 0;
+  min-height: calc(var(--headroom) * var(--mm) + var(--plank));
+}
+.goods :global(.sortable-row) {
+  position: relative;
+  flex: none;
+  gap: 0;
+  padding: 0;
+  border: 0;
+  background: none;
+}
 
 /* The handle is how the keyboard moves a product, so it shows on focus as well as on hover. */
 .goods :global(.sortable-handle) {
@@ -70,5 +130,9 @@ h2 { font-size: 1.1rem; }
 .goods :global(.sortable-row:is(:hover, :focus-within) .sortable-handle) { opacity: 0.9; }
 
 /* A drag's gap takes the size of what was lifted, which is wrong when that's from the other kind of list. */
-.goods > :global(li:not(:has(.standing))) { align-self: stretch; height: auto !important; max-width: 5rem; }
+.goods > :global(li:not(:has(.standing))) {
+  align-self: stretch;
+  height: auto !important;
+  max-width: 5rem;
+}
 .crates > :global(li:not(:has(.waiting))) { max-height: 2.6rem; }
