@@ -43,7 +43,12 @@ pub data Display {
   loss: Int,
 }
 
-pub fn Display.capacity(self) -> Size { @block.units() }
+// The total that the page shows and prints.
+pub fn Display.capacity(self) -> Size {
+  claim result == @block.across * @block.deep * @block.high
+
+  @block.units()
+}
 
 pub fn Display.sells_out(self) -> Bool { @outlook is :sells_out(_) }
 
@@ -59,8 +64,13 @@ pub fn displays_on(plan: Plan, shelf: Shelf, day: Day) -> List<Display> {
   }
 
   claim every it in result {
-    it.block == shelf.block(it.slot.product, it.slot.rows, start: it.start)
-      and it.outlook == plan.trading(day).outlook(it.slot.product, it.block.units())
+    it.shelf == shelf and it.block == shelf.block(it.slot.product, it.slot.rows, start: it.start)
+  }
+
+  // The forecast uses the very total that the manager sees.
+  claim every it in result {
+    it.outlook == plan.trading(day).outlook(it.slot.product, it.capacity())
+      and it.loss == plan.trading(day).loss(it.slot.product, it.capacity())
   }
 
   trading = plan.trading(day)

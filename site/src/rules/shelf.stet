@@ -54,6 +54,27 @@ pub fn Shelf.block(self, product: Product, rows: Size, start: Size = 0) -> Block
   }
 }
 
+// Whether staff could really build this block, in no more than the planned rows.
+spec fn can_stand(block: Block, shelf: Shelf, product: Product, rows: Int, start: Int) -> Bool {
+  block.across <= rows
+    and (block.across == 0 or start + block.across * product.width.units <= shelf.width.units)
+    and block.deep * product.depth.units <= shelf.depth.units
+    and block.high * product.height.units <= shelf.headroom.units
+    and (block.high <= 1 or product.is_stackable)
+}
+
+// The total is that of a block that can stand there, and no block that can has more.
+pub proof fn total_is_the_most_that_fits(shelf: Shelf, product: Product, rows: Size, start: Size) {
+  spec block = shelf.block(product, rows, start: start)
+  claim can_stand(block, shelf, product, rows, start)
+  claim block.units() == block.across * block.deep * block.high
+  claim every other: Block {
+    if can_stand(other, shelf, product, rows, start) {
+      other.across * other.deep * other.high <= block.units()
+    }
+  }
+}
+
 pub table Misfit | label: Str {
   too_tall       | "too tall"
   too_deep       | "too deep"

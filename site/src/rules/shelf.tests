@@ -23,3 +23,33 @@ test "a product may be exactly as large as the shelf" {
   expect ledge.misfit(Product { ..mug, depth: 30.1 }) == :too_deep
   expect ledge.misfit(Product { ..mug, width: 50.1 }) == :too_wide
 }
+
+type Millimeters = Int where 40 <= it <= 320
+
+test "the total is what staff get by putting out one unit at a time" (
+  size: [Millimeters; 3],
+  is_stackable: Bool,
+  rows: Rows,
+  start: u8,
+) {
+  [width, depth, height] = size
+  product = Product {
+    ..mug,
+    width: Tenths.units(width),
+    depth: Tenths.units(depth),
+    height: Tenths.units(height),
+    is_stackable,
+  }
+
+  var put_out = 0
+  for row in 1..=rows {
+    if start + row * width > 500 { break }
+    for _ in depth..=300 by depth {
+      for top in height..=250 by height {
+        if is_stackable or top == height { put_out += 1 }
+      }
+    }
+  }
+
+  expect ledge.block(product, rows, start: start).units() == put_out
+}
