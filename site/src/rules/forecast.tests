@@ -37,3 +37,28 @@ test "the clock stops overnight" {
   expect weekend.hours.after(480) == ShopTime { day: 1, clock: o_clock(17) }
   expect weekend.hours.after(540) == ShopTime { day: 2, clock: o_clock(10) }
 }
+
+fn at(hour: time.Hour, minute: time.MinuteOrSecond) -> TimeOfDay {
+  TimeOfDay { ..o_clock(hour), minute }
+}
+
+test "the minutes of the opening and closing times count" {
+  late = Trading { ..weekend, hours: Hours { opens: at(9, 30), closes: at(17, 0) } }
+  expect late.hours.minutes() == 450
+  expect late.outlook(mug, 3) == :sells_out(225)
+  expect late.hours.after(225) == ShopTime { day: 1, clock: at(13, 15) }
+  expect late.hours.after(451) == ShopTime { day: 2, clock: at(9, 31) }
+  expect Hours { opens: at(0, 0), closes: at(23, 59) }.minutes() == 1439
+  expect Hours { opens: at(9, 10), closes: at(9, 11) }.minutes() == 1
+}
+
+test "each choice of restocking leaves the gap that its label promises" {
+  gaps = Restocking.all.map(restocking => {
+    (restocking.label, Trading { ..weekend, restocking }.minutes_between_restocks())
+  })
+
+  expect gaps == [
+    ("4 times a day", 120), ("3 times a day", 160), ("twice a day", 240), ("once a day", 480),
+    ("every 2 days", 960), ("every 3 days", 1440), ("every 7 days", 3360),
+  ]
+}

@@ -61,7 +61,7 @@ pub fn Plan.new(take shop: Shop = Shop {}) -> Plan {
 }
 
 pub fn Plan.trading(self, day: Day) -> Trading {
-  claim result.day == day
+  claim result.day == day and result.hours == @shop.hours and result.restocking == @shop.restocking
 
   Trading { day, restocking: @shop.restocking, hours: @shop.hours }
 }

@@ -25,3 +25,15 @@ test "a shop can't close before it opens" {
   tab.press("escape")
   expect tickets_on(tab, "Toys")[0] == "6 · out 16:00"
 }
+
+test "a day that isn't a whole number of hours gives its own sell-out times" {
+  tab = open_tab("/")
+  tab.click("Shop settings")
+  tab.type("Opens", "09:30")
+  tab.type("Closes", "17:00")
+  tab.click("Save")
+
+  // Six of the day's eight bears last for three quarters of 450 minutes.
+  expect tickets_on(tab, "Toys")[0] == "6 · out 15:07"
+  expect tab.is_visible("Restocked at 17:00")
+}
