@@ -84,14 +84,25 @@ pub fn Plan.slots_on(self, shelf_id: Int?) -> List<Slot> {
   @slots.filter(slot => slot.shelf_id == shelf_id)
 }
 
+// Whether the shop's settings and its shelves are as they were.
+pub spec fn Plan.is_furnished_like(self, was: Plan) -> Bool {
+  @shop == was.shop and @shelves == was.shelves
+}
+
 // Puts a new product in the stockroom, and returns its slot's id.
 pub fn Plan.add_product(edit self, take product: Product) -> ignorable Int {
+  claim @slots == old @slots + [Slot { id: result, product, shelf_id: none, rows: 1 }]
+  claim @is_furnished_like(old self)
+
   @slots.push(Slot { id: @next_id, product })
   @next_id += 1
   @next_id - 1
 }
 
 pub fn Plan.change_product(edit self, id: Int, take product: Product) {
+  claim @slots == (old @slots).map(it => if it.id == id { Slot { ..it, product } } else { it })
+  claim @is_furnished_like(old self)
+
   at = @slots.find_where(slot => slot.id == id) else return
   @slots[at].product = product
 }
@@ -104,32 +115,71 @@ pub fn Plan.save_product(edit self, id: Int?, take product: Product) -> ignorabl
 }
 
 pub fn Plan.delete_product(edit self, id: Int) {
+  claim @slots == (old @slots).filter(it => it.id != id)
+  claim @is_furnished_like(old self)
+
   at = @slots.find_where(slot => slot.id == id) else return
   _ = @slots.remove(at)
 }
 
 pub fn Plan.set_rows(edit self, id: Int, rows: Rows) {
+  claim @slots == (old @slots).map(it => if it.id == id { Slot { ..it, rows } } else { it })
+  claim @is_furnished_like(old self)
+
   at = @slots.find_where(slot => slot.id == id) else return
   @slots[at].rows = rows
 }
 
 pub fn Plan.take_off_shelf(edit self, id: Int) {
+  claim @slots
+    == (old @slots).map(it => if it.id == id { Slot { ..it, shelf_id: none } } else { it })
+  claim @is_furnished_like(old self)
+
   at = @slots.find_where(slot => slot.id == id) else return
   @slots[at].shelf_id = none
 }
 
 // Moves a product to a shelf or the stockroom. It stands to the left of `before`, or else last.
 pub fn Plan.move(edit self, id: Int, shelf_id: Int?, before: Int? = none) {
-  claim @slots.size == old @slots.size
+  spec can_move = is_a_place(shelf_id, old @shelves) and (old @slots).any(it => it.id == id)
+  claim can_move or identical(self, old self)
+  claim @slots.size == old @slots.size and @is_furnished_like(old self)
+
+  // It gets there with its details and its rows.
+  claim every it in old @slots {
+    if can_move and it.id == id { @slots.has(Slot { ..it, shelf_id }) }
+  }
+
+  // Every other product is just as it was, and in the same order.
+  claim @slots.filter(it => it.id != id) == (old @slots).filter(it => it.id != id)
+
+  // It stands where it was put.
+  spec has_neighbor = before != id and (old @slots).any(it => it.id == before)
+  claim every i, it in @slots {
+    if can_move and it.id == id {
+      @slots.get(i + 1)?.id == if has_neighbor { before } else { none }
+    }
+  }
 
   if not is_a_place(shelf_id, @shelves) { return }
   from = @slots.find_where(slot => slot.id == id) else return
+  proof all_but_one(@slots, from, id)
   moved = Slot { ..@slots.remove(from), shelf_id }
-  @slots.insert(@slots.find_where(slot => slot.id == before) else @slots.size, moved)
+  to = @slots.find_where(slot => slot.id == before) else @slots.size
+  @slots.insert(to, moved)
+  proof all_but_one(@slots, to, id)
+}
+
+proof fn all_but_one(slots: [Slot], at: Int, id: Int) {
+  require 0 <= at < slots.size and every i, it in slots { (it.id == id) == (i == at) }
+  claim slots.filter(it => it.id != id) == slots.without(at)
 }
 
 // Returns the id that the shelf is given.
 pub fn Plan.add_shelf(edit self, take shelf: Shelf) -> ignorable Int {
+  claim @shelves == old @shelves + [Shelf { ..shelf, id: result }]
+  claim @slots == old @slots and @shop == old @shop
+
   @shelves.push(Shelf { ..shelf, id: @next_id })
   @next_id += 1
   @next_id - 1
@@ -137,6 +187,14 @@ pub fn Plan.add_shelf(edit self, take shelf: Shelf) -> ignorable Int {
 
 // Replaces the shelf that has the same id, or adds this one if there's none.
 pub fn Plan.save_shelf(edit self, take shelf: Shelf) {
+  claim if (old @shelves).any(it => it.id == shelf.id) {
+    @shelves == (old @shelves).map(it => if it.id == shelf.id { shelf } else { it })
+  } else {
+    @shelves == old @shelves + [Shelf { ..shelf, id: old @next_id }]
+  }
+
+  claim @slots == old @slots and @shop == old @shop
+
   if @shelves.find_where(it => it.id == shelf.id) is some(at) {
     @shelves[at] = shelf
   } else {
@@ -147,6 +205,11 @@ pub fn Plan.save_shelf(edit self, take shelf: Shelf) {
 // The shelf's products go back to the stockroom.
 pub fn Plan.delete_shelf(edit self, id: Int) {
   claim @slots.map(slot => slot.product) == (old @slots).map(slot => slot.product)
+  claim every i, it in old @slots {
+    @slots[i] == Slot { ..it, shelf_id: if it.shelf_id == id { none } else { it.shelf_id } }
+  }
+
+  claim @shelves == (old @shelves).filter(it => it.id != id) and @shop == old @shop
 
   at = @shelves.find_where(shelf => shelf.id == id) else return
   @slots =

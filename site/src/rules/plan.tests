@@ -34,3 +34,23 @@ test "a saved plan reads back, unless it breaks a rule" {
   expect json.try_decode<Plan>(text.replace(`"id":3`, `"id":2`)) is none
   expect json.try_decode<Plan>(text.replace(`"rows":2`, `"rows":0`)) is none
 }
+
+test "a change to something that another tab has deleted does nothing" {
+  var plan = plan_of([(mug, 2)])
+  plan.move(99, none)
+  plan.set_rows(99, 5)
+  plan.take_off_shelf(99)
+  plan.change_product(99, Product { ..mug, name: "Jug" })
+  plan.delete_product(99)
+  plan.delete_shelf(99)
+  expect plan == plan_of([(mug, 2)])
+}
+
+test "saving a product changes it where it stands, or adds it again if it has been deleted" {
+  jug = Product { ..mug, name: "Jug" }
+  var plan = plan_of([(mug, 2)])
+  expect plan.save_product(2, jug) == 2
+  expect plan.save_product(99, mug) == 3
+  expect plan.slots
+    == [Slot { id: 2, product: jug, shelf_id: 1, rows: 2 }, Slot { id: 3, product: mug }]
+}
