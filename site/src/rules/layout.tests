@@ -17,3 +17,12 @@ test "staff walk fixture by fixture, from the top down, however a fixture's name
   expect fixtures(plan).map(it => it.name) == ["Oak case", ""]
   expect walking_order(plan).map(it => it.name) == ["High", "Low", "Till"]
 }
+
+test "twin products on twin shelves are each listed once, and the stockroom isn't listed" {
+  var plan = plan_of([(mug, 1), (mug, 1), (mug, 1), (mug, 1)])
+  twin = plan.add_shelf(ledge)
+  plan.move(2, twin)
+  plan.move(4, none)
+  expect all_displays(plan, :weekend).map(it => (it.shelf.id, it.slot.id))
+    == [(1, 3), (1, 5), (twin, 2)]
+}
