@@ -1,6 +1,7 @@
 // Suggests which rows a shelf should give up, to fit its products or to stop one from selling out.
 import ./forecast { Trading }
 import ./knapsack { Choice, Cost }
+import ./layout
 import ./plan { Plan, Slot }
 import ./product { Day }
 import ./shelf { Shelf, max_rows }
@@ -124,6 +125,15 @@ pub fn advise(plan: Plan, shelf: Shelf, day: Day) -> Advice {
   }
 }
 
+// The slot as the suggestion's card describes it.
+spec fn Share.outcome(self) -> Slot {
+  if 1 <= @rows <= max_rows {
+    Slot { ..@slot, rows: @rows }
+  } else {
+    Slot { ..@slot, shelf_id: none }
+  }
+}
+
 // Makes the suggested change, and returns false if it's no longer what would be suggested, as when
 // another tab has changed the plan since it was shown.
 pub fn follow(edit plan: Plan, shelf_id: Int, day: Day, shares: [Share]) -> Bool {
@@ -134,18 +144,82 @@ pub fn follow(edit plan: Plan, shelf_id: Int, day: Day, shares: [Share]) -> Bool
       and (plan.slots[i].shelf_id == slot.shelf_id or not slot.product.is_required)
   }
 
+  // It's refused just when it isn't the present advice, and then nothing changes.
+  claim result == any it in old plan.shelves {
+    it.id == shelf_id and advise(old plan, it, day) is :rearrange(present) and present == shares
+  }
+
   claim result or identical(plan, old plan)
+
+  // Each product ends up as it was shown, and the shelf then fits.
+  claim if result {
+    every share in shares { plan.slots.has(share.outcome()) }
+  }
+
+  claim every it in plan.shelves {
+    if result and it.id == shelf_id { layout.planned_width(plan.slots, shelf_id) <= it.width.units }
+  }
+
+  // The other shelves and the stockroom are left alone.
+  claim every i, slot in old plan.slots { slot.shelf_id == shelf_id or plan.slots[i] == slot }
+  claim plan.is_furnished_like(old plan)
 
   shelf = plan.shelf(shelf_id) else return false
   :rearrange(advised) = advise(plan, shelf, day) else return false
   if advised != shares { return false }
-  for share in advised {
-    if share.rows == 0 {
-      plan.take_off_shelf(share.slot.id)
-    } else {
-      plan.set_rows(share.slot.id, share.rows)
-    }
+  give_all(edit plan, shelf_id, shares)
+  true
+}
+
+fn give_all(edit plan: Plan, shelf_id: Int, shares: [Share]) {
+  proved require shares.map(it => it.slot) == plan.slots_on(shelf_id)
+  proved require every it in shares { it.rows <= max_rows }
+  claim is_given(shares, plan, old plan)
+  claim layout.planned_width(plan.slots, shelf_id) == width_of(shares)
+
+  prove present_width(shares) == plan.slots_on(shelf_id).sum(it => it.rows * it.product.width.units)
+  prove present_width(shares) == layout.planned_width(plan.slots, shelf_id)
+  prove every it in shares { plan.slots.has(it.slot) and it.slot.shelf_id == shelf_id }
+  prove shares.all_distinct(it => it.slot.id)
+
+  for at, share in shares {
+    invariant is_given(shares[..at], plan, old plan)
+    invariant layout.planned_width(plan.slots, shelf_id)
+      == width_of(shares[..at]) + present_width(shares[at..])
+
+    give(edit plan, shelf_id, share)
+  }
+}
+
+spec fn present_width(shares: [Share]) -> Int {
+  shares.sum(it => it.slot.rows * it.slot.product.width.units)
+}
+
+// Whether these shares, and nothing else, have turned `was` into `plan`.
+spec fn is_given(shares: [Share], plan: Plan, was: Plan) -> Bool {
+  plan.is_furnished_like(was) and plan.slots.size == was.slots.size and every i, slot in was.slots {
+    (every it in shares {
+      if it.slot == slot { plan.slots[i] == it.outcome() }
+    }) and (plan.slots[i] == slot or any it in shares { it.slot == slot })
+  }
+}
+
+fn give(edit plan: Plan, shelf_id: Int, share: Share) {
+  proved require plan.slots.has(share.slot)
+    and share.slot.shelf_id == shelf_id
+    and share.rows <= max_rows
+  claim plan.is_furnished_like(old plan) and plan.slots.size == old plan.slots.size
+  claim every i, slot in old plan.slots {
+    plan.slots[i] == if slot == share.slot { share.outcome() } else { slot }
   }
 
-  true
+  claim layout.planned_width(plan.slots, shelf_id)
+    == layout.planned_width(old plan.slots, shelf_id)
+      + (share.rows - share.slot.rows) * share.slot.product.width.units
+
+  if share.rows == 0 {
+    plan.take_off_shelf(share.slot.id)
+  } else {
+    plan.set_rows(share.slot.id, share.rows)
+  }
 }

@@ -1,6 +1,5 @@
-import ./layout
 import ./product { Product, Sales }
-import ./samples { mug, plan_of }
+import ./samples { ledge, mug, plan_of }
 import ./shelf { Rows }
 
 // The shelf has room for five rows of three.
@@ -90,4 +89,17 @@ test "no other way to make room keeps more on sale, or earns more" (drawn: [Draw
   expect worths.max() == worth(drawn, shares.map(share => Int(share.rows)))
   expect follow(edit plan, 1, :weekend, shares)
   expect layout.spare_width(plan, shelf) >= 0
+}
+
+test "following a suggestion sets all the rows that it showed, on that shelf alone" {
+  pin = Product { ..selling(255), width: 0.5 }
+  var plan = plan_of([(pin, 1), (pin, 7)])
+  other = plan.add_shelf(ledge)
+  plan.move(3, other)
+  :rearrange(shares) = advise(plan, plan.shelves[0], :weekend) else panic("the pins sell out")
+  expect shares.map(share => share.rows) == [85]
+  expect follow(edit plan, 1, :weekend, shares)
+  expect plan.slots.map(slot => slot.rows) == [85, 7]
+  expect not follow(edit plan, 1, :weekend, shares)
+  expect not follow(edit plan, 99, :weekend, shares)
 }
