@@ -29,8 +29,8 @@ fn most_rows(slot: Slot, goal: Goal, shelf: Shelf, trading: Trading) -> Size {
   trading.needed(slot.product).ceil_div(per_row).clamp(slot.rows, max_rows)
 }
 
-// What the product would hold, once the shelf is no longer too full.
-pub fn Share.capacity(self, shelf: Shelf) -> Size { shelf.block(@slot.product, @rows).units() }
+// What the product would hold if all these rows fitted.
+pub fn Share.capacity(self, shelf: Shelf) -> Size { @rows * shelf.block(@slot.product, 1).units() }
 
 fn Share.loss(self, shelf: Shelf, trading: Trading) -> Int {
   trading.loss(@slot.product, @capacity(shelf))

@@ -1,7 +1,7 @@
 import json
 import test_tabs { BrowserTab, css, open_tab }
 import ../reading { names_on, open_with, stockroom, tickets_on }
-import ../rules/product { Product }
+import ../rules/product { Product, Sales }
 import ../rules/samples { mug, plan_of }
 
 with test_tabs
@@ -105,4 +105,15 @@ test "a plan isn't ready while a shelf is too full, even if nothing sells out" {
   expect not tab.is_visible("Ready for a weekend day")
   tab.click("Make this change on Ledge")
   expect tab.is_visible("Ready for a weekend day")
+}
+
+test "a row that's given up costs the same, even if its product alone overfills the shelf" {
+  hit = Product { ..mug, sales: Sales { ..mug.sales, weekend: 99 } }
+  for plan in [plan_of([(hit, 3), (Product { ..hit, name: "Jug" }, 3)]), plan_of([(hit, 6)])] {
+    // The sixth row would hold three mugs at 4.00.
+    expect suggestions(open_with(plan)).last() == "Earns £12.00 a day less than if every row fitted"
+  }
+
+  beside_jug = open_with(plan_of([(hit, 6), (Product { ..mug, name: "Jug" }, 1)]))
+  expect suggestions(beside_jug).last() == "Earns £24.00 a day less than if every row fitted"
 }
