@@ -3,7 +3,7 @@ import ./forecast { Trading }
 import ./knapsack { Choice, Cost }
 import ./layout
 import ./plan { Plan, Slot }
-import ./product { Day }
+import ./product { Day, Product }
 import ./shelf { Shelf, max_rows }
 
 // The rows that a product should have. With none, it goes back to the stockroom.
@@ -33,11 +33,25 @@ fn most_rows(slot: Slot, goal: Goal, shelf: Shelf, trading: Trading) -> Size {
 pub fn Share.capacity(self, shelf: Shelf) -> Size { @rows * shelf.block(@slot.product, 1).units() }
 
 fn Share.loss(self, shelf: Shelf, trading: Trading) -> Int {
+  claim result == missed(@slot.product, @rows, shelf, trading)
+
   trading.loss(@slot.product, @capacity(shelf))
 }
 
+fn total_loss(shares: [Share], shelf: Shelf, trading: Trading) -> Int {
+  claim result == missed_with(shares, shelf, trading)
+
+  shares.sum(it => it.loss(shelf, trading))
+}
+
+fn as_they_are(slots: [Slot]) -> List<Share> { slots.map(slot => Share { slot, rows: slot.rows }) }
+
 // How much less profit is missed than with all of the present rows. It's negative for a sacrifice.
 pub fn Share.gain(self, shelf: Shelf, trading: Trading) -> Int {
+  claim result
+    == missed(@slot.product, @slot.rows, shelf, trading)
+      - missed(@slot.product, @rows, shelf, trading)
+
   Share { slot: @slot, rows: @slot.rows }.loss(shelf, trading) - @loss(shelf, trading)
 }
 
@@ -64,6 +78,9 @@ fn best_shares(slots: [Slot], goal: Goal, shelf: Shelf, trading: Trading) -> Lis
   spec reserved = slots.sum(slot => fewest_rows(slot, goal) * slot.product.width.units)
   claim (result is none) == (reserved > shelf.width.units)
   claim if result is some(shares) { is_sound(shares, slots, shelf) }
+  claim if result is some(shares) {
+    every it in shares { is_allowed(it, goal) }
+  }
 
   room = shelf.width.units - slots.sum(slot => fewest_rows(slot, goal) * slot.product.width.units)
   if room < 0 { return none }
@@ -95,6 +112,37 @@ spec fn is_sound(shares: [Share], slots: [Slot], shelf: Shelf) -> Bool {
     and width_of(shares) <= shelf.width.units
 }
 
+spec fn is_allowed(share: Share, goal: Goal) -> Bool {
+  match goal {
+    :make_room =>
+      share.rows <= share.slot.rows and (share.rows >= 1 or not share.slot.product.is_required)
+    :earn_more => 1 <= share.rows <= max_rows
+  }
+}
+
+// The profit that a product misses with this many rows, all of which are on the shelf.
+spec fn missed(product: Product, rows: Int, shelf: Shelf, trading: Trading) -> Int {
+  max(trading.tenths_short(product, rows * shelf.block(product, 1).units()), 0)
+    * product.profit.units
+}
+
+spec fn missed_with(shares: [Share], shelf: Shelf, trading: Trading) -> Int {
+  shares.sum(it => missed(it.slot.product, it.rows, shelf, trading))
+}
+
+spec fn missed_now(plan: Plan, shelf: Shelf, day: Day) -> Int {
+  plan.slots_on(shelf.id).sum(it => missed(it.product, it.rows, shelf, plan.trading(day)))
+}
+
+// On a shelf that fits, the losses that suggestions weigh are the very ones that the page shows.
+pub proof fn agrees_with_the_forecast(plan: Plan, shelf: Shelf, day: Day) {
+  require plan.slots_on(shelf.id).sum(it => it.width()) <= shelf.width.units
+  claim every it in layout.displays_on(plan, shelf, day) {
+    it.capacity() == Share { slot: it.slot, rows: it.slot.rows }.capacity(shelf)
+      and it.loss == missed(it.slot.product, it.slot.rows, shelf, plan.trading(day))
+  }
+}
+
 spec fn required_width(slot: Slot) -> Int {
   if slot.product.is_required { slot.product.width.units } else { 0 }
 }
@@ -106,8 +154,18 @@ pub fn advise(plan: Plan, shelf: Shelf, day: Day) -> Advice {
   claim (result is :stuck) == (plan.slots_on(shelf.id).sum(required_width) > shelf.width.units)
 
   // A shelf that's too full is never left alone.
-  claim if result is :leave_alone {
-    plan.slots_on(shelf.id).sum(it => it.width()) <= shelf.width.units
+  spec fits = plan.slots_on(shelf.id).sum(it => it.width()) <= shelf.width.units
+  claim if result is :leave_alone { fits }
+
+  // On a shelf that fits, nothing goes off sale, and less profit is missed than now.
+  claim if fits and result is :rearrange(shares) {
+    (every it in shares { it.rows >= 1 })
+      and missed_with(shares, shelf, plan.trading(day)) < missed_now(plan, shelf, day)
+  }
+
+  // Making room never adds a row.
+  claim if not fits and result is :rearrange(shares) {
+    every it in shares { it.rows <= it.slot.rows }
   }
 
   (slots, trading) = (plan.slots_on(shelf.id), plan.trading(day))
@@ -115,14 +173,10 @@ pub fn advise(plan: Plan, shelf: Shelf, day: Day) -> Advice {
     return :rearrange(best_shares(slots, :make_room, shelf, trading) else return :stuck)
   }
 
-  loss_now = slots.sum(slot => Share { slot, rows: slot.rows }.loss(shelf, trading))
+  loss_now = total_loss(as_they_are(slots), shelf, trading)
   if loss_now == 0 { return :leave_alone }
   shares = best_shares(slots, :earn_more, shelf, trading) else panic("the present rows fit")
-  if shares.sum(it => it.loss(shelf, trading)) < loss_now {
-    :rearrange(shares)
-  } else {
-    :leave_alone
-  }
+  if total_loss(shares, shelf, trading) < loss_now { :rearrange(shares) } else { :leave_alone }
 }
 
 // The slot as the suggestion's card describes it.

@@ -1,4 +1,5 @@
-import ./product { Product, Sales }
+import ./forecast { Restocking }
+import ./product { Sales }
 import ./samples { ledge, mug, plan_of }
 import ./shelf { Rows }
 
@@ -102,4 +103,55 @@ test "following a suggestion sets all the rows that it showed, on that shelf alo
   expect plan.slots.map(slot => slot.rows) == [85, 7]
   expect not follow(edit plan, 1, :weekend, shares)
   expect not follow(edit plan, 99, :weekend, shares)
+}
+
+// In millimeters. One row of each of three always fits, and the deepest is too deep for the shelf.
+type Narrow = Int where 50 <= it <= 160
+type Deep = Int where 60 <= it <= 310
+data Seller { width: Narrow, depth: Deep, tenths_a_day: u8, cents: u8, rows: Small }
+
+fn Seller.product(self) -> Product {
+  Product {
+    ..mug,
+    width: product.Tenths.units(@width),
+    depth: product.Tenths.units(@depth),
+    profit: product.Money.units(@cents),
+    sales: Sales { ..mug.sales, holiday: product.Tenths.units(@tenths_a_day) },
+  }
+}
+
+// What a cycle's sales earn, worked out without the rules' own code.
+fn takings(sellers: [Seller], rows: [Int], restocking: Restocking) -> Int {
+  [0, 1, 2].sum(i => {
+    supplied = 10 * rows[i] * (300 / sellers[i].depth) * restocking.rounds
+    min(Int(sellers[i].tenths_a_day) * restocking.days, supplied) * sellers[i].cents
+  })
+}
+
+fn do_fit(sellers: [Seller], rows: [Int]) -> Bool {
+  [0, 1, 2].sum(i => rows[i] * sellers[i].width) <= 500
+}
+
+test "a shelf that fits is offered the best of all its choices, unless it has that already" (
+  sellers: [Seller; 3],
+  restocking: Restocking,
+) {
+  wished = sellers.map(it => Int(it.rows))
+  present: List<Int> = if do_fit(sellers, wished) { wished } else { [1, 1, 1] }
+  var plan = plan_of([0, 1, 2].map(i => (sellers[i].product(), Rows(present[i]))))
+  plan.shop.restocking = restocking
+
+  var best = 0
+  for code in 0..512 {
+    rows = [code % 8 + 1, code / 8 % 8 + 1, code / 64 + 1]
+    if do_fit(sellers, rows) { best = max(best, takings(sellers, rows, restocking)) }
+  }
+
+  advised = advised_rows(plan, day: :holiday).map(rows => Int(rows))
+  if takings(sellers, present, restocking) == best {
+    expect advise(plan, plan.shelves[0], :holiday) == :leave_alone
+  } else {
+    expect advised.size == 3 and not advised.has(0) and do_fit(sellers, advised)
+    expect takings(sellers, advised, restocking) == best
+  }
 }

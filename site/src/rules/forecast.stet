@@ -124,7 +124,7 @@ spec fn tenths_sold_on(day: Day, product: Product) -> Int {
 }
 
 // By how much a cycle's sales outrun its restocks. It's negative if there's stock to spare.
-spec fn Trading.tenths_short(self, product: Product, capacity: Int) -> Int {
+pub spec fn Trading.tenths_short(self, product: Product, capacity: Int) -> Int {
   tenths_sold_on(@day, product) * @restocking.days - 10 * capacity * @restocking.rounds
 }
 
