@@ -6,6 +6,8 @@ import ./plan { Plan, Slot }
 import ./product { Day, Product }
 import ./shelf { Shelf, max_rows }
 
+part proofs/advice
+
 // The rows that a product should have. With none, it goes back to the stockroom.
 pub data Share { slot: Slot, rows: Size }
 
@@ -23,6 +25,14 @@ fn fewest_rows(slot: Slot, goal: Goal) -> Size {
 
 fn most_rows(slot: Slot, goal: Goal, shelf: Shelf, trading: Trading) -> Size {
   claim slot.rows <= result <= max_rows
+  claim if goal == :make_room { result == slot.rows }
+
+  // The search loses nothing by stopping here.
+  claim every rows in result..=max_rows {
+    if goal == :earn_more {
+      missed(slot.product, rows, shelf, trading) == missed(slot.product, result, shelf, trading)
+    }
+  }
 
   per_row = shelf.block(slot.product, 1).units()
   if goal == :make_room or per_row == 0 { return slot.rows }
@@ -58,8 +68,11 @@ pub fn Share.gain(self, shelf: Shelf, trading: Trading) -> Int {
 // It's worst to take a product off sale, and next worst to miss profit. After that, the best change
 // moves few rows, and takes them from the products that have the most stock to spare.
 fn Share.cost(self, shelf: Shelf, trading: Trading) -> Cost {
+  claim result.0 == off_sale(@slot.product, @rows, shelf)
+  claim result.1 == missed(@slot.product, @rows, shelf, trading)
+
   moved = (@rows - @slot.rows).abs()
-  if shelf.misfit(@slot.product) is not none { return (0, 0, moved) }
+  if shelf.misfit(@slot.product) is not none { return (0, @loss(shelf, trading), moved) }
 
   percent_sold = min(100 * trading.needed(@slot.product) / max(@capacity(shelf), 1), 100)
   (if @rows == 0 { 1 } else { 0 }, @loss(shelf, trading), moved * (100 + percent_sold))
@@ -67,6 +80,8 @@ fn Share.cost(self, shelf: Shelf, trading: Trading) -> Cost {
 
 // The fewest rows aren't the search's to take, so it only chooses how many to add to them.
 fn extra_rows(slot: Slot, goal: Goal, shelf: Shelf, trading: Trading) -> Choice {
+  claim is_priced(result, slot, goal, shelf, trading)
+
   fewest = fewest_rows(slot, goal)
   options = most_rows(slot, goal, shelf, trading) - fewest + 1
   costs =
@@ -78,9 +93,7 @@ fn best_shares(slots: [Slot], goal: Goal, shelf: Shelf, trading: Trading) -> Lis
   spec reserved = slots.sum(slot => fewest_rows(slot, goal) * slot.product.width.units)
   claim (result is none) == (reserved > shelf.width.units)
   claim if result is some(shares) { is_sound(shares, slots, shelf) }
-  claim if result is some(shares) {
-    every it in shares { is_allowed(it, goal) }
-  }
+  claim if result is some(shares) { is_best(shares, slots, goal, shelf, trading) }
 
   room = shelf.width.units - slots.sum(slot => fewest_rows(slot, goal) * slot.product.width.units)
   if room < 0 { return none }
@@ -94,6 +107,19 @@ fn best_shares(slots: [Slot], goal: Goal, shelf: Shelf, trading: Trading) -> Lis
         + slots[..i].sum(it => fewest_rows(it, goal) * it.product.width.units)
 
     shares.push(Share { slot, rows: fewest_rows(slot, goal) + extras[i] })
+  }
+
+  proof counts_match(shares, extras, choices, goal, shelf, trading)
+  prove every other: List<Share> {
+    if is_option(other, slots, goal, shelf) {
+      harm(shares, shelf, trading) <= harm(other, shelf, trading)
+    }
+  } by {
+    counts_match(other, counts_for(other, choices, goal), choices, goal, shelf, trading)
+    prove other.map(it => it.slot) == slots
+    prove knapsack.total_width(choices, counts_for(other, choices, goal)) <= room
+    prove knapsack.total_cost(choices, extras)
+      <= knapsack.total_cost(choices, counts_for(other, choices, goal))
   }
 
   shares
@@ -112,12 +138,40 @@ spec fn is_sound(shares: [Share], slots: [Slot], shelf: Shelf) -> Bool {
     and width_of(shares) <= shelf.width.units
 }
 
-spec fn is_allowed(share: Share, goal: Goal) -> Bool {
+spec fn is_allowed(slot: Slot, rows: Int, goal: Goal) -> Bool {
   match goal {
-    :make_room =>
-      share.rows <= share.slot.rows and (share.rows >= 1 or not share.slot.product.is_required)
-    :earn_more => 1 <= share.rows <= max_rows
+    :make_room => rows <= slot.rows and (rows >= 1 or not slot.product.is_required)
+    :earn_more => 1 <= rows <= max_rows
   }
+}
+
+// Whether these rows could be suggested.
+spec fn is_option(shares: [Share], slots: [Slot], goal: Goal, shelf: Shelf) -> Bool {
+  is_sound(shares, slots, shelf) and every it in shares { is_allowed(it.slot, it.rows, goal) }
+}
+
+// No option takes fewer products off sale, or takes as few and misses less profit.
+spec fn is_best(
+  shares: [Share],
+  slots: [Slot],
+  goal: Goal,
+  shelf: Shelf,
+  trading: Trading,
+) -> Bool {
+  is_option(shares, slots, goal, shelf) and every other: List<Share> {
+    if is_option(other, slots, goal, shelf) {
+      harm(shares, shelf, trading) <= harm(other, shelf, trading)
+    }
+  }
+}
+
+spec fn harm(shares: [Share], shelf: Shelf, trading: Trading) -> (Int, Int) {
+  (shares.sum(it => off_sale(it.slot.product, it.rows, shelf)), missed_with(shares, shelf, trading))
+}
+
+// A product that's too large for its shelf wasn't on sale to begin with.
+spec fn off_sale(product: Product, rows: Int, shelf: Shelf) -> Int {
+  if rows == 0 and shelf.misfit(product) is none { 1 } else { 0 }
 }
 
 // The profit that a product misses with this many rows, all of which are on the shelf.
@@ -163,9 +217,16 @@ pub fn advise(plan: Plan, shelf: Shelf, day: Day) -> Advice {
       and missed_with(shares, shelf, plan.trading(day)) < missed_now(plan, shelf, day)
   }
 
-  // Making room never adds a row.
-  claim if not fits and result is :rearrange(shares) {
-    every it in shares { it.rows <= it.slot.rows }
+  // No other rows would do better, and that goes for a shelf that's left alone too.
+  spec goal = if fits { Goal.earn_more } else { Goal.make_room }
+  claim if result is :rearrange(shares) {
+    is_best(shares, plan.slots_on(shelf.id), goal, shelf, plan.trading(day))
+  }
+
+  claim every other: List<Share> {
+    if result is :leave_alone and is_option(other, plan.slots_on(shelf.id), :earn_more, shelf) {
+      missed_now(plan, shelf, day) <= missed_with(other, shelf, plan.trading(day))
+    }
   }
 
   (slots, trading) = (plan.slots_on(shelf.id), plan.trading(day))
@@ -175,7 +236,19 @@ pub fn advise(plan: Plan, shelf: Shelf, day: Day) -> Advice {
 
   loss_now = total_loss(as_they_are(slots), shelf, trading)
   if loss_now == 0 { return :leave_alone }
+
+  // So the search can't come back empty.
+  prove slots.sum(it => fewest_rows(it, :earn_more) * it.product.width.units) <= shelf.width.units
   shares = best_shares(slots, :earn_more, shelf, trading) else panic("the present rows fit")
+  prove every other: List<Share> {
+    if is_option(other, slots, :earn_more, shelf) {
+      missed_with(shares, shelf, trading) <= missed_with(other, shelf, trading)
+    }
+  } by {
+    all_stay_on_sale(shares, shelf, trading)
+    all_stay_on_sale(other, shelf, trading)
+  }
+
   if total_loss(shares, shelf, trading) < loss_now { :rearrange(shares) } else { :leave_alone }
 }
 
