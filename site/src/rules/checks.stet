@@ -4,6 +4,8 @@ import ./plan { Plan, Slot }
 import ./product { Product }
 import ./shelf { Shelf }
 
+part proofs/checks
+
 pub fn is_in_reach(plan: Plan, shelf: Shelf) -> Bool { shelf.elevation <= plan.shop.toddler_reach }
 
 pub fn is_hazard(plan: Plan, slot: Slot) -> Bool {
@@ -22,9 +24,63 @@ pub fn set_key(product: Product) -> Text { unicode.name_key(product.set_name) }
 
 pub data ProductSet { key name: Text, members: List<Slot> }
 
+spec fn members_of(key: Str, slots: [Slot]) -> [Slot] {
+  slots.filter(it => set_key(it.product) == key)
+}
+
+// Whether it has all the products that name one set, and no others.
+spec fn is_whole(set: ProductSet, slots: [Slot]) -> Bool {
+  first = set.members.first() else return false
+  not set_key(first.product).is_empty() and set.members == members_of(set_key(first.product), slots)
+}
+
+// Whether two of a set's products are in different places, or have a stranger between them on a
+// shelf.
+spec fn is_scattered(key: Str, plan: Plan) -> Bool {
+  opaque
+
+  members = members_of(key, plan.slots)
+  (any one in members {
+    any other in members { one.shelf_id != other.shelf_id }
+  })
+    or any one in members {
+      one.shelf_id is not none
+        and is_interrupted(key, plan.slots.filter(it => it.shelf_id == one.shelf_id))
+    }
+}
+
+spec fn is_interrupted(key: Str, line: [Slot]) -> Bool {
+  opaque
+
+  any at, it in line {
+    set_key(it.product) != key
+      and members_of(key, line[..at]).size > 0
+      and members_of(key, line[at..]).size > 0
+  }
+}
+
 pub fn sets(plan: Plan) -> List<ProductSet> {
+  claim every set in result { is_whole(set, plan.slots) }
+  claim every slot in plan.slots {
+    set_key(slot.product).is_empty() or any set in result { set.members.has(slot) }
+  }
+
+  claim every i, set in result {
+    every j in 0..i { set.members[0] != result[j].members[0] }
+  }
+
   var found = Map<Text, ProductSet>()
-  for slot in plan.slots {
+  for at, slot in plan.slots {
+    invariant every key, set in found {
+      not key.is_empty()
+        and set.members.size > 0
+        and set.members == members_of(key, plan.slots[..at])
+    }
+
+    invariant every it in plan.slots[..at] {
+      set_key(it.product).is_empty() or found.has(set_key(it.product))
+    }
+
     key = set_key(slot.product)
     if key.is_empty() { continue }
     empty = ProductSet { name: slot.product.set_name.trim(), members: [] }
@@ -36,12 +92,21 @@ pub fn sets(plan: Plan) -> List<ProductSet> {
 
 // A set is together if it's all in the stockroom, or all on one shelf with nothing in between.
 fn ProductSet.is_together(self, plan: Plan) -> Bool {
+  proved require is_whole(self, plan.slots)
+  claim result == not is_scattered(set_key(@members[0].product), plan)
+
   place = @members[0].shelf_id
   if @members.any(slot => slot.shelf_id != place) { return false }
   if place is none { return true }
 
   neighbors = plan.slots_on(place)
   first = neighbors.find(@members[0]) else panic("a slot is on its own shelf")
+  spec key = set_key(@members[0].product)
+  proof all_on_one_shelf(key, plan.slots, place)
+  prove members_of(key, neighbors) == @members
+  proof none_before_the_first(key, neighbors, first)
+  proof side_by_side(key, neighbors, first)
+  prove is_scattered(key, plan) == is_interrupted(key, neighbors)
   neighbors[first..first + @members.size] == @members
 }
 
@@ -52,7 +117,30 @@ pub fn ProductSet.stray(self) -> read Slot {
 }
 
 pub fn separated_sets(plan: Plan) -> List<ProductSet> {
-  sets(plan).filter(set => not set.is_together(plan))
+  // A product is flagged just when it has a set, and that set is scattered.
+  claim every slot in plan.slots {
+    key = set_key(slot.product)
+    (any set in result { set.members.has(slot) })
+      == (not key.is_empty() and is_scattered(key, plan))
+  }
+
+  // Each set is listed whole, and only once.
+  claim every set in result { is_whole(set, plan.slots) }
+  claim every i, set in result {
+    every j in 0..i { set.members[0] != result[j].members[0] }
+  }
+
+  all = sets(plan)
+  prove every set in all {
+    every slot in set.members { set_key(slot.product) == set_key(set.members[0].product) }
+  }
+
+  separated = all.filter(set => not set.is_together(plan))
+  prove every set in all {
+    if is_scattered(set_key(set.members[0].product), plan) { separated.has(set) }
+  }
+
+  separated
 }
 
 // The id of the leftmost other member of a product's set on a shelf.

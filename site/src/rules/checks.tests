@@ -1,4 +1,5 @@
 import ./samples { ledge, mug, plan_of }
+import ./shelf { Rows }
 
 const vase = Product { ..mug, is_breakable: true }
 const cup = Product { ..mug, set_name: "Tea set" }
@@ -41,4 +42,18 @@ test "a set is flagged just when two of its members are apart" (spots: List<(Boo
   }
 
   expect separated_sets(plan).size == if is_apart { 1 } else { 0 }
+}
+
+fn one_of(set_name: Str) -> (Product, Rows) { (Product { ..mug, set_name }, 1) }
+
+test "every separated set is flagged, and no other" {
+  plan =
+    plan_of(["Tea", "Chess", "Tea", "Chess", "Pens", "Pens", "Maps", " ", "Maps", " "].map(one_of))
+  expect separated_sets(plan).map(set => set.name) == ["Tea", "Chess", "Maps"]
+}
+
+test "a product's mate on a shelf is of its own set, and one with no set has none" {
+  plan = plan_of(["", "Chess", "Tea", "tea", ""].map(one_of))
+  expect plan.slots.map(slot => set_mate_on(plan, slot, plan.shelves[0]))
+    == [none, none, 5, 4, none]
 }
