@@ -1,7 +1,7 @@
 // Reads and writes the product list as CSV, so that it can come from a till's report.
 import csv
 import unicode
-import ./plan { Plan }
+import ./plan { Plan, Slot }
 import ./product { Color, Length, Name, Product, Profit, Rate, Sales, Shape }
 
 pub data Unreadable { reason: Text }
@@ -47,8 +47,20 @@ pub fn write(products: [Product]) -> Text {
   "\u{feff}{header}\r\n{out.take_text()}"
 }
 
+// What a line says of a mark. It's none if the cell is neither a yes nor a no.
+spec fn mark_in(reader: csv.Reader, column: Str, otherwise: Bool) -> Bool? {
+  cell = reader.get(column) else return otherwise
+  word = unicode.name_key(cell)
+  if word == "yes" or word == "y" or word == "true" or word == "1" or word == "x" { return true }
+  if word == "no" or word == "n" or word == "false" or word == "0" or word == "" { return false }
+  none
+}
+
 // Returns `otherwise` if the file has no such column.
 fn read_mark(reader: csv.Reader, column: Str, otherwise: Bool) -> Bool {
+  claim fails == (mark_in(reader, column, otherwise) is none)
+  claim if succeeds { mark_in(reader, column, otherwise) == result }
+
   cell = reader.get(column) else return otherwise
   match unicode.name_key(cell) {
     "yes" | "y" | "true" | "1" | "x" => true
@@ -66,6 +78,13 @@ fn decimal_mark(row: [Text], separator: csv.Separator) -> csv.DecimalMark? {
 // A column that the file leaves out keeps what the plan has, so new sales figures can't make a
 // product stop being required or breakable.
 fn read_product(reader: csv.Reader, separator: csv.Separator, plan: Plan) -> Product {
+  claim if succeeds {
+    was = plan.slot_named(result.name)?.product
+    mark_in(reader, "stackable", was?.is_stackable else false) == result.is_stackable
+      and mark_in(reader, "breakable", was?.is_breakable else false) == result.is_breakable
+      and mark_in(reader, "required", was?.is_required else false) == result.is_required
+  }
+
   line = reader.decode<Line>(csv.RecordOptions {
     trim_cells: true,
     unescape_formulas: true,
@@ -111,6 +130,15 @@ fn read_products(text: Str, plan: Plan) -> List<Product> {
 // Updates the products that the plan has by the same names, and puts the rest in the stockroom.
 pub fn read_into(edit plan: Plan, text: Str) -> Imported fails Unreadable {
   claim if fails { identical(plan, old plan) }
+
+  // No product is lost or moved, or has its rows changed, and new ones wait in the stockroom.
+  claim plan.is_furnished_like(old plan)
+  claim if succeeds { plan.slots.size == old plan.slots.size + result.added }
+  claim every i, slot in old plan.slots {
+    plan.slots[i] == Slot { ..slot, product: plan.slots[i].product }
+  }
+
+  claim every i in (old plan.slots.size)..plan.slots.size { plan.slots[i].shelf_id is none }
 
   products = read_products(text, plan) catch problem {
     match problem {

@@ -25,6 +25,54 @@ test "a file with semicolons and decimal commas is read" {
   expect plan.slots[0].product.width == 1.5 and plan.slots[0].product.profit == 0.75
 }
 
+const marked = Product { ..mug, is_stackable: true, is_breakable: true, is_required: true }
+
+// The marks that a product has after importing a line that ends with these columns.
+fn marks_after(known: Product, more_columns: Str, cells: Str) -> [Bool; 3] {
+  var plan = plan_of([(known, 1)])
+  _ = read_into(edit plan, "{columns},{more_columns}\nMug,1,1,1,1,1,1,1,1,{cells}")
+  it = plan.slots[0].product
+  [it.is_stackable, it.is_breakable, it.is_required]
+}
+
+test "each way to write yes sets its own mark, and no other" {
+  yes = each("yes", "y", "true", "1", "x", "TRUE", " Y ", "X")
+  expect marks_after(mug, "Stackable", yes) == [true, false, false]
+  expect marks_after(mug, "Breakable", yes) == [false, true, false]
+  expect marks_after(mug, " REQUIRED ", yes) == [false, false, true]
+}
+
+test "each way to write no clears its own mark, and no other" {
+  no = each("no", "n", "false", "0", "", "FALSE", " N ", " ")
+  expect marks_after(marked, "Stackable", no) == [false, true, true]
+  expect marks_after(marked, "Breakable", no) == [true, false, true]
+  expect marks_after(marked, "Required", no) == [true, true, false]
+}
+
+test "columns may come in any order, and only the named product changes" {
+  known = Product { ..marked, set_name: "Tea", shape: :mug, color: :red }
+  jug = Product { ..mug, name: "Jug" }
+  var plan = plan_of([(jug, 1), (known, 1)])
+  backward = columns.split(',').list().reversed().join(",")
+  _ = read_into(edit plan, "{backward}\n8,7,6,5,4,3,2,1,Mug")
+  sales = Sales { weekday: 5, weekend: 6, holiday: 7, opening: 8 }
+  expect plan.slots.map(slot => slot.product)
+    == [jug, Product { ..known, width: 1, height: 2, depth: 3, profit: 4, sales }]
+}
+
+test "a product that's listed twice is added once, with its last line" {
+  var plan = Plan()
+  _ = read_into(edit plan, "{columns}\nPen,1,1,1,1,1,1,1,1\npen,2,1,1,1,1,1,1,1")
+  expect plan.slots.size == 1 and plan.slots[0].product.width == 2
+}
+
+test "any name that the form can save comes back from a download unchanged" (drawn: Product) {
+  saved = Product { ..drawn, name: drawn.name.trim(), set_name: drawn.set_name.trim() }
+  var plan = plan_of([(saved, 2)])
+  expect read_into(edit plan, write([saved])) == Imported { updated: 1 }
+  expect plan == plan_of([(saved, 2)])
+}
+
 fn refusal(text: Str) -> Text {
   var plan = Plan()
   _ = read_into(edit plan, text) catch e { return e.reason }
@@ -38,3 +86,5 @@ expect refusal("name\nPen") == "Line 2, width: there's no column with this name"
 
 expect refusal("{columns},Breakable\nPen,1,1,1,1,1,1,1,1,very")
   == "Line 2, breakable: Enter yes or no."
+
+expect refusal("{columns}\n\"Pen,1,1,1,1,1,1,1,1") == "a quote isn't closed, on line 2"
