@@ -54,6 +54,18 @@ test "a change is undone and redone, by button or by key" {
   expect tab.value("Staff restock") == "daily"
 }
 
+test "several changes are undone in turn, and what's undone stays so after a reload" {
+  tab = open_tab("/")
+  for label in ["twice a day", "every 2 days", "every 7 days"] { tab.type("Staff restock", label) }
+  for earlier in ["two_days", "twice_a_day"] {
+    tab.click("Undo")
+    expect tab.value("Staff restock") == earlier
+  }
+
+  tab.reload()
+  expect tab.value("Staff restock") == "twice_a_day"
+}
+
 test "Undo can't erase another tab's work" {
   (first, second) = (open_tab("/"), open_tab("/"))
   first.type("Staff restock", "twice a day")

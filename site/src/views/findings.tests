@@ -117,3 +117,42 @@ test "a row that's given up costs the same, even if its product alone overfills 
   beside_jug = open_with(plan_of([(hit, 6), (Product { ..mug, name: "Jug" }, 1)]))
   expect suggestions(beside_jug).last() == "Earns £24.00 a day less than if every row fitted"
 }
+
+test "a suggestion is worked out, described and followed for the chosen day" {
+  tab = open_with(plan_of([(Product { ..mug, profit: 1 }, 1)]))
+  tab.click("Weekday")
+  expect suggestions(tab).is_empty()
+  tab.click("School holiday")
+  expect suggestions(tab)[1..]
+    == ["Add 2 rows of Mug", "Holds 9 · Only just lasts", "Gains £5.00 a day"]
+  tab.click("Exhibition opening")
+  expect suggestions(tab)[1..]
+    == ["Add 3 rows of Mug", "Holds 12 · Only just lasts", "Gains £9.00 a day"]
+  tab.click("Make this change on Ledge")
+  expect tickets_on(tab, "Ledge") == ["holds 12"] and suggestions(tab).is_empty()
+}
+
+test "a card lists every change that it makes, however many and large" {
+  pin = Product { ..mug, width: 1, depth: 30 }
+  tab = open_with(plan_of(List.filled_by(6, n => (Product { ..pin, name: "Pin {n}" }, 1))))
+  expect tab.texts(css(".step p")) == List.filled_by(6, n => "Add 5 rows of Pin {n}")
+  tab.click("Make this change on Ledge")
+  expect tickets_on(tab, "Ledge") == List.filled(6, "holds 6")
+}
+
+test "each separated set is listed and marked, and keeps a plan from being ready" {
+  names = ["Tea", "Chess", "Tea", "Chess"]
+  tab = open_with(plan_of(names.map(set_name => (Product { ..mug, set_name, depth: 1 }, 1))))
+  expect tab.texts(css(".finding b")) == ["Tea is separated", "Chess is separated"]
+  expect tab.texts(css(".finding small"))
+    == List.filled(2, "Another product stands in its midst on Ledge.")
+  expect tab.count(css(".standing .apart")) == 4
+  expect not tab.is_visible("Ready for a weekend day")
+}
+
+test "a plan is only ready for the days on which nothing sells out" {
+  tab = open_with(plan_of([(mug, 1)]))
+  expect not tab.is_visible("Ready for a weekend day")
+  tab.click("Weekday")
+  expect tab.is_visible("Ready for a weekday")
+}

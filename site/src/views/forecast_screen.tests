@@ -1,4 +1,6 @@
 import test_tabs { BrowserTab, css, open_tab, role }
+import ../reading { open_with }
+import ../rules/samples { mug, plan_of }
 
 with test_tabs
 
@@ -24,4 +26,11 @@ test "a bar ends where the stock does" {
   track = tab.bounding_box(css("tbody tr:first-child .track"))
   bar = tab.bounding_box(css("tbody tr:first-child .in-stock"))
   expect (100.0 * bar.width / track.width).round() == 75.0
+}
+
+test "every shelved product has a line, even one that has no room" {
+  tab = open_with(plan_of([(mug, 5), (Product { ..mug, name: "Jug" }, 1)]))
+  tab.click(role(:tab, "Forecast"))
+  expect line(tab, 1) == ["Jug", "Ledge", "0", "6", "Empty from opening", "£24.00"]
+  expect line(tab, 2) == ["Mug", "Ledge", "15", "6", "Lasts", "–"]
 }

@@ -1,4 +1,4 @@
-import test_tabs { css, open_tab }
+import test_tabs { css, open_tab, role }
 import ../reading { names_on, pick_shelf, select, stockroom, tickets_on }
 
 with test_tabs
@@ -47,4 +47,20 @@ test "a product that's moved to its set's shelf stands beside the set" {
   pick_shelf(tab, "China")
   expect names_on(tab, "China") == ["Glass vase", "Fern tea tin", "Fern teapot", "Fern mug"]
   expect tab.count(css(".standing .apart")) == 0
+}
+
+test "the menu doesn't say that a product fits where it's too tall" {
+  tab = open_tab("/")
+  select(tab, "Poster")
+  tab.click("Move to")
+  expect tab.texts(css(".place:has(.danger) > *"))
+    == ["Toys", "too tall", "Pocket money", "too tall"]
+}
+
+test "the keys leave the selected product alone while another screen is showing" {
+  tab = open_tab("/")
+  select(tab, "Cave bear")
+  tab.click(role(:tab, "Print"))
+  tab.press("=")
+  expect tab.is_disabled("Undo")
 }

@@ -1,7 +1,8 @@
 import test_tabs { BrowserTab, css, open_tab, role }
 import ../reading { open_with }
 import ../rules/product { Product }
-import ../rules/samples { mug, plan_of }
+import ../rules/samples { ledge, mug, plan_of }
+import ../rules/shelf { Shelf }
 
 with test_tabs
 
@@ -59,4 +60,17 @@ test "a product that has no room gets no label" {
   tab = open_with(plan_of([(mug, 5), (Product { ..mug, name: "Jug" }, 1)]))
   tab.click(role(:tab, "Print"))
   expect tab.texts(css(".strip .name")) == ["Mug"]
+}
+
+test "the restocking list covers every shelf from the top down, and names each that's too full" {
+  var plan = plan_of([(mug, 6), (Product { ..mug, name: "Jug" }, 3)])
+  top = plan.add_shelf(Shelf { ..ledge, name: "Top", width: 20, elevation: 180 })
+  plan.move(3, top)
+  tab = open_with(plan)
+  tab.click(role(:tab, "Print"))
+  tab.click("Restocking list")
+  expect cells(tab).join("|") == "Jug|Top|6|6|Only just lasts|Mug|Ledge|6|15|"
+  expect tab.is_visible(
+    "There’s too much on Top and Ledge. Only the rows that fit are counted here."
+  )
 }

@@ -92,3 +92,20 @@ test "a low product is flagged once it's marked breakable" {
   tab.click("Save")
   expect tab.is_visible("Toddlers can reach Jigsaw")
 }
+
+test "the sales that are entered for each kind of day are the ones used on it" {
+  tab = open_tab("/")
+  begin_soap(tab)
+  tab.click("Save")
+  tab.click("Choose a shelf")
+  pick_shelf(tab, "Gifts")
+  for (day, sales, forecast) in [
+    ("Weekday", "1", "Lasts"),
+    ("Weekend", "48", "Sells out at 10:40"),
+    ("School holiday", "3", "Lasts"),
+    ("Exhibition opening", "4", "Only just lasts"),
+  ] {
+    tab.click(day)
+    expect tab.texts(css(".figures dd")) == ["4 units", sales, forecast]
+  }
+}
