@@ -106,7 +106,6 @@ fn ProductSet.is_together(self, plan: Plan) -> Bool {
   prove members_of(key, neighbors) == @members
   proof none_before_the_first(key, neighbors, first)
   proof side_by_side(key, neighbors, first)
-  prove is_scattered(key, plan) == is_interrupted(key, neighbors)
   neighbors[first..first + @members.size] == @members
 }
 

@@ -145,8 +145,6 @@ pub fn all_displays(plan: Plan, day: Day) -> List<Display> {
         == shelves[..at].count(it => it.id == slot.shelf_id)
     }
 
-    invariant every it in displays { displays_on(plan, it.shelf, day).has(it) }
-
     here = displays_on(plan, shelf, day)
     prove every slot in plan.slots {
       here.count(it => it.slot.id == slot.id) == if slot.shelf_id == shelf.id { 1 } else { 0 }

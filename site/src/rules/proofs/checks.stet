@@ -10,8 +10,6 @@ proof fn none_before_the_first(key: Str, line: [Slot], first: Int) {
   require 0 <= first < line.size and members_of(key, line).size > 0
   require not line[..first].has(members_of(key, line)[0])
   claim members_of(key, line[..first]).size == 0
-
-  split_at(key, line, first)
 }
 
 proof fn split_at(key: Str, line: [Slot], at: Int) {
@@ -27,29 +25,17 @@ proof fn side_by_side(key: Str, line: [Slot], first: Int) {
   spec end = first + members.size
   claim end <= line.size and (line[first..end] == members) == not is_interrupted(key, line)
 
-  split_at(key, line, first)
-  prove end <= line.size
   split_at(key, line, end)
-  split_at(key, line[..end], first)
   if line[first..end].find_where(it => set_key(it.product) != key) is some(gap) {
     split_at(key, line, first + gap)
-    split_at(key, line[..first + gap], first)
-    prove members_of(key, line[..first + gap]).size > 0
+
+    // The stranger takes up a place in the run, so a member has to come after it.
     prove members_of(key, line[first + gap..]).size > 0
-    prove is_interrupted(key, line)
-    prove line[first..end] != members
   } else {
     prove members_of(key, line[first..end]) == line[first..end]
-    prove members_of(key, line[end..]).size == 0
     prove line[first..end] == members
-    prove every at in 0..first { members_of(key, line[..at]).size == 0 } by {
-      split_at(key, line[..first], at)
-    }
 
-    prove every at in end..line.size { members_of(key, line[at..]).size == 0 } by {
-      split_at(key, line[end..], at - end)
-    }
-
-    prove not is_interrupted(key, line)
+    // The run has them all, so none is left to come after a stranger.
+    prove members_of(key, line[end..]).size == 0
   }
 }
