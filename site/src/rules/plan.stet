@@ -109,6 +109,15 @@ pub fn Plan.change_product(edit self, id: Int, take product: Product) {
 
 // Changes the product that has this id, or adds it if there's none. Returns its id.
 pub fn Plan.save_product(edit self, id: Int?, take product: Product) -> ignorable Int {
+  claim if (old @slots).any(it => it.id == id) {
+    result == id
+      and @slots == (old @slots).map(it => if it.id == id { Slot { ..it, product } } else { it })
+  } else {
+    @slots == old @slots + [Slot { id: result, product }]
+  }
+
+  claim @is_furnished_like(old self)
+
   known = @slot(id)?.id else return @add_product(product)
   @change_product(known, product)
   known
