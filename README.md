@@ -24,26 +24,45 @@ one, and downloads or opens a backup. At the top, choose the kind of day and how
 
 ## The rules that it keeps
 
-These are **proved**, for the functions in site/src/rules.
+These are **proved**, for the functions in site/src/rules. A proof covers the calls that return, and
+says nothing of what a screen draws or which values it passes in.
 
-- **Only whole units count.** No unit that's counted sticks out past the shelf's end, depth or
-  headroom, and every planned unit that fits is counted.
-- **Only stackable products are stacked.**
-- **A suggestion never takes a required product's last row,** and following one leaves every required
-  product on its shelf. The suggested rows always fit the shelf's width. A shelf that's too full always
-  gets a suggestion, unless one row of each required product is already too much.
+- **Only whole units count, and only stackable products are stacked.** A product's total is its rows
+  times its depth times its layers. None of those units sticks out past the shelf's end, depth or
+  headroom, and no larger block would fit in its rows. The forecast uses that same total.
 - **Sell-out warnings use the chosen day's sales.** There's a warning just when that day's sales outrun
-  what the restocks supply, and it gives the minutes of trading until the stock is gone.
+  what the restocks supply, and the soonest comes first. Its time counts the minutes of opening and
+  closing, and is never one at which the shop is shut. "Only just lasts", the stock that's left, the
+  units to bring and each product's missed profit come from the same sales. How many rounds each choice
+  of restocking means is only tested, and so is adding up several products' figures.
+- **A suggestion never takes a required product's last row,** and its rows fit the shelf's width. A
+  shelf that's too full always gets one, unless one row of each required product is already too much.
+- **No other rows do better.** On a shelf that's too full, no other way to give up rows keeps more
+  products on sale, or keeps as many and misses less profit. A shelf that fits gets a suggestion just
+  when other rows would earn more with nothing taken off sale, and is then offered the best of those.
+  The choice among rows that do equally well is only tested.
+- **Following a suggestion sets the suggested rows,** and the shelf then fits. Required products stay
+  on it, and the other shelves and the stockroom's products are untouched. It's refused just when it's
+  out of date, and then nothing changes.
+- **Every separated set is flagged,** once, and no other set is. That a set's name is matched however
+  it's capitalized is only tested, and so is which member to move.
 - A product counts as a hazard just when it's breakable and its shelf is within toddlers' reach.
-- A product is never on a shelf that doesn't exist, and deleting a shelf loses no product.
-- A CSV file that's refused changes nothing.
-- The search behind the suggestions finds the cheapest rows that fit, for the costs that it's given.
+- Each shelved product appears just once in the list behind the totals, warnings and printouts, and
+  nothing else does. The order of the shelves in it is only tested.
+- Moving a product puts it where it was sent, with its details and rows, and leaves the others as they
+  were and in their order. Adding, editing or deleting a product or a shelf changes no other, except that
+  a deleted shelf's products go to the stockroom. A product is never on a shelf that doesn't exist.
+- An import loses no product and keeps every place and row count, and one that's refused changes
+  nothing. A line's three marks are read as below. Splitting the file into cells, reading the other
+  columns, and giving each line's details to the product of its name are only tested.
 
-These are **only tested**: those costs, and so that a suggestion misses the least profit (checked
-against trying every choice, on overfull shelves of three products); that following a suggestion sets
-the rows that it showed; multiplying rows, depth and layers into a total; separated sets; sums of money;
-clock times; reading CSV; saving and Undo; and all that the page draws and prints, including which
-day it passes to the rules. Printing was checked in Chromium's print mode, and not on paper.
+These are **checked as the page runs**: the limits on what's typed or imported, and that a saved plan or
+a backup has valid sizes, rows, ids and shelves. One that doesn't is refused.
+
+These are **only tested**: saving, Undo, two tabs at once, the forms' refusal of a name that's taken,
+writing CSV, and all that the page draws and prints, including the cards' words and which day each
+screen uses. The warnings, totals and strips are compared with a plain model on generated shops, in
+site/src/planner.tests. Printing was checked in Chromium's print mode, and not on paper.
 
 ## What the brief left open
 
@@ -63,11 +82,14 @@ day it passes to the rules. Printing was checked in Chromium's print mode, and n
 - An import matches products by name, and keeps their places. It needs the columns `name`, `width`,
   `height`, `depth`, `profit`, `weekday`, `weekend`, `holiday` and `opening`. If it leaves out `stackable`,
   `breakable`, `required`, `set`, `shape` or `color`, a product keeps what it had.
+- A mark is set by `yes`, `y`, `true`, `1` or `x`, and cleared by `no`, `n`, `false`, `0` or a blank cell,
+  in capitals or not. Any other word refuses the file. If a product is listed twice, its last line counts.
 
 ## The code
 
-site/src/rules has the rules, with no state or views. site/src/planner.stet holds the plan, and every
-change goes through it. site/src/views has the screens. Tests are beside what they test.
+site/src/rules has the rules, with no state or views, and its proofs folder has their longer lemmas.
+site/src/planner.stet holds the plan, and every change goes through it. site/src/views has the screens.
+Tests are beside what they test.
 
 The page uses Stet's look, icons, data_table, sortable, undo, uploads, dialog, toasts, tabs, menus,
 tooltips, shortcuts and combobox. It leaves out extra/panes, since the side column is of a fixed width
