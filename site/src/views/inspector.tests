@@ -26,6 +26,13 @@ test "the keys change the rows, down to one" {
   expect tickets_on(tab, "Exhibition")[1] == "holds 12"
 }
 
+test "the + key adds a row, though it takes Shift to type" {
+  tab = open_tab("/")
+  select(tab, "Cave bear")
+  tab.press("+")
+  expect tickets_on(tab, "Toys")[0] == "holds 9"
+}
+
 test "the menu of shelves says what would come of each" {
   tab = open_tab("/")
   select(tab, "Giants mug")
