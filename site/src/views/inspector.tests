@@ -33,6 +33,21 @@ test "the + key adds a row, though it takes Shift to type" {
   expect tickets_on(tab, "Toys")[0] == "holds 9"
 }
 
+test "every key that a tooltip names does what its button does" {
+  tab = open_tab("/")
+  select(tab, "Cave bear")
+  labels = ["One row fewer", "One row more"]
+  expect tab.count(css("[data-tip-keys]")) == labels.size
+  for label in labels {
+    tab.click(label)
+    clicked = tickets_on(tab, "Toys")
+    tab.click("Undo")
+    expect tickets_on(tab, "Toys") != clicked
+    tab.press(tab.attribute(label, "data-tip-keys") else panic("the button names no key"))
+    expect tickets_on(tab, "Toys") == clicked
+  }
+}
+
 test "the menu of shelves says what would come of each" {
   tab = open_tab("/")
   select(tab, "Giants mug")
