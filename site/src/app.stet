@@ -23,7 +23,9 @@ type Shortcut = undo | redo | more_rows | fewer_rows | deselect
 live commands = [
   Command { id: Shortcut.undo, label: "Undo", keys: "mod+z" },
   Command { id: Shortcut.redo, label: "Redo", keys: "mod+shift+z" },
+  // The number pad has a + of its own, and elsewhere it usually takes Shift.
   Command { id: Shortcut.more_rows, label: "One row more", keys: "plus" },
+  Command { id: Shortcut.more_rows, label: "One row more", keys: "shift+plus" },
   Command { id: Shortcut.more_rows, label: "One row more", keys: "=" },
   Command { id: Shortcut.fewer_rows, label: "One row fewer", keys: "-" },
   Command { id: Shortcut.deselect, label: "Select nothing", keys: "escape" },
