@@ -1,3 +1,4 @@
+import json
 import test_tabs { css, open_tab, role }
 import ./reading { fill, open_with, select, tickets_on }
 import ./rules/product { Product, Sales }
@@ -40,6 +41,13 @@ test "changes outlast a reload" {
 
   // Two fillings supply 12 of 13 bears, and 36 of 45 dinosaurs.
   expect tab.texts(css(".totals dd")) == ["478", "2 of 18", "£21.65"]
+}
+
+// A test can't kill its browser, so this looks in the one area that outlasts that.
+test "changes are saved where a crash can't take them" {
+  tab = open_with(plan_of([(mug, 1)]))
+  tab.click("Make this change on Ledge")
+  expect tab.stored(:unsent, "shelf-plan") == json.encode(plan_of([(mug, 2)]))
 }
 
 test "a change is undone and redone, by button or by key" {
