@@ -57,7 +57,8 @@ view Page() {
     <main>
       if planner.is_unreadable {
         <p class="alert warning" role="alert">
-          "The saved plan couldn’t be read, so this is the example shop."
+          "The saved plan couldn’t be read, so this is "
+          if planner.has_own_plan { "an earlier one." } else { "the example shop." }
         </p>
       }
       <DayBar/>

@@ -1,5 +1,5 @@
 import json
-import test_tabs { css, open_tab, role }
+import test_tabs { TabStorageArea, css, open_tab, role }
 import ./reading { fill, open_with, select, tickets_on }
 import ./rules/product { Product, Sales }
 import ./rules/samples { ledge, mug, plan_of }
@@ -83,9 +83,23 @@ test "Undo can't erase another tab's work" {
 
 test "a damaged save is reported" {
   tab = open_tab("/")
-  tab.store(:local, "shelf-plan", "nonsense")
+  tab.store(each(TabStorageArea.local, :unsent), "shelf-plan", "nonsense")
   tab.reload()
   expect tab.is_visible("The saved plan couldn’t be read, so this is the example shop.")
+}
+
+test "a plan that an earlier version saved is opened, and work goes on from it" {
+  tab = open_tab("/")
+  tab.store(:local, "shelf-plan", json.encode(plan_of([(mug, 1)])))
+  tab.reload()
+  tab.click(role(:button, "Plan"))
+  tab.click("Start an empty shop")
+  tab.click("Cancel")
+  tab.click("Make this change on Ledge")
+  tab.reload()
+  expect tickets_on(tab, "Ledge") == ["holds 6"]
+  tab.store(:unsent, "shelf-plan", "nonsense")
+  expect tab.is_visible("The saved plan couldn’t be read, so this is an earlier one.")
 }
 
 test "every screen fits a phone" {

@@ -12,17 +12,28 @@ import ./rules/shelf { Rows }
 
 var history = History<Plan>.new(max_steps: 200)
 
-// Undo is forgotten when another tab saves, since it would erase that tab's work.
-live saved_plan =
-  storage.slot("shelf-plan", example.example_plan(), on.outside_change: @history.clear())
+// Earlier versions of the page saved the plan here. It stands in until the next change.
+live earlier_plan = storage.slot("shelf-plan", example.example_plan())
+
+// The area :unsent outlasts a crash. Undo is forgotten when another tab saves, since it would erase
+// that tab's work.
+live saved_plan = storage.slot(
+  "shelf-plan",
+  @earlier_plan.value,
+  area: :unsent,
+  on.outside_change: @history.clear(),
+)
 
 // The day is a way of looking at the plan, so it's saved apart, and Undo leaves it alone.
 live saved_day = storage.slot("shelf-day", Day.weekend)
 
 pub live plan = @saved_plan.value
 pub live day = @saved_day.value
-pub live has_own_plan = @saved_plan.found is not none
-pub live is_unreadable = @saved_plan.is_unreadable
+pub live has_own_plan = @saved_plan.found is not none or @earlier_plan.found is not none
+
+pub live is_unreadable =
+  @saved_plan.is_unreadable or (@earlier_plan.is_unreadable and not @has_own_plan)
+
 pub live can_undo = @history.can_undo()
 pub live can_redo = @history.can_redo()
 

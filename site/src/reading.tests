@@ -26,7 +26,7 @@ pub fn pick_shelf(tab: BrowserTab, shelf: Str) { tab.click(css(".place b", text:
 
 pub fn open_with(plan: Plan) -> BrowserTab {
   tab = open_tab("/")
-  tab.store(:local, "shelf-plan", json.encode(plan))
+  tab.store(:unsent, "shelf-plan", json.encode(plan))
   tab
 }
 

@@ -81,7 +81,7 @@ test "it keeps it even if another tab has only just made it required" {
   tab = open_with(plan_of([(bust, 1), (atlas, 1)]))
   expect tab.is_visible("Take off Atlas")
   newer = plan_of([(bust, 1), (Product { ..atlas, is_required: true }, 1)])
-  tab.store(:local, "shelf-plan", json.encode(newer), is_heard: false)
+  tab.store(:unsent, "shelf-plan", json.encode(newer), is_heard: false)
   tab.click("Make this change on Ledge")
   expect tab.is_visible("The plan has changed since that was suggested.")
   expect names_on(tab, "Ledge") == ["Bust", "Atlas"]
