@@ -131,6 +131,16 @@ test "work goes on, and can be undone, when the browser's storage is full" {
   expect tickets_on(tab, "Toys")[0] == "6 · out 16:00"
 }
 
+test "the page asks before it's left with changes that couldn't be saved" {
+  tab = open_tab("/")
+  tab.set_storage_full(true)
+  tab.click("Make this change on Toys")
+  tab.click(role(:button, "Plan"))
+  expect tab.texts(css(".choices p")) == ["Your last changes aren’t saved. Download a backup."]
+  tab.reload()
+  expect tab.browser_messages() == ["Leave site?"]
+}
+
 test "the most extreme product that the forms allow is planned for" {
   most = Sales { weekday: 10_000, weekend: 10_000, holiday: 10_000, opening: 10_000 }
   speck = Product { ..mug, width: 0.1, height: 0.1, depth: 0.1, is_stackable: true }

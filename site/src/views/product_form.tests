@@ -45,6 +45,17 @@ test "a bad size or a name that's taken is refused, and what was typed stays" {
   expect tab.value("Name") == ""
 }
 
+test "one Escape too many at the list of sets doesn't lose a new product" {
+  tab = open_tab("/")
+  begin_soap(tab)
+  fill(tab, [("Set", "fern")])
+  tab.press("escape")
+  tab.press("escape")
+  tab.click("Keep editing")
+  tab.click("Save")
+  expect stockroom(tab).last() == "Soap"
+}
+
 test "a product that's no longer stackable is no longer stacked" {
   tab = open_tab("/")
   select(tab, "Jigsaw")
