@@ -141,6 +141,16 @@ test "the page asks before it's left with changes that couldn't be saved" {
   expect tab.browser_messages() == ["Leave site?"]
 }
 
+test "it stops asking once a save has worked, which brings the earlier changes with it" {
+  tab = open_tab("/")
+  tab.set_storage_full(true)
+  tab.click("Make this change on Toys")
+  tab.set_storage_full(false)
+  tab.type("Staff restock", "twice a day")
+  tab.reload()
+  expect tab.browser_messages().is_empty() and tickets_on(tab, "Toys")[0] == "holds 9"
+}
+
 test "the most extreme product that the forms allow is planned for" {
   most = Sales { weekday: 10_000, weekend: 10_000, holiday: 10_000, opening: 10_000 }
   speck = Product { ..mug, width: 0.1, height: 0.1, depth: 0.1, is_stackable: true }

@@ -1,5 +1,6 @@
 // The plan, which is saved in the browser. Other files change it only through `change`, so every
 // change is saved and can be undone.
+import router
 import storage
 import extra/undo { History }
 import ./rules/advice
@@ -34,12 +35,19 @@ pub live has_own_plan = @saved_plan.found is not none or @earlier_plan.found is 
 pub live is_unreadable =
   @saved_plan.is_unreadable or (@earlier_plan.is_unreadable and not @has_own_plan)
 
+pub live is_unsaved = @saved_plan.has_failed
 pub live can_undo = @history.can_undo()
 pub live can_redo = @history.can_redo()
 
 pub live trading = @plan.trading(@day)
 pub live displays = layout.all_displays(@plan, @day)
 pub live separated_sets = checks.separated_sets(@plan)
+
+task ask_before_leaving {
+  run while @is_unsaved
+
+  await router.ask_before_leaving("Leave without saving?")
+}
 
 pub fn choose_day(chosen: Day) { @saved_day.set(chosen) }
 

@@ -1,13 +1,37 @@
 // What the forms have in common.
 import editing { Draft }
+import form_state
+import router
 import text_search
 import widgets/combobox
 import widgets/dialog
 import ../editor
 
-// A stray click outside doesn't close it, since that would lose a half-filled form.
+// A half-filled form isn't lost to a stray click outside, to Escape or to a reload. The form inside
+// has to have the id "editor".
 pub view FormDialog(title: Str, children: view()) {
-  <dialog.AlertDialog class="form-dialog" aria-label={title} on.close={editor.close()}>
+  live is_begun = form_state.is_dirty("editor")
+
+  task ask_before_leaving {
+    run while @is_begun
+
+    await router.ask_before_leaving("Leave without saving?")
+  }
+
+  action dismiss() {
+    skip if running
+
+    may_close = not @is_begun or await dialog.confirm(
+      "Discard what you’ve entered?",
+      accept: "Discard",
+      decline: "Keep editing",
+      is_destructive: true,
+    )
+
+    if may_close { editor.close() }
+  }
+
+  <dialog.AlertDialog class="form-dialog" aria-label={title} on.close={dismiss()}>
     <h2>{title}</h2>
     children()
   </dialog.AlertDialog>

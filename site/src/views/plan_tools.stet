@@ -38,7 +38,11 @@ view PlanPopover() {
   <menus.Popover popup_label="Plan">
     view label() { "Plan" <Icon name={icons.chevron_down}/> }
     <div class="choices">
-      <p class="muted">"Your plan is saved in this browser as you work."</p>
+      if planner.is_unsaved {
+        <p class="danger">"Your last changes aren’t saved. Download a backup."</p>
+      } else {
+        <p class="muted">"Your plan is saved in this browser as you work."</p>
+      }
       <button class="ghost" on.click={start_from(Plan())}>
         <Icon name={icons.file_plus}/>"Start an empty shop"
       </button>

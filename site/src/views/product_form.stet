@@ -39,6 +39,7 @@ pub view ProductForm(id: Int?) {
 
   <FormDialog title={if id is none { "New product" } else { "Edit product" }}>
     <form
+      id="editor"
       edits={edit @draft}
       key={id}
       on.submit={if @saved is none { save(form) } else { update(form) }}

@@ -43,6 +43,7 @@ pub view ShelfForm(id: Int?, like: Shelf? = none) {
 
   <FormDialog title={if id is none { "New shelf" } else { "Edit shelf" }}>
     <form
+      id="editor"
       edits={edit @draft}
       key={id}
       on.submit={if @saved is none { save(form) } else { update(form) }}

@@ -17,7 +17,7 @@ pub view ShopForm() {
   }
 
   <FormDialog title="Shop settings">
-    <form edits={edit @draft} key="shop" on.submit={save(form)}>
+    <form id="editor" edits={edit @draft} key="shop" on.submit={save(form)}>
       <label>"Shop’s name" <input value={edit @draft.name} autocomplete="off"/></label>
       <div class="field-row">
         <label>"Opens" <input type="time" value={edit @draft.hours.opens}/></label>

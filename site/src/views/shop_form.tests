@@ -23,6 +23,7 @@ test "a shop can't close before it opens" {
   tab.click("Save")
   expect tab.has_text(css("dialog"), "The shop has to open before it closes.")
   tab.press("escape")
+  tab.click("Discard")
   expect tickets_on(tab, "Toys")[0] == "6 · out 16:00"
 }
 
