@@ -25,6 +25,12 @@ test "a file with semicolons and decimal commas is read" {
   expect plan.slots[0].product.width == 1.5 and plan.slots[0].product.profit == 0.75
 }
 
+test "between semicolons, a number that could be in thousands is refused" {
+  number = each("1,200", "1.000")
+  expect refusal("{columns.replace(",", ";")}\nPen;1;1;1;1;{number};1;1;1")
+    == "Line 2, weekday: {number} could be two numbers. Leave out any mark for thousands, and use at most two decimal places."
+}
+
 const marked = Product { ..mug, is_stackable: true, is_breakable: true, is_required: true }
 
 // The marks that a product has after importing a line that ends with these columns.
