@@ -31,6 +31,30 @@ test "between semicolons, a number that could be in thousands is refused" {
     == "Line 2, weekday: {number} could be two numbers. Leave out any mark for thousands, and use at most two decimal places."
 }
 
+type SoldTenths = Int where 0 <= it <= 100_000
+
+// A number of tenths, as a till in one country or another might write it.
+fn as_written(tenths: SoldTenths, has_decimal_comma: Bool, marks_thousands: Bool) -> Text {
+  (point, thousands) = if has_decimal_comma { (",", ".") } else { (".", ",") }
+  whole = (tenths / 10).with_commas().replace(",", if marks_thousands { thousands } else { "" })
+  if tenths % 10 == 0 { whole } else { "{whole}{point}{tenths % 10}" }
+}
+
+test "a number is read as it was meant, and is only refused for a mark between its thousands" (
+  tenths: SoldTenths,
+  has_decimal_comma: Bool,
+  marks_thousands: Bool,
+) {
+  (name, number) = (each("Pen", "1,000"), as_written(tenths, has_decimal_comma, marks_thousands))
+  var plan = Plan()
+  _ = read_into(edit plan, "{columns.replace(",", ";")}\n{name};1;1;1;1;{number};1;1;1") catch _ {
+    expect marks_thousands and tenths >= 10_000
+    return
+  }
+
+  expect plan.slots[0].product.sales.weekday.units == tenths
+}
+
 const marked = Product { ..mug, is_stackable: true, is_breakable: true, is_required: true }
 
 // The marks that a product has after importing a line that ends with these columns.
