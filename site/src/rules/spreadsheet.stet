@@ -69,10 +69,30 @@ fn read_mark(reader: csv.Reader, column: Str, otherwise: Bool) -> Bool {
   }
 }
 
+// 1,200 and 1.200 are each over a thousand in one country, and little over one in another.
+fn could_be_thousands(number: Str) -> Bool {
+  pointed = number.replace(",", ".")
+  (whole, some(rest)) = pointed.cut('.') else return false
+  whole.to_int() is some(1..=999) and rest.size == 3 and rest.parse_digits(10) is not none
+}
+
 // Much of Europe writes 1,5 for 1.5, and so puts semicolons between the cells.
-fn decimal_mark(row: [Text], separator: csv.Separator) -> csv.DecimalMark? {
-  has_comma = row.any(cell => cell.has(',') and cell.trim().replace(",", "").to_int() is not none)
-  if separator == ';' and has_comma { :comma } else { none }
+fn decimal_mark(reader: csv.Reader, separator: csv.Separator) -> csv.DecimalMark {
+  if separator != ';' { return :point }
+  var mark = csv.DecimalMark.point
+  for column in csv.column_names<Line>().filter(it => it != "name") {
+    number = (reader.get(column) else continue).trim()
+    if could_be_thousands(number) {
+      fail Unreadable {
+        reason: "Line {reader.line}, {column}: {number} could be two numbers. "
+          + "Leave out any mark for thousands, and use at most two decimal places.",
+      }
+    }
+
+    if number.has(',') { mark = :comma }
+  }
+
+  mark
 }
 
 // A column that the file leaves out keeps what the plan has, so new sales figures can't make a
@@ -88,7 +108,7 @@ fn read_product(reader: csv.Reader, separator: csv.Separator, plan: Plan) -> Pro
   line = reader.decode<Line>(csv.RecordOptions {
     trim_cells: true,
     unescape_formulas: true,
-    decimal_mark: decimal_mark(reader.row, separator),
+    decimal_mark: decimal_mark(reader, separator),
   })
 
   Line { name, width, height, depth, profit, weekday, weekend, holiday, opening } = line

@@ -21,12 +21,13 @@ pub view FormDialog(title: Str, children: view()) {
   action dismiss() {
     skip if running
 
-    may_close = not @is_begun or await dialog.confirm(
-      "Discard what you’ve entered?",
-      accept: "Discard",
-      decline: "Keep editing",
-      is_destructive: true,
-    )
+    may_close = not @is_begun
+      or await dialog.confirm(
+        "Discard what you’ve entered?",
+        accept: "Discard",
+        decline: "Keep editing",
+        is_destructive: true,
+      )
 
     if may_close { editor.close() }
   }
