@@ -43,6 +43,12 @@ test "a sheet with one bad line changes nothing" {
   expect tab.count(css("tbody tr")) == 21 and tab.is_disabled("Undo")
 }
 
+test "a file with no products in it isn't said to have been imported" {
+  tab = open_products()
+  import_sheet(tab, "Sales report, March")
+  expect tab.is_visible("Nothing was changed. The file lists no products.")
+}
+
 test "importing the downloaded sheet changes nothing" {
   tab = open_products()
   tab.click("Download CSV")
