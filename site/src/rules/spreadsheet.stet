@@ -151,6 +151,9 @@ fn read_products(text: Str, plan: Plan) -> List<Product> {
 pub fn read_into(edit plan: Plan, text: Str) -> Imported fails Unreadable {
   claim if fails { identical(plan, old plan) }
 
+  // An import that's said to have worked has brought something in.
+  claim if succeeds { result.added + result.updated > 0 }
+
   // No product is lost or moved, or has its rows changed, and new ones wait in the stockroom.
   claim plan.is_furnished_like(old plan)
   claim if succeeds { plan.slots.size == old plan.slots.size + result.added }
