@@ -171,6 +171,8 @@ pub fn read_into(edit plan: Plan, text: Str) -> Imported fails Unreadable {
     }
   }
 
+  if products.is_empty() { fail Unreadable { reason: "The file lists no products." } }
+
   var imported = Imported {}
   for it in products {
     if plan.slot_named(it.name)?.id is some(id) {
