@@ -103,6 +103,16 @@ test "any name that the form can save comes back from a download unchanged" (dra
   expect plan == plan_of([(saved, 2)])
 }
 
+test "a name that a spreadsheet would take for a number or a date is marked as text" {
+  name = each("007", "3-4", "1E5")
+  named = Product { ..mug, name, set_name: name }
+  cells = csv.rows(write([named]), ',')[1]
+  expect cells[0] == "'{name}" and cells[1] == "10.0" and cells[12] == "'{name}"
+  var plan = plan_of([(named, 1)])
+  _ = read_into(edit plan, write([named]))
+  expect plan == plan_of([(named, 1)])
+}
+
 fn refusal(text: Str) -> Text {
   var plan = Plan()
   _ = read_into(edit plan, text) catch e { return e.reason }
