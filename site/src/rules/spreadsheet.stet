@@ -27,7 +27,12 @@ const header = "name,width,height,depth,profit,weekday,weekend,holiday,opening,"
   + "stackable,breakable,required,set,shape,color"
 
 pub fn write(products: [Product]) -> Text {
-  var out = csv.Writer.for_people(',')
+  // Otherwise a spreadsheet would turn a name such as 007 into a number.
+  formats = header.split(',').list().map(column => {
+    if column == "name" or column == "set" { csv.ColumnFormat.words } else { :general }
+  })
+
+  var out = csv.Writer.for_people(',', formats)
   for it in products {
     out.write_cell(it.name)
     for length in [it.width, it.height, it.depth] { out.write_cell("{length}") }
