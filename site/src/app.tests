@@ -111,6 +111,13 @@ test "every screen fits a phone" {
   }
 }
 
+test "it takes no mouse to learn what a shelf's baby means, or what Required does" {
+  tab = open_tab("/")
+  expect tab.texts(css(".legend li:has(.reach)")) == ["Toddlers can reach this shelf"]
+  tab.click("New product")
+  expect tab.is_visible("No suggestion takes a required product’s last row.")
+}
+
 test "a form that's open while another tab works keeps both changes" {
   (first, second) = (open_tab("/"), open_tab("/"))
   select(first, "Cave bear")
