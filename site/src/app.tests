@@ -118,6 +118,24 @@ test "it takes no mouse to learn what a shelf's baby means, or what Required doe
   expect tab.is_visible("No suggestion takes a required product’s last row.")
 }
 
+test "every tooltip is on a control that the keyboard can reach" {
+  tab = open_tab("/")
+  select(tab, "Cave bear")
+  tab.click(
+    each(
+      "Edit",
+      "Edit the shelf Toys",
+      "Shop settings",
+      role(:tab, "Products"),
+      role(:tab, "Forecast"),
+      role(:tab, "Print"),
+    )
+  )
+
+  expect tab.count(css("[data-tip]")) > 0
+  expect tab.count(css("[data-tip]:not(button, input, select)")) == 0
+}
+
 test "a form that's open while another tab works keeps both changes" {
   (first, second) = (open_tab("/"), open_tab("/"))
   select(first, "Cave bear")
