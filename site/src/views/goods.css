@@ -72,6 +72,8 @@
 .required { background: var(--required); }
 .hazard { background: var(--alarm); }
 .apart { background: var(--separated); }
+.reach { display: flex; color: var(--warning); }
+.reach :global(svg) { width: 1rem; height: 1rem; }
 
 .legend {
   display: flex;

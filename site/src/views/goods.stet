@@ -101,12 +101,17 @@ view Marks(slot: Slot) {
   </span>
 }
 
+pub view ReachMark() {
+  <span class="reach" role="img" aria-label="Toddlers can reach"><Icon name={icons.baby}/></span>
+}
+
 pub view Legend() {
   <ul class="legend" aria-label="Key">
     <li><span class="mark required"><Icon name={icons.pin}/></span>"Required"</li>
     <li>
       <span class="mark hazard"><Icon name={icons.baby}/></span>"Breakable in toddlers’ reach"
     </li>
+    <li><ReachMark/>"Toddlers can reach this shelf"</li>
     <li><span class="mark apart"><Icon name={icons.unlink}/></span>"Separated set"</li>
     <li><span class="ticket sold-out"></span>"Sells out"</li>
     <li><span class="ticket tight"></span>"Only just lasts"</li>

@@ -1,3 +1,4 @@
+.hint { grid-column: 1 / -1; }
 .choices { --thumbnail: 1.6rem; display: flex; flex-wrap: wrap; grid-column: 1 / -1; gap: 0.2rem; }
 .choice { position: relative; display: flex; min-height: 0; padding: 0.3rem; border-radius: 8px; }
 .choice:hover { background: var(--secondary); }

@@ -67,9 +67,8 @@ pub view ProductForm(id: Int?) {
       <FieldGroup title="On the shelf">
         <label><input type="checkbox" checked={edit @draft.is_stackable}/>"Stackable"</label>
         <label><input type="checkbox" checked={edit @draft.is_breakable}/>"Breakable"</label>
-        <label data-tip="No suggestion will take its last row">
-          <input type="checkbox" checked={edit @draft.is_required}/>"Required"
-        </label>
+        <label><input type="checkbox" checked={edit @draft.is_required}/>"Required"</label>
+        <small class="hint muted">"No suggestion takes a required product’s last row."</small>
       </FieldGroup>
       <form_parts.NameField
         label="Set"

@@ -66,8 +66,6 @@ h2 { font-size: 1.1rem; }
   color: var(--muted-foreground);
 }
 .shelf small { white-space: nowrap; }
-.reach { display: flex; color: var(--warning); }
-.reach :global(svg) { width: 1rem; height: 1rem; }
 .spare { margin-inline-start: auto; color: var(--muted-foreground); }
 .spare.over {
   padding: 0 0.5rem;

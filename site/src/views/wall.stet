@@ -132,14 +132,7 @@ view ShelfHeading(shelf: Shelf) {
     </h3>
     <small class="muted">"{words.cm(shelf.elevation.units)} up"</small>
     if checks.is_in_reach(planner.plan, shelf) {
-      <span
-        class="reach"
-        role="img"
-        aria-label="Toddlers can reach"
-        data-tip="Toddlers can reach this shelf"
-      >
-        <Icon name={icons.baby}/>
-      </span>
+      <goods.ReachMark/>
     }
     <small class="spare" class.over={@spare < 0}>{words.spare(@spare)}</small>
   </header>
