@@ -22,6 +22,13 @@ pub fn is_hazard(plan: Plan, slot: Slot) -> Bool {
 // It's the same however a set's name is spaced or capitalized, and empty if there's no set.
 pub fn set_key(product: Product) -> Text { unicode.name_key(product.set_name) }
 
+// The claims below all go by `set_key`, so this says which products it puts in one set.
+pub proof fn sets_go_by_their_names(one: Product, other: Product) {
+  spec name = unicode.name_key(one.set_name)
+  claim (set_key(one) == set_key(other)) == (name == unicode.name_key(other.set_name))
+  claim set_key(one).is_empty() == name.is_empty()
+}
+
 pub data ProductSet { key name: Text, members: List<Slot> }
 
 spec fn members_of(key: Str, slots: [Slot]) -> [Slot] {

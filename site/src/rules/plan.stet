@@ -69,6 +69,12 @@ pub fn Plan.trading(self, day: Day) -> Trading {
 pub fn Plan.slot(self, id: Int?) -> read Slot? { @slots.first_where(slot => slot.id == id) }
 
 pub fn Plan.slot_named(self, name: Str) -> read Slot? {
+  claim if result is some(found) {
+    @slots.has(found) and unicode.name_key(found.product.name) == unicode.name_key(name)
+  } else {
+    every it in @slots { unicode.name_key(it.product.name) != unicode.name_key(name) }
+  }
+
   key = unicode.name_key(name)
   @slots.first_where(slot => unicode.name_key(slot.product.name) == key)
 }

@@ -166,6 +166,11 @@ pub fn read_into(edit plan: Plan, text: Str) -> Imported fails Unreadable {
     plan.slots[i] == Slot { ..slot, product: plan.slots[i].product }
   }
 
+  // No product is overwritten by one of another name.
+  claim every i, slot in old plan.slots {
+    unicode.name_key(plan.slots[i].product.name) == unicode.name_key(slot.product.name)
+  }
+
   claim every i in (old plan.slots.size)..plan.slots.size { plan.slots[i].shelf_id is none }
 
   products = read_products(text, plan) catch problem {
@@ -180,6 +185,10 @@ pub fn read_into(edit plan: Plan, text: Str) -> Imported fails Unreadable {
 
   var imported = Imported {}
   for it in products {
+    invariant plan.slots.size >= old plan.slots.size and every i, slot in old plan.slots {
+      unicode.name_key(plan.slots[i].product.name) == unicode.name_key(slot.product.name)
+    }
+
     if plan.slot_named(it.name)?.id is some(id) {
       plan.change_product(id, it)
       imported.updated += 1
