@@ -41,6 +41,12 @@ test "a backup opens in another browser" {
   expect other.texts(css(".totals dd")) == ["478", "2 of 18", "£14.50"]
 }
 
+test "a backup that has run out of ids is refused" {
+  tab = open_tab("/")
+  open_backup(tab, `{"shop":{},"shelves":[],"slots":[],"next_id":9223372036854775807}`)
+  expect tab.is_visible("Nothing was changed. That file isn’t a shelf plan.")
+}
+
 test "work isn't replaced by a file that isn't a plan, or without asking" {
   tab = open_tab("/")
   tab.click("Make this change on Toys")
