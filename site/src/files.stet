@@ -33,7 +33,7 @@ pub action open_plan(file: File) {
   queue if running
 
   text = await Files.read_text(file)
-  opened = json.try_decode<Plan>(text else "") else return refuse("That file isn’t a shelf plan.")
+  opened = Plan.from_backup(text else "") else return refuse("That file isn’t a shelf plan.")
   replace_plan(opened)
 }
 

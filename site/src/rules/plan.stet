@@ -60,6 +60,13 @@ pub fn Plan.new(take shop: Shop = Shop {}) -> Plan {
   Plan { shop, shelves: [], slots: [], next_id: 1 }
 }
 
+pub fn Plan.from_backup(text: Str) -> Plan? {
+  // Whatever is opened can be added to.
+  claim if result is some(opened) { opened.next_id + 1_000_000_000 <= Int.max_value() }
+
+  json.try_decode<Plan>(text)
+}
+
 pub fn Plan.trading(self, day: Day) -> Trading {
   claim result.day == day and result.hours == @shop.hours and result.restocking == @shop.restocking
 
