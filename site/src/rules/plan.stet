@@ -62,9 +62,10 @@ pub fn Plan.new(take shop: Shop = Shop {}) -> Plan {
 
 pub fn Plan.from_backup(text: Str) -> Plan? {
   // Whatever is opened can be added to.
-  claim if result is some(opened) { opened.next_id + 1_000_000_000 <= Int.max_value() }
+  claim if result is some(it) { it.next_id + 1_000_000_000 <= Int.max_value() }
 
-  json.try_decode<Plan>(text)
+  opened = try json.try_decode<Plan>(text)
+  if opened.next_id > Int.max_value() / 2 { none } else { opened }
 }
 
 pub fn Plan.trading(self, day: Day) -> Trading {
