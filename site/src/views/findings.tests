@@ -150,6 +150,18 @@ test "each separated set is listed and marked, and keeps a plan from being ready
   expect not tab.is_visible("Ready for a weekend day")
 }
 
+test "a hazard alone, or a required product with no shelf, keeps a plan from being ready" {
+  var plan = plan_of([(Product { ..mug, is_breakable: true }, 2)])
+  expect open_with(plan).is_visible("Ready for a weekend day")
+  if each(false, true) {
+    plan.shop.toddler_reach = 140
+  } else {
+    plan.add_product(Product { ..atlas, is_required: true })
+  }
+
+  expect not open_with(plan).is_visible("Ready for a weekend day")
+}
+
 test "a plan is only ready for the days on which nothing sells out" {
   tab = open_with(plan_of([(mug, 1)]))
   expect not tab.is_visible("Ready for a weekend day")

@@ -62,6 +62,15 @@ test "the menu of shelves says what would come of each" {
   expect stockroom(tab).has("Giants mug")
 }
 
+test "the menu counts all of a product's rows" {
+  tab = open_tab("/")
+  select(tab, "Bronze cat")
+  tab.click("Move to")
+
+  // Two rows of 11 cm need 10 more than the 12 that are free.
+  expect tab.texts(css(".place > *")).join(", ").contains("Toys, needs 10 cm")
+}
+
 test "a product that's moved to its set's shelf stands beside the set" {
   tab = open_tab("/")
   select(tab, "Fern tea tin")

@@ -1,5 +1,7 @@
+import json
 import test_tabs { BrowserTab, css, open_tab, role }
-import ../reading { fill }
+import ../reading { fill, open_with }
+import ../rules/samples { mug, plan_of }
 
 with test_tabs
 
@@ -39,6 +41,21 @@ test "a backup opens in another browser" {
   other = open_tab("/", browser: "office")
   open_backup(other, tab.downloads()[0].text())
   expect other.texts(css(".totals dd")) == ["478", "2 of 18", "£14.50"]
+}
+
+test "a backup or the example replaces work only after asking, and can be undone and redone" {
+  tab = open_with(plan_of([(mug, 1)]))
+  if each(false, true) {
+    open_backup(tab, json.encode(example.example_plan()))
+  } else {
+    tab.click(role(:button, "Plan"))
+    tab.click("Load the example shop")
+  }
+
+  for (button, units) in [("Replace", "478"), ("Undo", "3"), ("Redo", "478")] {
+    tab.click(button)
+    expect tab.texts(css(".totals dd"))[0] == units
+  }
 }
 
 test "a backup that has run out of ids is refused" {

@@ -16,6 +16,13 @@ test "a new shelf takes after its fixture, and can be dropped on while it's empt
   expect names_on(tab, "Top") == ["Amber globe"] and tab.texts(css(".spare"))[0] == "81 cm free"
 }
 
+test "a new shelf starts with each measurement of its fixture's top shelf" {
+  tab = open_tab("/")
+  tab.click("Add a shelf to Entrance bay")
+  expect ["Width (cm)", "Headroom (cm)", "Depth (cm)"].map(it => tab.value(it))
+    == ["90.0", "32.0", "30.0"]
+}
+
 test "a shelf that's measured again holds what now fits" {
   tab = open_tab("/")
   tab.click("Edit the shelf Toys")
