@@ -103,6 +103,11 @@ test "any name that the form can save comes back from a download unchanged" (dra
   expect plan == plan_of([(saved, 2)])
 }
 
+test "a download is read back though a cell has several lines with tabs in them" {
+  var plan = Plan()
+  expect read_into(edit plan, write([Product { ..mug, set_name: "a\t\n\t\n\ta" }])).added == 1
+}
+
 test "a name that a spreadsheet would take for a number or a date is marked as text" {
   name = each("007", "3-4", "1E5")
   named = Product { ..mug, name, set_name: name }
