@@ -108,6 +108,14 @@ test "a download is read back though a cell has several lines with tabs in them"
   expect read_into(edit plan, write([Product { ..mug, set_name: "a\t\n\t\n\ta" }])).added == 1
 }
 
+test "no cell's text changes how its file is split" {
+  (separator, inside) = (each(",", ";", "\t", "|"), each(",", ";", "\t", "|"))
+  set_name = "a{inside}b\n".repeat(each(1, 3, 9)) + "c"
+  text = "{columns},Set\nPen,1,1,1,1,1,1,1,1,".replace(",", separator) + "\"{set_name}\""
+  var plan = Plan()
+  expect read_into(edit plan, text).added == 1 and plan.slots[0].product.set_name == set_name
+}
+
 test "a name that a spreadsheet would take for a number or a date is marked as text" {
   name = each("007", "3-4", "1E5")
   named = Product { ..mug, name, set_name: name }
