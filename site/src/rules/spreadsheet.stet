@@ -138,8 +138,21 @@ fn read_product(reader: csv.Reader, separator: csv.Separator, plan: Plan) -> Pro
   }
 }
 
+// It's whichever splits the header into the most columns, so no product's cell can mislead it.
+fn separator_of(text: Str) -> csv.Separator {
+  separators: [csv.Separator; 4] = [',', ';', '\t', '|']
+  separators.max_by(it => header_size(text, it)) else panic("there are separators")
+}
+
+// It's 0 if the header can't be read with this separator.
+fn header_size(text: Str, separator: csv.Separator) -> Int {
+  var reader = csv.reader(text, separator)
+  _ = reader.next() catch _ { return 0 }
+  reader.row.size
+}
+
 fn read_products(text: Str, plan: Plan) -> List<Product> {
-  separator = csv.guess_separator(text)
+  separator = separator_of(text)
   var reader = csv.named_reader(text, separator)
   reader.rename_columns(name => unicode.name_key(name))
   var products = List<Product>()
