@@ -10,6 +10,30 @@ experimental, and it has only been tried in Chromium.
     stet prove          # proves the claims
     stet release        # writes the site to site/dist
 
+## Questions for the owner
+
+The brief is silent on each of these, and the page's answer can do harm. **Settle the first two before
+a release.**
+
+1. **Should a blank cell in an import clear a mark?** It does, with no warning, which suits a sheet of
+   x's and blanks. But an empty `required` column lets a suggestion take that product's last row, and
+   an empty `breakable` one ends its toddler warning. A blank could keep the mark, or the page could ask.
+2. **Should a suggestion weigh sets and toddlers?** It weighs neither. It may take one of a set off its
+   shelf, even if taking a stranger would cost no more, or add rows of a breakable within toddlers' reach.
+   Its card doesn't say so, though the warnings do afterward. It could avoid both, at some cost in profit.
+3. **Should an import refuse a name that's listed twice?** The last line counts, so two sizes that a
+   till calls by one name become one product. It also ignores a column that it doesn't know, such as
+   `fragile`, and could name those.
+4. **Should a product that sells out but earns nothing, such as a free map, be offered more rows?** It
+   gets a warning and no suggestion, even if it's required and there's room.
+5. **Should "Profit missed a day" count the stockroom?** It doesn't, so taking a product off sale can
+   make that figure look better.
+6. **Should a shelf that fits be told to drop a product that's too tall or deep for it?** That product
+   is flagged, but keeps a row which a neighbor could use.
+7. **Should a saved plan that can't be read be offered as a download?** The page says so and shows
+   another plan. The next change ends that warning, and sets the unreadable text aside in the browser's
+   storage, where the manager can't get at it.
+
 ## Using it
 
 It opens on an example shop that's making room for a dinosaur exhibition. **Plan** starts an empty
@@ -21,6 +45,10 @@ one, and downloads or opens a backup. At the top, choose the kind of day and how
 - **Products.** Enter sizes, profit and daily sales, one at a time or from a CSV file.
 - **Forecast.** See when each product sells out, and the profit that's missed.
 - **Print.** Print strips for the shelves' edges, and a restocking list.
+
+Each change is saved at once, and outlasts a crash of the browser. The page asks before Escape closes a
+half-filled form, and before it's left with such a form or after a save has failed. If two tabs save
+within a few milliseconds, one change can be lost.
 
 ## The rules that it keeps
 
@@ -37,32 +65,36 @@ says nothing of what a screen draws or which values it passes in.
   of restocking means is only tested, and so is adding up several products' figures.
 - **A suggestion never takes a required product's last row,** and its rows fit the shelf's width. A
   shelf that's too full always gets one, unless one row of each required product is already too much.
-- **No other rows do better.** On a shelf that's too full, no other way to give up rows keeps more
-  products on sale, or keeps as many and misses less profit. A shelf that fits gets a suggestion just
-  when other rows would earn more with nothing taken off sale, and is then offered the best of those.
-  The choice among rows that do equally well is only tested.
+- **No other rows do better,** on that shelf and the chosen day. If it's too full, no other way to give
+  up rows keeps more products on sale, or keeps as many and misses less profit. A shelf that fits gets a
+  suggestion just when other rows would earn more while each product keeps one, and is then offered the
+  best of those. The choice among rows that do equally well is only tested.
 - **Following a suggestion sets the suggested rows,** and the shelf then fits. Required products stay
   on it, and the other shelves and the stockroom's products are untouched. It's refused just when it's
   out of date, and then nothing changes.
-- **Every separated set is flagged,** once, and no other set is. That a set's name is matched however
-  it's capitalized is only tested, and so is which member to move.
+- **Every separated set is flagged,** once, and no other set is. Products are of one set just when
+  Stet's `unicode.name_key` matches their set names. That it ignores capitals is only tested, and so is
+  which member to move.
 - A product counts as a hazard just when it's breakable and its shelf is within toddlers' reach.
 - Each shelved product appears just once in the list behind the totals, warnings and printouts, and
   nothing else does. The order of the shelves in it is only tested.
 - Moving a product puts it where it was sent, with its details and rows, and leaves the others as they
   were and in their order. Adding, editing or deleting a product or a shelf changes no other, except that
   a deleted shelf's products go to the stockroom. A product is never on a shelf that doesn't exist.
-- An import loses no product and keeps every place and row count, and one that's refused changes
-  nothing. A line's three marks are read as below. Splitting the file into cells, reading the other
-  columns, and giving each line's details to the product of its name are only tested.
+- An import loses no product, overwrites none with one of another name, and keeps every place and row
+  count. One that succeeds has added or updated a product, and one that's refused changes nothing. A
+  line's three marks are read as below. That a sound file is accepted is only tested, and so are
+  splitting it into cells, reading the other columns, and that each line's details reach the plan.
 
 These are **checked as the page runs**: the limits on what's typed or imported, and that a saved plan or
-a backup has valid sizes, rows, ids and shelves. One that doesn't is refused.
+a backup has valid sizes, rows, ids and shelves. One that doesn't is refused. Names aren't checked, so a
+backup that's edited by hand can give two products one name, and an import then only finds the first.
 
-These are **only tested**: saving, Undo, two tabs at once, the forms' refusal of a name that's taken,
-writing CSV, and all that the page draws and prints, including the cards' words and which day each
-screen uses. The warnings, totals and strips are compared with a plain model on generated shops, in
-site/src/planner.tests. Printing was checked in Chromium's print mode, and not on paper.
+These are **only tested**: saving, asking before work is lost, Undo, two tabs at once, the forms'
+refusal of a name that's taken, writing CSV, and all that the page draws and prints, including the
+cards' words and which day each screen uses. The warnings, totals and strips are compared with a plain
+model on generated shops, in site/src/planner.tests. Printing was checked in Chromium's print mode, and
+not on paper. Outlasting a crash was checked by hand, by killing Chromium.
 
 ## What the brief left open
 
@@ -84,6 +116,9 @@ site/src/planner.tests. Printing was checked in Chromium's print mode, and not o
   `breakable`, `required`, `set`, `shape` or `color`, a product keeps what it had.
 - A mark is set by `yes`, `y`, `true`, `1` or `x`, and cleared by `no`, `n`, `false`, `0` or a blank cell,
   in capitals or not. Any other word refuses the file. If a product is listed twice, its last line counts.
+- Cells are split by commas, semicolons, tabs or bars. Between semicolons a number may have a decimal
+  comma, and one such as 1,200 or 1.200 is refused, since it could be in thousands. So is a file that
+  lists no products. A download puts a ' before a name such as 007, and an import takes it off.
 
 ## The code
 
