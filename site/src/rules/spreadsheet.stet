@@ -23,6 +23,17 @@ data Line {
 
 Line is csv.Csv
 
+// All that a line says of its product. What it leaves unsaid is none.
+data Entry {
+  line: Line,
+  is_stackable: Bool?,
+  is_breakable: Bool?,
+  is_required: Bool?,
+  set_name: Text?,
+  shape: Shape?,
+  color: Color?,
+}
+
 const header = "name,width,height,depth,profit,weekday,weekend,holiday,opening,"
   + "stackable,breakable,required,set,shape,color"
 
@@ -52,22 +63,32 @@ pub fn write(products: [Product]) -> Text {
   "\u{feff}{header}\r\n{out.take_text()}"
 }
 
-// What a line says of a mark. It's none if the cell is neither a yes nor a no.
-spec fn mark_in(reader: csv.Reader, column: Str, otherwise: Bool) -> Bool? {
-  cell = reader.get(column) else return otherwise
+// What a cell can say of a mark.
+type Answer = yes | no | nothing | nonsense
+
+spec fn answer_in(reader: csv.Reader, column: Str) -> Answer {
+  cell = reader.get(column) else return :nothing
   word = unicode.name_key(cell)
-  if word == "yes" or word == "y" or word == "true" or word == "1" or word == "x" { return true }
-  if word == "no" or word == "n" or word == "false" or word == "0" or word == "" { return false }
-  none
+  if word == "yes" or word == "y" or word == "true" or word == "1" or word == "x" { return :yes }
+  if word == "no" or word == "n" or word == "false" or word == "0" or word == "" { return :no }
+  :nonsense
 }
 
-// Returns `otherwise` if the file has no such column.
-fn read_mark(reader: csv.Reader, column: Str, otherwise: Bool) -> Bool {
-  claim fails == (mark_in(reader, column, otherwise) is none)
-  claim if succeeds { mark_in(reader, column, otherwise) == result }
+spec fn is_read_from(mark: Bool?, reader: csv.Reader, column: Str) -> Bool {
+  match answer_in(reader, column) {
+    :yes => mark == true
+    :no => mark == false
+    :nothing => mark is none
+    :nonsense => false
+  }
+}
 
-  cell = reader.get(column) else return otherwise
-  match unicode.name_key(cell) {
+// It's none if the file has no such column.
+fn read_mark(reader: csv.Reader, column: Str) -> Bool? {
+  claim fails == (answer_in(reader, column) == :nonsense)
+  claim if succeeds { is_read_from(result, reader, column) }
+
+  match unicode.name_key(try reader.get(column)) {
     "yes" | "y" | "true" | "1" | "x" => true
     "no" | "n" | "false" | "0" | "" => false
     else => fail Unreadable { reason: "Line {reader.line}, {column}: Enter yes or no." }
@@ -100,23 +121,36 @@ fn decimal_mark(reader: csv.Reader, separator: csv.Separator) -> csv.DecimalMark
   mark
 }
 
-// A column that the file leaves out keeps what the plan has, so new sales figures can't make a
-// product stop being required or breakable.
-fn read_product(reader: csv.Reader, separator: csv.Separator, plan: Plan) -> Product {
+fn read_entry(reader: csv.Reader, separator: csv.Separator) -> Entry {
   claim if succeeds {
-    was = plan.slot_named(result.name)?.product
-    mark_in(reader, "stackable", was?.is_stackable else false) == result.is_stackable
-      and mark_in(reader, "breakable", was?.is_breakable else false) == result.is_breakable
-      and mark_in(reader, "required", was?.is_required else false) == result.is_required
+    is_read_from(result.is_stackable, reader, "stackable")
+      and is_read_from(result.is_breakable, reader, "breakable")
+      and is_read_from(result.is_required, reader, "required")
   }
 
-  line = reader.decode<Line>(csv.RecordOptions {
-    trim_cells: true,
-    unescape_formulas: true,
-    decimal_mark: decimal_mark(reader, separator),
-  })
+  Entry {
+    line: reader.decode<Line>(csv.RecordOptions {
+      trim_cells: true,
+      unescape_formulas: true,
+      decimal_mark: decimal_mark(reader, separator),
+    }),
+    is_stackable: read_mark(reader, "stackable"),
+    is_breakable: read_mark(reader, "breakable"),
+    is_required: read_mark(reader, "required"),
+    set_name: reader.get("set").map(cell => csv.unescape_formula(cell.trim())),
+    shape: Shape.from_name(unicode.name_key(reader.get("shape") else "")),
+    color: Color.from_name(unicode.name_key(reader.get("color") else "")),
+  }
+}
 
-  Line { name, width, height, depth, profit, weekday, weekend, holiday, opening } = line
+// What a line leaves unsaid stays as the plan has it, so new sales figures can't make a product
+// stop being required or breakable.
+fn Entry.product(self, in_plan: read Product?) -> Product {
+  claim result.is_stackable == (@is_stackable else (in_plan?.is_stackable else false))
+  claim result.is_breakable == (@is_breakable else (in_plan?.is_breakable else false))
+  claim result.is_required == (@is_required else (in_plan?.is_required else false))
+
+  Line { name, width, height, depth, profit, weekday, weekend, holiday, opening } = @line
   bare = Product {
     name,
     width,
@@ -126,15 +160,15 @@ fn read_product(reader: csv.Reader, separator: csv.Separator, plan: Plan) -> Pro
     sales: Sales { weekday, weekend, holiday, opening },
   }
 
-  known = plan.slot_named(name)?.product else bare
+  known = in_plan else bare
   Product {
     ..bare,
-    is_stackable: read_mark(reader, "stackable", known.is_stackable),
-    is_breakable: read_mark(reader, "breakable", known.is_breakable),
-    is_required: read_mark(reader, "required", known.is_required),
-    set_name: reader.get("set").map(cell => csv.unescape_formula(cell.trim())) else known.set_name,
-    shape: Shape.from_name(unicode.name_key(reader.get("shape") else "")) else known.shape,
-    color: Color.from_name(unicode.name_key(reader.get("color") else "")) else known.color,
+    is_stackable: @is_stackable else known.is_stackable,
+    is_breakable: @is_breakable else known.is_breakable,
+    is_required: @is_required else known.is_required,
+    set_name: @set_name else known.set_name,
+    shape: @shape else known.shape,
+    color: @color else known.color,
   }
 }
 
@@ -151,18 +185,16 @@ fn header_size(text: Str, separator: csv.Separator) -> Int {
   reader.row.size
 }
 
-fn read_products(text: Str, plan: Plan) -> List<Product> {
+fn read_entries(text: Str) -> List<Entry> {
   separator = separator_of(text)
   var reader = csv.named_reader(text, separator)
   reader.rename_columns(name => unicode.name_key(name))
-  var products = List<Product>()
+  var entries = List<Entry>()
   while reader.next() {
-    if reader.row.any(cell => not cell.is_blank()) {
-      products.push(read_product(reader, separator, plan))
-    }
+    if reader.row.any(cell => not cell.is_blank()) { entries.push(read_entry(reader, separator)) }
   }
 
-  products
+  entries
 }
 
 // Updates the products that the plan has by the same names, and puts the rest in the stockroom.
@@ -186,7 +218,7 @@ pub fn read_into(edit plan: Plan, text: Str) -> Imported fails Unreadable {
 
   claim every i in (old plan.slots.size)..plan.slots.size { plan.slots[i].shelf_id is none }
 
-  products = read_products(text, plan) catch problem {
+  entries = read_entries(text) catch problem {
     match problem {
       Unreadable(own) => fail own
       csv.ParseError(e) => fail Unreadable { reason: "{e}" }
@@ -194,19 +226,19 @@ pub fn read_into(edit plan: Plan, text: Str) -> Imported fails Unreadable {
     }
   }
 
-  if products.is_empty() { fail Unreadable { reason: "The file lists no products." } }
+  if entries.is_empty() { fail Unreadable { reason: "The file lists no products." } }
 
   var imported = Imported {}
-  for it in products {
+  for entry in entries {
     invariant plan.slots.size >= old plan.slots.size and every i, slot in old plan.slots {
       unicode.name_key(plan.slots[i].product.name) == unicode.name_key(slot.product.name)
     }
 
-    if plan.slot_named(it.name)?.id is some(id) {
-      plan.change_product(id, it)
+    if plan.slot_named(entry.line.name) is some(known) {
+      plan.change_product(known.id, entry.product(known.product))
       imported.updated += 1
     } else {
-      plan.add_product(it)
+      plan.add_product(entry.product(none))
       imported.added += 1
     }
   }
