@@ -1,8 +1,8 @@
 // Round numbers for the other tests to start from.
 import ./forecast { Hours, Trading, o_clock }
 import ./plan { Plan, Shop }
-import ./product { Product, Sales }
-import ./shelf { Rows, Shelf }
+import ./product { Length, Product, Sales }
+import ./shelf { Elevation, Rows, Shelf }
 
 // One row of these on `ledge` holds three.
 pub const mug = Product {
@@ -13,6 +13,9 @@ pub const mug = Product {
   profit: 4,
   sales: Sales { weekday: 2, weekend: 6, holiday: 8, opening: 12 },
 }
+
+pub const pen = Product { ..mug, name: "Pen" }
+pub const vase = Product { ..mug, name: "Vase", is_breakable: true }
 
 pub const ledge = Shelf { name: "Ledge", width: 50, depth: 30, headroom: 25, elevation: 140 }
 
@@ -34,4 +37,9 @@ pub fn plan_of(products: [(Product, Rows)], shelf: Shelf = ledge) -> Plan {
   }
 
   plan
+}
+
+// One row of each product, on a shelf called A.
+pub fn on_shelf_a(products: [Product], width: Length, elevation: Elevation = 120) -> Plan {
+  plan_of(products.map(it => (it, 1)), Shelf { name: "A", width, depth: 30, headroom: 30, elevation })
 }

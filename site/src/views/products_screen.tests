@@ -1,5 +1,6 @@
 import test_tabs { BrowserTab, css, open_tab, role }
-import ../reading { fill, stockroom, tickets_on }
+import ../reading { fill, open_with, stockroom, tickets_on }
+import ../rules/samples { on_shelf_a, pen, vase }
 
 with test_tabs
 
@@ -34,6 +35,24 @@ test "an imported sheet adds some products and updates others" {
   expect tab.is_visible("Added 1 product, and updated 1.")
   tab.click(role(:tab, "Shelves"))
   expect stockroom(tab).last() == "Pen" and tickets_on(tab, "Toys")[0] == "6 · out 14:00"
+}
+
+test "blank cells keep a product's marks, and a written no clears them" {
+  tab = open_with(
+    on_shelf_a([Product { ..vase, profit: 1, is_required: true }, pen], 15, elevation: 40)
+  )
+  for (cells, marks, step) in [
+    (",", "Required Breakable", "Take off Pen"),
+    ("no,no", "", "Take off Vase"),
+  ] {
+    tab.click(role(:tab, "Products"))
+    lines = "Vase,10,10,10,1,2,6,8,12,{cells}\nBell,10,10,10,1,2,6,8,12,,"
+    import_sheet(tab, "{header},breakable,required\n{lines}")
+    expect tab.texts(css("tbody .badge")).join(" ") == marks
+    tab.click(role(:tab, "Shelves"))
+    expect tab.is_visible("Toddlers can reach Vase") == marks.contains("Breakable")
+    expect tab.texts(css(".step p")) == [step] and stockroom(tab) == ["Bell"]
+  }
 }
 
 test "a sheet with one bad line changes nothing" {
