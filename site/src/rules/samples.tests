@@ -41,5 +41,11 @@ pub fn plan_of(products: [(Product, Rows)], shelf: Shelf = ledge) -> Plan {
 
 // One row of each product, on a shelf called A.
 pub fn on_shelf_a(products: [Product], width: Length, elevation: Elevation = 120) -> Plan {
-  plan_of(products.map(it => (it, 1)), Shelf { name: "A", width, depth: 30, headroom: 30, elevation })
+  plan_of(products.map(it => (it, 1)), Shelf {
+    name: "A",
+    width,
+    depth: 30,
+    headroom: 30,
+    elevation,
+  })
 }

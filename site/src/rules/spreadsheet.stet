@@ -69,8 +69,9 @@ type Answer = yes | no | nothing | nonsense
 spec fn answer_in(reader: csv.Reader, column: Str) -> Answer {
   cell = reader.get(column) else return :nothing
   word = unicode.name_key(cell)
+  if word.is_empty() { return :nothing }
   if word == "yes" or word == "y" or word == "true" or word == "1" or word == "x" { return :yes }
-  if word == "no" or word == "n" or word == "false" or word == "0" or word == "" { return :no }
+  if word == "no" or word == "n" or word == "false" or word == "0" { return :no }
   :nonsense
 }
 
@@ -197,6 +198,14 @@ fn read_entries(text: Str) -> List<Entry> {
   entries
 }
 
+// Whether each mark that a product has lost was answered with a no, on a line of its own name.
+spec fn is_cleared_by(entries: [Entry], was: Product, now: Product) -> Bool {
+  own = entries.filter(it => unicode.name_key(it.line.name) == unicode.name_key(was.name))
+  (now.is_stackable or not was.is_stackable or any it in own { it.is_stackable == false })
+    and (now.is_breakable or not was.is_breakable or any it in own { it.is_breakable == false })
+    and (now.is_required or not was.is_required or any it in own { it.is_required == false })
+}
+
 // Updates the products that the plan has by the same names, and puts the rest in the stockroom.
 pub fn read_into(edit plan: Plan, text: Str) -> Imported fails Unreadable {
   claim if fails { identical(plan, old plan) }
@@ -218,6 +227,11 @@ pub fn read_into(edit plan: Plan, text: Str) -> Imported fails Unreadable {
 
   claim every i in (old plan.slots.size)..plan.slots.size { plan.slots[i].shelf_id is none }
 
+  // No mark is cleared unless that product's cell says no.
+  claim if read_entries(text) returns listed {
+    every i, slot in old plan.slots { is_cleared_by(listed, slot.product, plan.slots[i].product) }
+  }
+
   entries = read_entries(text) catch problem {
     match problem {
       Unreadable(own) => fail own
@@ -232,6 +246,7 @@ pub fn read_into(edit plan: Plan, text: Str) -> Imported fails Unreadable {
   for entry in entries {
     invariant plan.slots.size >= old plan.slots.size and every i, slot in old plan.slots {
       unicode.name_key(plan.slots[i].product.name) == unicode.name_key(slot.product.name)
+        and is_cleared_by(entries, slot.product, plan.slots[i].product)
     }
 
     if plan.slot_named(entry.line.name) is some(known) {
