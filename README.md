@@ -15,9 +15,6 @@ experimental, and it has only been tried in Chromium.
 The brief is silent on each of these, and the page's answer can do harm. **Settle the first two before
 a release.**
 
-1. **Should a blank cell in an import clear a mark?** It does, with no warning, which suits a sheet of
-   x's and blanks. But an empty `required` column lets a suggestion take that product's last row, and
-   an empty `breakable` one ends its toddler warning. A blank could keep the mark, or the page could ask.
 2. **Should a suggestion weigh sets and toddlers?** It weighs neither. It may take one of a set off its
    shelf, even if taking a stranger would cost no more, or add rows of a breakable within toddlers' reach.
    Its card doesn't say so, though the warnings do afterward. It could avoid both, at some cost in profit.
@@ -81,6 +78,7 @@ says nothing of what a screen draws or which values it passes in.
 - Moving a product puts it where it was sent, with its details and rows, and leaves the others as they
   were and in their order. Adding, editing or deleting a product or a shelf changes no other, except that
   a deleted shelf's products go to the stockroom. A product is never on a shelf that doesn't exist.
+- **An import never clears a stackable, breakable or required mark unless that product's cell says no.**
 - An import loses no product, overwrites none with one of another name, and keeps every place and row
   count. One that succeeds has added or updated a product, and one that's refused changes nothing. A
   line's three marks are read as below. That a sound file is accepted is only tested, and so are
@@ -114,8 +112,10 @@ not on paper. Outlasting a crash was checked by hand, by killing Chromium.
 - An import matches products by name, and keeps their places. It needs the columns `name`, `width`,
   `height`, `depth`, `profit`, `weekday`, `weekend`, `holiday` and `opening`. If it leaves out `stackable`,
   `breakable`, `required`, `set`, `shape` or `color`, a product keeps what it had.
-- A mark is set by `yes`, `y`, `true`, `1` or `x`, and cleared by `no`, `n`, `false`, `0` or a blank cell,
-  in capitals or not. Any other word refuses the file. If a product is listed twice, its last line counts.
+- A mark is set by `yes`, `y`, `true`, `1` or `x`, and cleared by `no`, `n`, `false` or `0`, in capitals
+  or not. Any other word refuses the file. A blank cell keeps the mark, and means no for a new product.
+  A blank `set` cell means no set.
+- If a product is listed twice, its last line counts.
 - Cells are split by commas, semicolons, tabs or bars. Between semicolons a number may have a decimal
   comma, and one such as 1,200 or 1.200 is refused, since it could be in thousands. So is a file that
   lists no products. A download puts a ' before a name such as 007, and an import takes it off.

@@ -84,14 +84,15 @@ spec fn is_read_from(mark: Bool?, reader: csv.Reader, column: Str) -> Bool {
   }
 }
 
-// It's none if the file has no such column.
+// It's none if the cell is blank, or the file has no such column.
 fn read_mark(reader: csv.Reader, column: Str) -> Bool? {
   claim fails == (answer_in(reader, column) == :nonsense)
   claim if succeeds { is_read_from(result, reader, column) }
 
   match unicode.name_key(try reader.get(column)) {
     "yes" | "y" | "true" | "1" | "x" => true
-    "no" | "n" | "false" | "0" | "" => false
+    "no" | "n" | "false" | "0" => false
+    "" => none
     else => fail Unreadable { reason: "Line {reader.line}, {column}: Enter yes or no." }
   }
 }
@@ -147,6 +148,7 @@ fn read_entry(reader: csv.Reader, separator: csv.Separator) -> Entry {
 // What a line leaves unsaid stays as the plan has it, so new sales figures can't make a product
 // stop being required or breakable.
 fn Entry.product(self, in_plan: read Product?) -> Product {
+  claim result.name == @line.name
   claim result.is_stackable == (@is_stackable else (in_plan?.is_stackable else false))
   claim result.is_breakable == (@is_breakable else (in_plan?.is_breakable else false))
   claim result.is_required == (@is_required else (in_plan?.is_required else false))
@@ -187,6 +189,8 @@ fn header_size(text: Str, separator: csv.Separator) -> Int {
 }
 
 fn read_entries(text: Str) -> List<Entry> {
+  claim if succeeds { not result.is_empty() }
+
   separator = separator_of(text)
   var reader = csv.named_reader(text, separator)
   reader.rename_columns(name => unicode.name_key(name))
@@ -195,15 +199,54 @@ fn read_entries(text: Str) -> List<Entry> {
     if reader.row.any(cell => not cell.is_blank()) { entries.push(read_entry(reader, separator)) }
   }
 
+  if entries.is_empty() { fail Unreadable { reason: "The file lists no products." } }
   entries
 }
 
-// Whether each mark that a product has lost was answered with a no, on a line of its own name.
-spec fn is_cleared_by(entries: [Entry], was: Product, now: Product) -> Bool {
-  own = entries.filter(it => unicode.name_key(it.line.name) == unicode.name_key(was.name))
-  (now.is_stackable or not was.is_stackable or any it in own { it.is_stackable == false })
+// Whether a product still goes by its name, and has lost no mark that a line of that name didn't
+// answer with a no.
+spec fn is_updated_by(entries: [Entry], was: Product, now: Product) -> Bool {
+  opaque
+
+  key = unicode.name_key(was.name)
+  own = entries.filter(it => unicode.name_key(it.line.name) == key)
+  unicode.name_key(now.name) == key
+    and (now.is_stackable or not was.is_stackable or any it in own { it.is_stackable == false })
     and (now.is_breakable or not was.is_breakable or any it in own { it.is_breakable == false })
     and (now.is_required or not was.is_required or any it in own { it.is_required == false })
+}
+
+fn bring_in(edit plan: Plan, entries: [Entry]) -> Imported {
+  claim result.added + result.updated == entries.size
+  claim plan.is_furnished_like(old plan) and plan.slots.size == old plan.slots.size + result.added
+  claim every i, slot in old plan.slots {
+    plan.slots[i] == Slot { ..slot, product: plan.slots[i].product }
+      and is_updated_by(entries, slot.product, plan.slots[i].product)
+  }
+
+  claim every i in (old plan.slots.size)..plan.slots.size { plan.slots[i].shelf_id is none }
+
+  var imported = Imported {}
+  for entry in entries {
+    invariant plan.slots.size >= old plan.slots.size and every i, slot in old plan.slots {
+      is_updated_by(entries, slot.product, plan.slots[i].product)
+    }
+
+    if plan.slot_named(entry.line.name) is some(known) {
+      updated = entry.product(known.product)
+      prove every was: Product {
+        if is_updated_by(entries, was, known.product) { is_updated_by(entries, was, updated) }
+      }
+
+      plan.change_product(known.id, updated)
+      imported.updated += 1
+    } else {
+      plan.add_product(entry.product(none))
+      imported.added += 1
+    }
+  }
+
+  imported
 }
 
 // Updates the products that the plan has by the same names, and puts the rest in the stockroom.
@@ -229,7 +272,7 @@ pub fn read_into(edit plan: Plan, text: Str) -> Imported fails Unreadable {
 
   // No mark is cleared unless that product's cell says no.
   claim if read_entries(text) returns listed {
-    every i, slot in old plan.slots { is_cleared_by(listed, slot.product, plan.slots[i].product) }
+    every i, slot in old plan.slots { is_updated_by(listed, slot.product, plan.slots[i].product) }
   }
 
   entries = read_entries(text) catch problem {
@@ -240,23 +283,5 @@ pub fn read_into(edit plan: Plan, text: Str) -> Imported fails Unreadable {
     }
   }
 
-  if entries.is_empty() { fail Unreadable { reason: "The file lists no products." } }
-
-  var imported = Imported {}
-  for entry in entries {
-    invariant plan.slots.size >= old plan.slots.size and every i, slot in old plan.slots {
-      unicode.name_key(plan.slots[i].product.name) == unicode.name_key(slot.product.name)
-        and is_cleared_by(entries, slot.product, plan.slots[i].product)
-    }
-
-    if plan.slot_named(entry.line.name) is some(known) {
-      plan.change_product(known.id, entry.product(known.product))
-      imported.updated += 1
-    } else {
-      plan.add_product(entry.product(none))
-      imported.added += 1
-    }
-  }
-
-  imported
+  bring_in(edit plan, entries)
 }

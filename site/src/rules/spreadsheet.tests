@@ -73,10 +73,27 @@ test "each way to write yes sets its own mark, and no other" {
 }
 
 test "each way to write no clears its own mark, and no other" {
-  no = each("no", "n", "false", "0", "", "FALSE", " N ", " ")
+  no = each("no", "n", "false", "0", "FALSE", " N ")
   expect marks_after(marked, "Stackable", no) == [false, true, true]
   expect marks_after(marked, "Breakable", no) == [true, false, true]
   expect marks_after(marked, "Required", no) == [true, true, false]
+}
+
+test "a blank cell leaves each mark as it was, and gives a new product none" {
+  blank = each("", " ", "\t", "\u{a0}", `" "`)
+  (names, cells) = ("Stackable,Breakable,Required", "{blank},{blank},{blank}")
+  expect marks_after(marked, names, cells) == [true, true, true]
+  expect marks_after(mug, names, cells) == [false, false, false]
+
+  var plan = Plan()
+  _ = read_into(edit plan, "{columns},{names}\nMug,10,10,10,4,2,6,8,12,{cells}")
+  expect plan.slots[0].product == mug
+}
+
+test "a blank set cell takes a product out of its set" {
+  var plan = plan_of([(Product { ..mug, set_name: "Tea" }, 1)])
+  _ = read_into(edit plan, "{columns},Set\nMug,10,10,10,4,2,6,8,12,{each("", " ")}")
+  expect plan.slots[0].product == mug
 }
 
 test "columns may come in any order, and only the named product changes" {
