@@ -1,8 +1,8 @@
 import json
 import test_tabs { BrowserTab, css, open_tab }
-import ../reading { names_on, open_with, stockroom, tickets_on }
+import ../reading { names_on, open_with, select, stockroom, tickets_on }
 import ../rules/product { Product, Sales }
-import ../rules/samples { mug, plan_of }
+import ../rules/samples { mug, on_shelf_a, pen, plan_of, vase }
 
 with test_tabs
 
@@ -167,4 +167,22 @@ test "a plan is only ready for the days on which nothing sells out" {
   expect not tab.is_visible("Ready for a weekend day")
   tab.click("Weekday")
   expect tab.is_visible("Ready for a weekday")
+}
+
+test "a card adds rows of a breakable only above toddlers' reach" {
+  dear = Product { ..vase, profit: 10 }
+  expect suggestions(open_with(on_shelf_a([dear, pen], 30, elevation: 110)))[1..]
+    == ["Add 1 row of Pen", "Holds 6 · Only just lasts", "Gains £12.00 a day"]
+  expect suggestions(open_with(on_shelf_a([dear, pen], 30, elevation: 110.1)))[1..]
+    == ["Add 1 row of Vase", "Holds 6 · Only just lasts", "Gains £30.00 a day"]
+}
+
+test "a low shelf with only a breakable gets no card, though rows can be added by hand" {
+  var plan = on_shelf_a([Product { ..vase, profit: 10 }], 30, elevation: 110)
+  plan.add_product(pen)
+  tab = open_with(plan)
+  expect suggestions(tab).is_empty() and tab.is_visible("Vase won’t last")
+  select(tab, "Vase")
+  tab.press("=")
+  expect tickets_on(tab, "A") == ["holds 6"]
 }
