@@ -1,4 +1,5 @@
 // Suggests which rows a shelf should give up, to fit its products or to stop one from selling out.
+import ./checks
 import ./forecast { Trading }
 import ./knapsack { Choice, Cost }
 import ./layout
@@ -204,6 +205,12 @@ spec fn required_width(slot: Slot) -> Int {
 pub fn advise(plan: Plan, shelf: Shelf, day: Day) -> Advice {
   claim if result is :rearrange(shares) { is_sound(shares, plan.slots_on(shelf.id), shelf) }
 
+  // Toddlers are never given more to break.
+  spec is_low = shelf.elevation <= plan.shop.toddler_reach
+  claim if is_low and result is :rearrange(shares) {
+    every it in shares { it.rows <= it.slot.rows or not it.slot.product.is_breakable }
+  }
+
   // It only gives up if one row of each required product is already too much.
   claim (result is :stuck) == (plan.slots_on(shelf.id).sum(required_width) > shelf.width.units)
 
@@ -269,6 +276,11 @@ pub fn follow(edit plan: Plan, shelf_id: Int, day: Day, shares: [Share]) -> Bool
   claim every i, slot in old plan.slots {
     plan.slots[i].product == slot.product
       and (plan.slots[i].shelf_id == slot.shelf_id or not slot.product.is_required)
+  }
+
+  // No breakable that toddlers can reach gains a row.
+  claim every i, slot in old plan.slots {
+    if checks.is_hazard(old plan, slot) { plan.slots[i].rows <= slot.rows }
   }
 
   // It's refused just when it isn't the present advice, and then nothing changes.
