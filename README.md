@@ -62,10 +62,12 @@ says nothing of what a screen draws or which values it passes in.
   of restocking means is only tested, and so is adding up several products' figures.
 - **A suggestion never takes a required product's last row,** and its rows fit the shelf's width. A
   shelf that's too full always gets one, unless one row of each required product is already too much.
+- **A suggestion never adds a row of a breakable within toddlers' reach.** It may keep or give up such
+  rows, and you can add them by hand.
 - **No other rows do better,** on that shelf and the chosen day. If it's too full, no other way to give
   up rows keeps more products on sale, or keeps as many and misses less profit. A shelf that fits gets a
-  suggestion just when other rows would earn more while each product keeps one, and is then offered the
-  best of those. The choice among rows that do equally well is only tested.
+  suggestion just when other rows would earn more while each product keeps one and toddlers get no more
+  rows of a breakable, and is then offered the best of those. The choice among rows that do equally well is only tested.
 - **Following a suggestion sets the suggested rows,** and the shelf then fits. Required products stay
   on it, and the other shelves and the stockroom's products are untouched. It's refused just when it's
   out of date, and then nothing changes.

@@ -18,25 +18,29 @@ pub fn Share.is_change(self) -> Bool { @rows != @slot.rows }
 pub type Advice = leave_alone | stuck | rearrange(List<Share>)
 
 // A shelf that's too full only gives rows up. One that isn't may trade them, but drops no product.
-type Goal = make_room | earn_more
+type Goal = make_room | earn_more(is_in_reach: Bool)
 
 fn fewest_rows(slot: Slot, goal: Goal) -> Size {
   if goal == :make_room and not slot.product.is_required { 0 } else { 1 }
 }
 
+fn may_add_rows(slot: Slot, goal: Goal) -> Bool {
+  goal is :earn_more(is_in_reach) and not (is_in_reach and slot.product.is_breakable)
+}
+
 fn most_rows(slot: Slot, goal: Goal, shelf: Shelf, trading: Trading) -> Size {
   claim slot.rows <= result <= max_rows
-  claim if goal == :make_room { result == slot.rows }
+  claim may_add_rows(slot, goal) or result == slot.rows
 
   // The search loses nothing by stopping here.
   claim every rows in result..=max_rows {
-    if goal == :earn_more {
+    if may_add_rows(slot, goal) {
       missed(slot.product, rows, shelf, trading) == missed(slot.product, result, shelf, trading)
     }
   }
 
   per_row = shelf.block(slot.product, 1).units()
-  if goal == :make_room or per_row == 0 { return slot.rows }
+  if not may_add_rows(slot, goal) or per_row == 0 { return slot.rows }
   trading.needed(slot.product).ceil_div(per_row).clamp(slot.rows, max_rows)
 }
 
@@ -142,7 +146,9 @@ spec fn is_sound(shares: [Share], slots: [Slot], shelf: Shelf) -> Bool {
 spec fn is_allowed(slot: Slot, rows: Int, goal: Goal) -> Bool {
   match goal {
     :make_room => rows <= slot.rows and (rows >= 1 or not slot.product.is_required)
-    :earn_more => 1 <= rows <= max_rows
+    :earn_more(is_in_reach) => 1
+      <= rows
+      <= if is_in_reach and slot.product.is_breakable { slot.rows } else { max_rows }
   }
 }
 
@@ -225,13 +231,13 @@ pub fn advise(plan: Plan, shelf: Shelf, day: Day) -> Advice {
   }
 
   // No other rows would do better, and that goes for a shelf that's left alone too.
-  spec goal = if fits { Goal.earn_more } else { Goal.make_room }
+  spec goal = if fits { Goal.earn_more(is_low) } else { Goal.make_room }
   claim if result is :rearrange(shares) {
     is_best(shares, plan.slots_on(shelf.id), goal, shelf, plan.trading(day))
   }
 
   claim every other: List<Share> {
-    if result is :leave_alone and is_option(other, plan.slots_on(shelf.id), :earn_more, shelf) {
+    if result is :leave_alone and is_option(other, plan.slots_on(shelf.id), goal, shelf) {
       missed_now(plan, shelf, day) <= missed_with(other, shelf, plan.trading(day))
     }
   }
@@ -244,11 +250,13 @@ pub fn advise(plan: Plan, shelf: Shelf, day: Day) -> Advice {
   loss_now = total_loss(as_they_are(slots), shelf, trading)
   if loss_now == 0 { return :leave_alone }
 
+  earn_more = Goal.earn_more(checks.is_in_reach(plan, shelf))
+
   // So the search can't come back empty.
-  prove slots.sum(it => fewest_rows(it, :earn_more) * it.product.width.units) <= shelf.width.units
-  shares = best_shares(slots, :earn_more, shelf, trading) else panic("the present rows fit")
+  prove slots.sum(it => fewest_rows(it, earn_more) * it.product.width.units) <= shelf.width.units
+  shares = best_shares(slots, earn_more, shelf, trading) else panic("the present rows fit")
   prove every other: List<Share> {
-    if is_option(other, slots, :earn_more, shelf) {
+    if is_option(other, slots, earn_more, shelf) {
       missed_with(shares, shelf, trading) <= missed_with(other, shelf, trading)
     }
   } by {

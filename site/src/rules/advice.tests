@@ -108,7 +108,15 @@ test "following a suggestion sets all the rows that it showed, on that shelf alo
 // In millimeters. One row of each of three always fits, and the deepest is too deep for the shelf.
 type Narrow = Int where 50 <= it <= 160
 type Deep = Int where 60 <= it <= 310
-data Seller { width: Narrow, depth: Deep, tenths_a_day: u8, cents: u8, rows: Small }
+
+data Seller {
+  width: Narrow,
+  depth: Deep,
+  tenths_a_day: u8,
+  cents: u8,
+  is_breakable: Bool,
+  rows: Small,
+}
 
 fn Seller.product(self) -> Product {
   Product {
@@ -117,6 +125,7 @@ fn Seller.product(self) -> Product {
     depth: product.Tenths.units(@depth),
     profit: product.Money.units(@cents),
     sales: Sales { ..mug.sales, holiday: product.Tenths.units(@tenths_a_day) },
+    is_breakable: @is_breakable,
   }
 }
 
@@ -135,16 +144,21 @@ fn do_fit(sellers: [Seller], rows: [Int]) -> Bool {
 test "a shelf that fits is offered the best of all its choices, unless it has that already" (
   sellers: [Seller; 3],
   restocking: Restocking,
+  is_low: Bool,
 ) {
   wished = sellers.map(it => Int(it.rows))
   present: List<Int> = if do_fit(sellers, wished) { wished } else { [1, 1, 1] }
   var plan = plan_of([0, 1, 2].map(i => (sellers[i].product(), Rows(present[i]))))
   plan.shop.restocking = restocking
+  if is_low { plan.shop.toddler_reach = ledge.elevation }
+  most = [0, 1, 2].map(i => if is_low and sellers[i].is_breakable { present[i] } else { 99 })
 
   var best = 0
   for code in 0..512 {
     rows = [code % 8 + 1, code / 8 % 8 + 1, code / 64 + 1]
-    if do_fit(sellers, rows) { best = max(best, takings(sellers, rows, restocking)) }
+    if do_fit(sellers, rows) and [0, 1, 2].all(i => rows[i] <= most[i]) {
+      best = max(best, takings(sellers, rows, restocking))
+    }
   }
 
   advised = advised_rows(plan, day: :holiday).map(rows => Int(rows))
@@ -152,6 +166,7 @@ test "a shelf that fits is offered the best of all its choices, unless it has th
     expect advise(plan, plan.shelves[0], :holiday) == :leave_alone
   } else {
     expect advised.size == 3 and not advised.has(0) and do_fit(sellers, advised)
+    expect [0, 1, 2].all(i => advised[i] <= most[i])
     expect takings(sellers, advised, restocking) == best
   }
 }
