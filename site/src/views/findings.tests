@@ -8,6 +8,8 @@ with test_tabs
 
 const atlas = Product { ..mug, name: "Atlas", width: 30, profit: 1 }
 const bust = Product { ..mug, name: "Bust", width: 30, profit: 20 }
+const cup = Product { ..mug, name: "Cup", set_name: "Tea" }
+const saucer = Product { ..cup, name: "Saucer" }
 
 fn suggestions(tab: BrowserTab) -> List<Text> { tab.texts(css(".suggestion :is(h3, p, small, b)")) }
 
@@ -185,4 +187,13 @@ test "a low shelf with only a breakable gets no card, though rows can be added b
   select(tab, "Vase")
   tab.press("=")
   expect tickets_on(tab, "A") == ["holds 6"]
+}
+
+test "where it costs no more, a stranger is taken off and a set is left alone" {
+  tab = open_with(on_shelf_a(each([pen, cup, saucer], [cup, saucer, pen]), 25))
+  expect suggestions(tab)[1..] == [
+    "Take off Pen",
+    "It goes back to the stockroom",
+    "Earns £12.00 a day less than if every row fitted",
+  ]
 }
