@@ -157,7 +157,7 @@ spec fn is_option(shares: [Share], slots: [Slot], goal: Goal, shelf: Shelf) -> B
   is_sound(shares, slots, shelf) and every it in shares { is_allowed(it.slot, it.rows, goal) }
 }
 
-// No option takes fewer products off sale, or takes as few and misses less profit.
+// No option does less harm.
 spec fn is_best(
   shares: [Share],
   slots: [Slot],
@@ -172,8 +172,18 @@ spec fn is_best(
   }
 }
 
-spec fn harm(shares: [Share], shelf: Shelf, trading: Trading) -> (Int, Int) {
-  (shares.sum(it => off_sale(it.slot.product, it.rows, shelf)), missed_with(shares, shelf, trading))
+// The products taken off sale, the profit missed, and the products of sets that are taken off. Each
+// only counts if those before it tie.
+spec fn harm(shares: [Share], shelf: Shelf, trading: Trading) -> (Int, Int, Int) {
+  (
+    shares.sum(it => off_sale(it.slot.product, it.rows, shelf)),
+    missed_with(shares, shelf, trading),
+    shares.sum(it => taken_from_set(it.slot.product, it.rows)),
+  )
+}
+
+spec fn taken_from_set(product: Product, rows: Int) -> Int {
+  if rows == 0 and not checks.set_key(product).is_empty() { 1 } else { 0 }
 }
 
 // A product that's too large for its shelf wasn't on sale to begin with.
