@@ -65,7 +65,8 @@ says nothing of what a screen draws or which values it passes in.
 - **A suggestion never adds a row of a breakable within toddlers' reach.** It may keep or give up such
   rows, and you can add them by hand.
 - **No other rows do better,** on that shelf and the chosen day. If it's too full, no other way to give
-  up rows keeps more products on sale, or keeps as many and misses less profit. A shelf that fits gets a
+  up rows keeps more products on sale, or keeps as many and misses less profit, or ties on both and takes
+  off fewer products that belong to a set. A shelf that fits gets a
   suggestion just when other rows would earn more while each product keeps one and toddlers get no more
   rows of a breakable, and is then offered the best of those. The choice among rows that do equally well is only tested.
 - **Following a suggestion sets the suggested rows,** and the shelf then fits. Required products stay
@@ -106,7 +107,8 @@ not on paper. Outlasting a crash was checked by hand, by killing Chromium.
 - Stock that goes just as staff arrive isn't a sell-out. It "only just lasts", as does any of which more
   than four fifths sells. The totals leave out products in the stockroom.
 - To make room, a suggestion keeps as many products on sale as it can, then misses the least profit,
-  and then prefers few rows, from products with stock to spare. On a shelf that already fits, it may add
+  then takes off the fewest products that name a set, and then prefers few rows, from products with stock
+  to spare. On a shelf that already fits, it may add
   or trade rows to earn more, and takes nothing off sale. It never moves a product to another shelf.
 - Toddlers reach a shelf that's up to 110 cm from the floor. That's a guess to change in the settings,
   and not a safety standard.

@@ -70,17 +70,20 @@ pub fn Share.gain(self, shelf: Shelf, trading: Trading) -> Int {
   Share { slot: @slot, rows: @slot.rows }.loss(shelf, trading) - @loss(shelf, trading)
 }
 
-// It's worst to take a product off sale, and next worst to miss profit. After that, the best change
-// moves few rows, and takes them from the products that have the most stock to spare.
+// It's worst to take a product off sale, next worst to miss profit, and then to take off one of a
+// set. After that, the best change moves few rows, and takes them from the products that have the
+// most stock to spare.
 fn Share.cost(self, shelf: Shelf, trading: Trading) -> Cost {
   claim result.0 == off_sale(@slot.product, @rows, shelf)
   claim result.1 == missed(@slot.product, @rows, shelf, trading)
+  claim result.2 == taken_from_set(@slot.product, @rows)
 
+  from_set = if @rows == 0 and not checks.set_key(@slot.product).is_empty() { 1 } else { 0 }
   moved = (@rows - @slot.rows).abs()
-  if shelf.misfit(@slot.product) is not none { return (0, @loss(shelf, trading), moved) }
+  if shelf.misfit(@slot.product) is not none { return (0, @loss(shelf, trading), from_set, moved) }
 
   percent_sold = min(100 * trading.needed(@slot.product) / max(@capacity(shelf), 1), 100)
-  (if @rows == 0 { 1 } else { 0 }, @loss(shelf, trading), moved * (100 + percent_sold))
+  (if @rows == 0 { 1 } else { 0 }, @loss(shelf, trading), from_set, moved * (100 + percent_sold))
 }
 
 // The fewest rows aren't the search's to take, so it only chooses how many to add to them.

@@ -39,6 +39,14 @@ test "rows that hold nothing go first" {
   expect advised_rows(plan_of([(selling(0), 5), (Product { ..mug, height: 99 }, 1)])) == [5, 0]
 }
 
+test "a set is spared before few rows are moved, but not at any cost in sales or profit" {
+  (stranger, of_set) = (selling(0), Product { ..selling(0), set_name: "Tea" })
+  (narrow, bulky) = (Product { ..stranger, width: 5 }, required(Product { ..stranger, width: 40 }))
+  expect advised_rows(plan_of([(bulky, 1), (narrow, 2), (of_set, 1)])) == [1, 0, 1]
+  expect advised_rows(plan_of([(selling(0), 5), (Product { ..of_set, height: 99 }, 1)])) == [4, 1]
+  expect advised_rows(plan_of([(Product { ..selling(1), width: 45 }, 1), (of_set, 1)])) == [1, 0]
+}
+
 test "a product that sells out gets free room, and then a neighbor's spare row" {
   expect advised_rows(plan_of([(selling(6), 1), (selling(1), 2)])) == [2, 2]
   expect advised_rows(plan_of([(selling(99), 1), (selling(1), 2)])) == [4, 1]
@@ -53,27 +61,38 @@ test "advice that's out of date is refused" {
 }
 
 type Small = Int where 1 <= it <= 4
-data Drawn { width: u8, a_day: u8, profit: u8, is_required: Bool, rows: Small }
+data Drawn { width: u8, a_day: u8, profit: u8, is_required: Bool, is_of_a_set: Bool, rows: Small }
 
 fn Drawn.slot(self) -> (Product, Rows) {
   width = product.Tenths.units(Int(@width) + 20)
-  (Product { ..selling(@a_day / 8, profit: @profit), width, is_required: @is_required }, @rows)
+  set_name = if @is_of_a_set { "Tea" } else { " " }
+  (
+    Product { ..selling(@a_day / 8, profit: @profit), width, is_required: @is_required, set_name },
+    @rows,
+  )
 }
 
-// How many products are on sale, and what they earn, worked out without the rules' own code.
-fn worth(drawn: [Drawn], rows: [Int]) -> (Int, Int) {
+// How many products are on sale, what they earn, and how many of them are of a set, worked out
+// without the rules' own code.
+fn worth(drawn: [Drawn], rows: [Int]) -> (Int, Int, Int) {
   var earned = 0
   for i, it in drawn { earned += min(Int(it.a_day / 8), rows[i] * 3) * it.profit }
 
-  (rows.count(count => count > 0), earned)
+  (
+    rows.count(count => count > 0),
+    earned,
+    [0, 1, 2].count(i => rows[i] > 0 and drawn[i].is_of_a_set),
+  )
 }
 
-test "no other way to make room keeps more on sale, or earns more" (drawn: [Drawn; 3]) {
+test "no other way to make room keeps more on sale, earns more, or spares more of a set" (
+  drawn: [Drawn; 3],
+) {
   var plan = plan_of(drawn.map(it => it.slot()))
   shelf = copy plan.shelves[0]
   if layout.spare_width(plan, shelf) >= 0 { return }
 
-  var worths = List<(Int, Int)>()
+  var worths = List<(Int, Int, Int)>()
   for code in 0..125 {
     rows = [code % 5, code / 5 % 5, code / 25]
     is_allowed =

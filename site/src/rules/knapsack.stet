@@ -3,7 +3,7 @@
 // one.
 
 // Costs are compared by their first parts, and then by the next if those tie.
-pub type Cost = (Int, Int, Int)
+pub type Cost = (Int, Int, Int, Int)
 
 // `costs[n]` is the cost of having n rows, each of this width.
 pub data Choice { width: Size, costs: List<Cost> } where costs.size > 0
@@ -22,13 +22,13 @@ pub spec fn total_width(choices: [Choice], counts: [Size]) -> Int {
   total_width(choices, counts[..last]) + counts[last] * choices[last].width
 }
 
-pub spec fn total_cost(choices: [Choice], counts: [Size]) -> (Int, Int, Int) {
+pub spec fn total_cost(choices: [Choice], counts: [Size]) -> (Int, Int, Int, Int) {
   require are_offered(choices, counts)
 
-  if counts.is_empty() { return (0, 0, 0) }
+  if counts.is_empty() { return (0, 0, 0, 0) }
   last = counts.size - 1
   (rest, own) = (total_cost(choices, counts[..last]), choices[last].costs[counts[last]])
-  (rest.0 + own.0, rest.1 + own.1, rest.2 + own.2)
+  (rest.0 + own.0, rest.1 + own.1, rest.2 + own.2, rest.3 + own.3)
 }
 
 spec fn is_answer(choices: [Choice], counts: [Size], room: Size) -> Bool {
@@ -59,18 +59,18 @@ pub fn cheapest(choices: [Choice], room: Size) -> List<Size> {
 }
 
 // The least that the first few choices can cost in some width, and the last one's rows if they do.
-data Best { cost: Cost = (0, 0, 0), count: Size = 0 }
+data Best { cost: Cost = (0, 0, 0, 0), count: Size = 0 }
 
 spec fn fits(choice: Choice, count: Int, room: Int) -> Bool {
   0 <= count < choice.costs.size and count * choice.width <= room
 }
 
 // What it costs to give `count` rows to a choice, and the rest of `room` to those before it.
-spec fn cost_with(choice: Choice, earlier: [Best], room: Int, count: Int) -> (Int, Int, Int) {
+spec fn cost_with(choice: Choice, earlier: [Best], room: Int, count: Int) -> (Int, Int, Int, Int) {
   require room < earlier.size and fits(choice, count, room)
 
   (rest, own) = (earlier[room - count * choice.width].cost, choice.costs[count])
-  (rest.0 + own.0, rest.1 + own.1, rest.2 + own.2)
+  (rest.0 + own.0, rest.1 + own.1, rest.2 + own.2, rest.3 + own.3)
 }
 
 // Whether `best` is the best of the counts that are below `limit`.
@@ -84,7 +84,7 @@ spec fn is_best(best: Best, choice: Choice, earlier: [Best], room: Int, limit: I
     }
 }
 
-fn plus(a: Cost, b: Cost) -> Cost { (a.0 + b.0, a.1 + b.1, a.2 + b.2) }
+fn plus(a: Cost, b: Cost) -> Cost { (a.0 + b.0, a.1 + b.1, a.2 + b.2, a.3 + b.3) }
 
 fn best_for(choice: Choice, earlier: [Best], room: Size) -> Best {
   require room < earlier.size
@@ -107,7 +107,7 @@ fn best_for(choice: Choice, earlier: [Best], room: Size) -> Best {
 spec fn is_table(choices: [Choice], best: [List<Best>], room: Int) -> Bool {
   1 <= best.size <= choices.size + 1
     and (every line in best { room < line.size })
-    and (every width in 0..=room { best[0][width].cost == (0, 0, 0) })
+    and (every width in 0..=room { best[0][width].cost == (0, 0, 0, 0) })
     and every n in 1..best.size {
       every width in 0..=room {
         is_best(best[n][width], choices[n - 1], best[n - 1], width, choices[n - 1].costs.size)

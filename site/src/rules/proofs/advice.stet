@@ -17,6 +17,7 @@ spec fn is_priced(choice: Choice, slot: Slot, goal: Goal, shelf: Shelf, trading:
       if is_allowed(slot, rows, goal) {
         cost.0 == off_sale(slot.product, rows, shelf)
           and cost.1 == missed(slot.product, rows, shelf, trading)
+          and cost.2 == taken_from_set(slot.product, rows)
       }
     }
 }
@@ -39,6 +40,7 @@ proof fn counts_match(
 
   claim knapsack.total_cost(choices, counts).0 == harm(shares, shelf, trading).0
   claim knapsack.total_cost(choices, counts).1 == harm(shares, shelf, trading).1
+  claim knapsack.total_cost(choices, counts).2 == harm(shares, shelf, trading).2
   claim knapsack.total_width(choices, counts)
       + shares.sum(it => fewest_rows(it.slot, goal) * it.slot.product.width.units)
     <= width_of(shares)
