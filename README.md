@@ -112,7 +112,8 @@ not on paper. Outlasting a crash was checked by hand, by killing Chromium.
   or trade rows to earn more, and takes nothing off sale. It never moves a product to another shelf.
 - Toddlers reach a shelf that's up to 110 cm from the floor. That's a guess to change in the settings,
   and not a safety standard.
-- A set is together if it's side by side on one shelf, or all in the stockroom.
+- A set is together if it's side by side on one shelf, or all in the stockroom. A card says "Separates
+  Tea", with the set's name, for each set that's together now and wouldn't be afterward.
 - An import matches products by name, and keeps their places. It needs the columns `name`, `width`,
   `height`, `depth`, `profit`, `weekday`, `weekend`, `holiday` and `opening`. If it leaves out `stackable`,
   `breakable`, `required`, `set`, `shape` or `color`, a product keeps what it had.

@@ -88,7 +88,11 @@ pub fn add_rows(id: Int, count: Int) {
   })
 }
 
-pub fn follow_advice(shelf_id: Int, shares: [advice.Share]) -> Bool {
+// Returns false if the card is out of date, in its rows or in the sets that it says it separates.
+pub fn follow_advice(shelf_id: Int, shares: [advice.Share], separated: [checks.ProductSet]) -> Bool {
   chosen_day = copy @day
-  change(it => advice.follow(edit it, shelf_id, chosen_day, shares))
+  change(it => {
+    advice.would_separate(it, shares) == separated
+      and advice.follow(edit it, shelf_id, chosen_day, shares)
+  })
 }

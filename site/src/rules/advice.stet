@@ -1,5 +1,5 @@
 // Suggests which rows a shelf should give up, to fit its products or to stop one from selling out.
-import ./checks
+import ./checks { ProductSet }
 import ./forecast { Trading }
 import ./knapsack { Choice, Cost }
 import ./layout
@@ -287,6 +287,11 @@ spec fn Share.outcome(self) -> Slot {
   } else {
     Slot { ..@slot, shelf_id: none }
   }
+}
+
+// The sets that are together now, and that following this suggestion would separate.
+pub fn would_separate(plan: Plan, shares: [Share]) -> List<ProductSet> {
+  checks.sets_divided_by(plan, shares.filter(it => it.rows == 0).map(it => it.slot))
 }
 
 // Makes the suggested change, and returns false if it's no longer what would be suggested, as when

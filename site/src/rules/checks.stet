@@ -43,7 +43,7 @@ spec fn is_whole(set: ProductSet, slots: [Slot]) -> Bool {
 
 // Whether two of a set's products are in different places, or have a stranger between them on a
 // shelf.
-spec fn is_scattered(key: Str, plan: Plan) -> Bool {
+pub spec fn is_scattered(key: Str, plan: Plan) -> Bool {
   opaque
 
   members = members_of(key, plan.slots)
@@ -147,6 +147,32 @@ pub fn separated_sets(plan: Plan) -> List<ProductSet> {
   }
 
   separated
+}
+
+// Whether some of a set's products are leaving, and some aren't.
+pub spec fn is_divided(key: Str, slots: [Slot], leaving: [Slot]) -> Bool {
+  members = members_of(key, slots)
+  (any it in members { leaving.has(it) }) and any it in members { not leaving.has(it) }
+}
+
+// The sets that are together now, and wouldn't be if these products left their shelves.
+pub fn sets_divided_by(plan: Plan, leaving: [Slot]) -> List<ProductSet> {
+  claim every slot in plan.slots {
+    key = set_key(slot.product)
+    (any set in result { set.members.has(slot) })
+      == (not key.is_empty() and not is_scattered(key, plan) and is_divided(key, plan.slots, leaving))
+  }
+
+  claim every set in result { is_whole(set, plan.slots) }
+  claim every i, set in result {
+    every j in 0..i { set.members[0] != result[j].members[0] }
+  }
+
+  // Every card asks, and few take off one of a set.
+  if leaving.all(it => set_key(it.product).is_empty()) { return [] }
+  sets(plan).filter(set => {
+    set.members.any(it => leaving.has(it)) and set.members.any(it => not leaving.has(it)) and set.is_together(plan)
+  })
 }
 
 // The id of the leftmost other member of a product's set on a shelf.

@@ -197,3 +197,46 @@ test "where it costs no more, a stranger is taken off and a set is left alone" {
     "Earns £12.00 a day less than if every row fitted",
   ]
 }
+
+const cheap_saucer = Product { ..saucer, profit: 3 }
+
+test "a card that separates a set says so" {
+  tab = open_with(on_shelf_a([pen, cup, cheap_saucer], 25))
+  expect suggestions(tab)[1..] == [
+    "Take off Saucer",
+    "It goes back to the stockroom",
+    "Separates Tea",
+    "Earns £9.00 a day less than if every row fitted",
+  ]
+  tab.click("Make this change on A")
+  expect tab.is_visible("Tea is separated") and tab.texts(css(".totals dd"))[2] == "£24.00"
+}
+
+test "a card says nothing of a set that's separated already, or that it takes off whole" {
+  apart = open_with(on_shelf_a([cup, pen, cheap_saucer], 25))
+  expect apart.texts(css(".suggestion p")) == ["Take off Saucer"]
+  whole = open_with(on_shelf_a([Product { ..pen, is_required: true }, cup, saucer], 10))
+  expect whole.texts(css(".suggestion p")) == ["Take off Cup", "Take off Saucer"]
+}
+
+test "a card names each set that it separates once, however its name was typed" {
+  (jug, king) = (
+    Product { ..cheap_saucer, name: "Jug", set_name: " TEA" },
+    Product { ..cup, name: "King", set_name: "Chess" },
+  )
+  pawn = Product { ..king, name: "Pawn", profit: 1 }
+  tab = open_with(on_shelf_a([cup, cheap_saucer, jug, king, pawn], 20))
+  expect tab.texts(css(".separates")) == ["Separates Tea", "Separates Chess"]
+}
+
+test "a card isn't followed if it has come to separate a set, unknown to this tab" {
+  newer = on_shelf_a([pen, cup, cheap_saucer], 25)
+  var older = copy newer
+  older.add_product(Product { ..cup, name: "Jug" })
+  tab = open_with(older)
+  expect tab.texts(css(".suggestion p")) == ["Take off Saucer"]
+  tab.store(:unsent, "shelf-plan", json.encode(newer), is_heard: false)
+  tab.click("Make this change on A")
+  expect tab.is_visible("The plan has changed since that was suggested.")
+  expect tab.texts(css(".suggestion p")) == ["Take off Saucer", "Separates Tea"]
+}

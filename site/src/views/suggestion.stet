@@ -1,4 +1,5 @@
 // A card that offers a change to one shelf's rows, and says what would come of it.
+import icons { Icon }
 import widgets/toasts
 import ../planner
 import ../rules/advice { Share }
@@ -10,9 +11,10 @@ import ./words
 pub view Suggestion(shelf: Shelf, shares: List<Share>) {
   live spare = layout.spare_width(planner.plan, shelf)
   live gain = shares.sum(share => share.gain(shelf, planner.trading))
+  live separated = advice.would_separate(planner.plan, shares)
 
   fn follow() {
-    if planner.follow_advice(shelf.id, shares) {
+    if planner.follow_advice(shelf.id, shares, @separated) {
       toasts.show("Changed the rows on {shelf.name}.", kind: :success)
     } else {
       toasts.show("The plan has changed since that was suggested.", kind: :warning)
@@ -30,6 +32,9 @@ pub view Suggestion(shelf: Shelf, shares: List<Share>) {
     for share in shares.filter(it => it.is_change()).sorted_by(it => it.rows > it.slot.rows)
         key share.slot.id {
       <Step share={share} shelf={shelf}/>
+    }
+    for set in @separated {
+      <p class="separates"><Icon name={icons.unlink}/>"Separates {set.name}"</p>
     }
     <footer>
       <b>{worth(@gain)}</b>
