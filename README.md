@@ -72,6 +72,7 @@ says nothing of what a screen draws or which values it passes in.
 - **Following a suggestion sets the suggested rows,** and the shelf then fits. Required products stay
   on it, and the other shelves and the stockroom's products are untouched. It's refused just when it's
   out of date, and then nothing changes.
+- **A card names a set as separated just when following it would separate it,** and names it once.
 - **Every separated set is flagged,** once, and no other set is. Products are of one set just when
   Stet's `unicode.name_key` matches their set names. That it ignores capitals is only tested, and so is
   which member to move.

@@ -89,7 +89,11 @@ pub fn add_rows(id: Int, count: Int) {
 }
 
 // Returns false if the card is out of date, in its rows or in the sets that it says it separates.
-pub fn follow_advice(shelf_id: Int, shares: [advice.Share], separated: [checks.ProductSet]) -> Bool {
+pub fn follow_advice(
+  shelf_id: Int,
+  shares: [advice.Share],
+  separated: [checks.ProductSet],
+) -> Bool {
   chosen_day = copy @day
   change(it => {
     advice.would_separate(it, shares) == separated

@@ -309,6 +309,17 @@ pub fn follow(edit plan: Plan, shelf_id: Int, day: Day, shares: [Share]) -> Bool
     if checks.is_hazard(old plan, slot) { plan.slots[i].rows <= slot.rows }
   }
 
+  // The sets that its card names are just those that were together, and no longer are.
+  claim if result and would_separate(old plan, shares) returns named {
+    every slot in old plan.slots {
+      key = checks.set_key(slot.product)
+      (any set in named { set.members.has(slot) })
+        == (not key.is_empty()
+          and not checks.is_scattered(key, old plan)
+          and checks.is_scattered(key, plan))
+    }
+  }
+
   // It's refused just when it isn't the present advice, and then nothing changes.
   claim result == any it in old plan.shelves {
     it.id == shelf_id and advise(old plan, it, day) is :rearrange(present) and present == shares
@@ -333,6 +344,16 @@ pub fn follow(edit plan: Plan, shelf_id: Int, day: Day, shares: [Share]) -> Bool
   :rearrange(advised) = advise(plan, shelf, day) else return false
   if advised != shares { return false }
   give_all(edit plan, shelf_id, shares)
+  spec leaving = shares.filter(it => it.rows == 0).map(it => it.slot)
+  prove checks.are_taken_off(leaving, old plan, plan)
+  prove every key: Text {
+    if not checks.is_scattered(key, old plan) {
+      checks.is_scattered(key, plan) == checks.is_divided(key, (old plan).slots, leaving)
+    }
+  } by {
+    checks.only_dividing_separates(key, leaving, old plan, plan)
+  }
+
   true
 }
 

@@ -151,8 +151,20 @@ pub fn separated_sets(plan: Plan) -> List<ProductSet> {
 
 // Whether some of a set's products are leaving, and some aren't.
 pub spec fn is_divided(key: Str, slots: [Slot], leaving: [Slot]) -> Bool {
+  opaque
+
   members = members_of(key, slots)
   (any it in members { leaving.has(it) }) and any it in members { not leaving.has(it) }
+}
+
+fn ProductSet.is_divided_by(self, leaving: [Slot], plan: Plan) -> Bool {
+  proved require is_whole(self, plan.slots)
+  spec key = set_key(@members[0].product)
+  claim result == (not is_scattered(key, plan) and is_divided(key, plan.slots, leaving))
+
+  @members.any(it => leaving.has(it))
+    and @members.any(it => not leaving.has(it))
+    and @is_together(plan)
 }
 
 // The sets that are together now, and wouldn't be if these products left their shelves.
@@ -160,7 +172,9 @@ pub fn sets_divided_by(plan: Plan, leaving: [Slot]) -> List<ProductSet> {
   claim every slot in plan.slots {
     key = set_key(slot.product)
     (any set in result { set.members.has(slot) })
-      == (not key.is_empty() and not is_scattered(key, plan) and is_divided(key, plan.slots, leaving))
+      == (not key.is_empty()
+        and not is_scattered(key, plan)
+        and is_divided(key, plan.slots, leaving))
   }
 
   claim every set in result { is_whole(set, plan.slots) }
@@ -170,9 +184,19 @@ pub fn sets_divided_by(plan: Plan, leaving: [Slot]) -> List<ProductSet> {
 
   // Every card asks, and few take off one of a set.
   if leaving.all(it => set_key(it.product).is_empty()) { return [] }
-  sets(plan).filter(set => {
-    set.members.any(it => leaving.has(it)) and set.members.any(it => not leaving.has(it)) and set.is_together(plan)
-  })
+
+  all = sets(plan)
+  prove every set in all {
+    every slot in set.members { set_key(slot.product) == set_key(set.members[0].product) }
+  }
+
+  divided = all.filter(set => set.is_divided_by(leaving, plan))
+  prove every set in all {
+    key = set_key(set.members[0].product)
+    divided.has(set) == (not is_scattered(key, plan) and is_divided(key, plan.slots, leaving))
+  }
+
+  divided
 }
 
 // The id of the leftmost other member of a product's set on a shelf.

@@ -39,3 +39,72 @@ proof fn side_by_side(key: Str, line: [Slot], first: Int) {
     prove members_of(key, line[end..]).size == 0
   }
 }
+
+// Whether these products have left their shelves for the stockroom, and nothing else has moved.
+pub spec fn are_taken_off(leaving: [Slot], was: Plan, now: Plan) -> Bool {
+  (every it in leaving { it.shelf_id is not none })
+    and now.slots.size == was.slots.size
+    and every i, slot in was.slots {
+      now.slots[i].product == slot.product
+        and now.slots[i].shelf_id == if leaving.has(slot) { none } else { slot.shelf_id }
+    }
+}
+
+// Whether the product at `at` is a stranger there, with one of the set on each side.
+spec fn is_between(key: Str, slots: [Slot], place: Int?, at: Int) -> Bool {
+  require 0 <= at < slots.size
+
+  slots[at].shelf_id == place
+    and set_key(slots[at].product) != key
+    and (any i in 0..at {
+      slots[i].shelf_id == place and set_key(slots[i].product) == key
+    })
+    and any i in at..slots.size {
+      slots[i].shelf_id == place and set_key(slots[i].product) == key
+    }
+}
+
+proof fn interrupted_by_position(key: Str, slots: [Slot], place: Int?) {
+  claim is_interrupted(key, slots.filter(it => it.shelf_id == place))
+    == any at in 0..slots.size { is_between(key, slots, place, at) }
+}
+
+// Taking strangers off a shelf can't put one in a set's midst.
+proof fn no_new_stranger(key: Str, leaving: [Slot], was: Plan, now: Plan, place: Int?) {
+  require are_taken_off(leaving, was, now) and place is not none
+  claim if is_interrupted(key, now.slots.filter(it => it.shelf_id == place)) {
+    is_interrupted(key, was.slots.filter(it => it.shelf_id == place))
+  }
+
+  interrupted_by_position(key, was.slots, place)
+  interrupted_by_position(key, now.slots, place)
+  prove every at in 0..now.slots.size {
+    if is_between(key, now.slots, place, at) { is_between(key, was.slots, place, at) }
+  }
+}
+
+pub proof fn only_dividing_separates(key: Str, leaving: [Slot], was: Plan, now: Plan) {
+  require are_taken_off(leaving, was, now)
+  claim if not is_scattered(key, was) {
+    is_scattered(key, now) == is_divided(key, was.slots, leaving)
+  }
+
+  spec members = members_of(key, was.slots)
+  prove every it in members_of(key, now.slots) {
+    any one in members {
+      it.shelf_id == if leaving.has(one) { none } else { one.shelf_id }
+    }
+  }
+
+  if not is_scattered(key, was) and members.first() is some(first) {
+    prove every it in members { it.shelf_id == first.shelf_id }
+    if not is_divided(key, was.slots, leaving) {
+      spec place = if leaving.has(first) { none } else { first.shelf_id }
+      prove every it in members_of(key, now.slots) { it.shelf_id == place }
+      if place is not none { no_new_stranger(key, leaving, was, now, place) }
+      prove not is_scattered(key, now)
+    } else {
+      prove is_scattered(key, now)
+    }
+  }
+}
