@@ -60,6 +60,8 @@ says nothing of what a screen draws or which values it passes in.
   closing, and is never one at which the shop is shut. "Only just lasts", the stock that's left, the
   units to bring and each product's missed profit come from the same sales. How many rounds each choice
   of restocking means is only tested, and so is adding up several products' figures.
+- **"Profit off sale a day" is what the stockroom's products would earn:** the chosen day's sales times
+  the profit, added up and then rounded once. Restocking doesn't affect it.
 - **A suggestion never takes a required product's last row,** and its rows fit the shelf's width. A
   shelf that's too full always gets one, unless one row of each required product is already too much.
 - **A suggestion never adds a row of a breakable within toddlers' reach.** It may keep or give up such
@@ -106,7 +108,7 @@ not on paper. Outlasting a crash was checked by hand, by killing Chromium.
 - Shelves are full at opening, sales are steady, restocks are evenly spaced, and the stockroom never
   runs out. If restocks are days apart, each of those days is of the chosen kind.
 - Stock that goes just as staff arrive isn't a sell-out. It "only just lasts", as does any of which more
-  than four fifths sells. The totals leave out products in the stockroom.
+  than four fifths sells. The first three totals leave out products in the stockroom.
 - To make room, a suggestion keeps as many products on sale as it can, then misses the least profit,
   then takes off the fewest products that name a set, and then prefers few rows, from products with stock
   to spare. On a shelf that already fits, it may add

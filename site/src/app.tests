@@ -12,14 +12,14 @@ test "the warnings and the totals follow the kind of day" {
 
   // The shelves hold 44 + 98 + 18 + 15 + 45 + 258. Two bears at 7.25 are missed, and six
   // dinosaurs at 1.60.
-  expect tab.texts(css(".totals dd")) == ["478", "2 of 18", "£24.10"]
+  expect tab.texts(css(".totals dd")) == ["478", "2 of 18", "£24.10", "£128.80"]
   tab.click("Weekday")
-  expect tab.texts(css(".totals dd")) == ["478", "0 of 18", "£0.00"]
+  expect tab.texts(css(".totals dd")) == ["478", "0 of 18", "£0.00", "£60.40"]
   expect tickets_on(tab, "Toys")[0] == "holds 6"
 
   // That's 8 dig kits at 6.50, 7 bears and 27 dinosaurs.
   tab.click("School holiday")
-  expect tab.texts(css(".totals dd")) == ["478", "3 of 18", "£145.95"]
+  expect tab.texts(css(".totals dd")) == ["478", "3 of 18", "£145.95", "£200.10"]
   expect tickets_on(tab, "Toys")[0] == "6 · out 13:41"
   tab.click("Exhibition opening")
   expect tickets_on(tab, "Exhibition") == ["24 · out 14:48", "12 · out 15:20", "8 · out 14:16"]
@@ -28,9 +28,24 @@ test "the warnings and the totals follow the kind of day" {
 test "they follow how often staff restock, too" {
   tab = open_tab("/")
   tab.type("Staff restock", "twice a day")
-  expect tab.texts(css(".totals dd")) == ["478", "0 of 18", "£0.00"]
+  expect tab.texts(css(".totals dd")) == ["478", "0 of 18", "£0.00", "£128.80"]
   tab.type("Staff restock", "every 2 days")
   expect tickets_on(tab, "Toys") == ["6 · out 16:00", "6 · out day 2", "holds 6"]
+}
+
+test "the profit off sale follows the kind of day, however often staff restock" {
+  tab = open_tab("/")
+  tab.type("Staff restock", each("4 times a day", "once a day", "every 7 days"))
+  expect tab.texts(css(".totals dt"))[3] == "Profit off sale a day"
+  for (day, profit) in [
+    ("Weekday", "£60.40"),
+    ("Weekend", "£128.80"),
+    ("School holiday", "£200.10"),
+    ("Exhibition opening", "£267.20"),
+  ] {
+    tab.click(day)
+    expect tab.texts(css(".totals dd"))[3] == profit
+  }
 }
 
 test "changes outlast a reload" {
@@ -40,7 +55,7 @@ test "changes outlast a reload" {
   tab.reload()
 
   // Two fillings supply 12 of 13 bears, and 36 of 45 dinosaurs.
-  expect tab.texts(css(".totals dd")) == ["478", "2 of 18", "£21.65"]
+  expect tab.texts(css(".totals dd")) == ["478", "2 of 18", "£21.65", "£200.10"]
 }
 
 // A test can't kill its browser, so this looks in the one area that outlasts that.
@@ -190,7 +205,7 @@ test "the most extreme product that the forms allow is planned for" {
 
   hall = Shelf { ..ledge, width: 1000, depth: 1000, headroom: 1000 }
   tab = open_with(plan_of([(speck, 2), (boulder, 99)], hall))
-  expect tab.texts(css(".totals dd")) == ["200,000,000", "1 of 2", "£100,000,000.00"]
+  expect tab.texts(css(".totals dd")) == ["200,000,000", "1 of 2", "£100,000,000.00", "£0.00"]
   expect tab.texts(css(".step p")) == ["Take off Mug", "Give up 98 rows of Boulder"]
 }
 

@@ -105,10 +105,11 @@ fn Model.turned_away(self, number: Int) -> Int {
   max(@sells(number) * @restocking.days - @holds(number) * @restocking.rounds, 0)
 }
 
+fn pounds(pence: Int) -> Text { "£{pence / 100}.{(pence % 100).zero_pad(2)}" }
+
 fn Model.pounds_a_day(self, numbers: [Int]) -> Text {
   in_all = numbers.sum(it => @turned_away(it) * @wares[it].pence)
-  pence = (2 * in_all + @restocking.days) / (2 * @restocking.days)
-  "£{pence / 100}.{(pence % 100).zero_pad(2)}"
+  pounds((2 * in_all + @restocking.days) / (2 * @restocking.days))
 }
 
 fn Model.minutes_in_stock(self, number: Int) -> Int {
@@ -167,6 +168,7 @@ test "the page gives every warning that a plain model does, and the same figures
     "{shelved.sum(it => model.holds(it))}",
     "{selling_out.size} of {shelved.size}",
     model.pounds_a_day(shelved),
+    pounds(model.on(:stockroom).sum(it => model.sells(it) * wares[it].pence)),
   ]
 
   tab.click(role(:tab, "Print"))

@@ -116,7 +116,7 @@ pub fn Trading.per_day(self, loss: Int) -> Money {
 pub type Outlook = lasts | tight | sells_out(open_minutes: Int)
 
 // This is written apart from `Sales.on`, so that one slip can't change both.
-spec fn tenths_sold_on(day: Day, product: Product) -> Int {
+pub spec fn tenths_sold_on(day: Day, product: Product) -> Int {
   if day == :weekday { return product.sales.weekday.units }
   if day == :weekend { return product.sales.weekend.units }
   if day == :holiday { return product.sales.holiday.units }

@@ -1,8 +1,8 @@
 // Stands the products on their shelves, and works out what comes of it.
 import unicode
-import ./forecast { Outlook }
+import ./forecast { Outlook, tenths_sold_on }
 import ./plan { Plan, Slot }
-import ./product { Day }
+import ./product { Day, Money }
 import ./shelf { Block, Shelf }
 
 // A piece of furniture, with its shelves from top to bottom.
@@ -181,4 +181,17 @@ pub fn sell_outs(displays: [Display]) -> List<Display> {
   }
 
   displays.filter(it => it.sells_out()).sorted_by(it => it.minutes_to_sell_out() else 0)
+}
+
+// What the stockroom's products would earn in a day, if they were on sale and never ran out.
+pub fn profit_off_sale(plan: Plan, day: Day) -> Money {
+  // It's added up exactly, and then rounded to the nearest cent.
+  spec tenths_of_a_cent = plan.slots.sum(it => {
+    if it.shelf_id is none { tenths_sold_on(day, it.product) * it.product.profit.units } else { 0 }
+  })
+
+  claim -5 < 10 * result.units - tenths_of_a_cent <= 5
+
+  exact = plan.slots_on(none).sum(it => it.product.sales.on(day).units * it.product.profit.units)
+  Money.units(exact).div(10, :half_up)
 }

@@ -1,3 +1,4 @@
+import ./product { Product, Sales }
 import ./samples { ledge, mug, plan_of }
 
 test "products stand side by side, and only the rows that are on the shelf hold stock" {
@@ -25,4 +26,14 @@ test "twin products on twin shelves are each listed once, and the stockroom isn'
   plan.move(4, none)
   expect all_displays(plan, :weekend).map(it => (it.shelf.id, it.slot.id))
     == [(1, 3), (1, 5), (twin, 2)]
+}
+
+test "the profit off sale is rounded once, after it's added up" {
+  half_a_penny = Product { ..mug, profit: 0.05, sales: Sales { ..mug.sales, weekend: 0.1 } }
+  var plan = plan_of([(mug, 1)])
+  expect profit_off_sale(plan, :weekend) == 0
+  for pennies in [1, 1, 2] {
+    plan.add_product(half_a_penny)
+    expect profit_off_sale(plan, :weekend).units == pennies
+  }
 }

@@ -3,7 +3,7 @@
 .setting > span, dt { color: var(--muted-foreground); font-size: 0.78rem; font-weight: 500; }
 .segmented [aria-pressed="true"] { background: var(--primary); color: var(--primary-foreground); }
 
-.totals { display: flex; gap: 1.75rem; margin: 0 0 0 auto; }
+.totals { display: flex; flex-wrap: wrap; gap: 0.5rem 1.75rem; margin: 0 0 0 auto; }
 .totals div { display: block; }
 dd {
   margin: 0;
@@ -17,7 +17,7 @@ dd {
 @media (max-width: 40rem) {
   .setting, .totals { width: 100%; }
   .segmented { display: grid; grid-template-columns: 1fr 1fr; width: 100%; }
-  .totals { justify-content: space-between; gap: 0.75rem; }
+  .totals { display: grid; grid-template-columns: 1fr 1fr; column-gap: 0.75rem; }
   dd { font-size: 1.2rem; }
 }
 

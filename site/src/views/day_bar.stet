@@ -1,6 +1,7 @@
 // Chooses the kind of day and how often staff restock, and sums up what comes of them.
 import ../planner
 import ../rules/forecast { Restocking }
+import ../rules/layout
 import ../rules/product { Day }
 import ./words
 
@@ -34,6 +35,7 @@ pub view DayBar() {
 view Totals() {
   live sell_outs = planner.displays.count(it => it.sells_out())
   live missed = planner.trading.per_day(planner.displays.sum(it => it.loss))
+  live off_sale = layout.profit_off_sale(planner.plan, planner.day)
 
   <dl class="totals">
     <div>
@@ -44,5 +46,8 @@ view Totals() {
       <dd class.bad={@sell_outs > 0}>"{@sell_outs} of {planner.displays.size}"</dd>
     </div>
     <div><dt>"Profit missed a day"</dt><dd class.bad={@missed > 0}>{words.money(@missed)}</dd></div>
+    <div>
+      <dt>"Profit off sale a day"</dt><dd class.bad={@off_sale > 0}>{words.money(@off_sale)}</dd>
+    </div>
   </dl>
 }

@@ -209,7 +209,8 @@ test "a card that separates a set says so" {
     "Earns £9.00 a day less than if every row fitted",
   ]
   tab.click("Make this change on A")
-  expect tab.is_visible("Tea is separated") and tab.texts(css(".totals dd"))[2] == "£24.00"
+  expect tab.is_visible("Tea is separated")
+  expect tab.texts(css(".totals dd")) == ["6", "2 of 2", "£24.00", "£18.00"]
 }
 
 test "a card says nothing of a set that's separated already, or that it takes off whole" {

@@ -15,7 +15,7 @@ test "every screen of an empty shop says what to do next" {
   tab = open_tab("/")
   tab.click(role(:button, "Plan"))
   tab.click("Start an empty shop")
-  expect tab.texts(css(".totals dd")) == ["0", "0 of 0", "£0.00"]
+  expect tab.texts(css(".totals dd")) == ["0", "0 of 0", "£0.00", "£0.00"]
   for (screen, hint) in [
     ("Products", "There are no products yet."),
     ("Forecast", "Put a product on a shelf to see how long it lasts."),
@@ -40,7 +40,7 @@ test "a backup opens in another browser" {
   tab.click("Download a backup")
   other = open_tab("/", browser: "office")
   open_backup(other, tab.downloads()[0].text())
-  expect other.texts(css(".totals dd")) == ["478", "2 of 18", "£14.50"]
+  expect other.texts(css(".totals dd")) == ["478", "2 of 18", "£14.50", "£128.80"]
 }
 
 test "a backup or the example replaces work only after asking, and can be undone and redone" {
