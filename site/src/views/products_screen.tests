@@ -1,5 +1,6 @@
 import test_tabs { BrowserTab, css, open_tab, role }
 import ../reading { fill, open_with, stockroom, tickets_on }
+import ../rules/plan { Plan }
 import ../rules/samples { on_shelf_a, pen, vase }
 
 with test_tabs
@@ -60,6 +61,15 @@ test "a sheet with one bad line changes nothing" {
   import_sheet(tab, "{header}\nPen,1,14,1,1,1,1,1,1\nMap,1,1,1,1,-1,1,1,1")
   expect tab.is_visible("Nothing was changed. Line 3, weekday: Enter 0 to 10,000 a day.")
   expect tab.count(css("tbody tr")) == 21 and tab.is_disabled("Undo")
+}
+
+test "a sheet that lists a product twice is refused" {
+  tab = open_with(Plan())
+  tab.click(role(:tab, "Products"))
+  lines = ["Mug", "Pen", "mug", "Pen"].map(name => "{name},10,10,10,4,2,6,8,12")
+  import_sheet(tab, "{header}\n{lines.join("\n")}")
+  expect tab.is_visible("Nothing was changed. Mug is listed twice, on lines 2 and 4.")
+  expect tab.is_visible("There are no products yet.") and tab.is_disabled("Undo")
 }
 
 test "a file with no products in it isn't said to have been imported" {
