@@ -216,7 +216,20 @@ spec fn is_updated_by(entries: [Entry], was: Product, now: Product) -> Bool {
     and (now.is_required or not was.is_required or any it in own { it.is_required == false })
 }
 
+spec fn Line.describes(self, it: Product) -> Bool {
+  (it.name, it.width, it.height, it.depth, it.profit) == (@name, @width, @height, @depth, @profit)
+    and (it.sales.weekday, it.sales.weekend) == (@weekday, @weekend)
+    and (it.sales.holiday, it.sales.opening) == (@holiday, @opening)
+}
+
+spec fn are_all_in(entries: [Entry], slots: [Slot]) -> Bool {
+  every entry in entries {
+    any slot in slots { entry.line.describes(slot.product) }
+  }
+}
+
 fn bring_in(edit plan: Plan, entries: [Entry]) -> Imported {
+  claim are_all_in(entries, plan.slots)
   claim result.added + result.updated == entries.size
   claim plan.is_furnished_like(old plan) and plan.slots.size == old plan.slots.size + result.added
   claim every i, slot in old plan.slots {
@@ -269,6 +282,9 @@ pub fn read_into(edit plan: Plan, text: Str) -> Imported fails Unreadable {
   }
 
   claim every i in (old plan.slots.size)..plan.slots.size { plan.slots[i].shelf_id is none }
+
+  // No line is lost: each one's name, sizes, profit and sales are in the plan.
+  claim if read_entries(text) returns listed { are_all_in(listed, plan.slots) }
 
   // No mark is cleared unless that product's cell says no.
   claim if read_entries(text) returns listed {
