@@ -86,9 +86,9 @@ says nothing of what a screen draws or which values it passes in.
   a deleted shelf's products go to the stockroom. A product is never on a shelf that doesn't exist.
 - **An import never clears a stackable, breakable or required mark unless that product's cell says no.**
 - An import loses no product, overwrites none with one of another name, and keeps every place and row
-  count. One that succeeds has added or updated a product, and one that's refused changes nothing. A
-  line's three marks are read as below. That a sound file is accepted is only tested, and so are
-  splitting it into cells, reading the other columns, and that each line's details reach the plan.
+  count. One that succeeds has brought in the name, sizes, profit and sales of every line that it read,
+  and one that's refused changes nothing. A line's three marks are read as below. That a sound file is
+  accepted is only tested, and so are splitting it into lines and cells, and reading the other columns.
 
 These are **checked as the page runs**: the limits on what's typed or imported, and that a saved plan or
 a backup has valid sizes, rows, ids and shelves. One that doesn't is refused. Names aren't checked, so a
@@ -123,7 +123,7 @@ not on paper. Outlasting a crash was checked by hand, by killing Chromium.
 - A mark is set by `yes`, `y`, `true`, `1` or `x`, and cleared by `no`, `n`, `false` or `0`, in capitals
   or not. Any other word refuses the file. A blank cell keeps the mark, and means no for a new product.
   A blank `set` cell means no set.
-- If a product is listed twice, its last line counts.
+- A file that lists a product twice is refused, with the name and both lines of the earliest repeat.
 - Cells are split by commas, semicolons, tabs or bars. Between semicolons a number may have a decimal
   comma, and one such as 1,200 or 1.200 is refused, since it could be in thousands. So is a file that
   lists no products. A download puts a ' before a name such as 007, and an import takes it off.

@@ -63,6 +63,8 @@ pub fn write(products: [Product]) -> Text {
   "\u{feff}{header}\r\n{out.take_text()}"
 }
 
+fn Entry.key(self) -> Text { unicode.name_key(@line.name) }
+
 // What a cell can say of a mark.
 type Answer = yes | no | nothing | nonsense
 
@@ -148,7 +150,7 @@ fn read_entry(reader: csv.Reader, separator: csv.Separator) -> Entry {
 // What a line leaves unsaid stays as the plan has it, so new sales figures can't make a product
 // stop being required or breakable.
 fn Entry.product(self, in_plan: read Product?) -> Product {
-  claim result.name == @line.name
+  claim @line.describes(result)
   claim result.is_stackable == (@is_stackable else (in_plan?.is_stackable else false))
   claim result.is_breakable == (@is_breakable else (in_plan?.is_breakable else false))
   claim result.is_required == (@is_required else (in_plan?.is_required else false))
@@ -188,15 +190,26 @@ fn header_size(text: Str, separator: csv.Separator) -> Int {
   reader.row.size
 }
 
+spec fn are_named_once(entries: [Entry]) -> Bool { entries.all_distinct(it => it.key()) }
+
 fn read_entries(text: Str) -> List<Entry> {
-  claim if succeeds { not result.is_empty() }
+  claim if succeeds { not result.is_empty() and are_named_once(result) }
 
   separator = separator_of(text)
   var reader = csv.named_reader(text, separator)
   reader.rename_columns(name => unicode.name_key(name))
-  var entries = List<Entry>()
+  var entries = List<Entry>(), first_seen = Map<Text, (Text, Size)>()
   while reader.next() {
-    if reader.row.any(cell => not cell.is_blank()) { entries.push(read_entry(reader, separator)) }
+    invariant are_named_once(entries) and every it in entries { first_seen.has(it.key()) }
+
+    if reader.row.all(cell => cell.is_blank()) { continue }
+    entry = read_entry(reader, separator)
+    if first_seen.get(entry.key()) is some((name, line)) {
+      fail Unreadable { reason: "{name} is listed twice, on lines {line} and {reader.line}." }
+    }
+
+    first_seen[entry.key()] = (entry.line.name, reader.line)
+    entries.push(entry)
   }
 
   if entries.is_empty() { fail Unreadable { reason: "The file lists no products." } }
@@ -229,6 +242,7 @@ spec fn are_all_in(entries: [Entry], slots: [Slot]) -> Bool {
 }
 
 fn bring_in(edit plan: Plan, entries: [Entry]) -> Imported {
+  proved require are_named_once(entries)
   claim are_all_in(entries, plan.slots)
   claim result.added + result.updated == entries.size
   claim plan.is_furnished_like(old plan) and plan.slots.size == old plan.slots.size + result.added
@@ -240,7 +254,8 @@ fn bring_in(edit plan: Plan, entries: [Entry]) -> Imported {
   claim every i in (old plan.slots.size)..plan.slots.size { plan.slots[i].shelf_id is none }
 
   var imported = Imported {}
-  for entry in entries {
+  for done, entry in entries {
+    invariant are_all_in(entries[..done], plan.slots)
     invariant plan.slots.size >= old plan.slots.size and every i, slot in old plan.slots {
       is_updated_by(entries, slot.product, plan.slots[i].product)
     }

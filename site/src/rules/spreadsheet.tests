@@ -107,10 +107,23 @@ test "columns may come in any order, and only the named product changes" {
     == [jug, Product { ..known, width: 1, height: 2, depth: 3, profit: 4, sales }]
 }
 
-test "a product that's listed twice is added once, with its last line" {
-  var plan = Plan()
-  _ = read_into(edit plan, "{columns}\nPen,1,1,1,1,1,1,1,1\npen,2,1,1,1,1,1,1,1")
-  expect plan.slots.size == 1 and plan.slots[0].product.width == 2
+fn listing(names: [Str]) -> Text {
+  "{columns}\n"
+    + names.map(it => if it.is_empty() { "" } else { "{it},1,1,1,1,1,1,1,1" }).join("\n")
+}
+
+test "a product that's listed twice is refused at the earliest repeat, by its lines in the file" {
+  expect refusal(listing(["Mug", "Pen", "PEN", "Mug", "Pen"]))
+    == "Pen is listed twice, on lines 3 and 4."
+  expect refusal(listing(["\"Two\nlines\"", "Thé", "", " THE\u{301} "]))
+    == "Thé is listed twice, on lines 4 and 6."
+  expect refusal(listing(["007", "'007"])) == "007 is listed twice, on lines 2 and 3."
+  expect refusal(listing(["Thé", "The"])) == "accepted"
+}
+
+test "a product that the plan has can't be listed twice either" {
+  var plan = plan_of([(mug, 1)])
+  expect read_into(edit plan, listing(["Mug", "mug"])) fails Unreadable { .. }
 }
 
 test "any name that the form can save comes back from a download unchanged" (drawn: Product) {
