@@ -1,4 +1,4 @@
-import test_tabs { BrowserTab, css, open_tab, role }
+import test_tabs { BrowserTab, css, open_tab, role, wait }
 import ../reading { fill, open_with, stockroom, tickets_on }
 import ../rules/plan { Plan }
 import ../rules/samples { on_shelf_a, pen, vase }
@@ -70,6 +70,19 @@ test "a sheet that lists a product twice is refused" {
   import_sheet(tab, "{header}\n{lines.join("\n")}")
   expect tab.is_visible("Nothing was changed. Mug is listed twice, on lines 2 and 4.")
   expect tab.is_visible("There are no products yet.") and tab.is_disabled("Undo")
+}
+
+test "the columns that were ignored are named, for as long as a refusal stays" {
+  tab = open_with(Plan())
+  tab.click(role(:tab, "Products"))
+  import_sheet(tab, "{header},Fragile,COLOR,barcode\nVase,10,10,10,1,2,6,8,12,yes,red,123")
+  message = "Added 1 product, and updated 0. Ignored columns: Fragile, barcode."
+  expect tab.is_visible(message)
+  expect tab.count(css("tbody [data-color=red]")) == 1 and tab.count(css("tbody .badge")) == 0
+  wait(14s)
+  expect tab.is_visible(message)
+  wait(2s)
+  expect not tab.is_visible(message)
 }
 
 test "a file with no products in it isn't said to have been imported" {
