@@ -6,7 +6,7 @@ import ./product { Color, Length, Name, Product, Profit, Rate, Sales, Shape }
 
 pub data Unreadable { reason: Text }
 
-pub data Imported { added: Int = 0, updated: Int = 0 }
+pub data Imported { added: Int = 0, updated: Int = 0, ignored_columns: List<Text> = [] }
 
 // The columns that every file has to have.
 data Line {

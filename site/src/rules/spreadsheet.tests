@@ -126,6 +126,43 @@ test "a product that the plan has can't be listed twice either" {
   expect read_into(edit plan, listing(["Mug", "mug"])) fails Unreadable { .. }
 }
 
+// Each cell differs from what a new product would get without it.
+table Extra | heading: Str | cell: Str {
+  stackable | "Stackable"  | "yes"
+  breakable | " BREAKABLE" | "yes"
+  required  | "required "  | "yes"
+  set       | "Set"        | "Tea"
+  shape     | "SHAPE"      | "cat"
+  color     | "Color"      | "red"
+  fragile   | "Fragile"    | "yes"
+  colour    | " colour "   | "red"
+  set_name  | "Set Name"   | "Tea"
+  accented  | "Référence"  | "123"
+  blank     | ""           | "yes"
+  spaces    | "  "         | "yes"
+}
+
+fn import_with(extras: [Extra], are_first: Bool) -> (Product, List<Text>) {
+  (headings, cells) = (extras.map(it => it.heading), extras.map(it => it.cell))
+  var lines: List<List<Str>> = [headings + [columns], cells + ["Mug,10,10,10,4,2,6,8,12"]]
+  if not are_first { lines = lines.map(it => it.reversed()) }
+  var plan = Plan()
+  imported = read_into(edit plan, "\u{feff}" + lines.map(it => it.join(",")).join("\n"))
+  (plan.slots[0].product, imported.ignored_columns)
+}
+
+test "a column is named as ignored just when it has a heading and makes no difference" (
+  drawn: Set<Extra>,
+  are_first: Bool,
+) {
+  var extras = List<Extra>()
+  for it in drawn { extras.push(it) }
+  unused = extras.filter(it => not it.heading.is_blank() and import_with([it], are_first).0 == mug)
+  in_order = if are_first { unused } else { unused.reversed() }
+  expect import_with(extras, are_first).1.join("|")
+    == in_order.map(it => it.heading.trim()).join("|")
+}
+
 test "any name that the form can save comes back from a download unchanged" (drawn: Product) {
   saved = Product { ..drawn, name: drawn.name.trim(), set_name: drawn.set_name.trim() }
   var plan = plan_of([(saved, 2)])
