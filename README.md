@@ -119,7 +119,8 @@ not on paper. Outlasting a crash was checked by hand, by killing Chromium.
   Tea", with the set's name, for each set that's together now and wouldn't be afterward.
 - An import matches products by name, and keeps their places. It needs the columns `name`, `width`,
   `height`, `depth`, `profit`, `weekday`, `weekend`, `holiday` and `opening`. If it leaves out `stackable`,
-  `breakable`, `required`, `set`, `shape` or `color`, a product keeps what it had.
+  `breakable`, `required`, `set`, `shape` or `color`, a product keeps what it had. Any other column is
+  ignored, and the message names it unless its heading is blank.
 - A mark is set by `yes`, `y`, `true`, `1` or `x`, and cleared by `no`, `n`, `false` or `0`, in capitals
   or not. Any other word refuses the file. A blank cell keeps the mark, and means no for a new product.
   A blank `set` cell means no set.

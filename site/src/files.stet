@@ -8,6 +8,9 @@ import ./rules/plan { Plan }
 import ./rules/spreadsheet
 import ./selection
 
+// For a message that says what to mend in a file.
+const time_to_read = 15s
+
 pub fn download_products() {
   text = spreadsheet.write(planner.plan.slots.map(slot => slot.product))
   Files.download(File([text], "products.csv"))
@@ -22,7 +25,10 @@ pub action import_products(file: File) {
   }
 
   added = imported.added.with_noun("product", "products")
-  toasts.show("Added {added}, and updated {imported.updated}.", kind: :success)
+  summary = "Added {added}, and updated {imported.updated}."
+  if imported.ignored_columns.is_empty() { return toasts.show(summary, kind: :success) }
+  ignored = imported.ignored_columns.join(", ")
+  toasts.show("{summary} Ignored columns: {ignored}.", kind: :warning, duration: time_to_read)
 }
 
 pub fn download_plan() {
@@ -57,5 +63,5 @@ pub action replace_plan(new_plan: Plan) {
 }
 
 fn refuse(reason: Str) {
-  toasts.show("Nothing was changed. {reason}", kind: :error, duration: 15s)
+  toasts.show("Nothing was changed. {reason}", kind: :error, duration: time_to_read)
 }

@@ -65,6 +65,8 @@ pub fn write(products: [Product]) -> Text {
 
 fn Entry.key(self) -> Text { unicode.name_key(@line.name) }
 
+data Sheet { entries: List<Entry>, ignored_columns: List<Text> }
+
 // What a cell can say of a mark.
 type Answer = yes | no | nothing | nonsense
 
@@ -190,13 +192,23 @@ fn header_size(text: Str, separator: csv.Separator) -> Int {
   reader.row.size
 }
 
+fn unknown_among(headings: [Text]) -> List<Text> {
+  known = header.split(',').list()
+  headings
+    .filter(it => not it.is_blank() and not known.has(unicode.name_key(it)))
+    .map(it => Text(unicode.trim(it)))
+}
+
 spec fn are_named_once(entries: [Entry]) -> Bool { entries.all_distinct(it => it.key()) }
 
-fn read_entries(text: Str) -> List<Entry> {
-  claim if succeeds { not result.is_empty() and are_named_once(result) }
+fn read_sheet(text: Str) -> Sheet {
+  claim if succeeds {
+    not result.entries.is_empty() and are_named_once(result.entries)
+  }
 
   separator = separator_of(text)
   var reader = csv.named_reader(text, separator)
+  ignored_columns = unknown_among(reader.names)
   reader.rename_columns(name => unicode.name_key(name))
   var entries = List<Entry>(), first_seen = Map<Text, (Text, Size)>()
   while reader.next() {
@@ -213,7 +225,7 @@ fn read_entries(text: Str) -> List<Entry> {
   }
 
   if entries.is_empty() { fail Unreadable { reason: "The file lists no products." } }
-  entries
+  Sheet { entries, ignored_columns }
 }
 
 // Whether a product still goes by its name, and has lost no mark that a line of that name didn't
@@ -299,14 +311,16 @@ pub fn read_into(edit plan: Plan, text: Str) -> Imported fails Unreadable {
   claim every i in (old plan.slots.size)..plan.slots.size { plan.slots[i].shelf_id is none }
 
   // No line is lost: each one's name, sizes, profit and sales are in the plan.
-  claim if read_entries(text) returns listed { are_all_in(listed, plan.slots) }
+  claim if read_sheet(text) returns listed { are_all_in(listed.entries, plan.slots) }
 
   // No mark is cleared unless that product's cell says no.
-  claim if read_entries(text) returns listed {
-    every i, slot in old plan.slots { is_updated_by(listed, slot.product, plan.slots[i].product) }
+  claim if read_sheet(text) returns listed {
+    every i, slot in old plan.slots {
+      is_updated_by(listed.entries, slot.product, plan.slots[i].product)
+    }
   }
 
-  entries = read_entries(text) catch problem {
+  sheet = read_sheet(text) catch problem {
     match problem {
       Unreadable(own) => fail own
       csv.ParseError(e) => fail Unreadable { reason: "{e}" }
@@ -314,5 +328,5 @@ pub fn read_into(edit plan: Plan, text: Str) -> Imported fails Unreadable {
     }
   }
 
-  bring_in(edit plan, entries)
+  Imported { ..bring_in(edit plan, sheet.entries), ignored_columns: sheet.ignored_columns }
 }
