@@ -208,3 +208,13 @@ expect refusal("{columns},Breakable\nPen,1,1,1,1,1,1,1,1,very")
   == "Line 2, breakable: Enter yes or no."
 
 expect refusal("{columns}\n\"Pen,1,1,1,1,1,1,1,1") == "a quote isn't closed, on line 2"
+
+fn numbered(count: Int) -> Text {
+  listing(List.filled_by(count, n => "Product {n}").map(it => it[..]))
+}
+
+// Stet fails a test that takes too many steps, which is all that this one needs.
+test "thousands of products are imported without a long wait" {
+  var plan = Plan()
+  expect read_into(edit plan, numbered(20_000)).added == 20_000
+}
