@@ -218,3 +218,22 @@ test "thousands of products are imported without a long wait" {
   var plan = Plan()
   expect read_into(edit plan, numbered(20_000)).added == 20_000
 }
+
+// The kinds of long file whose work test/import_growth.sh measures.
+type Bulk = new_products | known_products | repeat_at_the_end | unknown_columns
+
+fn import_in_bulk(kind: Bulk, count: Int) -> Text {
+  var plan = Plan()
+  if kind == :known_products {
+    for n in reverse 0..count { plan.add_product(Product { ..mug, name: "Product {n}" }) }
+  }
+
+  text = match kind {
+    :new_products | :known_products => numbered(count)
+    :repeat_at_the_end => "{numbered(count)}\nProduct 0,1,1,1,1,1,1,1,1"
+    :unknown_columns => "{columns}{List.filled_by(count, n => ",Note {n}").join("")}\nPen,1,1,1,1,1,1,1,1{",".repeat(count)}"
+  }
+
+  imported = read_into(edit plan, text) catch e { return e.reason }
+  "{imported.added} added, {imported.updated} updated"
+}
