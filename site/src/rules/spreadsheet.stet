@@ -265,6 +265,8 @@ fn bring_in(edit plan: Plan, entries: [Entry]) -> Imported {
 
   claim every i in (old plan.slots.size)..plan.slots.size { plan.slots[i].shelf_id is none }
 
+  // No name comes twice, so the products that are added never have to be looked up.
+  positions = plan.positions_by_name()
   var imported = Imported {}
   for done, entry in entries {
     invariant are_all_in(entries[..done], plan.slots)
@@ -272,13 +274,14 @@ fn bring_in(edit plan: Plan, entries: [Entry]) -> Imported {
       is_updated_by(entries, slot.product, plan.slots[i].product)
     }
 
-    if plan.slot_named(entry.line.name) is some(known) {
+    if positions.get(entry.key()) is some(at) {
+      known = plan.slots[at]
       updated = entry.product(known.product)
       prove every was: Product {
         if is_updated_by(entries, was, known.product) { is_updated_by(entries, was, updated) }
       }
 
-      plan.change_product(known.id, updated)
+      plan.change_product_at(at, updated)
       imported.updated += 1
     } else {
       plan.add_product(entry.product(none))

@@ -237,3 +237,9 @@ fn import_in_bulk(kind: Bulk, count: Int) -> Text {
   imported = read_into(edit plan, text) catch e { return e.reason }
   "{imported.added} added, {imported.updated} updated"
 }
+
+test "if a backup gave two products one name, an import updates the first" {
+  var plan = plan_of([(mug, 1), (mug, 1)])
+  expect read_into(edit plan, listing(["Mug"])) == Imported { updated: 1 }
+  expect plan.slots[0].product.width == 1 and plan.slots[1].product == mug
+}
