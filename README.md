@@ -45,7 +45,8 @@ one, and downloads or opens a backup. At the top, choose the kind of day and how
 
 Each change is saved at once, and outlasts a crash of the browser. The page asks before Escape closes a
 half-filled form, and before it's left with such a form or after a save has failed. If two tabs save
-within a few milliseconds, one change can be lost.
+within a few milliseconds, one change can be lost. If the saved plan can't be read, the page says so and
+offers its exact text as a download, until the next change to the plan.
 
 ## The rules that it keeps
 

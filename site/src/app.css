@@ -30,6 +30,8 @@ hgroup p {
 .screens { margin: 0 0 -0.5rem 1.5rem; align-self: end; border: 0; box-shadow: none; }
 .screens :global([role="tab"]) { min-height: 2.9rem; font-size: 0.95rem; }
 .screen { margin: 0; padding: 0; }
+.unreadable { display: flex; flex-wrap: wrap; align-items: center; gap: 0.5rem 1rem; }
+.unreadable p { margin: 0; }
 
 @media (max-width: 48rem) {
   hgroup { flex: 1; }

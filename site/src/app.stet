@@ -6,6 +6,7 @@ import widgets/tabs
 import widgets/toasts
 import widgets/tooltips
 import ./editor
+import ./files
 import ./planner
 import ./selection { Screen }
 import ./views/day_bar { DayBar }
@@ -55,12 +56,7 @@ view Page() {
   >
     <Masthead/>
     <main>
-      if planner.is_unreadable {
-        <p class="alert warning" role="alert">
-          "The saved plan couldn’t be read, so this is "
-          if planner.has_own_plan { "an earlier one." } else { "the example shop." }
-        </p>
-      }
+      if planner.is_unreadable { <UnreadableWarning/> }
       <DayBar/>
       <tabs.Panel id="screens" class="screen">
         match selection.screen {
@@ -75,6 +71,18 @@ view Page() {
     <dialog.ConfirmDialog/>
     <toasts.ToastList/>
     <tooltips.Tooltips/>
+  </div>
+}
+
+view UnreadableWarning() {
+  <div class="alert warning unreadable" role="alert">
+    <p>
+      "The saved plan couldn’t be read, so this is "
+      if planner.has_own_plan { "an earlier one." } else { "the example shop." }
+    </p>
+    <button class="small" on.click={files.download_unreadable_plan()}>
+      <Icon name={icons.download}/>"Download the saved text"
+    </button>
   </div>
 }
 

@@ -103,6 +103,33 @@ test "a damaged save is reported" {
   expect tab.is_visible("The saved plan couldn’t be read, so this is the example shop.")
 }
 
+test "a damaged save can be downloaded exactly, which changes nothing" {
+  area = each(TabStorageArea.local, :unsent)
+  text = each(
+    "nonsense",
+    "",
+    "\u{feff} \{\"shop\": \"Thé 🦕\r\n",
+    `{"shop":{},"shelves":[],"slots":[],"next_id":0}`,
+  )
+  tab = open_tab("/")
+  expect not tab.is_visible("Download the saved text")
+  tab.store(area, "shelf-plan", text)
+  tab.reload()
+  tab.click("Download the saved text")
+  expect tab.downloads().map(it => it.body) == [text.bytes]
+  expect tab.is_visible("The saved plan couldn’t be read, so this is the example shop.")
+  expect tab.stored(area, "shelf-plan") == text and tab.is_disabled("Undo")
+}
+
+test "the latest save is the one that's downloaded, whether or not an earlier one can be read" {
+  tab = open_tab("/")
+  tab.store(:local, "shelf-plan", each("older nonsense", json.encode(plan_of([(mug, 1)]))))
+  tab.store(:unsent, "shelf-plan", "nonsense")
+  tab.reload()
+  tab.click("Download the saved text")
+  expect tab.downloads()[0].text() == "nonsense"
+}
+
 test "a plan that an earlier version saved is opened, and work goes on from it" {
   tab = open_tab("/")
   tab.store(:local, "shelf-plan", json.encode(plan_of([(mug, 1)])))

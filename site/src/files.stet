@@ -35,6 +35,11 @@ pub fn download_plan() {
   Files.download(File([json.encode(planner.plan)], "shelf-plan.json"))
 }
 
+pub fn download_unreadable_plan() {
+  text = planner.unreadable_text() else return refuse("The saved text is no longer there.")
+  Files.download(File([text], "unreadable-plan.txt"))
+}
+
 pub action open_plan(file: File) {
   queue if running
 

@@ -11,15 +11,17 @@ import ./rules/plan { Plan }
 import ./rules/product { Day, Product }
 import ./rules/shelf { Rows }
 
+const plan_key = "shelf-plan"
+
 var history = History<Plan>.new(max_steps: 200)
 
 // Earlier versions of the page saved the plan here. It stands in until the next change.
-live earlier_plan = storage.slot("shelf-plan", example.example_plan())
+live earlier_plan = storage.slot(plan_key, example.example_plan())
 
 // The area :unsent outlasts a crash. Undo is forgotten when another tab saves, since it would erase
 // that tab's work.
 live saved_plan = storage.slot(
-  "shelf-plan",
+  plan_key,
   @earlier_plan.value,
   area: :unsent,
   on.outside_change: @history.clear(),
@@ -47,6 +49,11 @@ task ask_before_leaving {
   run while @is_unsaved
 
   await router.ask_before_leaving("Leave without saving?")
+}
+
+// The saved text that `is_unreadable` is about.
+pub fn unreadable_text() -> Text? {
+  Storage.get(if @saved_plan.is_unreadable { :unsent } else { :local }, plan_key)
 }
 
 pub fn choose_day(chosen: Day) { @saved_day.set(chosen) }
