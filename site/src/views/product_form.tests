@@ -45,6 +45,17 @@ test "a bad size or a name that's taken is refused, and what was typed stays" {
   expect tab.value("Name") == ""
 }
 
+test "a message about the width leaves the height and the depth where they were" {
+  tab = open_tab("/")
+  begin_soap(tab)
+  fill(tab, [("Width (cm)", "0")])
+  lefts = ["Height (cm)", "Depth (cm)"].map(it => tab.bounding_box(it).x)
+  tab.click("Save")
+  expect tab.is_visible("Enter 0.1 to 1,000 cm.")
+  expect ["Height (cm)", "Depth (cm)"].map(it => tab.bounding_box(it).x) == lefts
+  expect tab.bounding_box("Depth (cm)").y == tab.bounding_box("Width (cm)").y
+}
+
 test "one Escape too many at the list of sets doesn't lose a new product" {
   tab = open_tab("/")
   begin_soap(tab)
