@@ -47,3 +47,49 @@ test "nothing is asked once the form has been saved or canceled" {
   tab.reload()
   expect tab.browser_messages().is_empty()
 }
+
+const controls = css("dialog :is(input, select)")
+
+// Presses Save, which is to be refused with this many messages.
+fn expect_messages_under_their_fields(tab: BrowserTab, count: Int) {
+  columns = tab.bounding_boxes(controls).map(it => (it.x, it.width))
+  tab.click("Save")
+  expect tab.bounding_boxes(controls).map(it => (it.x, it.width)) == columns
+
+  fields = tab.bounding_boxes(css("dialog label:has([aria-invalid=true])"))
+  messages = tab.bounding_boxes(css("dialog :is(.field-error, .form-error, .alert)"))
+  expect fields.size == count and messages.size == count
+  for i, message in messages {
+    expect message.x == fields[i].x and message.width <= fields[i].width
+    expect -1.0 < message.y - (fields[i].y + fields[i].height) < 16.0
+  }
+}
+
+test "in every form, each message is under its field, and every field stays in its column" {
+  set_time_limit(120s)
+  (form, labels) = each(
+    (
+      Form.product,
+      "Name|Profit on each|Width (cm)|Height (cm)|Depth (cm)|Weekday|Weekend|School holiday|Exhibition opening",
+    ),
+    (Form.shelf, "Name|Width (cm)|Headroom (cm)|Depth (cm)|Height above the floor (cm)"),
+    (Form.shop, "Shop’s name|Opens|Closes|Toddlers’ reach (cm)"),
+  )
+  tab = form.open(false)
+  tab.resize(each(1280, 360), 800)
+  emptied = labels.split('|').list().map(label => (label, ""))
+  fill(tab, emptied)
+  expect_messages_under_their_fields(tab, emptied.size)
+}
+
+test "so is a message about a name that's taken, or about the shop's hours" {
+  (form, label, text) = each(
+    (Form.product, "Name", "Jigsaw"),
+    (Form.shelf, "Name", "Books"),
+    (Form.shop, "Closes", "09:00"),
+  )
+  tab = form.open(false)
+  fill(tab, [(label, text)])
+  expect_messages_under_their_fields(tab, 1)
+  expect tab.is_focused(role(:field, label))
+}
