@@ -20,12 +20,8 @@ live earlier_plan = storage.slot(plan_key, example.example_plan())
 
 // The area :unsent outlasts a crash. Undo is forgotten when another tab saves, since it would erase
 // that tab's work.
-live saved_plan = storage.slot(
-  plan_key,
-  @earlier_plan.value,
-  area: :unsent,
-  on.outside_change: @history.clear(),
-)
+live saved_plan =
+  storage.slot(plan_key, @earlier_plan.value, area: :unsent, on.outside_change: @history.clear())
 
 // The day is a way of looking at the plan, so it's saved apart, and Undo leaves it alone.
 live saved_day = storage.slot("shelf-day", Day.weekend)

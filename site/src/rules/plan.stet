@@ -87,14 +87,20 @@ pub fn Plan.slot_named(self, name: Str) -> read Slot? {
   @slots.first_where(slot => unicode.name_key(slot.product.name) == key)
 }
 
-// Where in `slots` each name is, by its `unicode.name_key`. This is for looking up many names, since
-// `slot_named` goes through them all each time.
+// Where in `slots` each name is, by its `unicode.name_key`. This is for looking up many names,
+// since `slot_named` goes through them all each time.
 pub fn Plan.positions_by_name(self) -> Map<Text, Size> {
-  claim every key, at in result { at < @slots.size and unicode.name_key(@slots[at].product.name) == key }
+  claim every key, at in result {
+    at < @slots.size and unicode.name_key(@slots[at].product.name) == key
+  }
+
   claim every slot in @slots { result.has(unicode.name_key(slot.product.name)) }
 
   var positions = Map<Text, Size>()
-  for at, slot in @slots { _ = positions.get_or_insert(unicode.name_key(slot.product.name), at) }
+  for at, slot in @slots {
+    _ = positions.get_or_insert(unicode.name_key(slot.product.name), at)
+  }
+
   positions
 }
 
@@ -135,7 +141,9 @@ pub fn Plan.change_product(edit self, id: Int, take product: Product) {
 pub fn Plan.change_product_at(edit self, at: Size, take product: Product) {
   require at < @slots.size
   claim @slots.size == old @slots.size and @is_furnished_like(old self)
-  claim every i, it in old @slots { @slots[i] == if i == at { Slot { ..it, product } } else { it } }
+  claim every i, it in old @slots {
+    @slots[i] == if i == at { Slot { ..it, product } } else { it }
+  }
 
   @slots[at].product = product
 }
