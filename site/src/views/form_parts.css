@@ -10,6 +10,7 @@
   width: 100%;
   min-width: 0;
 }
+.field { display: grid; overflow-wrap: anywhere; }
 fieldset { min-width: 0; margin: 0; }
 legend {
   margin-bottom: 0.25rem;

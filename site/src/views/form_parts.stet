@@ -38,12 +38,16 @@ pub view FormDialog(title: Str, children: view()) {
   </dialog.AlertDialog>
 }
 
+// A field's message is drawn after its label. This box keeps the two in one cell of a row.
+pub view Field(children: view()) {
+  <div class="field"><label>children()</label></div>
+}
+
 pub view FieldGroup(title: Str, children: view()) {
   <fieldset><legend>{title}</legend><div class="field-row">children()</div></fieldset>
 }
 
-pub view FormButtons(problem: Text? = none, can_delete: Bool = false, on.delete) {
-  if problem is some(message) { <p class="alert danger" role="alert">{message}</p> }
+pub view FormButtons(can_delete: Bool = false, on.delete) {
   <footer>
     if can_delete {
       <button type="button" class="ghost danger delete" on.click={on.delete()}>"Delete"</button>
@@ -58,10 +62,11 @@ pub view NameField(label: Str, hint: Str, edit value: Draft<Text>, known: List<T
   live typed = @value.text()
   live offered = known.filter(name => name != @typed and text_search.contains(name, @typed))
 
-  <label>
+  <Field>
     {label}
     <combobox.Combobox
       aria-label={label}
+      form-part={edit @value}
       text={@typed}
       options={@offered}
       on.input={@value.set(value)}
@@ -70,5 +75,5 @@ pub view NameField(label: Str, hint: Str, edit value: Draft<Text>, known: List<T
       view row(name) { {name} }
     </combobox.Combobox>
     <small>{hint}</small>
-  </label>
+  </Field>
 }

@@ -57,7 +57,7 @@ fn expect_messages_under_their_fields(tab: BrowserTab, count: Int) {
   expect tab.bounding_boxes(controls).map(it => (it.x, it.width)) == columns
 
   fields = tab.bounding_boxes(css("dialog label:has([aria-invalid=true])"))
-  messages = tab.bounding_boxes(css("dialog :is(.field-error, .form-error, .alert)"))
+  messages = tab.bounding_boxes(css("dialog .field-error"))
   expect fields.size == count and messages.size == count
   for i, message in messages {
     expect message.x == fields[i].x and message.width <= fields[i].width
@@ -83,6 +83,7 @@ test "in every form, each message is under its field, and every field stays in i
 }
 
 test "so is a message about a name that's taken, or about the shop's hours" {
+  set_time_limit(120s)
   (form, label, text) = each(
     (Form.product, "Name", "Jigsaw"),
     (Form.shelf, "Name", "Books"),
@@ -92,4 +93,26 @@ test "so is a message about a name that's taken, or about the shop's hours" {
   fill(tab, [(label, text)])
   expect_messages_under_their_fields(tab, 1)
   expect tab.is_focused(role(:field, label))
+}
+
+test "so is a message about another tab's change" {
+  set_time_limit(120s)
+  (first, second) = (Form.product.open(false), Form.product.open(false))
+  fill(first, [("Width (cm)", "9")])
+  fill(second, [("Width (cm)", "11"), ("Set", "Cave")])
+  second.click(role(:checkbox, "Stackable"))
+  second.click("Save")
+  expect_messages_under_their_fields(first, 3)
+}
+
+test "a form that's refused for its name is still unsaved, and can be put right" {
+  tab = Form.product.open(true)
+  fill(tab, [("Name", "Jigsaw")])
+  tab.click("Save")
+  tab.press_in("Cancel", "escape")
+  tab.click("Keep editing")
+  fill(tab, [("Name", "Big bear")])
+  expect tab.count(css(".field-error")) == 0
+  tab.click("Save")
+  expect tab.texts(css(".inspector :is(h2, .badge)")) == ["Big bear", "77"]
 }

@@ -9,18 +9,16 @@ import ../rules/checks
 import ../rules/product { Color, Product, Shape }
 import ../selection
 import ./art
-import ./form_parts { FieldGroup, FormButtons, FormDialog }
+import ./form_parts { Field, FieldGroup, FormButtons, FormDialog }
 
 pub view ProductForm(id: Int?) {
   live saved = planner.plan.slot(id)?.product
   var draft = Draft.of(@saved)
-  var problem: Text? = none
 
   fn save(entered: Product) {
     product = Product { ..entered, name: entered.name.trim(), set_name: entered.set_name.trim() }
     if planner.plan.slot_named(product.name) is some(other) and other.id != id {
-      @problem = "There’s already a product called {other.product.name}."
-      return
+      fail calls.invalid("There’s already a product called {other.product.name}.", field: "name")
     }
 
     selection.select(planner.save_product(id, product))
@@ -43,31 +41,30 @@ pub view ProductForm(id: Int?) {
       edits={edit @draft}
       key={id}
       on.submit={if @saved is none { save(form) } else { update(form) }}
-      on.input={@problem = none}
     >
       <div class="field-row">
-        <label>"Name" <input value={edit @draft.name} autocomplete="off" autofocus/></label>
-        <label>"Profit on each" <input inputmode="decimal" value={edit @draft.profit}/></label>
+        <Field>"Name" <input value={edit @draft.name} autocomplete="off" autofocus/></Field>
+        <Field>"Profit on each" <input inputmode="decimal" value={edit @draft.profit}/></Field>
       </div>
       <FieldGroup title="Size of one, facing the customer">
-        <label>"Width (cm)" <input inputmode="decimal" value={edit @draft.width}/></label>
-        <label>"Height (cm)" <input inputmode="decimal" value={edit @draft.height}/></label>
-        <label>"Depth (cm)" <input inputmode="decimal" value={edit @draft.depth}/></label>
+        <Field>"Width (cm)" <input inputmode="decimal" value={edit @draft.width}/></Field>
+        <Field>"Height (cm)" <input inputmode="decimal" value={edit @draft.height}/></Field>
+        <Field>"Depth (cm)" <input inputmode="decimal" value={edit @draft.depth}/></Field>
       </FieldGroup>
       <FieldGroup title="Units sold in a day">
-        <label>"Weekday" <input inputmode="decimal" value={edit @draft.sales.weekday}/></label>
-        <label>"Weekend" <input inputmode="decimal" value={edit @draft.sales.weekend}/></label>
-        <label>
+        <Field>"Weekday" <input inputmode="decimal" value={edit @draft.sales.weekday}/></Field>
+        <Field>"Weekend" <input inputmode="decimal" value={edit @draft.sales.weekend}/></Field>
+        <Field>
           "School holiday" <input inputmode="decimal" value={edit @draft.sales.holiday}/>
-        </label>
-        <label>
+        </Field>
+        <Field>
           "Exhibition opening" <input inputmode="decimal" value={edit @draft.sales.opening}/>
-        </label>
+        </Field>
       </FieldGroup>
       <FieldGroup title="On the shelf">
-        <label><input type="checkbox" checked={edit @draft.is_stackable}/>"Stackable"</label>
-        <label><input type="checkbox" checked={edit @draft.is_breakable}/>"Breakable"</label>
-        <label><input type="checkbox" checked={edit @draft.is_required}/>"Required"</label>
+        <Field><input type="checkbox" checked={edit @draft.is_stackable}/>"Stackable"</Field>
+        <Field><input type="checkbox" checked={edit @draft.is_breakable}/>"Breakable"</Field>
+        <Field><input type="checkbox" checked={edit @draft.is_required}/>"Required"</Field>
         <small class="hint muted">"No suggestion takes a required product’s last row."</small>
       </FieldGroup>
       <form_parts.NameField
@@ -77,7 +74,7 @@ pub view ProductForm(id: Int?) {
         known={checks.sets(planner.plan).map(set => set.name)}
       />
       <PicturePicker shape={edit @draft.shape} color={edit @draft.color}/>
-      <FormButtons problem={@problem} can_delete={@saved is not none} on.delete={delete()}/>
+      <FormButtons can_delete={@saved is not none} on.delete={delete()}/>
     </form>
   </FormDialog>
 }

@@ -7,7 +7,7 @@ import ../editor
 import ../planner
 import ../rules/layout
 import ../rules/shelf { Shelf }
-import ./form_parts { FieldGroup, FormButtons, FormDialog, NameField }
+import ./form_parts { Field, FieldGroup, FormButtons, FormDialog, NameField }
 
 // A new shelf starts with the measurements of the one that it's `like`.
 pub view ShelfForm(id: Int?, like: Shelf? = none) {
@@ -19,13 +19,10 @@ pub view ShelfForm(id: Int?, like: Shelf? = none) {
     new.headroom.set(model.headroom)
   })
 
-  var problem: Text? = none
-
   fn save(entered: Shelf) {
     shelf = Shelf { ..entered, name: entered.name.trim(), fixture: entered.fixture.trim() }
     if planner.plan.shelf_named(shelf.name) is some(other) and other.id != id {
-      @problem = "There’s already a shelf called {other.name}."
-      return
+      fail calls.invalid("There’s already a shelf called {other.name}.", field: "name")
     }
 
     planner.change(plan => plan.save_shelf(shelf))
@@ -47,9 +44,8 @@ pub view ShelfForm(id: Int?, like: Shelf? = none) {
       edits={edit @draft}
       key={id}
       on.submit={if @saved is none { save(form) } else { update(form) }}
-      on.input={@problem = none}
     >
-      <label>"Name" <input value={edit @draft.name} autocomplete="off" autofocus/></label>
+      <Field>"Name" <input value={edit @draft.name} autocomplete="off" autofocus/></Field>
       <NameField
         label="Fixture"
         hint="Optional. The shelves of one bookcase or cabinet are drawn together."
@@ -57,14 +53,14 @@ pub view ShelfForm(id: Int?, like: Shelf? = none) {
         known={layout.fixtures(planner.plan).map(it => it.name)}
       />
       <FieldGroup title="Room on the shelf">
-        <label>"Width (cm)" <input inputmode="decimal" value={edit @draft.width}/></label>
-        <label>"Headroom (cm)" <input inputmode="decimal" value={edit @draft.headroom}/></label>
-        <label>"Depth (cm)" <input inputmode="decimal" value={edit @draft.depth}/></label>
+        <Field>"Width (cm)" <input inputmode="decimal" value={edit @draft.width}/></Field>
+        <Field>"Headroom (cm)" <input inputmode="decimal" value={edit @draft.headroom}/></Field>
+        <Field>"Depth (cm)" <input inputmode="decimal" value={edit @draft.depth}/></Field>
       </FieldGroup>
-      <label>
+      <Field>
         "Height above the floor (cm)" <input inputmode="decimal" value={edit @draft.elevation}/>
-      </label>
-      <FormButtons problem={@problem} can_delete={@saved is not none} on.delete={delete()}/>
+      </Field>
+      <FormButtons can_delete={@saved is not none} on.delete={delete()}/>
     </form>
   </FormDialog>
 }

@@ -5,7 +5,7 @@ import form_state
 import ../editor
 import ../planner
 import ../rules/plan { Currency, Shop }
-import ./form_parts { FormButtons, FormDialog }
+import ./form_parts { Field, FormButtons, FormDialog }
 
 pub view ShopForm() {
   var draft = Draft.of(planner.plan.shop)
@@ -18,18 +18,18 @@ pub view ShopForm() {
 
   <FormDialog title="Shop settings">
     <form id="editor" edits={edit @draft} key="shop" on.submit={save(form)}>
-      <label>"Shop’s name" <input value={edit @draft.name} autocomplete="off"/></label>
+      <Field>"Shop’s name" <input value={edit @draft.name} autocomplete="off"/></Field>
       <div class="field-row">
-        <label>"Opens" <input type="time" value={edit @draft.hours.opens}/></label>
-        <label>"Closes" <input type="time" value={edit @draft.hours.closes}/></label>
-        <label>
+        <Field>"Opens" <input type="time" value={edit @draft.hours.opens}/></Field>
+        <Field>"Closes" <input type="time" value={edit @draft.hours.closes}/></Field>
+        <Field>
           "Currency"
           <select value={edit @draft.currency}>
             for currency in Currency.all { <option value={currency.name}>{currency.label}</option> }
           </select>
-        </label>
+        </Field>
       </div>
-      <label>
+      <Field>
         "Toddlers’ reach (cm)"
         <input
           aria-label="Toddlers’ reach (cm)"
@@ -39,7 +39,7 @@ pub view ShopForm() {
         <small>
           "A breakable is flagged on any shelf up to this height. Raise it if there’s anything to climb on."
         </small>
-      </label>
+      </Field>
       <FormButtons/>
     </form>
   </FormDialog>
