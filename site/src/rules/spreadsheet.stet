@@ -269,6 +269,7 @@ fn bring_in(edit plan: Plan, entries: [Entry]) -> Imported {
   positions = plan.positions_by_name()
   var imported = Imported {}
   for done, entry in entries {
+    // A later line can't overwrite an earlier one, since their names differ.
     invariant are_all_in(entries[..done], plan.slots)
     invariant plan.slots.size >= old plan.slots.size and every i, slot in old plan.slots {
       is_updated_by(entries, slot.product, plan.slots[i].product)

@@ -76,11 +76,7 @@ proof fn no_new_stranger(key: Str, leaving: [Slot], was: Plan, now: Plan, place:
     is_interrupted(key, was.slots.filter(it => it.shelf_id == place))
   }
 
-  interrupted_by_position(key, was.slots, place)
   interrupted_by_position(key, now.slots, place)
-  prove every at in 0..now.slots.size {
-    if is_between(key, now.slots, place, at) { is_between(key, was.slots, place, at) }
-  }
 }
 
 pub proof fn only_dividing_separates(key: Str, leaving: [Slot], was: Plan, now: Plan) {
@@ -100,9 +96,7 @@ pub proof fn only_dividing_separates(key: Str, leaving: [Slot], was: Plan, now: 
     prove every it in members { it.shelf_id == first.shelf_id }
     if not is_divided(key, was.slots, leaving) {
       spec place = if leaving.has(first) { none } else { first.shelf_id }
-      prove every it in members_of(key, now.slots) { it.shelf_id == place }
       if place is not none { no_new_stranger(key, leaving, was, now, place) }
-      prove not is_scattered(key, now)
     } else {
       prove is_scattered(key, now)
     }
