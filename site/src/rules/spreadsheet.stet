@@ -34,6 +34,10 @@ data Entry {
   color: Color?,
 }
 
+fn Entry.key(self) -> Text { unicode.name_key(@line.name) }
+
+data Sheet { entries: List<Entry>, ignored_columns: List<Text> }
+
 const header = "name,width,height,depth,profit,weekday,weekend,holiday,opening,"
   + "stackable,breakable,required,set,shape,color"
 
@@ -62,10 +66,6 @@ pub fn write(products: [Product]) -> Text {
   // Excel needs this mark to read accents.
   "\u{feff}{header}\r\n{out.take_text()}"
 }
-
-fn Entry.key(self) -> Text { unicode.name_key(@line.name) }
-
-data Sheet { entries: List<Entry>, ignored_columns: List<Text> }
 
 // What a cell can say of a mark.
 type Answer = yes | no | nothing | nonsense
@@ -228,17 +228,19 @@ fn read_sheet(text: Str) -> Sheet {
   Sheet { entries, ignored_columns }
 }
 
-// Whether a product still goes by its name, and has lost no mark that a line of that name didn't
-// answer with a no.
+// Whether a product still goes by its name, and each of its marks is as it was, or as a line of
+// that name says.
 spec fn is_updated_by(entries: [Entry], was: Product, now: Product) -> Bool {
   opaque
 
   key = unicode.name_key(was.name)
   own = entries.filter(it => unicode.name_key(it.line.name) == key)
   unicode.name_key(now.name) == key
-    and (now.is_stackable or not was.is_stackable or any it in own { it.is_stackable == false })
-    and (now.is_breakable or not was.is_breakable or any it in own { it.is_breakable == false })
-    and (now.is_required or not was.is_required or any it in own { it.is_required == false })
+    and (now.is_stackable == was.is_stackable
+      or any it in own { it.is_stackable == now.is_stackable })
+    and (now.is_breakable == was.is_breakable
+      or any it in own { it.is_breakable == now.is_breakable })
+    and (now.is_required == was.is_required or any it in own { it.is_required == now.is_required })
 }
 
 spec fn Line.describes(self, it: Product) -> Bool {
@@ -317,7 +319,7 @@ pub fn read_into(edit plan: Plan, text: Str) -> Imported fails Unreadable {
   // No line is lost: each one's name, sizes, profit and sales are in the plan.
   claim if read_sheet(text) returns listed { are_all_in(listed.entries, plan.slots) }
 
-  // No mark is cleared unless that product's cell says no.
+  // No mark is cleared unless that product's cell says no, or set unless it says yes.
   claim if read_sheet(text) returns listed {
     every i, slot in old plan.slots {
       is_updated_by(listed.entries, slot.product, plan.slots[i].product)
