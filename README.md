@@ -10,26 +10,18 @@ experimental, and it has only been tried in Chromium.
     stet prove          # proves the claims
     stet release        # writes the site to site/dist
 
-## Questions for the owner
+## Limits
 
-The brief is silent on each of these, and the page's answer can do harm. **Settle the first two before
-a release.**
+The owner has accepted these.
 
-2. **Should a suggestion weigh sets and toddlers?** It weighs neither. It may take one of a set off its
-   shelf, even if taking a stranger would cost no more, or add rows of a breakable within toddlers' reach.
-   Its card doesn't say so, though the warnings do afterward. It could avoid both, at some cost in profit.
-3. **Should an import refuse a name that's listed twice?** The last line counts, so two sizes that a
-   till calls by one name become one product. It also ignores a column that it doesn't know, such as
-   `fragile`, and could name those.
-4. **Should a product that sells out but earns nothing, such as a free map, be offered more rows?** It
-   gets a warning and no suggestion, even if it's required and there's room.
-5. **Should "Profit missed a day" count the stockroom?** It doesn't, so taking a product off sale can
-   make that figure look better.
-6. **Should a shelf that fits be told to drop a product that's too tall or deep for it?** That product
-   is flagged, but keeps a row which a neighbor could use.
-7. **Should a saved plan that can't be read be offered as a download?** The page says so and shows
-   another plan. The next change ends that warning, and sets the unreadable text aside in the browser's
-   storage, where the manager can't get at it.
+- A product that earns nothing, such as a free map, is offered no more rows, even if it sells out.
+- A product that's too tall or deep for its shelf is flagged, and left for you to move. A suggestion only
+  takes it off to make room on a shelf that's too full.
+- A product has one place, with 1 to 99 rows.
+- A shelf may be left too full while you think. Rows that hang over its right end hold nothing.
+- Sales are steady, and restocks are evenly spaced.
+- Toddlers reach a shelf that's up to 110 cm from the floor. That's a guess to change in the settings,
+  and not a safety standard.
 
 ## Using it
 
@@ -69,13 +61,14 @@ says nothing of what a screen draws or which values it passes in.
   rows, and you can add them by hand.
 - **No other rows do better,** on that shelf and the chosen day. If it's too full, no other way to give
   up rows keeps more products on sale, or keeps as many and misses less profit, or ties on both and takes
-  off fewer products that belong to a set. A shelf that fits gets a
-  suggestion just when other rows would earn more while each product keeps one and toddlers get no more
-  rows of a breakable, and is then offered the best of those. The choice among rows that do equally well is only tested.
+  off fewer products that belong to a set. A shelf that fits gets a suggestion just when other rows would
+  earn more, while each product keeps one and toddlers get no more rows of a breakable. It's then offered
+  the best of those. The choice among rows that do equally well is only tested.
 - **Following a suggestion sets the suggested rows,** and the shelf then fits. Required products stay
   on it, and the other shelves and the stockroom's products are untouched. It's refused just when it's
   out of date, and then nothing changes.
-- **A card names a set as separated just when following it would separate it,** and names it once.
+- **The sets that are found for a card are just those that following it would separate,** each of them
+  once. That the card shows their names, and is refused if they've since changed, is only tested.
 - **Every separated set is flagged,** once, and no other set is. Products are of one set just when
   Stet's `unicode.name_key` matches their set names. That it ignores capitals is only tested, and so is
   which member to move.
@@ -85,7 +78,9 @@ says nothing of what a screen draws or which values it passes in.
 - Moving a product puts it where it was sent, with its details and rows, and leaves the others as they
   were and in their order. Adding, editing or deleting a product or a shelf changes no other, except that
   a deleted shelf's products go to the stockroom. A product is never on a shelf that doesn't exist.
-- **An import never clears a stackable, breakable or required mark unless that product's cell says no.**
+- **An import never clears a stackable, breakable or required mark unless that product's cell says no,**
+  and never gives one to a product in the plan unless its cell says yes. Finding that cell in the file is
+  only tested.
 - An import loses no product, overwrites none with one of another name, and keeps every place and row
   count. One that succeeds has brought in the name, sizes, profit and sales of every line that it read,
   and one that's refused changes nothing. A line's three marks are read as below. That a sound file is
@@ -96,32 +91,31 @@ a backup has valid sizes, rows, ids and shelves. One that doesn't is refused. Na
 backup that's edited by hand can give two products one name, and an import then only finds the first.
 
 These are **only tested**: saving, asking before work is lost, Undo, two tabs at once, the forms'
-refusal of a name that's taken, writing CSV, and all that the page draws and prints, including the
-cards' words and which day each screen uses. The warnings, totals and strips are compared with a plain
-model on generated shops, in site/src/planner.tests. Printing was checked in Chromium's print mode, and
-not on paper. Outlasting a crash was checked by hand, by killing Chromium.
+refusal of a name that's taken, writing CSV, the messages about repeats and ignored columns, downloading
+an unreadable plan, that an import's work grows in step with its file, and all that the page draws and
+prints, including the cards' words and which day each screen uses. The warnings, totals and strips are
+compared with a plain model on generated shops, in site/src/planner.tests. Printing was checked in
+Chromium's print mode, and not on paper. Outlasting a crash was checked by hand, by killing Chromium.
 
 ## What the brief left open
 
 - A *row* runs from the shelf's front edge to its back. Products aren't turned to fit, and there's no gap
-  between rows. A product has one place, with 1 to 99 rows. Sizes are in centimeters.
-- A shelf may be left too full while you think. Rows that hang over its right end hold nothing.
-- Shelves are full at opening, sales are steady, restocks are evenly spaced, and the stockroom never
-  runs out. If restocks are days apart, each of those days is of the chosen kind.
+  between rows. Sizes are in centimeters.
+- Shelves are full at opening, and the stockroom never runs out. If restocks are days apart, each of
+  those days is of the chosen kind.
 - Stock that goes just as staff arrive isn't a sell-out. It "only just lasts", as does any of which more
   than four fifths sells. The first three totals leave out products in the stockroom.
-- To make room, a suggestion keeps as many products on sale as it can, then misses the least profit,
-  then takes off the fewest products that name a set, and then prefers few rows, from products with stock
-  to spare. On a shelf that already fits, it may add
-  or trade rows to earn more, and takes nothing off sale. It never moves a product to another shelf.
-- Toddlers reach a shelf that's up to 110 cm from the floor. That's a guess to change in the settings,
-  and not a safety standard.
+- To make room, a suggestion keeps as many products on sale as it can, then misses the least profit, then
+  takes off the fewest products that name a set, and then prefers few rows, from products with stock to
+  spare. For that, a product counts even if it's alone in its set, or doesn't fit the shelf. On a shelf
+  that already fits, a suggestion may add or trade rows to earn more, and takes nothing off sale. It never
+  moves a product to another shelf.
 - A set is together if it's side by side on one shelf, or all in the stockroom. A card says "Separates
   Tea", with the set's name, for each set that's together now and wouldn't be afterward.
 - An import matches products by name, and keeps their places. It needs the columns `name`, `width`,
   `height`, `depth`, `profit`, `weekday`, `weekend`, `holiday` and `opening`. If it leaves out `stackable`,
   `breakable`, `required`, `set`, `shape` or `color`, a product keeps what it had. Any other column is
-  ignored, and the message names it unless its heading is blank.
+  ignored, and the message names it unless its heading is blank. That message stays as long as a refusal.
 - A mark is set by `yes`, `y`, `true`, `1` or `x`, and cleared by `no`, `n`, `false` or `0`, in capitals
   or not. Any other word refuses the file. A blank cell keeps the mark, and means no for a new product.
   A blank `set` cell means no set.
@@ -134,7 +128,7 @@ not on paper. Outlasting a crash was checked by hand, by killing Chromium.
 
 site/src/rules has the rules, with no state or views, and its proofs folder has their longer lemmas.
 site/src/planner.stet holds the plan, and every change goes through it. site/src/views has the screens.
-Tests are beside what they test.
+Tests are beside what they test, and `stet test --scripts` also runs the one in test/.
 
 The page uses Stet's look, icons, data_table, sortable, undo, uploads, dialog, toasts, tabs, menus,
 tooltips, shortcuts and combobox. It leaves out extra/panes, since the side column is of a fixed width
