@@ -18,6 +18,7 @@ pub fn Share.is_change(self) -> Bool { @rows != @slot.rows }
 pub type Advice = leave_alone | stuck | rearrange(List<Share>)
 
 // A shelf that's too full only gives rows up. One that isn't may trade them, but drops no product.
+// If it's in toddlers' reach, it gains no row of a breakable.
 type Goal = make_room | earn_more(is_in_reach: Bool)
 
 fn fewest_rows(slot: Slot, goal: Goal) -> Size {
@@ -149,9 +150,8 @@ spec fn is_sound(shares: [Share], slots: [Slot], shelf: Shelf) -> Bool {
 spec fn is_allowed(slot: Slot, rows: Int, goal: Goal) -> Bool {
   match goal {
     :make_room => rows <= slot.rows and (rows >= 1 or not slot.product.is_required)
-    :earn_more(is_in_reach) => 1
-      <= rows
-      <= if is_in_reach and slot.product.is_breakable { slot.rows } else { max_rows }
+    :earn_more(true) if slot.product.is_breakable => 1 <= rows <= slot.rows
+    :earn_more(_) => 1 <= rows <= max_rows
   }
 }
 
