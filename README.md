@@ -10,6 +10,15 @@ experimental, and it has only been tried in Chromium.
     stet prove          # proves the claims
     stet release        # writes the site to site/dist
 
+## Open questions
+
+- **Should a changeover trim a shelf that's too full, even where that scores worse than leaving it?** It
+  does, since every shelf has to fit afterward. Giving up rows that only hung over the end counts against
+  it on point 7 below. If a product that's too tall or deep hangs there and can't move, making room for
+  its row can also miss more profit. Only on such a shelf can a proposal be worse than the present shop.
+- **How are "rows added or given up" counted for a product that moves?** One from another shelf is
+  compared with the rows that it had there. All the rows of one from the stockroom count as added.
+
 ## Limits
 
 The owner has accepted these.
@@ -39,6 +48,41 @@ Each change is saved at once, and outlasts a crash of the browser. The page asks
 half-filled form, and before it's left with such a form or after a save has failed. If two tabs save
 within a few milliseconds, one change can be lost. If the saved plan can't be read, the page says so and
 offers its exact text as a download, until the next change to the plan.
+
+## Changeovers
+
+**Plan a changeover**, on the Shelves screen, proposes shelves and rows for the whole shop, for the chosen
+day and restocking. Tick the stockroom products to bring in. Ticking one of a set ticks the rest of it
+that's in the stockroom, and required products start ticked.
+
+- Nothing shelved goes to the stockroom, and unticked products stay there.
+- No product goes to a shelf that it's too tall or deep for. No breakable goes within toddlers' reach, and
+  one that's left there gains no row.
+- A set's shelved and ticked products either stay where they are, or all stand side by side on one shelf,
+  from the place of the leftmost one already there. Other arrivals go at the right end, and the rest keep
+  their order. Rows may change either way.
+- A product that's marked **Keep here** stays on its shelf. Select a shelved product to mark it. The mark
+  is saved, outlasts edits and imports, and ends when the product leaves that shelf. Cards ignore it.
+
+Of two plans, the first difference decides which is better:
+
+1. Less overhang in all, counting one row of each product.
+2. Fewer required products with no unit on show.
+3. Fewer toddler hazards.
+4. Fewer other products with no unit on show.
+5. Fewer separated sets.
+6. Less profit missed plus profit off sale, before rounding, plus a figure for each shelved product that
+   changes shelf. That's 5 unless you set it, from 0 to 1,000, which lasts until the page is reloaded.
+7. Fewer shelved products changing shelf, and then fewer rows added or given up.
+
+It may not find the best of all plans. But each shelf gets the best rows for its products, no plan that
+places one product or set differently is better, and none that places two differently is better on points
+1 to 5. The same shop and choices always give the same proposal.
+
+The proposal lists each shelf that changes, both profit totals before and after, and the ticked products
+that it leaves in the stockroom. It can be printed until it's closed. **Make these changes** is one step
+for Undo, and is refused if the plan or the day is no longer the one that it was worked out for. If any
+overhang remains it offers nothing, and names the shelves that can't now hold one row of each product.
 
 ## The rules that it keeps
 
