@@ -285,7 +285,7 @@ spec fn Share.outcome(self) -> Slot {
   if 1 <= @rows <= max_rows {
     Slot { ..@slot, rows: @rows }
   } else {
-    Slot { ..@slot, shelf_id: none }
+    Slot { ..@slot, shelf_id: none, is_kept: false }
   }
 }
 

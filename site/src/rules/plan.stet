@@ -22,7 +22,24 @@ pub data Shop {
 }
 
 // A product and its place. One with no shelf is in the stockroom, and `rows` is what it will get.
-pub data Slot { key id: Int, product: Product, shelf_id: Int? = none, rows: Rows = 1 }
+pub data Slot {
+  key id: Int,
+  product: Product,
+  shelf_id: Int? = none,
+  rows: Rows = 1,
+  // Marked "Keep here", so no changeover takes it off its shelf.
+  is_kept: Bool = false,
+}
+
+// The slot once it's on that shelf, or in the stockroom.
+pub fn Slot.sent_to(self, shelf_id: Int?) -> Slot {
+  claim result == Slot { ..self, shelf_id, is_kept: result.is_kept }
+
+  // The mark ends just when the product leaves its shelf.
+  claim result.is_kept == (@is_kept and shelf_id is not none and shelf_id == @shelf_id)
+
+  Slot { ..self, shelf_id, is_kept: @is_kept and shelf_id is not none and shelf_id == @shelf_id }
+}
 
 // In millimeters.
 pub fn Slot.width(self) -> Size { @rows * @product.width.units }
@@ -180,13 +197,24 @@ pub fn Plan.set_rows(edit self, id: Int, rows: Rows) {
   @slots[at].rows = rows
 }
 
-pub fn Plan.take_off_shelf(edit self, id: Int) {
-  claim @slots
-    == (old @slots).map(it => if it.id == id { Slot { ..it, shelf_id: none } } else { it })
+// Only a product that's on a shelf can be kept there.
+pub fn Plan.set_kept(edit self, id: Int, is_kept: Bool) {
+  claim @slots == (old @slots).map(it => {
+    if it.id == id and it.shelf_id is not none { Slot { ..it, is_kept } } else { it }
+  })
+
   claim @is_furnished_like(old self)
 
   at = @slots.find_where(slot => slot.id == id) else return
-  @slots[at].shelf_id = none
+  if @slots[at].shelf_id is not none { @slots[at].is_kept = is_kept }
+}
+
+pub fn Plan.take_off_shelf(edit self, id: Int) {
+  claim @slots == (old @slots).map(it => if it.id == id { it.sent_to(none) } else { it })
+  claim @is_furnished_like(old self)
+
+  at = @slots.find_where(slot => slot.id == id) else return
+  @slots[at] = @slots[at].sent_to(none)
 }
 
 // Moves a product to a shelf or the stockroom. It stands to the left of `before`, or else last.
@@ -197,7 +225,7 @@ pub fn Plan.move(edit self, id: Int, shelf_id: Int?, before: Int? = none) {
 
   // It gets there with its details and its rows.
   claim every it in old @slots {
-    if can_move and it.id == id { @slots.has(Slot { ..it, shelf_id }) }
+    if can_move and it.id == id { @slots.has(it.sent_to(shelf_id)) }
   }
 
   // Every other product is just as it was, and in the same order.
@@ -214,7 +242,7 @@ pub fn Plan.move(edit self, id: Int, shelf_id: Int?, before: Int? = none) {
   if not is_a_place(shelf_id, @shelves) { return }
   from = @slots.find_where(slot => slot.id == id) else return
   proof all_but_one(@slots, from, id)
-  moved = Slot { ..@slots.remove(from), shelf_id }
+  moved = @slots.remove(from).sent_to(shelf_id)
   to = @slots.find_where(slot => slot.id == before) else @slots.size
   @slots.insert(to, moved)
   proof all_but_one(@slots, to, id)
@@ -256,13 +284,12 @@ pub fn Plan.save_shelf(edit self, take shelf: Shelf) {
 pub fn Plan.delete_shelf(edit self, id: Int) {
   claim @slots.map(slot => slot.product) == (old @slots).map(slot => slot.product)
   claim every i, it in old @slots {
-    @slots[i] == Slot { ..it, shelf_id: if it.shelf_id == id { none } else { it.shelf_id } }
+    @slots[i] == if it.shelf_id == id { it.sent_to(none) } else { it }
   }
 
   claim @shelves == (old @shelves).filter(it => it.id != id) and @shop == old @shop
 
   at = @shelves.find_where(shelf => shelf.id == id) else return
-  @slots =
-    @slots.map(slot => if slot.shelf_id == id { Slot { ..slot, shelf_id: none } } else { slot })
+  @slots = @slots.map(slot => if slot.shelf_id == id { slot.sent_to(none) } else { slot })
   _ = @shelves.remove(at)
 }

@@ -54,3 +54,24 @@ test "saving a product changes it where it stands, or adds it again if it has be
   expect plan.slots
     == [Slot { id: 2, product: jug, shelf_id: 1, rows: 2 }, Slot { id: 3, product: mug }]
 }
+
+test "a product is kept until it leaves its shelf" {
+  var plan = plan_of([(mug, 1), (mug, 1)])
+  other = plan.add_shelf(ledge)
+  plan.set_kept(2, true)
+  plan.move(2, 1)
+  plan.set_rows(2, 3)
+  plan.change_product(2, Product { ..mug, name: "Jug" })
+  expect plan.slots.map(it => (it.id, it.is_kept)) == [(3, false), (2, true)]
+
+  each(plan.move(2, other), plan.move(2, none), plan.take_off_shelf(2), plan.delete_shelf(1))
+  expect plan.slot(2)?.is_kept == false
+  plan.move(2, 1)
+  expect plan.slot(2)?.is_kept == false
+}
+
+test "a product in the stockroom can't be kept" {
+  var plan = Plan()
+  plan.set_kept(plan.add_product(mug), true)
+  expect plan.slots == [Slot { id: 1, product: mug }]
+}
