@@ -8,6 +8,7 @@
   --back-wall: light-dark(#f1e9da, #2f2a23);
   --alarm: #b3261e;
   --required: #24594f;
+  --kept: #2b5c9e;
   --separated: #6b4aa8;
   --wood: light-dark(#c39a68, #7d5c38);
 }

@@ -83,6 +83,8 @@ pub fn move(id: Int, shelf_id: Int?, before: Int? = none) {
   change(it => it.move(id, shelf_id, before: before))
 }
 
+pub fn set_kept(id: Int, is_kept: Bool) { change(it => it.set_kept(id, is_kept)) }
+
 // Does nothing if that would leave no rows, or too many.
 pub fn add_rows(id: Int, count: Int) {
   change(it => {

@@ -34,3 +34,14 @@ pub fn open_with(plan: Plan) -> BrowserTab {
 pub fn fill(tab: BrowserTab, entries: [(Str, Str)]) {
   for (label, text) in entries { tab.type(role(:field, label), text) }
 }
+
+pub fn open_backup(tab: BrowserTab, text: Str) {
+  tab.click(role(:button, "Plan"))
+  tab.add_file("plan.json", "application/json", text.bytes)
+  tab.type(css("input[type=file]"), "plan.json")
+}
+
+pub fn import_sheet(tab: BrowserTab, text: Str) {
+  tab.add_file("sheet.csv", "text/csv", text.bytes)
+  tab.type(css("main input[type=file]"), "sheet.csv")
+}

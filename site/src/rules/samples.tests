@@ -15,6 +15,7 @@ pub const mug = Product {
 }
 
 pub const pen = Product { ..mug, name: "Pen" }
+pub const cup = Product { ..mug, name: "Cup" }
 pub const vase = Product { ..mug, name: "Vase", is_breakable: true }
 
 pub const ledge = Shelf { name: "Ledge", width: 50, depth: 30, headroom: 25, elevation: 140 }
@@ -37,6 +38,29 @@ pub fn plan_of(products: [(Product, Rows)], shelf: Shelf = ledge) -> Plan {
   }
 
   plan
+}
+
+// The shelves of the changeover's cases, which are in one fixture.
+pub fn shelf_a(width: Length) -> Shelf {
+  Shelf { name: "A", width, depth: 30, headroom: 30, elevation: 150 }
+}
+
+pub fn shelf_b(width: Length) -> Shelf { Shelf { ..shelf_a(width), name: "B", elevation: 120 } }
+
+// Each product has one row.
+pub fn shop_of(shelves: [(Shelf, List<Product>)], stockroom: [Product] = []) -> Plan {
+  var plan = Plan()
+  for (shelf, products) in shelves {
+    shelf_id = plan.add_shelf(shelf)
+    for product in products { plan.move(plan.add_product(product), shelf_id) }
+  }
+
+  for product in stockroom { plan.add_product(product) }
+  plan
+}
+
+pub fn id_of(plan: Plan, name: Str) -> Int {
+  plan.slot_named(name)?.id else panic("there's no such product")
 }
 
 // One row of each product, on a shelf called A.

@@ -70,6 +70,7 @@
 }
 .mark :global(svg) { width: 0.85rem; height: 0.85rem; }
 .required { background: var(--required); }
+.kept { background: var(--kept); }
 .hazard { background: var(--alarm); }
 .apart { background: var(--separated); }
 .reach { display: flex; color: var(--warning); }

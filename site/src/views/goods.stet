@@ -92,6 +92,7 @@ view Marks(slot: Slot) {
     if slot.product.is_required {
       <span class="mark required"><Icon name={icons.pin}/></span>
     }
+    if slot.is_kept { <span class="mark kept"><Icon name={icons.lock}/></span> }
     if checks.is_hazard(planner.plan, slot) {
       <span class="mark hazard"><Icon name={icons.baby}/></span>
     }
@@ -108,6 +109,7 @@ pub view ReachMark() {
 pub view Legend() {
   <ul class="legend" aria-label="Key">
     <li><span class="mark required"><Icon name={icons.pin}/></span>"Required"</li>
+    <li><span class="mark kept"><Icon name={icons.lock}/></span>"Kept on its shelf"</li>
     <li>
       <span class="mark hazard"><Icon name={icons.baby}/></span>"Breakable in toddlers’ reach"
     </li>

@@ -32,6 +32,7 @@ pub view Inspector(slot: Slot) {
     if planner.displays.first_where(it => it.slot.id == slot.id) is some(display) {
       <Figures display={display}/>
     }
+    if slot.shelf_id is not none { <KeepBox slot={slot}/> }
     <footer class="row">
       <PlaceMenu slot={slot}/>
       <button on.click={editor.open(:product(slot.id))}><Icon name={icons.pencil}/>"Edit"</button>
@@ -73,6 +74,19 @@ view RowStepper(slot: Slot) {
       <Icon name={icons.plus}/>
     </button>
   </div>
+}
+
+view KeepBox(slot: Slot) {
+  <label>
+    <input
+      type="checkbox"
+      aria-label="Keep here"
+      checked={slot.is_kept}
+      on.change={planner.set_kept(slot.id, checked)}
+    />
+    "Keep here"
+    <small>"No changeover takes it off this shelf."</small>
+  </label>
 }
 
 view Figures(display: Display) {

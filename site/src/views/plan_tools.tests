@@ -1,15 +1,9 @@
 import json
-import test_tabs { BrowserTab, css, open_tab, role }
-import ../reading { fill, open_with }
+import test_tabs { css, open_tab, role }
+import ../reading { fill, open_backup, open_with }
 import ../rules/samples { mug, plan_of }
 
 with test_tabs
-
-fn open_backup(tab: BrowserTab, text: Str) {
-  tab.click(role(:button, "Plan"))
-  tab.add_file("plan.json", "application/json", text.bytes)
-  tab.type(css("input[type=file]"), "plan.json")
-}
 
 test "every screen of an empty shop says what to do next" {
   tab = open_tab("/")

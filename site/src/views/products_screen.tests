@@ -1,5 +1,5 @@
 import test_tabs { BrowserTab, css, open_tab, role, wait }
-import ../reading { fill, open_with, stockroom, tickets_on }
+import ../reading { fill, import_sheet, open_with, stockroom, tickets_on }
 import ../rules/plan { Plan }
 import ../rules/samples { on_shelf_a, pen, vase }
 
@@ -11,11 +11,6 @@ fn open_products() -> BrowserTab {
   tab = open_tab("/")
   tab.click(role(:tab, "Products"))
   tab
-}
-
-fn import_sheet(tab: BrowserTab, text: Str) {
-  tab.add_file("sheet.csv", "text/csv", text.bytes)
-  tab.type(css("main input[type=file]"), "sheet.csv")
 }
 
 test "the table shows a product's details, and opens them for editing" {
