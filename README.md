@@ -39,7 +39,8 @@ one, and downloads or opens a backup. At the top, choose the kind of day and how
 
 - **Shelves.** Drag a product to a shelf, or select it to see where it fits and to set its rows (the
   keys `+` and `-` work too). Warnings and suggestions are beside the shelves. **Watch it sell** plays
-  the day out. Ctrl+Z or ⌘Z undoes any change to the plan.
+  the day out. Ctrl+Z or ⌘Z undoes any change to the plan. A shelf that's so full that it runs past its
+  panel says **More** at the edge, which scrolls to its last product.
 - **Products.** Enter sizes, profit and daily sales, one at a time or from a CSV file.
 - **Forecast.** See when each product sells out, and the profit that's missed.
 - **Print.** Print strips for the shelves' edges, and a restocking list.

@@ -134,3 +134,28 @@ h2 { font-size: 1.1rem; }
   max-width: 5rem;
 }
 .crates > :global(li:not(:has(.waiting))) { max-height: 2.6rem; }
+
+/* This lies over all of a shelf's rows. It's clipped away unless they're wider than the panel. */
+.run {
+  position: absolute;
+  z-index: 2;
+  inset: 0 auto 0 0;
+  display: flex;
+  justify-content: end;
+  /* Scrolling can stop a fraction of a pixel short of the end. */
+  width: calc(var(--run) * var(--mm) - 2px);
+  clip-path: inset(0 0 0 clamp(0px, (100cqw - var(--run) * var(--mm)) * 100000, 100%));
+  pointer-events: none;
+}
+.edge { position: sticky; right: 0; display: flex; align-items: center; container-type: scroll-state; }
+.more {
+  border-radius: 1rem 0 0 1rem;
+  background: var(--alarm);
+  color: white;
+  box-shadow: 0 0 0 2px var(--card), 0 2px 8px #0005;
+  font-weight: 600;
+  pointer-events: auto;
+}
+@container not scroll-state(stuck: right) {
+  .more { visibility: hidden; }
+}

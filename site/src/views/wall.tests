@@ -1,5 +1,6 @@
-import test_tabs { css, open_tab }
-import ../reading { names_on, part_of, stockroom, tickets_on }
+import test_tabs { css, open_tab, wait }
+import ../reading { names_on, open_with, part_of, stockroom, tickets_on }
+import ../rules/samples { mug, pen, plan_of }
 
 with test_tabs
 
@@ -69,4 +70,26 @@ test "tickets are colored by their forecast, and required products are pinned" {
   expect tab.texts(css(".ticket.tight b")) == ["Fossil dig kit"]
   expect tab.texts(css(".standing:has(.required) b"))
     == ["Giants catalogue", "Museum guide", "Postcards"]
+}
+
+test "a shelf that runs on past its panel says so at the edge, until its end is in view" {
+  tab = open_with(plan_of([(mug, 12), (pen, 1)]))
+  tab.resize(each(1280, 360), 800)
+  wait(100ms)
+  (panel, sign) = (tab.bounding_box(css(".case")), tab.bounding_box("More on Ledge"))
+  edge = panel.x + panel.width
+  expect tab.bounding_box(part_of("Pen", ".ticket")).x > edge
+  expect tab.is_visible("More on Ledge") and (sign.x + sign.width - edge).abs() < 1.0
+
+  tab.click("More on Ledge")
+  wait(1s)
+  last = tab.bounding_box(part_of("Pen", ".ticket"))
+  expect last.x + last.width <= edge and not tab.is_visible("More on Ledge")
+}
+
+test "there's no such sign on a shelf that's too full but all in view" {
+  tab = open_with(plan_of([(mug, 6), (pen, 1)]))
+  tab.resize(1280, 800)
+  wait(100ms)
+  expect tab.texts(css(".spare")) == ["20 cm too full"] and not tab.is_visible("More on Ledge")
 }
