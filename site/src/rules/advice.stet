@@ -18,15 +18,20 @@ pub fn Share.is_change(self) -> Bool { @rows != @slot.rows }
 pub type Advice = leave_alone | stuck | rearrange(List<Share>)
 
 // A shelf that's too full only gives rows up. One that isn't may trade them, but drops no product.
-// If it's in toddlers' reach, it gains no row of a breakable.
-type Goal = make_room | earn_more(is_in_reach: Bool)
+// If it's in toddlers' reach, it gains no row of a breakable. A changeover trades rows in the same
+// way, however full the shelf is.
+type Goal = make_room | earn_more(is_in_reach: Bool) | change_over(is_in_reach: Bool)
 
 fn fewest_rows(slot: Slot, goal: Goal) -> Size {
   if goal == :make_room and not slot.product.is_required { 0 } else { 1 }
 }
 
 fn may_add_rows(slot: Slot, goal: Goal) -> Bool {
-  goal is :earn_more(is_in_reach) and not (is_in_reach and slot.product.is_breakable)
+  match goal {
+    :make_room => false
+    :earn_more(is_in_reach) | :change_over(is_in_reach) =>
+      not (is_in_reach and slot.product.is_breakable)
+  }
 }
 
 fn most_rows(slot: Slot, goal: Goal, shelf: Shelf, trading: Trading) -> Size {
@@ -73,8 +78,8 @@ pub fn Share.gain(self, shelf: Shelf, trading: Trading) -> Int {
 
 // It's worst to take a product off sale, next worst to miss profit, and then to take off one of a
 // set. After that, the best change moves few rows, and takes them from the products that have the
-// most stock to spare.
-fn Share.cost(self, shelf: Shelf, trading: Trading) -> Cost {
+// most stock to spare. A changeover only counts the rows.
+fn Share.cost(self, goal: Goal, shelf: Shelf, trading: Trading) -> Cost {
   claim result.0 == off_sale(@slot.product, @rows, shelf)
   claim result.1 == missed(@slot.product, @rows, shelf, trading)
   claim result.2 == taken_from_set(@slot.product, @rows)
@@ -84,7 +89,8 @@ fn Share.cost(self, shelf: Shelf, trading: Trading) -> Cost {
   if shelf.misfit(@slot.product) is not none { return (0, @loss(shelf, trading), from_set, moved) }
 
   percent_sold = min(100 * trading.needed(@slot.product) / max(@capacity(shelf), 1), 100)
-  (if @rows == 0 { 1 } else { 0 }, @loss(shelf, trading), from_set, moved * (100 + percent_sold))
+  weight = if goal is :change_over(_) { 1 } else { 100 + percent_sold }
+  (if @rows == 0 { 1 } else { 0 }, @loss(shelf, trading), from_set, moved * weight)
 }
 
 // The fewest rows aren't the search's to take, so it only chooses how many to add to them.
@@ -93,8 +99,10 @@ fn extra_rows(slot: Slot, goal: Goal, shelf: Shelf, trading: Trading) -> Choice 
 
   fewest = fewest_rows(slot, goal)
   options = most_rows(slot, goal, shelf, trading) - fewest + 1
-  costs =
-    List.filled_by(options, extra => Share { slot, rows: fewest + extra }.cost(shelf, trading))
+  costs = List.filled_by(
+    options,
+    extra => Share { slot, rows: fewest + extra }.cost(goal, shelf, trading),
+  )
   Choice { width: slot.product.width.units, costs }
 }
 
@@ -150,8 +158,8 @@ spec fn is_sound(shares: [Share], slots: [Slot], shelf: Shelf) -> Bool {
 spec fn is_allowed(slot: Slot, rows: Int, goal: Goal) -> Bool {
   match goal {
     :make_room => rows <= slot.rows and (rows >= 1 or not slot.product.is_required)
-    :earn_more(true) if slot.product.is_breakable => 1 <= rows <= slot.rows
-    :earn_more(_) => 1 <= rows <= max_rows
+    :earn_more(true) | :change_over(true) if slot.product.is_breakable => 1 <= rows <= slot.rows
+    :earn_more(_) | :change_over(_) => 1 <= rows <= max_rows
   }
 }
 
@@ -278,6 +286,14 @@ pub fn advise(plan: Plan, shelf: Shelf, day: Day) -> Advice {
   }
 
   if total_loss(shares, shelf, trading) < loss_now { :rearrange(shares) } else { :leave_alone }
+}
+
+// Gives a shelf's products their best rows, for a changeover. Each keeps at least one.
+pub fn refit(edit plan: Plan, shelf: Shelf, day: Day) {
+  goal = Goal.change_over(checks.is_in_reach(plan, shelf))
+  shares = best_shares(plan.slots_on(shelf.id), goal, shelf, plan.trading(day))
+    else panic("one row of each product fits")
+  give_all(edit plan, shelf.id, shares)
 }
 
 // The slot as the suggestion's card describes it.

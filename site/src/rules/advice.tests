@@ -189,3 +189,24 @@ test "a shelf that fits is offered the best of all its choices, unless it has th
     expect takings(sellers, advised, restocking) == best
   }
 }
+
+fn refitted(products: [(Product, Rows)], shelf: Shelf = ledge) -> List<Int> {
+  var plan = plan_of(products, shelf: shelf)
+  refit(edit plan, plan.shelves[0], :weekend)
+  plan.slots.map(it => it.rows)
+}
+
+test "a changeover's rows both give up and add, on a shelf that's too full" {
+  expect refitted([(mug, 9), (samples.pen, 1)]) == [3, 2]
+}
+
+test "a changeover's rows add no breakable within reach" {
+  expect refitted([(samples.vase, 1), (mug, 1)], shelf: Shelf { ..ledge, elevation: 110 }) == [1, 2]
+}
+
+test "of the rows that earn the same, a changeover takes those that change the fewest" {
+  // Three narrow rows that never sell would do, but so would two wide ones that are needed.
+  idle = Product { ..mug, width: 4, sales: Sales { ..mug.sales, weekend: 0 } }
+  free_map = Product { ..mug, width: 6, profit: 0 }
+  expect refitted([(idle, 11), (free_map, 3)]) == [11, 1]
+}
