@@ -1,0 +1,39 @@
+import random { Rng }
+import ./knapsack { Choice }
+
+// Rows are hardest to choose among when they all gain about as much for their width.
+fn any_bid(edit rng: Rng, spread: Int) -> Bid {
+  width = rng.between(1, 20)
+  profit = max(10 * width + rng.between(-spread, spread), 0)
+  rows = if profit == 0 or rng.chance(0.5) { 1 } else { -1 }
+  Bid { width, gain: Gain { profit, rows }, count: rng.between(1, 6) }
+}
+
+test "the best gain is that of the proved knapsack, and is within its bound" (seed: u32, room: u8) {
+  var rng = random.new(seed), bids = Bids()
+  spread = each(0, 5, 100)
+  offered = List.filled_by(12, _ => any_bid(edit rng, spread))
+  for bid in offered { bids.add(bid) }
+  withdrawn = rng.between(0, offered.size)
+  for bid in offered[..withdrawn] { bids.withdraw(bid) }
+
+  standing = offered[withdrawn..]
+  choices = standing.map(bid => Choice {
+    width: bid.width,
+    costs: List.filled_by(bid.count + 1, n => (-n * bid.gain.profit, -n * bid.gain.rows, 0, 0)),
+  })
+
+  var best = Gain {}
+  for at, count in knapsack.cheapest(choices, room) {
+    best = best.plus(standing[at].gain.times(count))
+  }
+
+  expect bids.best_gain(room) == best and bids.most_profit(room) >= best.profit
+}
+
+test "two narrow rows beat a wide one that gains more for its width" {
+  var bids = Bids()
+  bids.add(Bid { width: 7, gain: Gain { profit: 15 }, count: 1 })
+  bids.add(Bid { width: 5, gain: Gain { profit: 10 }, count: 2 })
+  expect bids.best_gain(10) == Gain { profit: 20 } and bids.most_profit(10) == 21
+}
