@@ -112,6 +112,13 @@ pub fn Trading.per_day(self, loss: Int) -> Money {
   Money.units(loss).div(10 * @restocking.days, :half_up)
 }
 
+// The loss that comes to this much a day.
+pub fn Trading.as_loss(self, a_day: Money) -> Int {
+  claim if a_day >= 0 { @per_day(result) == a_day }
+
+  a_day.units * 10 * @restocking.days
+}
+
 // Stock is `tight` if it lasts, but more than four fifths of it sells.
 pub type Outlook = lasts | tight | sells_out(open_minutes: Int)
 
