@@ -156,6 +156,8 @@ h2 { font-size: 1.1rem; }
   font-weight: 600;
   pointer-events: auto;
 }
+
+/* Hiding it by `visibility` would send every test of a full shelf to Chromium, which is slow. */
 @container not scroll-state(stuck: right) {
-  .more { visibility: hidden; }
+  .more { scale: 0; }
 }

@@ -119,20 +119,15 @@ view ShelfDrawing(shelf: Shelf, board: sortable.board<Slot, Int>) {
 }
 
 // The styles show this only while a shelf that's too full runs on past its panel's edge. The
-// keyboard skips it, since it reaches the products themselves.
+// keyboard and screen readers skip it, since they reach the products themselves.
 view MoreSign(shelf: Shelf) {
   live spare = layout.spare_width(planner.plan, shelf)
   live last_id = planner.plan.slots_on(shelf.id).last()?.id
 
   if @spare < 0 and @last_id is some(id) {
-    <div class="run" style.--run="{shelf.width.units - @spare}">
+    <div class="run" aria-hidden="true" style.--run="{shelf.width.units - @spare}">
       <div class="edge">
-        <button
-          class="small more"
-          tabindex="-1"
-          aria-label="More on {shelf.name}"
-          on.click={Window.scroll_into_view("slot-{id}")}
-        >
+        <button class="small more" tabindex="-1" on.click={Window.scroll_into_view("slot-{id}")}>
           "More"<Icon name={icons.arrow_right}/>
         </button>
       </div>

@@ -76,20 +76,21 @@ test "a shelf that runs on past its panel says so at the edge, until its end is 
   tab = open_with(plan_of([(mug, 12), (pen, 1)]))
   tab.resize(each(1280, 360), 800)
   wait(100ms)
-  (panel, sign) = (tab.bounding_box(css(".case")), tab.bounding_box("More on Ledge"))
+  (panel, sign) = (tab.bounding_box(css(".case")), tab.bounding_box(css(".more")))
   edge = panel.x + panel.width
   expect tab.bounding_box(part_of("Pen", ".ticket")).x > edge
-  expect tab.is_visible("More on Ledge") and (sign.x + sign.width - edge).abs() < 1.0
+  expect sign.width > 40.0 and (sign.x + sign.width - edge).abs() < 1.0
 
-  tab.click("More on Ledge")
+  tab.click(css(".more"))
   wait(1s)
   last = tab.bounding_box(part_of("Pen", ".ticket"))
-  expect last.x + last.width <= edge and not tab.is_visible("More on Ledge")
+  expect last.x + last.width <= edge and tab.bounding_box(css(".more")).width == 0.0
 }
 
 test "there's no such sign on a shelf that's too full but all in view" {
   tab = open_with(plan_of([(mug, 6), (pen, 1)]))
   tab.resize(1280, 800)
   wait(100ms)
-  expect tab.texts(css(".spare")) == ["20 cm too full"] and not tab.is_visible("More on Ledge")
+  expect tab.texts(css(".spare")) == ["20 cm too full"]
+    and tab.bounding_box(css(".more")).width == 0.0
 }
