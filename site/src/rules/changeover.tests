@@ -1,0 +1,104 @@
+import ./product { Product, Sales }
+import ./samples { cup, id_of, mug, pen, shelf_a, shelf_b, shop_of, vase }
+
+fn tea(name: product.Name) -> Product { Product { ..mug, name, set_name: "Tea" } }
+
+fn with_kept(plan: Plan, names: [Str]) -> Plan {
+  var marked = plan
+  for name in names { marked.set_kept(id_of(plan, name), true) }
+  marked
+}
+
+fn offer(
+  plan: Plan,
+  ticked: [Str] = [],
+  move_cost: MoveCost = 5,
+  day: Day = :weekend,
+) -> Changeover {
+  :offered(found) = propose(plan, day, ticked.map(name => id_of(plan, name)), move_cost)
+    else panic("nothing was offered")
+  found
+}
+
+// Each shelf that changes, with its products and their rows.
+fn Changeover.summary(self) -> List<Text> {
+  @changed_shelves().map(shelf => {
+    products = @after.slots_on(shelf.id).map(it => "{it.product.name} {it.rows}")
+    "{shelf.name}: {products.join(", ")}"
+  })
+}
+
+test "a product only moves if that gains more than the move costs" {
+  slow_cup = Product { ..cup, sales: Sales { ..cup.sales, weekend: 3 } }
+  plan = with_kept(shop_of([(shelf_a(20), [pen, slow_cup]), (shelf_b(20), [])]), ["Cup"])
+  expect offer(plan, move_cost: 11.99).summary() == ["A: Cup 1", "B: Pen 2"]
+  expect offer(plan, move_cost: 12).after == plan
+}
+
+test "the cost of a move is weighed against one day's profit, however often staff restock" {
+  slow_pen = Product { ..pen, sales: Sales { ..pen.sales, weekend: 2 } }
+  var plan = with_kept(shop_of([(shelf_a(20), [slow_pen, cup]), (shelf_b(10), [])]), ["Cup"])
+  plan.shop.restocking = :three_days
+
+  // Cup's second row holds three more, which last for three days.
+  expect offer(plan, move_cost: 3.99).summary() == ["A: Cup 2", "B: Pen 1"]
+  expect offer(plan, move_cost: 4).after == plan
+}
+
+test "a set stands from its leftmost product, and other arrivals go at the end" {
+  low_b = Shelf { ..shelf_b(10), headroom: 15 }
+  plan = shop_of(
+    [(shelf_a(70), [pen, tea("Cup"), vase, tea("Jug")]), (low_b, [tea("Saucer")])],
+    stockroom: [Product { ..mug, height: 20 }, tea("Pot")],
+  )
+
+  expect offer(plan, ticked: ["Mug", "Pot"], move_cost: 1000).summary()
+    == ["A: Pen 1, Cup 1, Jug 1, Saucer 1, Pot 1, Vase 1, Mug 1", "B: "]
+}
+
+test "two sets that are mixed up on one shelf are sorted out there" {
+  king = Product { ..mug, name: "King", set_name: "Chess" }
+  queen = Product { ..king, name: "Queen" }
+  plan = shop_of([(shelf_a(50), [tea("Cup"), king, pen, tea("Pot"), queen])])
+  expect offer(plan).summary() == ["A: Cup 1, Pot 1, King 1, Queen 1, Pen 1"]
+}
+
+test "a set isn't rearranged for nothing, when some of it is left unticked" {
+  plan = shop_of([(shelf_a(30), [tea("Cup"), pen, tea("Pot")])], stockroom: [tea("Jug")])
+  expect offer(plan).after == plan
+}
+
+test "a product from the stockroom gets the rows that it needs, and not those that it had" {
+  var plan = shop_of([(shelf_a(90), [])], stockroom: [mug])
+  plan.set_rows(id_of(plan, "Mug"), 7)
+  expect offer(plan, ticked: ["Mug"]).summary() == ["A: Mug 2"]
+}
+
+test "a shelf is made to fit, even if that misses more than leaving a row over its end" {
+  kite = Product { ..mug, name: "Kite", height: 40 }
+  var plan = shop_of([(shelf_a(20), [pen, kite])])
+  plan.set_rows(id_of(plan, "Pen"), 2)
+  expect offer(plan).summary() == ["A: Pen 1, Kite 1"]
+}
+
+test "a shop with no shelves leaves everything in the stockroom" {
+  found = offer(shop_of([], stockroom: [mug]), ticked: ["Mug"])
+  expect found.after == found.before and found.left_out.map(it => it.product) == [mug]
+}
+
+test "if any overhang remains, it names every shelf that has some now" {
+  (low, spare) = (Shelf { ..shelf_b(10), name: "C", elevation: 115 }, shelf_b(10))
+  plan = shop_of([(low, [pen, cup]), (spare, []), (shelf_a(10), [mug, vase])])
+  :blocked(shelves) = propose(plan, :weekend, [], 5) else panic("something was offered")
+  expect shelves.map(it => it.name) == ["A", "C"]
+}
+
+test "it's only made on the plan and the day that it was proposed for" {
+  var plan = shop_of([(shelf_a(20), [pen])])
+  found = offer(plan)
+  expect not found.make(edit plan, :weekday) and plan == found.before
+
+  var altered = with_kept(plan, ["Pen"])
+  expect not found.make(edit altered, :weekend) and altered == with_kept(plan, ["Pen"])
+  expect found.make(edit plan, :weekend) and plan == found.after and plan != found.before
+}

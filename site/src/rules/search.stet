@@ -1,0 +1,137 @@
+// Chooses a placing for each piece of a changeover. It uses no clock, so the same pieces always get
+// the same answer.
+import ./placings { Piece, Placing, Score }
+import ./spare_room { Bids, Gain }
+
+// Returns the position of each piece's placing. `widths` has each shelf's, in millimeters.
+pub fn choose(pieces: [Piece], widths: [Int]) -> List<Size> {
+  var search = Search(pieces, widths)
+  search.settle(pieces)
+  search.places.chosen
+}
+
+// Gives a piece another of its placings.
+data Move { piece: Size, placing: Size }
+
+// Where the pieces stand, with one row of each product. That's all that points 1 to 5 go by, and
+// it's quick to change.
+type Places { chosen: List<Size>, spare_widths: List<Int>, score: Score }
+
+fn Places.new(pieces: [Piece], widths: [Int]) -> Places {
+  var places = Places { chosen: List.filled(pieces.size, 0), spare_widths: widths, score: Score {} }
+  for piece in pieces { places.count(piece.placings[0], 1) }
+  places
+}
+
+// Counts a placing in, or out again if `times` is -1.
+fn Places.count(edit self, placing: Placing, times: Int) {
+  @score = @score.plus(placing.score, times: times)
+  for load in placing.loads {
+    spare = @spare_widths[load.shelf] - times * load.width
+    @score.overhang += max(-spare, 0) - max(-@spare_widths[load.shelf], 0)
+    @spare_widths[load.shelf] = spare
+  }
+}
+
+// Returns the move that takes it back.
+fn Places.make(edit self, pieces: [Piece], move: Move) -> ignorable Move {
+  back = Move { piece: move.piece, placing: @chosen[move.piece] }
+  @count(pieces[move.piece].placings[back.placing], -1)
+  @count(pieces[move.piece].placings[move.placing], 1)
+  @chosen[move.piece] = move.placing
+  back
+}
+
+fn Places.room_on(self, shelf: Size) -> Size { max(@spare_widths[shelf], 0) }
+
+// The places, with each shelf's bids for more rows and what the best of those gain.
+type Search { places: Places, bids: List<Bids>, gains: List<Gain>, total_gain: Gain }
+
+fn Search.new(pieces: [Piece], widths: [Int]) -> Search {
+  places = Places(pieces, widths)
+  var bids = widths.map(_ => Bids())
+  for piece in pieces {
+    for load in piece.placings[0].loads {
+      for bid in load.bids { bids[load.shelf].add(bid) }
+    }
+  }
+
+  gains = List.filled_by(widths.size, shelf => bids[shelf].best_gain(places.room_on(shelf)))
+  var total_gain = Gain {}
+  for gain in gains { total_gain = total_gain.plus(gain) }
+  Search { places, bids, gains, total_gain }
+}
+
+fn Search.score(self) -> Score { @score_with(@total_gain) }
+
+fn Search.score_with(self, gain: Gain) -> Score {
+  @places.score.plus(Score { money: gain.profit, rows_changed: gain.rows }, times: -1)
+}
+
+// Makes the moves, which are of different pieces, if the score would then be less than `limit`.
+fn Search.attempt(edit self, pieces: [Piece], moves: [Move], limit: Score) -> Bool {
+  backs = moves.map(move => @places.make(pieces, move))
+  if @places.score.faults() <= limit.faults() {
+    touched = @exchange_bids(pieces, backs, moves)
+    if @reprice(touched, limit) { return true }
+    _ = @exchange_bids(pieces, moves, backs)
+  }
+
+  for back in backs { @places.make(pieces, back) }
+  false
+}
+
+// Returns the shelves that either side stands on.
+fn Search.exchange_bids(edit self, pieces: [Piece], going: [Move], coming: [Move]) -> List<Size> {
+  var touched = List<Size>()
+  for move in going {
+    for load in pieces[move.piece].placings[move.placing].loads {
+      for bid in load.bids { @bids[load.shelf].withdraw(bid) }
+      if not touched.has(load.shelf) { touched.push(load.shelf) }
+    }
+  }
+
+  for move in coming {
+    for load in pieces[move.piece].placings[move.placing].loads {
+      for bid in load.bids { @bids[load.shelf].add(bid) }
+      if not touched.has(load.shelf) { touched.push(load.shelf) }
+    }
+  }
+
+  touched
+}
+
+// Brings these shelves' gains up to date, if the score is then less than `limit`.
+fn Search.reprice(edit self, shelves: [Size], limit: Score) -> Bool {
+  var total = @total_gain
+  for shelf in shelves { total = total.plus(@gains[shelf].times(-1)) }
+
+  // Most moves are turned down on a bound, without working out any rows.
+  most = total.profit + shelves.sum(it => @bids[it].most_profit(@places.room_on(it)))
+  if (Score { ..@score_with(Gain { profit: most }), rows_changed: 0 }) >= limit { return false }
+
+  gains = shelves.map(it => @bids[it].best_gain(@places.room_on(it)))
+  for gain in gains { total = total.plus(gain) }
+  if @score_with(total) >= limit { return false }
+  for i, shelf in shelves { @gains[shelf] = gains[i] }
+  @total_gain = total
+  true
+}
+
+// Goes on until no one move is better.
+fn Search.settle(edit self, pieces: [Piece]) {
+  while @move_singly(pieces) {}
+}
+
+// Gives each piece in turn its best placing. Returns whether any moved.
+fn Search.move_singly(edit self, pieces: [Piece]) -> Bool {
+  before = @score()
+  for piece in 0..pieces.size {
+    for placing in 0..pieces[piece].placings.size {
+      if placing == @places.chosen[piece] { continue }
+      _ = @attempt(pieces, [Move { piece, placing }], @score())
+    }
+  }
+
+  @score() < before
+}
