@@ -102,3 +102,16 @@ test "it's only made on the plan and the day that it was proposed for" {
   expect not found.make(edit altered, :weekend) and altered == with_kept(plan, ["Pen"])
   expect found.make(edit plan, :weekend) and plan == found.after and plan != found.before
 }
+
+test "two products change places to mend a hazard, whatever a move costs" {
+  plan = shop_of([(shelf_a(10), [pen]), (Shelf { ..shelf_b(10), elevation: 110 }, [vase])])
+  expect offer(plan, move_cost: 1000).summary() == ["A: Vase 1", "B: Pen 1"]
+}
+
+test "a product moves on to a third shelf, to make room for one from the stockroom" {
+  plan = shop_of([(shelf_a(10), [pen]), (Shelf { ..shelf_b(10), headroom: 15 }, [])], stockroom: [
+    Product { ..mug, height: 20 },
+  ])
+
+  expect offer(plan, ticked: ["Mug"], move_cost: 1000).summary() == ["A: Mug 1", "B: Pen 1"]
+}

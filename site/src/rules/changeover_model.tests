@@ -273,6 +273,12 @@ test "a changeover is allowed, has the best rows, and can't be bettered nearby" 
       expect not shelves.is_empty()
         and shelves.map(it => it.id - 1)
           == numbers(present.size).filter(at => model.overhang(present[at], at) > 0)
+
+      // It isn't blocked if two moves would make everything fit.
+      for near in model.neighbors(staying) {
+        for far in model.neighbors(near) { expect model.faults(model.lines(far))[0] > 0 }
+      }
+
       return
     }
   }
@@ -295,5 +301,8 @@ test "a changeover is allowed, has the best rows, and can't be bettered nearby" 
 
   score = model.score(lines)
   expect score <= model.score(model.lines(staying))
-  for near in model.neighbors(choices) { expect score <= model.score(model.lines(near)) }
+  for near in model.neighbors(choices) {
+    expect score <= model.score(model.lines(near))
+    for far in model.neighbors(near) { expect score[..5] <= model.faults(model.lines(far))[..] }
+  }
 }

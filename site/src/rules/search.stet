@@ -6,6 +6,7 @@ import ./spare_room { Bids, Gain }
 // Returns the position of each piece's placing. `widths` has each shelf's, in millimeters.
 pub fn choose(pieces: [Piece], widths: [Int]) -> List<Size> {
   var search = Search(pieces, widths)
+  if search.places.score.overhang > 0 { search.make_fit(pieces) }
   search.settle(pieces)
   search.places.chosen
 }
@@ -43,6 +44,80 @@ fn Places.make(edit self, pieces: [Piece], move: Move) -> ignorable Move {
 }
 
 fn Places.room_on(self, shelf: Size) -> Size { max(@spare_widths[shelf], 0) }
+
+// The pieces that have a product on each shelf.
+fn Places.residents(self, pieces: [Piece]) -> List<List<Size>> {
+  var found = @spare_widths.map(_ => List<Size>())
+  for at, piece in pieces {
+    for load in piece.placings[@chosen[at]].loads {
+      if found[load.shelf].last() != at { found[load.shelf].push(at) }
+    }
+  }
+
+  found
+}
+
+// The best two moves that mend a fault, of those in which `first` overfills a shelf and another
+// piece makes room there. If two moves mend a fault in any other way, one of them does so alone.
+// `least` has the fewest faults that each piece can have.
+fn Places.best_pair(edit self, pieces: [Piece], first: Size, least: [Score]) -> [Move; 2]? {
+  (start, residents) = (@score.faults(), @residents(pieces))
+  var best: [Move; 2]? = none, best_score = start
+  for placing, arriving in pieces[first].placings {
+    if placing == @chosen[first] { continue }
+    opening = Move { piece: first, placing }
+    back = @make(pieces, opening)
+    for i, load in arriving.loads {
+      is_repeat = i > 0 and arriving.loads[i - 1].shelf == load.shelf
+      if is_repeat or @spare_widths[load.shelf] >= 0 { continue }
+      for second in residents[load.shelf] {
+        if second == first { continue }
+        if @best_reply(pieces[second], @chosen[second], least[second], best_score) is some((reply, score)) {
+          best = [opening, Move { piece: second, placing: reply }]
+          best_score = score
+        }
+      }
+    }
+
+    @make(pieces, back)
+  }
+
+  best
+}
+
+// A piece's best placing and the score with it, if that's less than `limit`.
+fn Places.best_reply(edit self, piece: Piece, present: Size, least: Score, limit: Score) -> (Size, Score)? {
+  var best: Size? = none, best_score = limit
+  @count(piece.placings[present], -1)
+  if @score.plus(least) < limit {
+    for at, placing in piece.placings {
+      @count(placing, 1)
+      if @score < best_score { (best, best_score) = (at, @score) }
+      @count(placing, -1)
+    }
+  }
+
+  @count(piece.placings[present], 1)
+  (try best, best_score)
+}
+
+// Some way to leave no overhang, in no more than `count` moves.
+fn Places.way_to_fit(edit self, pieces: [Piece], count: Size) -> List<Move>? {
+  shelf = @spare_widths.find_where(spare => spare < 0) else return []
+  if count == 0 { return none }
+  for piece in @residents(pieces)[shelf] {
+    width = pieces[piece].placings[@chosen[piece]].loads.sum(it => it.width)
+    if count == 1 and width < @score.overhang { continue }
+    for placing in 0..pieces[piece].placings.size {
+      back = @make(pieces, Move { piece, placing })
+      rest = @way_to_fit(pieces, count - 1)
+      @make(pieces, back)
+      if rest is some(moves) { return [Move { piece, placing }] + moves }
+    }
+  }
+
+  none
+}
 
 // The places, with each shelf's bids for more rows and what the best of those gain.
 type Search { places: Places, bids: List<Bids>, gains: List<Gain>, total_gain: Gain }
@@ -118,9 +193,22 @@ fn Search.reprice(edit self, shelves: [Size], limit: Score) -> Bool {
   true
 }
 
-// Goes on until no one move is better.
+// Gets rid of what overhang it can, before anything from the stockroom takes up the room. It looks
+// for a way in two moves first, since any other move might spoil that.
+fn Search.make_fit(edit self, pieces: [Piece]) {
+  if @places.way_to_fit(pieces, 2) is some(moves) {
+    _ = @attempt(pieces, moves, @score())
+  } else {
+    @settle(pieces[..pieces.partition_point(it => not it.placings[0].loads.is_empty())])
+  }
+}
+
+// Goes on until no one move is better, and no two mend a fault.
 fn Search.settle(edit self, pieces: [Piece]) {
-  while @move_singly(pieces) {}
+  loop {
+    while @move_singly(pieces) {}
+    if not @move_in_pairs(pieces) { return }
+  }
 }
 
 // Gives each piece in turn its best placing. Returns whether any moved.
@@ -131,6 +219,20 @@ fn Search.move_singly(edit self, pieces: [Piece]) -> Bool {
       if placing == @places.chosen[piece] { continue }
       _ = @attempt(pieces, [Move { piece, placing }], @score())
     }
+  }
+
+  @score() < before
+}
+
+// Gives each piece in turn its best pair of moves. Returns whether any moved.
+fn Search.move_in_pairs(edit self, pieces: [Piece]) -> Bool {
+  before = @score()
+  least = pieces.map(piece => {
+    piece.placings.map(it => it.score.faults()).min() else panic("it can stay as it is")
+  })
+
+  for first in 0..pieces.size {
+    if @places.best_pair(pieces, first, least) is some(pair) { _ = @attempt(pieces, pair, @score()) }
   }
 
   @score() < before
