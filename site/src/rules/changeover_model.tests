@@ -264,7 +264,14 @@ fn Model.propose(self) -> changeover.Proposal {
 
 test "a changeover is allowed, has the best rows, and can't be bettered nearby" (seed: u32) {
   set_time_limit(120s)
-  model = any_model(seed)
+  check(any_model(seed))
+}
+
+test "a product that could clear overhang by a second move isn't moved twice" {
+  check(any_model(3_881_939_199))
+}
+
+fn check(model: Model) {
   (units, present) = (model.units(), model.present())
   staying: Choices = units.map(_ => none)
   found = match model.propose() {

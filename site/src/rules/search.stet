@@ -101,18 +101,20 @@ fn Places.best_reply(edit self, piece: Piece, present: Size, least: Score, limit
   (try best, best_score)
 }
 
-// Some way to leave no overhang, in no more than `count` moves.
-fn Places.way_to_fit(edit self, pieces: [Piece], count: Size) -> List<Move>? {
-  shelf = @spare_widths.find_where(spare => spare < 0) else return []
-  if count == 0 { return none }
+// Some way to leave no overhang, by moving no more than two pieces. It goes on from those `made`.
+fn Places.way_to_fit(edit self, pieces: [Piece], made: [Move] = []) -> List<Move>? {
+  shelf = @spare_widths.find_where(spare => spare < 0) else return made
+  if made.size == 2 { return none }
   for piece in @residents(pieces)[shelf] {
     width = pieces[piece].placings[@chosen[piece]].loads.sum(it => it.width)
-    if count == 1 and width < @score.overhang { continue }
+    if made is [first] and (first.piece == piece or width < @score.overhang) { continue }
     for placing in 0..pieces[piece].placings.size {
-      back = @make(pieces, Move { piece, placing })
-      rest = @way_to_fit(pieces, count - 1)
+      if placing == @chosen[piece] { continue }
+      move = Move { piece, placing }
+      back = @make(pieces, move)
+      found = @way_to_fit(pieces, made: made + [move])
       @make(pieces, back)
-      if rest is some(moves) { return [Move { piece, placing }] + moves }
+      if found is not none { return found }
     }
   }
 
@@ -196,7 +198,7 @@ fn Search.reprice(edit self, shelves: [Size], limit: Score) -> Bool {
 // Gets rid of what overhang it can, before anything from the stockroom takes up the room. It looks
 // for a way in two moves first, since any other move might spoil that.
 fn Search.make_fit(edit self, pieces: [Piece]) {
-  if @places.way_to_fit(pieces, 2) is some(moves) {
+  if @places.way_to_fit(pieces) is some(moves) {
     _ = @attempt(pieces, moves, @score())
   } else {
     @settle(pieces[..pieces.partition_point(it => not it.placings[0].loads.is_empty())])
