@@ -133,7 +133,7 @@ fn Search.new(pieces: [Piece], widths: [Int]) -> Search {
     }
   }
 
-  gains = List.filled_by(widths.size, shelf => bids[shelf].best_gain(places.room_on(shelf)))
+  gains = List.filled_by(widths.size, shelf => bids[shelf].best_gain(places.room_on(shelf), _ => true))
   var total_gain = Gain {}
   for gain in gains { total_gain = total_gain.plus(gain) }
   Search { places, bids, gains, total_gain }
@@ -145,17 +145,17 @@ fn Search.score_with(self, gain: Gain) -> Score {
   @places.score.plus(Score { money: gain.profit, rows_changed: gain.rows }, times: -1)
 }
 
-// Makes the moves, which are of different pieces, if the score would then be less than `limit`.
-fn Search.attempt(edit self, pieces: [Piece], moves: [Move], limit: Score) -> Bool {
+// Makes the moves, which are of different pieces, if that makes for a better score.
+fn Search.attempt(edit self, pieces: [Piece], moves: [Move]) {
+  limit = @score()
   backs = moves.map(move => @places.make(pieces, move))
   if @places.score.faults() <= limit.faults() {
     touched = @exchange_bids(pieces, backs, moves)
-    if @reprice(touched, limit) { return true }
+    if @reprice(touched, limit) { return }
     _ = @exchange_bids(pieces, moves, backs)
   }
 
   for back in backs { @places.make(pieces, back) }
-  false
 }
 
 // Returns the shelves that either side stands on.
@@ -180,16 +180,18 @@ fn Search.exchange_bids(edit self, pieces: [Piece], going: [Move], coming: [Move
 
 // Brings these shelves' gains up to date, if the score is then less than `limit`.
 fn Search.reprice(edit self, shelves: [Size], limit: Score) -> Bool {
-  var total = @total_gain
-  for shelf in shelves { total = total.plus(@gains[shelf].times(-1)) }
-
-  // Most moves are turned down on a bound, without working out any rows.
-  most = total.profit + shelves.sum(it => @bids[it].most_profit(@places.room_on(it)))
-  if (Score { ..@score_with(Gain { profit: most }), rows_changed: 0 }) >= limit { return false }
-
-  gains = shelves.map(it => @bids[it].best_gain(@places.room_on(it)))
-  for gain in gains { total = total.plus(gain) }
+  // Each gain starts as a quick bound, on which most moves are turned down.
+  var gains = shelves.map(it => @bids[it].most_gain(@places.room_on(it))), total = @total_gain
+  for i, shelf in shelves { total = total.minus(@gains[shelf]).plus(gains[i]) }
   if @score_with(total) >= limit { return false }
+
+  for i, shelf in shelves {
+    (rest, room) = (total.minus(gains[i]), @places.room_on(shelf))
+    gains[i] = @bids[shelf].best_gain(room, gain => @score_with(rest.plus(gain)) < limit)
+    total = rest.plus(gains[i])
+    if @score_with(total) >= limit { return false }
+  }
+
   for i, shelf in shelves { @gains[shelf] = gains[i] }
   @total_gain = total
   true
@@ -199,7 +201,7 @@ fn Search.reprice(edit self, shelves: [Size], limit: Score) -> Bool {
 // for a way in two moves first, since any other move might spoil that.
 fn Search.make_fit(edit self, pieces: [Piece]) {
   if @places.way_to_fit(pieces) is some(moves) {
-    _ = @attempt(pieces, moves, @score())
+    @attempt(pieces, moves)
   } else {
     @settle(pieces[..pieces.partition_point(it => not it.placings[0].loads.is_empty())])
   }
@@ -219,7 +221,7 @@ fn Search.move_singly(edit self, pieces: [Piece]) -> Bool {
   for piece in 0..pieces.size {
     for placing in 0..pieces[piece].placings.size {
       if placing == @places.chosen[piece] { continue }
-      _ = @attempt(pieces, [Move { piece, placing }], @score())
+      @attempt(pieces, [Move { piece, placing }])
     }
   }
 
@@ -234,7 +236,7 @@ fn Search.move_in_pairs(edit self, pieces: [Piece]) -> Bool {
   })
 
   for first in 0..pieces.size {
-    if @places.best_pair(pieces, first, least) is some(pair) { _ = @attempt(pieces, pair, @score()) }
+    if @places.best_pair(pieces, first, least) is some(pair) { @attempt(pieces, pair) }
   }
 
   @score() < before

@@ -9,6 +9,8 @@ pub fn Gain.plus(self, other: Gain) -> Gain {
   Gain { profit: @profit + other.profit, rows: @rows + other.rows }
 }
 
+pub fn Gain.minus(self, other: Gain) -> Gain { @plus(other.times(-1)) }
+
 pub fn Gain.times(self, factor: Int) -> Gain {
   Gain { profit: @profit * factor, rows: @rows * factor }
 }
@@ -55,18 +57,6 @@ fn Bids.usable(self, room: Size) -> Int {
   if step == 0 { 0 } else { room - room % step }
 }
 
-// A quick bound on the best gain's profit: it's what there would be if a row could be cut to fit.
-pub fn Bids.most_profit(self, room: Size) -> Int {
-  var left = @usable(room), profit = 0
-  for bid in @ranked {
-    if bid.count * bid.width > left { return profit + bid.gain.profit * left / bid.width }
-    left -= bid.count * bid.width
-    profit += bid.count * bid.gain.profit
-  }
-
-  profit
-}
-
 // Some rows, taken together.
 data Bundle { width: Int = 0, gain: Gain = Gain {} }
 
@@ -76,6 +66,25 @@ fn Bundle.plus(self, other: Bundle) -> Bundle {
 
 fn Bid.bundle(self, count: Int) -> Bundle {
   Bundle { width: count * @width, gain: @gain.times(count) }
+}
+
+// No less than some of it would gain, if it could be cut to this width.
+fn Bundle.part(self, width: Int) -> Gain {
+  whole = @gain.times(width)
+  Gain { profit: whole.profit.ceil_div(@width), rows: whole.rows.floor_div(@width) }
+}
+
+// A quick bound on the best gain: it's what there would be if a row could be cut to fit.
+pub fn Bids.most_gain(self, room: Size) -> Gain {
+  usable = @usable(room)
+  var taken = Bundle {}
+  for bid in @ranked {
+    all = bid.bundle(bid.count)
+    if taken.width + all.width > usable { return taken.gain.plus(all.part(usable - taken.width)) }
+    taken = taken.plus(all)
+  }
+
+  taken.gain
 }
 
 // Takes as much of each bid in turn as there's room for.
@@ -103,8 +112,8 @@ fn Bids.lots(self) -> List<Bundle> {
   lots
 }
 
-// The most that any rows which fit can gain.
-pub fn Bids.best_gain(self, room: Size) -> Gain {
+// The most that any rows which fit can gain. If that isn't enough, it may give up and return less.
+pub fn Bids.best_gain(self, room: Size, is_enough: fn(Gain) -> Bool) -> Gain {
   usable = @usable(room)
   var best = @greedy(usable).gain
   if @ranked.sum(it => it.count * it.width) <= usable { return best }
@@ -124,13 +133,11 @@ pub fn Bids.best_gain(self, room: Size) -> Gain {
       // The lots that follow fit up to `end`, and nothing can beat those and a part of the next.
       reach = usable - choice.width + done.width
       while totals[end].width > reach { end -= 1 }
-      filled = choice.gain.plus(totals[end].gain).plus(done.gain.times(-1))
+      filled = choice.gain.plus(totals[end].gain).minus(done.gain)
       if filled > best { best = filled }
       if end == lots.size { continue }
-      lacking = best.plus(filled.times(-1))
-      if lots[end].gain.times(reach - totals[end].width) > lacking.times(lots[end].width) {
-        hopes.push(choice)
-      }
+      most = filled.plus(lots[end].part(reach - totals[end].width))
+      if most > best and is_enough(most) { hopes.push(choice) }
     }
 
     if hopes.is_empty() { break }

@@ -28,12 +28,14 @@ test "the best gain is that of the proved knapsack, and is within its bound" (se
     best = best.plus(standing[at].gain.times(count))
   }
 
-  expect bids.best_gain(room) == best and bids.most_profit(room) >= best.profit
+  expect bids.best_gain(room, _ => true) == best and bids.most_gain(room) >= best
+  expect bids.best_gain(room, gain => gain >= best) == best
+  expect bids.best_gain(room, gain => gain > best) <= best
 }
 
 test "two narrow rows beat a wide one that gains more for its width" {
   var bids = Bids()
   bids.add(Bid { width: 7, gain: Gain { profit: 15 }, count: 1 })
   bids.add(Bid { width: 5, gain: Gain { profit: 10 }, count: 2 })
-  expect bids.best_gain(10) == Gain { profit: 20 } and bids.most_profit(10) == 21
+  expect bids.best_gain(10, _ => true) == Gain { profit: 20 } and bids.most_gain(10).profit == 21
 }
