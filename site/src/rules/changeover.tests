@@ -1,3 +1,6 @@
+import ./checks
+import ./example
+import ./large_shops { Kind, large_shop }
 import ./product { Product, Sales }
 import ./samples { cup, id_of, mug, pen, shelf_a, shelf_b, shop_of, vase }
 
@@ -114,4 +117,29 @@ test "a product moves on to a third shelf, to make room for one from the stockro
   ])
 
   expect offer(plan, ticked: ["Mug"], move_cost: 1000).summary() == ["A: Mug 1", "B: Pen 1"]
+}
+
+test "the example shop takes in its new products, and has nothing left to flag" {
+  ticked = ["Plush diplodocus", "Giants mug", "Amber globe"]
+  after = offer(example.example_plan(), ticked: ticked, day: :opening).after
+  displays = layout.all_displays(after, :opening)
+  expect displays.count(it => it.capacity() > 0) == 21 and layout.too_full(after).is_empty()
+  expect not after.slots.any(it => checks.is_hazard(after, it))
+  expect checks.separated_sets(after).is_empty()
+  expect after.shelves.all(it => advice.advise(after, it, :opening) is :leave_alone)
+  expect after.trading(:opening).per_day(displays.sum(it => it.loss)) <= 200
+}
+
+test "a large shop gets the same proposal, however it was stocked and ticked" {
+  set_time_limit(120s)
+  plan = large_shop(each(Kind.roomy, :crowded, :in_sets, :too_full))
+  var restocked = copy plan
+  for shelf in reverse plan.shelves {
+    for slot in plan.slots_on(shelf.id) { restocked.move(slot.id, shelf.id) }
+  }
+
+  names = plan.slots_on(none).map(it => it.product.name[..])
+  found = offer(plan, ticked: names)
+  expect found.summary() == offer(restocked, ticked: names.reversed()).summary()
+  expect not found.summary().is_empty() and layout.too_full(found.after).is_empty()
 }
