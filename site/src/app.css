@@ -53,5 +53,5 @@ hgroup p {
 }
 
 @media print {
-  .masthead { display: none; }
+  .masthead, main:has(~ :global(dialog.proposal)) { display: none; }
 }

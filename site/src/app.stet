@@ -9,6 +9,7 @@ import ./editor
 import ./files
 import ./planner
 import ./selection { Screen }
+import ./views/changeover_form { ChangeoverForm }
 import ./views/day_bar { DayBar }
 import ./views/forecast_screen { ForecastScreen }
 import ./views/plan_tools { PlanTools }
@@ -95,6 +96,7 @@ view OpenForm() {
     :new_shelf(like) => <ShelfForm id={none} like={like}/>
     :shelf(id) => <ShelfForm id={id}/>
     :shop => <ShopForm/>
+    :changeover => <ChangeoverForm/>
   }
 }
 

@@ -1,7 +1,13 @@
 // Which form is open.
 import ./rules/shelf { Shelf }
 
-pub type Subject = new_product | product(id: Int) | new_shelf(like: Shelf?) | shelf(id: Int) | shop
+pub type Subject =
+  | new_product
+  | product(id: Int)
+  | new_shelf(like: Shelf?)
+  | shelf(id: Int)
+  | shop
+  | changeover
 
 pub var subject: Subject? = none
 

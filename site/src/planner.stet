@@ -4,6 +4,7 @@ import router
 import storage
 import extra/undo { History }
 import ./rules/advice
+import ./rules/changeover { Changeover }
 import ./rules/checks
 import ./rules/example
 import ./rules/layout
@@ -104,4 +105,10 @@ pub fn follow_advice(
     advice.would_separate(it, shares) == separated
       and advice.follow(edit it, shelf_id, chosen_day, shares)
   })
+}
+
+// Returns false if the plan or the day has changed since it was proposed.
+pub fn make_changeover(proposed: Changeover) -> Bool {
+  chosen_day = copy @day
+  change(it => proposed.make(edit it, chosen_day))
 }

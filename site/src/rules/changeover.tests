@@ -2,15 +2,7 @@ import ./checks
 import ./example
 import ./large_shops { Kind, large_shop }
 import ./product { Product, Sales }
-import ./samples { cup, id_of, mug, pen, shelf_a, shelf_b, shop_of, vase }
-
-fn tea(name: product.Name) -> Product { Product { ..mug, name, set_name: "Tea" } }
-
-fn with_kept(plan: Plan, names: [Str]) -> Plan {
-  var marked = plan
-  for name in names { marked.set_kept(id_of(plan, name), true) }
-  marked
-}
+import ./samples { cup, id_of, mug, pen, shelf_a, shelf_b, shop_of, tea, vase, with_kept }
 
 fn offer(
   plan: Plan,

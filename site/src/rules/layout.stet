@@ -183,6 +183,11 @@ pub fn sell_outs(displays: [Display]) -> List<Display> {
   displays.filter(it => it.sells_out()).sorted_by(it => it.minutes_to_sell_out() else 0)
 }
 
+// What the shelved products miss in a day by selling out.
+pub fn profit_missed(plan: Plan, day: Day) -> Money {
+  plan.trading(day).per_day(all_displays(plan, day).sum(it => it.loss))
+}
+
 // What the stockroom's products would earn in a day, if they were on sale and never ran out.
 pub fn profit_off_sale(plan: Plan, day: Day) -> Money {
   // It's added up exactly, and then rounded to the nearest cent.

@@ -1,7 +1,5 @@
 import ./product { Product }
-import ./samples { cup, id_of, mug, pen, shelf_a, shelf_b, shop_of, vase, weekend }
-
-fn tea(plain: Product) -> Product { Product { ..plain, set_name: "Tea" } }
+import ./samples { cup, id_of, mug, pen, shelf_a, shelf_b, shop_of, tea, vase, weekend }
 
 // The shelves that each piece may stand on, with the way that it stands now first.
 fn places(plan: Plan, ticked: [Str] = []) -> List<List<Size?>> {
@@ -28,14 +26,14 @@ test "a breakable may leave toddlers' reach, and bids for no more rows if it sta
 }
 
 test "a set only gathers on the shelf of a product that's kept" {
-  var plan = shop_of([(shelf_a(20), [tea(cup)]), (shelf_b(20), [tea(mug)])])
+  var plan = shop_of([(shelf_a(20), [tea("Cup")]), (shelf_b(20), [tea("Mug")])])
   expect places(plan) == [[none, 0, 1]]
   plan.set_kept(id_of(plan, "Mug"), true)
   expect places(plan) == [[none, 1]]
 }
 
 test "a set is ticked as one" {
-  plan = shop_of([], stockroom: [tea(cup), pen, vase, Product { ..mug, set_name: "TEA " }])
+  plan = shop_of([], stockroom: [tea("Cup"), pen, vase, Product { ..mug, set_name: "TEA " }])
   ticked = ticked_slots(plan, [id_of(plan, "Cup"), id_of(plan, "Pen")])
   expect ticked.map(it => it.product.name) == ["Cup", "Pen", "Mug"]
 }

@@ -1,7 +1,7 @@
 // Round numbers for the other tests to start from.
 import ./forecast { Hours, Trading, o_clock }
 import ./plan { Plan, Shop }
-import ./product { Length, Product, Sales }
+import ./product { Length, Name, Product, Sales }
 import ./shelf { Elevation, Rows, Shelf }
 
 // One row of these on `ledge` holds three.
@@ -61,6 +61,14 @@ pub fn shop_of(shelves: [(Shelf, List<Product>)], stockroom: [Product] = []) -> 
 
 pub fn id_of(plan: Plan, name: Str) -> Int {
   plan.slot_named(name)?.id else panic("there's no such product")
+}
+
+pub fn tea(name: Name) -> Product { Product { ..mug, name, set_name: "Tea" } }
+
+pub fn with_kept(plan: Plan, names: [Str]) -> Plan {
+  var marked = plan
+  for name in names { marked.set_kept(id_of(plan, name), true) }
+  marked
 }
 
 // One row of each product, on a shelf called A.

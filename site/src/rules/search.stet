@@ -72,7 +72,8 @@ fn Places.best_pair(edit self, pieces: [Piece], first: Size, least: [Score]) -> 
       if is_repeat or @spare_widths[load.shelf] >= 0 { continue }
       for second in residents[load.shelf] {
         if second == first { continue }
-        if @best_reply(pieces[second], @chosen[second], least[second], best_score) is some((reply, score)) {
+        if @best_reply(pieces[second], @chosen[second], least[second], best_score)
+            is some((reply, score)) {
           best = [opening, Move { piece: second, placing: reply }]
           best_score = score
         }
@@ -86,7 +87,13 @@ fn Places.best_pair(edit self, pieces: [Piece], first: Size, least: [Score]) -> 
 }
 
 // A piece's best placing and the score with it, if that's less than `limit`.
-fn Places.best_reply(edit self, piece: Piece, present: Size, least: Score, limit: Score) -> (Size, Score)? {
+fn Places.best_reply(
+  edit self,
+  piece: Piece,
+  present: Size,
+  least: Score,
+  limit: Score,
+) -> (Size, Score)? {
   var best: Size? = none, best_score = limit
   @count(piece.placings[present], -1)
   if @score.plus(least) < limit {
@@ -133,7 +140,8 @@ fn Search.new(pieces: [Piece], widths: [Int]) -> Search {
     }
   }
 
-  gains = List.filled_by(widths.size, shelf => bids[shelf].best_gain(places.room_on(shelf), _ => true))
+  gains =
+    List.filled_by(widths.size, shelf => bids[shelf].best_gain(places.room_on(shelf), _ => true))
   var total_gain = Gain {}
   for gain in gains { total_gain = total_gain.plus(gain) }
   Search { places, bids, gains, total_gain }

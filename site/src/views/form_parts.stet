@@ -8,9 +8,9 @@ import widgets/dialog
 import ../editor
 
 // A half-filled form isn't lost to a stray click outside, to Escape or to a reload. The form inside
-// has to have the id "editor".
-pub view FormDialog(title: Str, children: view()) {
-  live is_begun = form_state.is_dirty("editor")
+// has to have the id "editor". `has_other_work` is for what's entered outside its fields.
+pub view FormDialog(title: Str, has_other_work: Bool = false, children: view()) {
+  live is_begun = has_other_work or form_state.is_dirty("editor")
 
   task ask_before_leaving {
     run while @is_begun

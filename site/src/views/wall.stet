@@ -62,9 +62,14 @@ view Stockroom(board: sortable.board<Slot, Int>) {
           "Drag a product to a shelf, or select it to see where it fits."
         }
       </p>
-      <button class="small add" on.click={editor.open(:new_product)}>
-        <Icon name={icons.plus}/>"New product"
-      </button>
+      <div class="row add">
+        <button class="small" on.click={editor.open(:changeover)}>
+          <Icon name={icons.arrow_left_right}/>"Plan a changeover"
+        </button>
+        <button class="small" on.click={editor.open(:new_product)}>
+          <Icon name={icons.plus}/>"New product"
+        </button>
+      </div>
     </header>
     <sortable.Column board={board} index={0} label="Stockroom" class="crates">
       view row(slot) { <goods.Waiting slot={slot}/> }

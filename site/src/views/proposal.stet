@@ -1,0 +1,165 @@
+// A changeover's proposal, to read, make and print. It's drawn from the plans that it holds, so it
+// says the same after it has been made.
+import icons { Icon }
+import locale
+import widgets/dialog
+import widgets/toasts
+import ../editor
+import ../planner
+import ../rules/changeover { Changeover, Proposal }
+import ../rules/layout
+import ../rules/plan { Currency, Plan, Slot }
+import ../rules/product { Money }
+import ../rules/shelf { Shelf }
+
+pub view ProposalDialog(proposal: Proposal, on.back) {
+  <dialog.AlertDialog class="proposal" aria-labelledby="proposal-title" on.close={editor.close()}>
+    match proposal {
+      :blocked(shelves) => <Blocked shelves={shelves} on.back={on.back()}/>
+      :offered(offer) if offer.changed_shelves().is_empty() => <NoChange
+        offer={offer}
+        on.back={on.back()}
+      />
+      :offered(offer) => <Offer offer={offer} on.back={on.back()}/>
+    }
+  </dialog.AlertDialog>
+}
+
+view Title(text: Str) {
+  <h2 id="proposal-title" tabindex="-1" autofocus>{text}</h2>
+}
+
+view Blocked(shelves: List<Shelf>, on.back) {
+  <Title text="No changeover to offer"/>
+  <ul class="blocked">
+    for shelf in shelves {
+      <li>"{shelf.name} can’t hold one row of each of its products."</li>
+    }
+  </ul>
+  <p class="muted">
+    "No way was found to move enough to other shelves. Send a product to the stockroom, or clear a "
+    "“Keep here” mark, and try again."
+  </p>
+  <footer><Exits on.back={on.back()}/></footer>
+}
+
+view NoChange(offer: Changeover, on.back) {
+  <Title text="Nothing to change"/>
+  <LeftOut offer={offer}/>
+  <footer><Exits on.back={on.back()}/></footer>
+}
+
+view Exits(can_go_back: Bool = true, on.back) {
+  if can_go_back {
+    <button class="ghost back" on.click={on.back()}>"Back"</button>
+  }
+  <button on.click={editor.close()}>"Close"</button>
+}
+
+view Offer(offer: Changeover, on.back) {
+  var was_made = false
+
+  // Undo takes it back to a proposal.
+  live is_made = @was_made and planner.plan != offer.before
+  live is_stale = not @is_made and not offer.is_for(planner.plan, planner.day)
+
+  fn make() {
+    @was_made = planner.make_changeover(offer)
+    if @was_made { Window.focus("print-proposal") } else { toasts.show(refusal, kind: :warning) }
+  }
+
+  <header>
+    <Title text="Changeover"/>
+    <p class="muted">
+      "{offer.before.shop.name}, for {offer.day.phrase}, restocking "
+      "{offer.before.shop.restocking.label}."
+    </p>
+  </header>
+  <Totals offer={offer}/>
+  <div class="listing">
+    <LeftOut offer={offer}/>
+    <p class="order muted">"Each shelf is listed from left to right."</p>
+    <div class="shelves">
+      for shelf in offer.changed_shelves() { <ShelfList offer={offer} shelf={shelf}/> }
+    </div>
+  </div>
+  <footer>
+    if @is_made {
+      <p class="alert success" role="status">"These changes have been made."</p>
+    }
+    if @is_stale { <p class="alert warning" role="alert">{refusal}</p> }
+    <Exits can_go_back={not @is_made} on.back={on.back()}/>
+    <button id="print-proposal" class.primary={@is_made} on.click={Window.print()}>
+      <Icon name={icons.printer}/>"Print this"
+    </button>
+    if not @is_made {
+      <button class="primary" disabled={@is_stale} on.click={make()}>"Make these changes"</button>
+    }
+  </footer>
+}
+
+const refusal = "The plan or the day has changed since this was proposed, so it can’t be made."
+
+view Totals(offer: Changeover) {
+  (before, after, day) = (offer.before, offer.after, offer.day)
+
+  <dl class="profits">
+    <Total
+      label="Profit missed a day"
+      before={layout.profit_missed(before, day)}
+      after={layout.profit_missed(after, day)}
+      currency={before.shop.currency}
+    />
+    <Total
+      label="Profit off sale a day"
+      before={layout.profit_off_sale(before, day)}
+      after={layout.profit_off_sale(after, day)}
+      currency={before.shop.currency}
+    />
+  </dl>
+}
+
+view Total(label: Str, before: Money, after: Money, currency: Currency) {
+  <div>
+    <dt>{label}</dt>
+    <dd>
+      "{locale.money(before, currency.code)} before, "
+      <b>{locale.money(after, currency.code)}</b>" after"
+    </dd>
+  </div>
+}
+
+view ShelfList(offer: Changeover, shelf: Shelf) {
+  live slots = offer.after.slots_on(shelf.id)
+
+  <section aria-label={shelf.name}>
+    <h3>{shelf.name}</h3>
+    if @slots.is_empty() {
+      <p>"Empty"</p>
+    } else {
+      <ol>
+        for slot in @slots {
+          was = offer.before.slot(slot.id) else panic("a changeover adds no product")
+          <li class.changed={was != slot}>{line(slot, was, offer.before)}</li>
+        }
+      </ol>
+    }
+  </section>
+}
+
+fn line(slot: Slot, was: Slot, before: Plan) -> Text {
+  now = "{slot.product.name}, {slot.rows.with_noun("row", "rows")}"
+  if was.shelf_id != slot.shelf_id {
+    return "{now}, from {before.shelf(was.shelf_id)?.name else "the stockroom"}"
+  }
+
+  if was.rows == slot.rows { now } else { "{now}, was {was.rows}" }
+}
+
+view LeftOut(offer: Changeover) {
+  if not offer.left_out.is_empty() {
+    <p class="left-out">
+      "Left in the stockroom: {locale.list(offer.left_out.map(it => it.product.name))}."
+    </p>
+  }
+}
