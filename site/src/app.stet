@@ -1,5 +1,6 @@
 // A planner for a museum gift shop's shelves. This file has the page's frame.
 import icons { Icon }
+import site
 import widgets/dialog
 import widgets/shortcuts { Command }
 import widgets/tabs
@@ -19,6 +20,9 @@ import ./views/products_screen { ProductsScreen }
 import ./views/shelf_form { ShelfForm }
 import ./views/shelves_screen { ShelvesScreen }
 import ./views/shop_form { ShopForm }
+
+// As JavaScript, these would take more than five seconds over the largest changeovers.
+const config = site.Config { wasm: ["site/src/rules/knapsack", "site/src/rules/search"] }
 
 type Shortcut = undo | redo | more_rows | fewer_rows | deselect
 

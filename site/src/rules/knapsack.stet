@@ -38,7 +38,7 @@ spec fn is_answer(choices: [Choice], counts: [Size], room: Size) -> Bool {
 }
 
 // Returns the number of rows for each choice.
-pub fn cheapest(choices: [Choice], room: Size) -> List<Size> {
+export fn cheapest(choices: [Choice], room: Size) -> List<Size> {
   claim is_answer(choices, result, room)
 
   // Nothing else that fits costs less.

@@ -4,7 +4,7 @@ import ./placings { Piece, Placing, Score }
 import ./spare_room { Bids, Gain }
 
 // Returns the position of each piece's placing. `widths` has each shelf's, in millimeters.
-pub fn choose(pieces: [Piece], widths: [Int]) -> List<Size> {
+export fn choose(pieces: [Piece], widths: [Int]) -> List<Size> {
   var search = Search(pieces, widths)
   if search.places.score.overhang > 0 { search.make_fit(pieces) }
   search.settle(pieces)
