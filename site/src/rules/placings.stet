@@ -51,6 +51,8 @@ pub data Placing {
   shelf: Size?,
   is_as_it_stands: Bool,
   loads: List<Load>,
+  // The shelves that have any of it, each of them once.
+  shelves: List<Size>,
   score: Score,
 }
 
@@ -134,6 +136,7 @@ fn Terms.placing(self, members: [Slot], places: [Size?], is_whole: Bool) -> Plac
     shelf: if is_in_one_place { places[0] } else { none },
     is_as_it_stands: false,
     loads,
+    shelves: Set.of(loads.map(it => it.shelf)).keys(),
     score,
   }
 }

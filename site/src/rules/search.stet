@@ -18,12 +18,6 @@ data Move { piece: Size, placing: Size }
 // it's quick to change.
 type Places { chosen: List<Size>, spare_widths: List<Int>, score: Score }
 
-fn Places.new(pieces: [Piece], widths: [Int]) -> Places {
-  var places = Places { chosen: List.filled(pieces.size, 0), spare_widths: widths, score: Score {} }
-  for piece in pieces { places.count(piece.placings[0], 1) }
-  places
-}
-
 // Counts a placing in, or out again if `times` is -1.
 fn Places.count(edit self, placing: Placing, times: Int) {
   @score = @score.plus(placing.score, times: times)
@@ -49,9 +43,7 @@ fn Places.room_on(self, shelf: Size) -> Size { max(@spare_widths[shelf], 0) }
 fn Places.residents(self, pieces: [Piece]) -> List<List<Size>> {
   var found = @spare_widths.map(_ => List<Size>())
   for at, piece in pieces {
-    for load in piece.placings[@chosen[at]].loads {
-      if found[load.shelf].last() != at { found[load.shelf].push(at) }
-    }
+    for shelf in piece.placings[@chosen[at]].shelves { found[shelf].push(at) }
   }
 
   found
@@ -67,10 +59,9 @@ fn Places.best_pair(edit self, pieces: [Piece], first: Size, least: [Score]) -> 
     if placing == @chosen[first] { continue }
     opening = Move { piece: first, placing }
     back = @make(pieces, opening)
-    for i, load in arriving.loads {
-      is_repeat = i > 0 and arriving.loads[i - 1].shelf == load.shelf
-      if is_repeat or @spare_widths[load.shelf] >= 0 { continue }
-      for second in residents[load.shelf] {
+    for shelf in arriving.shelves {
+      if @spare_widths[shelf] >= 0 { continue }
+      for second in residents[shelf] {
         if second == first { continue }
         if @best_reply(pieces[second], @chosen[second], least[second], best_score)
             is some((reply, score)) {
@@ -132,19 +123,16 @@ fn Places.way_to_fit(edit self, pieces: [Piece], made: [Move] = []) -> List<Move
 type Search { places: Places, bids: List<Bids>, gains: List<Gain>, total_gain: Gain }
 
 fn Search.new(pieces: [Piece], widths: [Int]) -> Search {
-  places = Places(pieces, widths)
-  var bids = widths.map(_ => Bids())
-  for piece in pieces {
-    for load in piece.placings[0].loads {
-      for bid in load.bids { bids[load.shelf].add(bid) }
-    }
+  var search = Search {
+    places: Places { chosen: List.filled(pieces.size, 0), spare_widths: widths, score: Score {} },
+    bids: widths.map(_ => Bids()),
+    gains: widths.map(_ => Gain {}),
+    total_gain: Gain {},
   }
 
-  gains =
-    List.filled_by(widths.size, shelf => bids[shelf].best_gain(places.room_on(shelf), _ => true))
-  var total_gain = Gain {}
-  for gain in gains { total_gain = total_gain.plus(gain) }
-  Search { places, bids, gains, total_gain }
+  for piece in pieces { search.put_down(piece.placings[0]) }
+  search.reprice(List.filled_by(widths.size, shelf => shelf))
+  search
 }
 
 fn Search.score(self) -> Score { @score_with(@total_gain) }
@@ -153,65 +141,62 @@ fn Search.score_with(self, gain: Gain) -> Score {
   @places.score.plus(Score { money: gain.profit, rows_changed: gain.rows }, times: -1)
 }
 
-// Makes the moves, which are of different pieces, if that makes for a better score.
-fn Search.attempt(edit self, pieces: [Piece], moves: [Move]) {
-  limit = @score()
-  backs = moves.map(move => @places.make(pieces, move))
-  if @places.score.faults() <= limit.faults() {
-    touched = @exchange_bids(pieces, backs, moves)
-    if @reprice(touched, limit) { return }
-    _ = @exchange_bids(pieces, moves, backs)
+// This and `pick_up` leave the gains as they were, until `reprice`.
+fn Search.put_down(edit self, placing: Placing) {
+  @places.count(placing, 1)
+  for load in placing.loads {
+    for bid in load.bids { @bids[load.shelf].add(bid) }
   }
-
-  for back in backs { @places.make(pieces, back) }
 }
 
-// Returns the shelves that either side stands on.
-fn Search.exchange_bids(edit self, pieces: [Piece], going: [Move], coming: [Move]) -> List<Size> {
-  var touched = List<Size>()
-  for move in going {
-    for load in pieces[move.piece].placings[move.placing].loads {
-      for bid in load.bids { @bids[load.shelf].withdraw(bid) }
-      if not touched.has(load.shelf) { touched.push(load.shelf) }
-    }
+fn Search.pick_up(edit self, placing: Placing) {
+  @places.count(placing, -1)
+  for load in placing.loads {
+    for bid in load.bids { @bids[load.shelf].withdraw(bid) }
   }
-
-  for move in coming {
-    for load in pieces[move.piece].placings[move.placing].loads {
-      for bid in load.bids { @bids[load.shelf].add(bid) }
-      if not touched.has(load.shelf) { touched.push(load.shelf) }
-    }
-  }
-
-  touched
 }
 
-// Brings these shelves' gains up to date, if the score is then less than `limit`.
-fn Search.reprice(edit self, shelves: [Size], limit: Score) -> Bool {
-  // Each gain starts as a quick bound, on which most moves are turned down.
-  var gains = shelves.map(it => @bids[it].most_gain(@places.room_on(it))), total = @total_gain
-  for i, shelf in shelves { total = total.minus(@gains[shelf]).plus(gains[i]) }
-  if @score_with(total) >= limit { return false }
+fn Search.reprice(edit self, shelves: [Size]) {
+  for shelf in shelves {
+    gain = @bids[shelf].best_gain(@places.room_on(shelf), _ => true)
+    @total_gain = @total_gain.minus(@gains[shelf]).plus(gain)
+    @gains[shelf] = gain
+  }
+}
 
+// What the score would be if these shelves were repriced, so long as that's less than `limit`.
+fn Search.score_under(self, limit: Score, shelves: [Size]) -> Score? {
+  // Each gain starts as a quick bound, on which most placings are turned down.
+  bounds = shelves.map(it => @bids[it].most_gain(@places.room_on(it)))
+  var total = @total_gain
+  for i, shelf in shelves { total = total.minus(@gains[shelf]).plus(bounds[i]) }
   for i, shelf in shelves {
-    (rest, room) = (total.minus(gains[i]), @places.room_on(shelf))
-    gains[i] = @bids[shelf].best_gain(room, gain => @score_with(rest.plus(gain)) < limit)
-    total = rest.plus(gains[i])
-    if @score_with(total) >= limit { return false }
+    if @score_with(total) >= limit { return none }
+    (rest, room) = (total.minus(bounds[i]), @places.room_on(shelf))
+    total = rest.plus(@bids[shelf].best_gain(room, gain => @score_with(rest.plus(gain)) < limit))
   }
 
-  for i, shelf in shelves { @gains[shelf] = gains[i] }
-  @total_gain = total
-  true
+  if @score_with(total) < limit { @score_with(total) } else { none }
+}
+
+fn Search.make(edit self, pieces: [Piece], moves: [Move]) {
+  for move in moves {
+    options = pieces[move.piece].placings
+    (from, to) = (options[@places.chosen[move.piece]], options[move.placing])
+    @pick_up(from)
+    @put_down(to)
+    @places.chosen[move.piece] = move.placing
+    @reprice(from.shelves + to.shelves)
+  }
 }
 
 // Gets rid of what overhang it can, before anything from the stockroom takes up the room. It looks
 // for a way in two moves first, since any other move might spoil that.
 fn Search.make_fit(edit self, pieces: [Piece]) {
   if @places.way_to_fit(pieces) is some(moves) {
-    @attempt(pieces, moves)
+    @make(pieces, moves)
   } else {
-    @settle(pieces[..pieces.partition_point(it => not it.placings[0].loads.is_empty())])
+    @settle(pieces[..pieces.partition_point(it => not it.placings[0].shelves.is_empty())])
   }
 }
 
@@ -226,14 +211,25 @@ fn Search.settle(edit self, pieces: [Piece]) {
 // Gives each piece in turn its best placing. Returns whether any moved.
 fn Search.move_singly(edit self, pieces: [Piece]) -> Bool {
   before = @score()
-  for piece in 0..pieces.size {
-    for placing in 0..pieces[piece].placings.size {
-      if placing == @places.chosen[piece] { continue }
-      @attempt(pieces, [Move { piece, placing }])
-    }
+  for at, piece in pieces { @places.chosen[at] = @place_best(piece, @places.chosen[at]) }
+  @score() < before
+}
+
+// Returns the placing that the piece is given, which is its present one unless another is better.
+fn Search.place_best(edit self, piece: Piece, present: Size) -> Size {
+  var best = present, best_score = @score()
+  @pick_up(piece.placings[present])
+  @reprice(piece.placings[present].shelves)
+  for at, placing in piece.placings {
+    if at == present { continue }
+    @put_down(placing)
+    if @score_under(best_score, placing.shelves) is some(score) { (best, best_score) = (at, score) }
+    @pick_up(placing)
   }
 
-  @score() < before
+  @put_down(piece.placings[best])
+  @reprice(piece.placings[best].shelves)
+  best
 }
 
 // Gives each piece in turn its best pair of moves. Returns whether any moved.
@@ -244,7 +240,7 @@ fn Search.move_in_pairs(edit self, pieces: [Piece]) -> Bool {
   })
 
   for first in 0..pieces.size {
-    if @places.best_pair(pieces, first, least) is some(pair) { @attempt(pieces, pair) }
+    if @places.best_pair(pieces, first, least) is some(pair) { @make(pieces, pair) }
   }
 
   @score() < before
