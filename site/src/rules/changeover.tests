@@ -135,3 +135,9 @@ test "a large shop gets the same proposal, however it was stocked and ticked" {
   expect found.summary() == offer(restocked, ticked: names.reversed()).summary()
   expect not found.summary().is_empty() and layout.too_full(found.after).is_empty()
 }
+
+// For test/changeover_work.sh.
+fn brings_in_all(kind: Kind) -> Bool {
+  plan = large_shop(kind)
+  propose(plan, :weekend, plan.slots.map(it => it.id), 5) is :offered(_)
+}
