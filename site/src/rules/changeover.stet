@@ -1,5 +1,6 @@
 // Proposes shelves and rows for the whole shop, and makes that change.
 import ./advice
+import ./checks
 import ./layout
 import ./placings { MoveCost }
 import ./plan { Plan, Slot }
@@ -16,23 +17,98 @@ pub type Changeover {
   // The ticked products that stay in the stockroom.
   pub readonly left_out: List<Slot>,
 }
+  // Every shelf fits.
+  claim @after.is_furnished_like(@before) and every shelf in @after.shelves {
+    layout.planned_width(@after.slots, shelf.id) <= shelf.width.units
+  }
+  claim harms_no_product(@before, @after)
+  claim separates_no_set(@before, @after)
+
+spec fn harms_no_product(before: Plan, after: Plan) -> Bool {
+  after.slots.size == before.slots.size and every was in before.slots {
+    any now in after.slots {
+      now.id == was.id
+        and now.product == was.product
+        // One that was shelved still is, and a slot always has a row.
+        and (was.shelf_id is none or now.shelf_id is not none)
+        // One that's kept is on its shelf, and still has its mark.
+        and (not was.is_kept
+          or was.shelf_id is none
+          or (now.shelf_id == was.shelf_id and now.is_kept))
+        // Any row of a breakable that toddlers can reach was there before.
+        and (not checks.is_hazard(after, now)
+          or (now.shelf_id == was.shelf_id and now.rows <= was.rows))
+    }
+  }
+}
+
+spec fn separates_no_set(before: Plan, after: Plan) -> Bool {
+  every slot in after.slots {
+    key = checks.set_key(slot.product)
+    key.is_empty() or checks.is_scattered(key, before) or not checks.is_scattered(key, after)
+  }
+}
 
 // One that's `blocked` has the shelves that can't now hold one row of each of their products.
 pub type Proposal = offered(Changeover) | blocked(List<Shelf>)
 
 pub fn propose(plan: Plan, day: Day, ticked: [Int], move_cost: MoveCost) -> Proposal {
-  var after = rearranged(plan, day, ticked, move_cost)
-  if not overhanging(after).is_empty() { return :blocked(overhanging(plan)) }
-  for shelf in plan.shelves { advice.refit(edit after, shelf, day) }
+  claim if result is :offered(it) { it.before == plan and it.day == day }
+  claim every shelf in plan.shelves {
+    if result is :blocked(named) { named.has(shelf) == has_overhang(plan, shelf) }
+  }
 
+  var after = rearranged(plan, day, ticked, move_cost)
+  if after.shelves.any(shelf => has_overhang(after, shelf)) {
+    return :blocked(layout.walking_order(plan).filter(shelf => has_overhang(plan, shelf)))
+  }
+
+  refit_all(edit after, day)
+  if not is_safe(plan, after) { panic("the search broke a rule of changeovers") }
   left_out = placings.ticked_slots(plan, ticked).filter(it => after.slot(it.id)?.shelf_id is none)
   :offered(Changeover { before: plan, after, day, left_out })
 }
 
-fn overhanging(plan: Plan) -> List<Shelf> {
-  layout.walking_order(plan).filter(shelf => {
-    plan.slots_on(shelf.id).sum(it => it.product.width.units) > shelf.width.units
-  })
+fn has_overhang(plan: Plan, shelf: Shelf) -> Bool {
+  plan.slots_on(shelf.id).sum(it => it.product.width.units) > shelf.width.units
+}
+
+fn refit_all(edit plan: Plan, day: Day) {
+  claim plan.is_furnished_like(old plan)
+  claim every shelf in plan.shelves {
+    layout.planned_width(plan.slots, shelf.id) <= shelf.width.units
+  }
+
+  for shelf in copy plan.shelves { advice.refit(edit plan, shelf, day) }
+}
+
+// The search isn't proved, so its answer is checked before anyone sees it.
+fn is_safe(before: Plan, after: Plan) -> Bool {
+  claim if result {
+    after.is_furnished_like(before) and harms_no_product(before, after)
+  }
+
+  claim if result { separates_no_set(before, after) }
+
+  if (after.shop, after.shelves, after.slots.size)
+      != (before.shop, before.shelves, before.slots.size) {
+    return false
+  }
+
+  for was in before.slots {
+    now = after.slot(was.id) else return false
+    if now.product != was.product { return false }
+    has_stayed = now.shelf_id == was.shelf_id
+    if was.shelf_id is not none and now.shelf_id is none { return false }
+    if was.shelf_id is not none and was.is_kept and not (has_stayed and now.is_kept) {
+      return false
+    }
+
+    if checks.is_hazard(after, now) and not (has_stayed and now.rows <= was.rows) { return false }
+  }
+
+  already = checks.separated_keys(before)
+  checks.separated_keys(after).all(key => already.has(key))
 }
 
 // The plan with each product where the search puts it, before the rows are chosen.
@@ -65,6 +141,10 @@ fn gather(edit plan: Plan, members: [Slot], shelf_id: Int) {
 
 // The shelves whose products, order or rows change, in walking order.
 pub fn Changeover.changed_shelves(self) -> List<Shelf> {
+  claim every shelf in @after.shelves {
+    result.has(shelf) == (@after.slots_on(shelf.id) != @before.slots_on(shelf.id))
+  }
+
   layout.walking_order(@before).filter(it => @after.slots_on(it.id) != @before.slots_on(it.id))
 }
 
@@ -72,6 +152,9 @@ pub fn Changeover.is_for(self, plan: Plan, day: Day) -> Bool { plan == @before a
 
 // Returns false if the plan or the day has changed since it was proposed.
 pub fn Changeover.make(self, edit plan: Plan, day: Day) -> Bool {
+  claim result == (old plan == @before and day == @day)
+  claim if result { plan == @after } else { identical(plan, old plan) }
+
   if not @is_for(plan, day) { return false }
   plan = @after
   true

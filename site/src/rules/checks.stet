@@ -59,11 +59,17 @@ pub spec fn is_scattered(key: Str, plan: Plan) -> Bool {
 spec fn is_interrupted(key: Str, line: [Slot]) -> Bool {
   opaque
 
-  any at, it in line {
-    set_key(it.product) != key
-      and members_of(key, line[..at]).size > 0
-      and members_of(key, line[at..]).size > 0
-  }
+  any at in 0..line.size { is_in_the_midst(key, line, at) }
+}
+
+spec fn is_in_the_midst(key: Str, line: [Slot], at: Int) -> Bool {
+  opaque
+
+  require 0 <= at < line.size
+
+  set_key(line[at].product) != key
+    and members_of(key, line[..at]).size > 0
+    and members_of(key, line[at..]).size > 0
 }
 
 pub fn sets(plan: Plan) -> List<ProductSet> {
@@ -147,6 +153,17 @@ pub fn separated_sets(plan: Plan) -> List<ProductSet> {
   }
 
   separated
+}
+
+// The `set_key` of each set that's separated.
+pub fn separated_keys(plan: Plan) -> List<Text> {
+  claim every key in result { is_scattered(key, plan) }
+  claim every slot in plan.slots {
+    key = set_key(slot.product)
+    key.is_empty() or not is_scattered(key, plan) or result.has(key)
+  }
+
+  separated_sets(plan).map(set => set_key(set.members[0].product))
 }
 
 // Whether some of a set's products are leaving, and some aren't.

@@ -31,6 +31,7 @@ proof fn side_by_side(key: Str, line: [Slot], first: Int) {
 
     // The stranger takes up a place in the run, so a member has to come after it.
     prove members_of(key, line[first + gap..]).size > 0
+    prove is_in_the_midst(key, line, first + gap)
   } else {
     prove members_of(key, line[first..end]) == line[first..end]
     prove line[first..end] == members
@@ -64,9 +65,46 @@ spec fn is_between(key: Str, slots: [Slot], place: Int?, at: Int) -> Bool {
     }
 }
 
+// Where in `slots` the product is that has this many to its left.
+spec fn position_of(slots: [Slot], place: Int?, to_the_left: Int) -> Int {
+  require 0 <= to_the_left < slots.filter(it => it.shelf_id == place).size
+  claim 0 <= result < slots.size and slots[result].shelf_id == place
+  claim slots[..result].filter(it => it.shelf_id == place).size == to_the_left
+
+  rest = slots[..slots.size - 1]
+  if to_the_left >= rest.filter(it => it.shelf_id == place).size { return rest.size }
+  position_of(rest, place, to_the_left)
+}
+
+proof fn stranger_by_position(key: Str, slots: [Slot], place: Int?, spot: Int) {
+  spec line = slots.filter(it => it.shelf_id == place)
+
+  require 0 <= spot < line.size and is_in_the_midst(key, line, spot)
+
+  spec at = position_of(slots, place, spot)
+  claim is_between(key, slots, place, at)
+
+  prove line[..spot] == slots[..at].filter(it => it.shelf_id == place)
+  prove line[spot..] == slots[at..].filter(it => it.shelf_id == place)
+  prove line[spot] == slots[at]
+  spec left = members_of(key, line[..spot])[0]
+  spec right = members_of(key, line[spot..])[0]
+  prove slots[..at].has(left) and left.shelf_id == place and set_key(left.product) == key
+  prove slots[at..].has(right) and right.shelf_id == place and set_key(right.product) == key
+}
+
 proof fn interrupted_by_position(key: Str, slots: [Slot], place: Int?) {
   claim is_interrupted(key, slots.filter(it => it.shelf_id == place))
     == any at in 0..slots.size { is_between(key, slots, place, at) }
+
+  spec line = slots.filter(it => it.shelf_id == place)
+  prove every spot in 0..line.size {
+    if is_in_the_midst(key, line, spot) {
+      any at in 0..slots.size { is_between(key, slots, place, at) }
+    }
+  } by {
+    stranger_by_position(key, slots, place, spot)
+  }
 }
 
 // Taking strangers off a shelf can't put one in a set's midst.
