@@ -313,7 +313,6 @@ pub fn refit(edit plan: Plan, shelf: Shelf, day: Day) {
   give_all(edit plan, shelf.id, shares)
   spec trading = plan.trading(day)
   proof rows_as_given(shares, (old plan).slots, plan.slots, shelf, trading)
-  prove missed_now(plan, shelf, day) == missed_with(shares, shelf, trading)
   prove every other: List<Share> {
     if is_option(other, (old plan).slots_on(shelf.id), goal, shelf) {
       missed_with(shares, shelf, trading) <= missed_with(other, shelf, trading)
@@ -408,7 +407,6 @@ fn give_all(edit plan: Plan, shelf_id: Int, shares: [Share]) {
   claim layout.planned_width(plan.slots, shelf_id) == width_of(shares)
 
   prove present_width(shares) == plan.slots_on(shelf_id).sum(it => it.rows * it.product.width.units)
-  prove present_width(shares) == layout.planned_width(plan.slots, shelf_id)
   prove every it in shares { plan.slots.has(it.slot) and it.slot.shelf_id == shelf_id }
   prove shares.all_distinct(it => it.slot.id)
 

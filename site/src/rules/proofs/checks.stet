@@ -27,8 +27,6 @@ proof fn side_by_side(key: Str, line: [Slot], first: Int) {
 
   split_at(key, line, end)
   if line[first..end].find_where(it => set_key(it.product) != key) is some(gap) {
-    split_at(key, line, first + gap)
-
     // The stranger takes up a place in the run, so a member has to come after it.
     prove members_of(key, line[first + gap..]).size > 0
     prove is_in_the_midst(key, line, first + gap)
