@@ -14,7 +14,7 @@ import ./form_parts { Field, FormDialog }
 import ./inspector { Badges }
 import ./proposal { ProposalDialog }
 
-var move_cost: MoveCost? = 5
+var last_move_cost: MoveCost = 5
 
 fn ids(slots: [Slot]) -> List<Int> { slots.map(slot => slot.id) }
 
@@ -24,6 +24,7 @@ fn required_ids() -> List<Int> {
 
 pub view ChangeoverForm() {
   var ticked = required_ids()
+  var move_cost: MoveCost? = copy @last_move_cost
   var proposal: Proposal? = none
 
   action propose() {
@@ -31,6 +32,7 @@ pub view ChangeoverForm() {
 
     (plan, day, chosen) = (copy planner.plan, copy planner.day, copy @ticked)
     cost = copy (@move_cost else return)
+    @last_move_cost = cost
     @proposal = await worker.run(() => changeover.propose(plan, day, chosen, cost))
     if @proposal is none {
       toasts.show("The planner couldn’t be loaded. Try again.", kind: :error)

@@ -245,6 +245,26 @@ test "the cost of a move starts at 5, and has to be from 0 to 1,000" {
   expect tab.count(css(".proposal")) == 1
 }
 
+test "the next changeover starts with the last cost that was used, and not one that was canceled" {
+  tab = open_with(pens_and_cups())
+  propose(tab, move_cost: "8")
+  tab.click("Close")
+  tab.click("Plan a changeover")
+  fill(tab, [(figure, each("", "9"))])
+  tab.click("Cancel")
+  tab.click("Plan a changeover")
+  expect tab.value(figure) == "8.00"
+}
+
+test "of two tabs that each have a proposal, only the first to make it can" {
+  (first, second) = (open_with(pens_and_cups()), open_tab("/"))
+  propose(first, ticks: ["Mug"])
+  propose(second, ticks: ["Bell"])
+  second.click("Make these changes")
+  expect first.is_visible(stale) and first.is_disabled("Make these changes")
+  expect stockroom(first) == ["Mug"] and stockroom(second) == ["Mug"]
+}
+
 test "Escape asks before it loses the ticks" {
   tab = open_with(pens_and_cups())
   tab.click("Plan a changeover")
