@@ -24,16 +24,14 @@ fn required_ids() -> List<Int> {
 
 pub view ChangeoverForm() {
   var ticked = required_ids()
-  var move_cost: MoveCost? = copy @last_move_cost
   var proposal: Proposal? = none
 
-  action propose() {
+  action propose(move_cost: MoveCost) {
     skip if running
 
     (plan, day, chosen) = (copy planner.plan, copy planner.day, copy @ticked)
-    cost = copy (@move_cost else return)
-    @last_move_cost = cost
-    @proposal = await worker.run(() => changeover.propose(plan, day, chosen, cost))
+    @last_move_cost = move_cost
+    @proposal = await worker.run(() => changeover.propose(plan, day, chosen, move_cost))
     if @proposal is none {
       toasts.show("The planner couldn’t be loaded. Try again.", kind: :error)
     }
@@ -50,15 +48,14 @@ pub view ChangeoverForm() {
       <fieldset disabled={propose.running} inert={propose.running}>
         <Picker ticked={edit @ticked}/>
       </fieldset>
-      <form id="editor" on.submit={propose()}>
+      <form id="editor" on.submit={propose(form)}>
         <Field>
           "Cost of moving a product"
           <input
             aria-label="Cost of moving a product"
             inputmode="decimal"
-            required
-            readonly={propose.running}
-            value={edit @move_cost}
+            name="move_cost"
+            value={@last_move_cost}
           />
           <small>
             "Moving a product to another shelf only pays if it earns more than this a day."

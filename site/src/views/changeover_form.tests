@@ -234,10 +234,13 @@ test "the cost of a move starts at 5, and has to be from 0 to 1,000" {
   tab = open_with(pens_and_cups())
   tab.click("Plan a changeover")
   expect tab.value(figure) == "5.00"
-  fill(tab, [(figure, each("1000.01", "-1", "", "five"))])
+  typed = each("1000.01", "-1", "", "five")
+  fill(tab, [(figure, typed)])
   tab.click("Propose changes")
   wait(1s)
-  expect tab.count(css(".proposal")) == 0
+  messages = tab.texts(css(".field .field-error"))
+  expect tab.count(css(".proposal")) == 0 and messages.size == 1
+  expect typed.to_float() is none or messages == ["Enter 0 to 1,000."]
 
   fill(tab, [(figure, "0")])
   tab.click("Propose changes")
@@ -265,13 +268,14 @@ test "of two tabs that each have a proposal, only the first to make it can" {
   expect stockroom(first) == ["Mug"] and stockroom(second) == ["Mug"]
 }
 
-test "Escape asks before it loses the ticks" {
+test "Escape asks before it loses the ticks or the cost" {
   tab = open_with(pens_and_cups())
   tab.click("Plan a changeover")
-  tick(tab, "Mug")
+  each(tick(tab, "Mug"), fill(tab, [(figure, "7")]))
+  entered = (ticked(tab), tab.value(figure))
   tab.press("escape")
   tab.click("Keep editing")
-  expect ticked(tab) == ["Mug"]
+  expect (ticked(tab), tab.value(figure)) == entered
 }
 
 test "the form and the proposal fit a phone" {

@@ -57,15 +57,12 @@ view Exits(can_go_back: Bool = true, on.back) {
 }
 
 view Offer(offer: Changeover, on.back) {
-  var was_made = false
-
-  // Undo takes it back to a proposal.
-  live is_made = @was_made and planner.plan != offer.before
+  var is_made = false
   live is_stale = not @is_made and not offer.is_for(planner.plan, planner.day)
 
   fn make() {
-    @was_made = planner.make_changeover(offer)
-    if @was_made { Window.focus("print-proposal") } else { toasts.show(refusal, kind: :warning) }
+    @is_made = planner.make_changeover(offer)
+    if @is_made { Window.focus("print-proposal") } else { toasts.show(refusal, kind: :warning) }
   }
 
   <header>
