@@ -141,3 +141,36 @@ fn brings_in_all(kind: Kind) -> Bool {
   plan = large_shop(kind)
   propose(plan, :weekend, plan.slots.map(it => it.id), 5) is :offered(_)
 }
+
+test "the most extreme products that the forms allow are planned for" {
+  most = Sales { weekday: 10_000, weekend: 10_000, holiday: 10_000, opening: 10_000 }
+  slab = Product { ..mug, name: "Slab", width: 0.1, depth: 1000, profit: 10_000, sales: most }
+  speck = Product { ..slab, name: "Speck", height: 0.1, depth: 0.1, is_stackable: true }
+  boulder = Product { ..slab, name: "Boulder", width: 499.9 }
+  hall = Shelf { ..shelf_a(1000), depth: 1000, headroom: 1000 }
+  var plan = shop_of([(hall, [slab, speck])], stockroom: [boulder])
+  plan.shop.restocking = :weekly
+  expect offer(plan, ticked: ["Boulder"], move_cost: 1000).summary()
+    == ["A: Slab 99, Speck 1, Boulder 1"]
+}
+
+test "the last check turns down each thing that a changeover must never do" {
+  low = Shelf { ..shelf_b(90), elevation: 110 }
+  shop = shop_of([
+    (shelf_a(90), [tea("Cup"), tea("Pot"), pen, Product { ..vase, name: "Urn" }]),
+    (low, [vase, mug]),
+  ])
+  before = with_kept(shop, ["Pen"])
+  var after = copy before
+  expect is_safe(before, after)
+  each(
+    after.take_off_shelf(id_of(before, "Mug")),
+    after.delete_product(id_of(before, "Mug")),
+    after.move(id_of(before, "Pen"), before.shelves[1].id),
+    after.move(id_of(before, "Urn"), before.shelves[1].id),
+    after.set_rows(id_of(before, "Vase"), 2),
+    after.move(id_of(before, "Cup"), before.shelves[0].id),
+  )
+
+  expect not is_safe(before, after)
+}
