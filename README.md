@@ -84,6 +84,8 @@ The proposal lists each shelf that changes, both profit totals before and after,
 that it leaves in the stockroom. It can be printed until it's closed. **Make these changes** is one step
 for Undo, and is refused if the plan or the day is no longer the one that it was worked out for. If any
 overhang remains it offers nothing, and names the shelves that can't now hold one row of each product.
+That never happens if placing two products or sets differently would make everything fit, but it may miss
+a way that takes more.
 
 ## The rules that it keeps
 
@@ -118,6 +120,16 @@ says nothing of what a screen draws or which values it passes in.
   Stet's `unicode.name_key` matches their set names. That it ignores capitals is only tested, and so is
   which member to move.
 - A product counts as a hazard just when it's breakable and its shelf is within toddlers' reach.
+- **After a changeover every shelf fits,** and the shelves and settings are as they were.
+- **The change that's made is exactly the plan that was proposed.** It's refused just when the plan or
+  the day differs from the one that it was proposed for, and then nothing changes. The shelves that are
+  found for its list are just those whose products, order or rows change. Their wording and order, and
+  that the totals match those at the top of the page, are only tested.
+- When a changeover chooses a shelf's rows, no other rows would miss less profit, of those that fit, leave
+  each product one, and give toddlers no more of a breakable. The choice among rows that tie is only
+  tested, and so is that this is done for the chosen day on every shelf.
+- **"Keep here" ends just when a product leaves its shelf,** by a move, a card or the shelf's deletion.
+  Editing it, importing it, changing its rows and moving it along its shelf all leave the mark alone.
 - Each shelved product appears just once in the list behind the totals, warnings and printouts, and
   nothing else does. The order of the shelves in it is only tested.
 - Moving a product puts it where it was sent, with its details and rows, and leaves the others as they
@@ -131,7 +143,12 @@ says nothing of what a screen draws or which values it passes in.
   and one that's refused changes nothing. A line's three marks are read as below. That a sound file is
   accepted is only tested, and so are splitting it into lines and cells, and reading the other columns.
 
-These are **checked as the page runs**: the limits on what's typed or imported, and that a saved plan or
+A changeover's search isn't proved. So these are **checked on every proposal**, by a check that's proved
+to let no breach through, and a proposal that failed would be an error and never shown: every product that
+was shelved still has a row, each one marked "Keep here" is on its shelf, no row of a breakable is added
+within toddlers' reach, and no set is separated.
+
+These are **checked as the page runs** too: the limits on what's typed or imported, and that a saved plan or
 a backup has valid sizes, rows, ids and shelves. One that doesn't is refused. Names aren't checked, so a
 backup that's edited by hand can give two products one name, and an import then only finds the first.
 
@@ -141,6 +158,13 @@ an unreadable plan, that an import's work grows in step with its file, and all t
 prints, including the cards' words and which day each screen uses. The warnings, totals and strips are
 compared with a plain model on generated shops, in site/src/planner.tests. Printing was checked in
 Chromium's print mode, and not on paper. Outlasting a crash was checked by hand, by killing Chromium.
+
+The rest of a changeover is **only tested**: where products may go and in what order, that no nearby plan
+is better, when it offers nothing, and that the same shop gets the same proposal.
+site/src/rules/changeover_model.tests compares it with a plain model on generated shops, and
+test/changeover_work.sh bounds its work for 300 products on 30 shelves. In Chromium such shops took about
+half a second, or up to 2.5 s with ten-meter shelves and 99 rows of everything. The slowest of 1,500 that
+were made to be hard took 4.5 s.
 
 ## What the brief left open
 
@@ -173,9 +197,12 @@ Chromium's print mode, and not on paper. Outlasting a crash was checked by hand,
 
 site/src/rules has the rules, with no state or views, and its proofs folder has their longer lemmas.
 site/src/planner.stet holds the plan, and every change goes through it. site/src/views has the screens.
-Tests are beside what they test, and `stet test --scripts` also runs the one in test/.
+A changeover goes from `placings`, which lists what's allowed, through `search`, to `changeover`, which
+sets the rows and checks the result. It's worked out in a worker, and `search` and `knapsack` run as Wasm.
+Tests are beside what they test, and `stet test --scripts` also runs those in test/.
 
 The page uses Stet's look, icons, data_table, sortable, undo, uploads, dialog, toasts, tabs, menus,
 tooltips, shortcuts and combobox. It leaves out extra/panes, since the side column is of a fixed width
 and drops below the shelves on a phone, and extra/zoomable, whose drag to pan would compete with
-dragging products.
+dragging products. A changeover's ticks use the combobox's picker, and not MultiSelect, which takes what's
+chosen out of its list.
