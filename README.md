@@ -12,19 +12,16 @@ experimental, and it has only been tried in Chromium.
 
 ## Open questions
 
-- **Should a changeover trim a shelf that's too full, even where that scores worse than leaving it?** It
-  does, since every shelf has to fit afterward. Giving up rows that only hung over the end counts against
-  it on point 7 below. If a product that's too tall or deep hangs there and can't move, making room for
-  its row can also miss more profit. Only on such a shelf can a proposal be worse than the present shop.
-- **How are "rows added or given up" counted for a product that moves?** One from another shelf is
-  compared with the rows that it had there. All the rows of one from the stockroom count as added.
+- **Should "Find slow sellers" list a required product that earns less than the figure?** It doesn't. Its
+  ticket only lets off products marked "Keep here", but the brief says that a suggested change never removes
+  a required product's last row. To take one off, clear its Required mark or move it by hand.
 
 ## Limits
 
 The owner has accepted these.
 
 - A product that earns nothing, such as a free map, is offered no more rows, even if it sells out.
-- A product that's too tall or deep for its shelf is flagged, and left for you to move. A suggestion only
+- A product that's too tall or deep for its shelf is flagged, and left for you to move. A card only
   takes it off to make room on a shelf that's too full.
 - A product has one place, with 1 to 99 rows.
 - A shelf may be left too full while you think. Rows that hang over its right end hold nothing.
@@ -74,7 +71,12 @@ Of two plans, the first difference decides which is better:
 5. Fewer separated sets.
 6. Less profit missed plus profit off sale, before rounding, plus a figure for each shelved product that
    changes shelf. That's 5 unless you set it, from 0 to 1,000, which lasts until the page is reloaded.
-7. Fewer shelved products changing shelf, and then fewer rows added or given up.
+7. Fewer shelved products changing shelf, and then fewer rows added or given up. A product from another
+   shelf is compared with the rows that it had there. All the rows of one from the stockroom count as added.
+
+Every shelf is made to fit, even where that scores worse than leaving it too full. Giving up rows that only
+hung over the end counts on point 7. If a product that's too tall or deep hangs there and can't move, making
+room for its row can also miss more profit. Only on such a shelf can a proposal be worse than the present shop.
 
 It may not find the best of all plans. But each shelf gets the best rows for its products, no plan that
 places one product or set differently is better, and none that places two differently is better on points
@@ -86,6 +88,22 @@ for Undo, and is refused if the plan or the day is no longer the one that it was
 overhang remains it offers nothing, and names the shelves that can't now hold one row of each product.
 That never happens if placing two products or sets differently would make everything fit, but it may miss
 a way that takes more.
+
+## Slow sellers
+
+**Find slow sellers**, on the Shelves screen, suggests taking off the shelved products that earn less than a
+figure a day. That's 5 unless you set it, from 0 to 1,000, which lasts until the page is reloaded.
+
+- What a product earns is the chosen day's sales times its profit, before rounding, however many units fit
+  and however often staff restock. So one that earns £4.998 is under £5, though its line says £5.00.
+- A product that's required, or marked **Keep here**, is never listed.
+- The lowest earner comes first. Ties go in the shelves' walking order, and then from left to right.
+- The list gives both profit totals before and after, and says "Separates Tea" where a card would. With
+  nothing to list, it says "No slow sellers to take off", and offers no change.
+
+Nothing changes until you press **Take these off**, which sends the listed products to the stockroom as one
+step for Undo. The other products keep their shelves, order and rows. It's refused if the plan or the day
+is no longer the one that the list was made for.
 
 ## The rules that it keeps
 
@@ -174,7 +192,7 @@ were made to be hard took 4.5 s.
   those days is of the chosen kind.
 - Stock that goes just as staff arrive isn't a sell-out. It "only just lasts", as does any of which more
   than four fifths sells. The first three totals leave out products in the stockroom.
-- To make room, a suggestion keeps as many products on sale as it can, then misses the least profit, then
+- To make room, a card's suggestion keeps as many products on sale as it can, then misses the least profit, then
   takes off the fewest products that name a set, and then prefers few rows, from products with stock to
   spare. For that, a product counts even if it's alone in its set, or doesn't fit the shelf. On a shelf
   that already fits, a suggestion may add or trade rows to earn more, and takes nothing off sale. It never
