@@ -1,7 +1,7 @@
 // Round numbers for the other tests to start from.
 import ./forecast { Hours, Trading, o_clock }
 import ./plan { Plan, Shop }
-import ./product { Length, Name, Product, Sales }
+import ./product { Length, Name, Product, Rate, Sales }
 import ./shelf { Elevation, Rows, Shelf }
 
 // One row of these on `ledge` holds three.
@@ -64,6 +64,10 @@ pub fn id_of(plan: Plan, name: Str) -> Int {
 }
 
 pub fn tea(name: Name) -> Product { Product { ..mug, name, set_name: "Tea" } }
+
+pub fn selling(product: Product, at_weekends: Rate) -> Product {
+  Product { ..product, sales: Sales { ..product.sales, weekend: at_weekends } }
+}
 
 pub fn with_kept(plan: Plan, names: [Str]) -> Plan {
   var marked = plan
