@@ -20,6 +20,7 @@ import ./views/products_screen { ProductsScreen }
 import ./views/shelf_form { ShelfForm }
 import ./views/shelves_screen { ShelvesScreen }
 import ./views/shop_form { ShopForm }
+import ./views/slow_sellers_form { SlowSellersForm }
 
 // As JavaScript, these would take more than five seconds over the largest changeovers.
 const config = site.Config { wasm: ["site/src/rules/knapsack", "site/src/rules/search"] }
@@ -101,6 +102,7 @@ view OpenForm() {
     :shelf(id) => <ShelfForm id={id}/>
     :shop => <ShopForm/>
     :changeover => <ChangeoverForm/>
+    :slow_sellers => <SlowSellersForm/>
   }
 }
 

@@ -8,6 +8,7 @@ pub type Subject =
   | shelf(id: Int)
   | shop
   | changeover
+  | slow_sellers
 
 pub var subject: Subject? = none
 

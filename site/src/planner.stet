@@ -11,6 +11,7 @@ import ./rules/layout
 import ./rules/plan { Plan }
 import ./rules/product { Day, Product }
 import ./rules/shelf { Rows }
+import ./rules/slow_sellers { SlowSellers }
 
 const plan_key = "shelf-plan"
 
@@ -111,4 +112,10 @@ pub fn follow_advice(
 pub fn make_changeover(proposed: Changeover) -> Bool {
   chosen_day = copy @day
   change(it => proposed.make(edit it, chosen_day))
+}
+
+// Returns false if the plan or the day has changed since the list was made.
+pub fn take_off(found: SlowSellers) -> Bool {
+  chosen_day = copy @day
+  change(it => found.take_off(edit it, chosen_day))
 }

@@ -27,7 +27,7 @@ pub data Slot {
   product: Product,
   shelf_id: Int? = none,
   rows: Rows = 1,
-  // Marked "Keep here", so no changeover takes it off its shelf.
+  // Marked "Keep here", so no changeover moves it, and it's never listed as a slow seller.
   is_kept: Bool = false,
 }
 

@@ -1,6 +1,6 @@
 // The ticket's cases for a changeover, as the page shows them.
 import test_tabs { BrowserTab, css, open_tab, role, wait }
-import ../reading { fill, names_on, open_with, select, stockroom, tickets_on }
+import ../reading { fill, names_on, open_with, profits, select, stockroom, tickets_on, top_profits }
 import ../rules/plan { Plan }
 import ../rules/product { Length, Product, Sales }
 import ../rules/samples { cup, id_of, mug, pen, shelf_a, shelf_b, shop_of, tea, vase, with_kept }
@@ -26,10 +26,6 @@ fn propose(tab: BrowserTab, ticks: [Str] = [], move_cost: Str? = none) {
 
 // Each shelf's name, and then its lines.
 fn listed(tab: BrowserTab) -> List<Text> { tab.texts(css(".proposal section :is(h3, li, p)")) }
-
-fn profits(tab: BrowserTab) -> List<Text> { tab.texts(css(".profits dd")) }
-
-fn top_profits(tab: BrowserTab) -> List<Text> { tab.texts(css(".totals div:nth-child(n+3) dd")) }
 
 fn left_out(tab: BrowserTab) -> List<Text> { tab.texts(css(".left-out")) }
 

@@ -9,7 +9,7 @@ import ../planner
 import ../rules/changeover { Changeover, Proposal }
 import ../rules/layout
 import ../rules/plan { Currency, Plan, Slot }
-import ../rules/product { Money }
+import ../rules/product { Day, Money }
 import ../rules/shelf { Shelf }
 
 pub view ProposalDialog(proposal: Proposal, on.back) {
@@ -25,7 +25,7 @@ pub view ProposalDialog(proposal: Proposal, on.back) {
   </dialog.AlertDialog>
 }
 
-view Title(text: Str) {
+pub view Title(text: Str) {
   <h2 id="proposal-title" tabindex="-1" autofocus>{text}</h2>
 }
 
@@ -49,7 +49,7 @@ view NoChange(offer: Changeover, on.back) {
   <footer><Exits on.back={on.back()}/></footer>
 }
 
-view Exits(can_go_back: Bool = true, on.back) {
+pub view Exits(can_go_back: Bool = true, on.back) {
   if can_go_back {
     <button class="ghost back" on.click={on.back()}>"Back"</button>
   }
@@ -72,7 +72,7 @@ view Offer(offer: Changeover, on.back) {
       "{offer.before.shop.restocking.label}."
     </p>
   </header>
-  <Totals offer={offer}/>
+  <Totals before={offer.before} after={offer.after} day={offer.day}/>
   <div class="listing">
     <LeftOut offer={offer}/>
     <p class="order muted">"Each shelf is listed from left to right."</p>
@@ -97,9 +97,7 @@ view Offer(offer: Changeover, on.back) {
 
 const refusal = "The plan or the day has changed since this was proposed, so it can’t be made."
 
-view Totals(offer: Changeover) {
-  (before, after, day) = (offer.before, offer.after, offer.day)
-
+pub view Totals(before: Plan, after: Plan, day: Day) {
   <dl class="profits">
     <Total
       label="Profit missed a day"

@@ -3,6 +3,7 @@ import icons { Icon }
 import widgets/toasts
 import ../planner
 import ../rules/advice { Share }
+import ../rules/checks { ProductSet }
 import ../rules/layout
 import ../rules/shelf { Shelf }
 import ./art
@@ -33,9 +34,7 @@ pub view Suggestion(shelf: Shelf, shares: List<Share>) {
         key share.slot.id {
       <Step share={share} shelf={shelf}/>
     }
-    for set in @separated {
-      <p class="separates"><Icon name={icons.unlink}/>"Separates {set.name}"</p>
-    }
+    <Separations sets={@separated}/>
     <footer>
       <b>{worth(@gain)}</b>
       <button
@@ -48,6 +47,12 @@ pub view Suggestion(shelf: Shelf, shares: List<Share>) {
       </button>
     </footer>
   </li>
+}
+
+pub view Separations(sets: List<ProductSet>) {
+  for set in sets {
+    <p class="separates"><Icon name={icons.unlink}/>"Separates {set.name}"</p>
+  }
 }
 
 fn worth(gain: Int) -> Text {

@@ -63,6 +63,9 @@ view Stockroom(board: sortable.board<Slot, Int>) {
         }
       </p>
       <div class="row add">
+        <button class="small" on.click={editor.open(:slow_sellers)}>
+          <Icon name={icons.snail}/>"Find slow sellers"
+        </button>
         <button class="small" on.click={editor.open(:changeover)}>
           <Icon name={icons.arrow_left_right}/>"Plan a changeover"
         </button>
