@@ -16,7 +16,9 @@ pub fn stockroom(tab: BrowserTab) -> List<Text> { tab.texts(within("Stockroom", 
 // The profit missed and the profit off sale, before and after the change that's offered.
 pub fn profits(tab: BrowserTab) -> List<Text> { tab.texts(css(".profits dd")) }
 
-pub fn top_profits(tab: BrowserTab) -> List<Text> { tab.texts(css(".totals div:nth-child(n+3) dd")) }
+pub fn top_profits(tab: BrowserTab) -> List<Text> {
+  tab.texts(css(".totals div:nth-child(n+3) dd"))
+}
 
 pub fn part_of(product: Str, selector: Str) -> Text {
   css(".standing[aria-label='{product}'] {selector}")

@@ -1,5 +1,6 @@
 // Finds the shelved products that earn too little, and takes them off.
 import ./checks { ProductSet }
+import ./forecast { tenths_sold_on }
 import ./layout
 import ./plan { Plan, Slot }
 import ./product { Day, Money, Product }
@@ -15,6 +16,34 @@ pub type SlowSellers {
   pub readonly threshold: Threshold,
   pub readonly listed: List<Slot>,
 }
+  // Just the slow sellers are listed, once each, with the lowest earner first.
+  claim every it in @listed { @before.slots.has(it) }
+  claim every slot in @before.slots {
+    @listed.count(it => it.id == slot.id) == if is_slow(slot, @day, @threshold) { 1 } else { 0 }
+  }
+  claim every i in 1..@listed.size {
+    earned_on(@day, @listed[i - 1].product) <= earned_on(@day, @listed[i].product)
+  }
+  claim are_the_only_change(@listed, @before, @after)
+
+// This is written apart from `earnings`, so that one slip can't change both.
+spec fn earned_on(day: Day, product: Product) -> Int {
+  tenths_sold_on(day, product) * product.profit.units
+}
+
+spec fn is_slow(slot: Slot, day: Day, threshold: Threshold) -> Bool {
+  slot.shelf_id is not none
+    and not slot.is_kept
+    and not slot.product.is_required
+    and earned_on(day, slot.product) < 10 * threshold.units
+}
+
+// Whether these have gone to the stockroom, and all else has its shelf, order, rows and mark.
+spec fn are_the_only_change(leaving: [Slot], was: Plan, now: Plan) -> Bool {
+  now.is_furnished_like(was) and now.slots.size == was.slots.size and every i, slot in was.slots {
+    now.slots[i] == if leaving.has(slot) { Slot { ..slot, shelf_id: none } } else { slot }
+  }
+}
 
 // In tenths of a cent, so it's exact.
 fn earnings(product: Product, day: Day) -> Int {
@@ -23,24 +52,65 @@ fn earnings(product: Product, day: Day) -> Int {
 
 // What a product's line says that it earns in a day.
 pub fn rounded_earnings(product: Product, day: Day) -> Money {
+  claim -5 < 10 * result.units - earned_on(day, product) <= 5
+
   Money.units(earnings(product, day)).div(10, :half_up)
 }
 
 pub fn find(plan: Plan, day: Day, threshold: Threshold) -> SlowSellers {
+  claim result.before == plan and result.day == day and result.threshold == threshold
+
   // The displays are in walking order and from left to right, which the sort keeps for ties.
-  listed = layout.all_displays(plan, day)
-    .map(it => it.slot)
-    .filter(it => not it.is_kept and not it.product.is_required)
-    .filter(it => earnings(it.product, day) < 10 * threshold.units)
+  shelved = layout.all_displays(plan, day).map(it => it.slot)
+  listed = shelved
+    .filter(it => {
+      not it.is_kept
+        and not it.product.is_required
+        and earnings(it.product, day) < 10 * threshold.units
+    })
     .sorted_by(it => earnings(it.product, day))
 
+  prove every slot in plan.slots {
+    shelved.count(it => it.id == slot.id) == if slot.shelf_id is none { 0 } else { 1 }
+  }
+
+  prove every slot in plan.slots {
+    listed.count(it => it.id == slot.id) == if is_slow(slot, day, threshold) { 1 } else { 0 }
+  } by {
+    prove every it in shelved { it.id != slot.id or it == slot }
+    prove listed.count(it => it.id == slot.id) == listed.count_of(slot)
+    prove shelved.count(it => it.id == slot.id) == shelved.count_of(slot)
+  }
+
   var after = plan
-  for slot in listed { after.take_off_shelf(slot.id) }
+  for at, slot in listed {
+    invariant are_the_only_change(listed[..at], plan, after)
+
+    after.take_off_shelf(slot.id)
+  }
+
   SlowSellers { before: plan, after, day, threshold, listed }
 }
 
 // The sets that are together now, and that taking these off would separate.
 pub fn SlowSellers.would_separate(self) -> List<ProductSet> {
+  claim every slot in @before.slots {
+    key = checks.set_key(slot.product)
+    (any set in result { set.members.has(slot) })
+      == (not key.is_empty()
+        and not checks.is_scattered(key, @before)
+        and checks.is_scattered(key, @after))
+  }
+
+  prove checks.are_taken_off(@listed, @before, @after)
+  prove every key: Text {
+    if not checks.is_scattered(key, @before) {
+      checks.is_scattered(key, @after) == checks.is_divided(key, @before.slots, @listed)
+    }
+  } by {
+    checks.only_dividing_separates(key, @listed, @before, @after)
+  }
+
   checks.sets_divided_by(@before, @listed)
 }
 
@@ -48,6 +118,16 @@ pub fn SlowSellers.is_for(self, plan: Plan, day: Day) -> Bool { plan == @before 
 
 // Returns false if the plan or the day has changed since the list was made.
 pub fn SlowSellers.take_off(self, edit plan: Plan, day: Day) -> Bool {
+  claim result == (old plan == @before and day == @day)
+  claim if result { plan == @after } else { identical(plan, old plan) }
+
+  // Whatever was listed, no product is lost, and one that's kept, required or earns enough on the
+  // day that's chosen now is untouched.
+  claim plan.slots.size == old plan.slots.size and every i, slot in old plan.slots {
+    earns_enough = earned_on(day, slot.product) >= 10 * @threshold.units
+    if slot.is_kept or slot.product.is_required or earns_enough { plan.slots[i] == slot }
+  }
+
   if not @is_for(plan, day) { return false }
   plan = @after
   true
