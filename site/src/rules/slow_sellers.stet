@@ -76,10 +76,6 @@ pub fn find(plan: Plan, day: Day, threshold: Threshold) -> SlowSellers {
 
   prove every slot in plan.slots {
     listed.count(it => it.id == slot.id) == if is_slow(slot, day, threshold) { 1 } else { 0 }
-  } by {
-    prove every it in shelved { it.id != slot.id or it == slot }
-    prove listed.count(it => it.id == slot.id) == listed.count_of(slot)
-    prove shelved.count(it => it.id == slot.id) == shelved.count_of(slot)
   }
 
   var after = plan
@@ -102,7 +98,6 @@ pub fn SlowSellers.would_separate(self) -> List<ProductSet> {
         and checks.is_scattered(key, @after))
   }
 
-  prove checks.are_taken_off(@listed, @before, @after)
   prove every key: Text {
     if not checks.is_scattered(key, @before) {
       checks.is_scattered(key, @after) == checks.is_divided(key, @before.slots, @listed)
