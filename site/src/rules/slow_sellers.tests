@@ -1,4 +1,5 @@
 import ./forecast { Restocking }
+import ./large_shops { Kind, large_shop }
 import ./plan { Shop }
 import ./product { Sales, Tenths }
 import ./samples { cup, id_of, mug, pen, selling, shelf_a, shelf_b, shop_of, tea, with_kept }
@@ -35,6 +36,13 @@ test "a shop with no shelves, or no products, has nothing to take off" {
 test "the product that earns the most that the forms allow is no slow seller" {
   plan = shop_of([(shelf_a(60), [Product { ..selling(mug, 10_000), profit: 10_000 }, pen])])
   expect find(plan, :weekend, 1000).names() == ["Pen"]
+}
+
+test "the highest figure clears a shop of 300 products of all but those that are required" {
+  found = find(large_shop(each(Kind.too_full, Kind.in_sets, Kind.one_heap)), :opening, 1000)
+  staying = found.before.slots.filter(it => it.shelf_id is not none and it.product.is_required)
+  expect not staying.is_empty()
+    and found.after.slots.filter(it => it.shelf_id is not none) == staying
 }
 
 test "a list is refused for another plan or another day, and then nothing changes" {

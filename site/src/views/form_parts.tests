@@ -10,6 +10,7 @@ table Form       | opener: Str                   | field: Str {
   shelf_like_one | "Add a shelf to Entrance bay" | "Fixture"
   shelf          | "Edit the shelf Toys"         | "Width (cm)"
   shop           | "Shop settings"               | "Toddlers’ reach (cm)"
+  slow_sellers   | "Find slow sellers"           | "Earning less than"
 }
 
 fn Form.open(self, is_begun: Bool) -> BrowserTab {
