@@ -103,7 +103,7 @@ figure a day. That's 5 unless you set it, from 0 to 1,000, which lasts until the
 
 Nothing changes until you press **Take these off**, which sends the listed products to the stockroom as one
 step for Undo. The other products keep their shelves, order and rows. It's refused if the plan or the day
-is no longer the one that the list was made for.
+is no longer the one that the list was made for. A plan that was changed and changed back counts as the same.
 
 ## The rules that it keeps
 
@@ -146,6 +146,14 @@ says nothing of what a screen draws or which values it passes in.
 - When a changeover chooses a shelf's rows, no other rows would miss less profit, of those that fit, leave
   each product one, and give toddlers no more of a breakable. The choice among rows that tie is only
   tested, and so is that this is done for the chosen day on every shelf.
+- **The slow sellers are just the shelved products that earn less than the figure** on the chosen day,
+  before rounding, and aren't required or marked "Keep here". Each is listed once, with the lowest earner
+  first, and its earnings are rounded to the nearest penny. The order of ties is only tested.
+- **Taking them off never touches a product that's kept, is required, or earns the figure or more.** Just
+  the listed products go to the stockroom, and the others keep their shelves, order and rows. It's refused
+  just when the plan or the day differs from the list's, and then nothing changes. A set is found for the
+  list just when this would separate it. The list's wording, and that its totals match those at the top
+  of the page, are only tested.
 - **"Keep here" ends just when a product leaves its shelf,** by a move, a card or the shelf's deletion.
   Editing it, importing it, changing its rows and moving it along its shelf all leave the mark alone.
 - Each shelved product appears just once in the list behind the totals, warnings and printouts, and
