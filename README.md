@@ -107,89 +107,108 @@ is no longer the one that the list was made for. A plan that was changed and cha
 
 ## The rules that it keeps
 
-These are **proved**, for the functions in site/src/rules. A proof covers the calls that return, and
-says nothing of what a screen draws or which values it passes in.
+### Proved
 
-- **Only whole units count, and only stackable products are stacked.** A product's total is its rows
-  times its depth times its layers. None of those units sticks out past the shelf's end, depth or
-  headroom, and no larger block would fit in its rows. The forecast uses that same total.
-- **Sell-out warnings use the chosen day's sales.** There's a warning just when that day's sales outrun
-  what the restocks supply, and the soonest comes first. Its time counts the minutes of opening and
-  closing, and is never one at which the shop is shut. "Only just lasts", the stock that's left, the
-  units to bring and each product's missed profit come from the same sales. How many rounds each choice
-  of restocking means is only tested, and so is adding up several products' figures.
-- **"Profit off sale a day" is what the stockroom's products would earn:** the chosen day's sales times
-  the profit, added up and then rounded once. Restocking doesn't affect it.
-- **A suggestion never takes a required product's last row,** and its rows fit the shelf's width. A
-  shelf that's too full always gets one, unless one row of each required product is already too much.
-- **A suggestion never adds a row of a breakable within toddlers' reach.** It may keep or give up such
-  rows, and you can add them by hand.
-- **No other rows do better,** on that shelf and the chosen day. If it's too full, no other way to give
-  up rows keeps more products on sale, or keeps as many and misses less profit, or ties on both and takes
-  off fewer products that belong to a set. A shelf that fits gets a suggestion just when other rows would
-  earn more, while each product keeps one and toddlers get no more rows of a breakable. It's then offered
-  the best of those. The choice among rows that do equally well is only tested.
-- **Following a suggestion sets the suggested rows,** and the shelf then fits. Required products stay
-  on it, and the other shelves and the stockroom's products are untouched. It's refused just when it's
-  out of date, and then nothing changes.
-- **The sets that are found for a card are just those that following it would separate,** each of them
-  once. That the card shows their names, and is refused if they've since changed, is only tested.
-- **Every separated set is flagged,** once, and no other set is. Products are of one set just when
-  Stet's `unicode.name_key` matches their set names. That it ignores capitals is only tested, and so is
-  which member to move.
-- A product counts as a hazard just when it's breakable and its shelf is within toddlers' reach.
-- **After a changeover every shelf fits,** and the shelves and settings are as they were.
-- **The change that's made is exactly the plan that was proposed.** It's refused just when the plan or
-  the day differs from the one that it was proposed for, and then nothing changes. The shelves that are
-  found for its list are just those whose products, order or rows change. Their wording and order, and
-  that the totals match those at the top of the page, are only tested.
-- When a changeover chooses a shelf's rows, no other rows would miss less profit, of those that fit, leave
-  each product one, and give toddlers no more of a breakable. The choice among rows that tie is only
-  tested, and so is that this is done for the chosen day on every shelf.
-- **The slow sellers are just the shelved products that earn less than the figure** on the chosen day,
-  before rounding, and aren't required or marked "Keep here". Each is listed once, with the lowest earner
-  first, and its earnings are rounded to the nearest penny. The order of ties is only tested.
-- **Taking them off never touches a product that's kept, is required, or earns the figure or more.** Just
-  the listed products go to the stockroom, and the others keep their shelves, order and rows. It's refused
-  just when the plan or the day differs from the list's, and then nothing changes. A set is found for the
-  list just when this would separate it. The list's wording, and that its totals match those at the top
-  of the page, are only tested.
-- **"Keep here" ends just when a product leaves its shelf,** by a move, a card or the shelf's deletion.
-  Editing it, importing it, changing its rows and moving it along its shelf all leave the mark alone.
-- Each shelved product appears just once in the list behind the totals, warnings and printouts, and
-  nothing else does. The order of the shelves in it is only tested.
-- Moving a product puts it where it was sent, with its details and rows, and leaves the others as they
-  were and in their order. Adding, editing or deleting a product or a shelf changes no other, except that
-  a deleted shelf's products go to the stockroom. A product is never on a shelf that doesn't exist.
-- **An import never clears a stackable, breakable or required mark unless that product's cell says no,**
-  and never gives one to a product in the plan unless its cell says yes. Finding that cell in the file is
-  only tested.
-- An import loses no product, overwrites none with one of another name, and keeps every place and row
-  count. One that succeeds has brought in the name, sizes, profit and sales of every line that it read,
-  and one that's refused changes nothing. A line's three marks are read as below. That a sound file is
-  accepted is only tested, and so are splitting it into lines and cells, and reading the other columns.
+These are proved of the calculations in site/src/rules, whenever one gives an answer. No proof covers what a
+screen shows, or that it asks about the right plan and day. That and the other gaps are under "Only tested".
 
-A changeover's search isn't proved. So these are **checked on every proposal**, by a check that's proved
-to let no breach through, and a proposal that failed would be an error and never shown: every product that
-was shelved still has a row, each one marked "Keep here" is on its shelf, no row of a breakable is added
-within toddlers' reach, and no set is separated.
+**Shelves and sales**
 
-These are **checked as the page runs** too: the limits on what's typed or imported, and that a saved plan or
-a backup has valid sizes, rows, ids and shelves. One that doesn't is refused. Names aren't checked, so a
-backup that's edited by hand can give two products one name, and an import then only finds the first.
+- **Only whole units count, and only stackable products are stacked.** A product's total is its rows times
+  its depth times its layers. No unit sticks out past the shelf's end, depth or headroom, and no more would
+  fit in those rows. The forecast uses that same total.
+- **Sell-out warnings use the chosen day's sales.** There's a warning exactly when those sales outrun the
+  restocks. The soonest comes first, and its time is never one at which the shop is shut. "Only just lasts",
+  the stock that's left, the units to bring and each product's missed profit come from the same sales.
+- "Profit off sale a day" is the chosen day's sales times the profit, added up over the stockroom's products
+  and then rounded once. Restocking doesn't affect it.
+- The totals, warnings and printouts start from a list that has each shelved product once, and nothing else.
+- A product is a hazard exactly when it's breakable and its shelf is within toddlers' reach.
+- Every separated set is flagged once, and no other set is.
 
-These are **only tested**: saving, asking before work is lost, Undo, two tabs at once, the forms'
-refusal of a name that's taken, writing CSV, the messages about repeats and ignored columns, downloading
-an unreadable plan, that an import's work grows in step with its file, and all that the page draws and
-prints, including the cards' words and which day each screen uses. The warnings, totals and strips are
-compared with a plain model on generated shops, in site/src/planner.tests. Printing was checked in
-Chromium's print mode, and not on paper. Outlasting a crash was checked by hand, by killing Chromium.
+**Suggestions,** which are the cards beside the shelves
 
-The rest of a changeover is **only tested**: where products may go and in what order, that no nearby plan
-is better, when it offers nothing, and that the same shop gets the same proposal.
-site/src/rules/changeover_model.tests compares it with a plain model on generated shops, and
-test/changeover_work.sh bounds its work for 300 products on 30 shelves. In Chromium such shops took about
-half a second, or up to 2.5 s with ten-meter shelves and 99 rows of everything. The slowest of 1,500 that
+- **A suggestion never takes a required product's last row.**
+- **It never adds a row of a breakable within toddlers' reach.** You can still add one by hand.
+- A shelf that's too full always gets one, unless one row of each required product is already too much. It's
+  the best way to give up rows: it keeps the most products on sale, then misses the least profit, and then
+  takes off the fewest products that belong to a set.
+- A shelf that fits gets one exactly when other rows would earn more, with every product keeping a row and
+  no breakable gaining one within toddlers' reach. It's offered the rows that earn the most.
+- Following one sets the suggested rows, and the shelf then fits. No other product is touched. It's refused
+  exactly when it's no longer what would be suggested, and then nothing changes.
+- The sets that it's found to separate are exactly those that following it would separate.
+
+**Changeovers**
+
+- **After a changeover, every shelf fits.**
+- **The change that's made is exactly the one that was proposed.** It's refused exactly when the plan or the
+  day differs from the proposal's, and then nothing changes.
+- The shelves that it lists are exactly those whose products, order or rows change.
+- When it chooses a shelf's rows, no others that fit would miss less profit, with every product keeping a
+  row and no breakable gaining one within toddlers' reach.
+
+**Slow sellers**
+
+- **The list has exactly the shelved products that earn less than the figure** on the chosen day, before
+  rounding, and aren't required or marked "Keep here". Each is listed once, with the lowest earner first, and
+  its earnings are given to the nearest penny.
+- **Only the listed products come off.** The others keep their shelves, order and rows. Taking them off is
+  refused exactly when the plan or the day differs from the list's, and then nothing changes.
+- The sets that the list is found to separate are exactly those that taking them off would separate.
+
+**Changing the plan**
+
+- A moved product stands where it was sent, with its details and rows, and the others keep their order.
+- Adding, editing or deleting a product or a shelf changes no other, except that a deleted shelf's products
+  go to the stockroom. A product is never on a shelf that doesn't exist.
+- **"Keep here" ends when a product leaves its shelf,** by a move, a card or the shelf's deletion. Editing or
+  importing the product, changing its rows and moving it along its shelf all leave the mark alone.
+
+**Imports,** going by each line as it was read from the file
+
+- **An import never clears a stackable, breakable or required mark unless that product's cell says no.** Nor
+  does it mark a product that's already in the plan unless its cell says yes.
+- It loses no product, overwrites none with one of another name, and keeps every place and row count.
+- One that succeeds has brought in each line's name, sizes, profit and sales. One that's refused changes
+  nothing.
+
+### Checked as the page runs
+
+A changeover's search isn't proved, so every proposal is checked, and the check is proved to miss no breach
+of these rules. A proposal that failed would be an error, and would never be shown.
+
+- Every product that was shelved still has a row, and each one marked "Keep here" is on its shelf.
+- No row of a breakable is added within toddlers' reach, and no set is separated.
+- The shelves, the settings and the products' details are as they were.
+
+What's typed or imported is refused if it's outside its limits. So is a saved plan or a backup whose sizes,
+rows, ids or shelves aren't valid. Repeated names aren't looked for there, so a backup that's edited by hand
+can give two products one name, and an import then only finds the first.
+
+### Only tested
+
+- **All that the page draws and prints.** That includes the wording of cards and lists, which day each screen
+  uses, and that the totals "before" and "after" match those at the top of the page.
+- **Sums and order:** how many rounds each choice of restocking means, adding up several products' figures,
+  the order of the shelves, and how any tie is broken.
+- **Sets:** that their names match whatever the capitals, which member to move, and that a card is refused if
+  the sets that it separates have changed.
+- **The rest of a changeover:** where products may go and in what order, that every shelf's rows are chosen
+  and for the right day, that no nearby plan is better, when it offers nothing, and that the same shop gets
+  the same proposal.
+- **Reading and writing CSV:** that a sound file is accepted, that each name, number and mark is taken
+  correctly from its own cell, and that a yes or a no does change the product's mark. So are the messages
+  about repeats and ignored columns, and that an import's work grows in step with its file.
+- **Keeping your work:** saving, Undo, two tabs at once, asking before work is lost, downloading an unreadable
+  plan, and the forms' refusal of a name that's taken.
+
+The warnings, totals and strips are compared with a plain model on generated shops, in site/src/planner.tests,
+and so are changeovers, in site/src/rules/changeover_model.tests. Printing was checked in Chromium's print
+mode, and not on paper. Outlasting a crash was checked by hand, by killing Chromium.
+
+test/changeover_work.sh bounds a changeover's work for 300 products on 30 shelves. In Chromium such shops took
+about half a second, or up to 2.5 s with ten-meter shelves and 99 rows of everything. The slowest of 1,500 that
 were made to be hard took 4.5 s.
 
 ## What the brief left open
