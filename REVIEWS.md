@@ -68,3 +68,63 @@ README.md names each of these. I saw them all, and each could hurt.
   were lost without a word. With 20 ms between them none was, so one person is unlikely to meet it.
 - **Should a required product be listed as a slow seller?** It isn't, which follows SPEC.md. This is still
   README.md's open question.
+
+## 2027-01-08, a second review, of commit 91deef9
+
+I found three more bugs. None is in the calculations. The code hasn't changed since the review above, so
+its four bugs and its questions stand, and I didn't try them again.
+
+### What I tried
+
+I looked where that review didn't, on the built site in Chromium. Apart from the bugs below, it held up.
+
+- Touch, emulated at the sizes of a phone and a tablet. Dragging on shelves of up to ten meters.
+- Killing the browser straight after a change, full and blocked storage, a frozen tab, Back to a page that
+  another tab had changed, and a changeover whose code can't be fetched.
+- Printing to PDF, on a wide screen and on a phone in dark mode. The strips, the restocking list and a
+  changeover each had all of 300 products. On A5, though not on A4, a name of 62 characters with no space
+  pushed the restocking list's last columns off the page.
+- 210 random drags, keyboard moves, edits, cards and undos. After each one, the shelves, warnings and totals
+  matched those of a newly opened tab.
+- 19 odd entries in the product form, 22 odd CSV files, and 25 odd names through a download and an import.
+- Imports of up to 10,000 products, after which no step took over 5 s.
+
+I didn't try a real phone, paper or another browser.
+
+### Bugs
+
+1. **On a touch screen, a swipe to scroll can move a product to another shelf.**
+   - Input: open the example shop on a touch screen of 390 by 800 pixels, and mark Glass vase "Keep here".
+     Flick upward by 150 pixels, without resting, from the bare wall just above the left vase. The spot is
+     the top left 32 by 32 pixels of the product's space. Every shelved product has one, and together they
+     cover about 5% of that fixture's drawing.
+   - Right answer: the page scrolls and the plan stays as it is, as it does for a flick from the vase's
+     middle. Nothing is drawn on that spot to say that it's different.
+   - What it did: it didn't scroll. It moved Glass vase to Toys, within toddlers' reach, ended its "Keep here"
+     mark, pushed Jigsaw off the end, and saved that. Undo is the only way back to the plan as it was.
+     A tablet's size is no different. A tap on that spot doesn't select the vase either. The vase vanishes,
+     and a tap on Cave bear, to select that, then moves the vase to Toys.
+
+2. **After a save has failed, Undo erases what another tab has saved since.**
+   - Input: give Poster one row fewer in the example shop, and open a second tab. Fill the site's local
+     storage under other keys. In the first tab, import one new product, which it says it couldn't save. In
+     the second, add a row each to Cave bear and Bronze cat. Those are saved, since they take no more room.
+     Then press Undo once in the first tab. An import of 22,000 products does as well as filling the storage.
+   - Right answer: both still have 3 rows. When no save has failed, another tab's change ends Undo so that
+     this can't happen. README.md only allows a loss "if two tabs save within a few milliseconds".
+   - What it did: both went back to 2 rows, in storage and in the second tab, whose Undo was then disabled.
+     Neither tab said that anything was lost.
+
+3. **The chosen kind of day doesn't outlast a crash.**
+   - Input: in the example shop, choose Exhibition opening, and then give Poster one row fewer. Kill Chromium
+     3 s later, and open the page again.
+   - Right answer: Exhibition opening, with 6 of 18 selling out and £287.05 missed. A reload keeps the day,
+     and README.md says "Each change is saved at once, and outlasts a crash of the browser".
+   - What it did: Poster's change was kept, but the day was Weekend, with 2 of 18 and £24.10. After 10 s the
+     day was kept too. But after 25 changes to a shop of 300 products, it was lost even 20 s later.
+
+### For the owner to decide
+
+- **Should Escape on a changeover's proposal ask first?** Tick Giants mug and Amber globe, propose, and press
+  Escape. It closes at once and the ticks are gone, though Back keeps them, and Escape on the form asks.
+  With a whole exhibition ticked, that's a lot to do again.
