@@ -1,4 +1,4 @@
-import test_tabs { css, open_tab, wait }
+import test_tabs { BrowserTab, css, open_blank_tab, open_tab, wait }
 import ../reading { names_on, open_with, part_of, stockroom, tickets_on }
 import ../rules/samples { mug, pen, plan_of }
 
@@ -93,4 +93,108 @@ test "there's no such sign on a shelf that's too full but all in view" {
   wait(100ms)
   expect tab.texts(css(".spare")) == ["20 cm too full"]
     and tab.bounding_box(css(".more")).width == 0.0
+}
+
+fn standing(name: Str) -> Text { css(".standing[aria-label='{name}']") }
+
+fn selected(tab: BrowserTab) -> List<Text> { tab.texts(css(".inspector h2")) }
+
+// These go by a point of the product, whatever lies over it there.
+fn finger_down_on(tab: BrowserTab, name: Str, x: F64, y: F64) {
+  (row, wall) = (tab.bounding_box(standing(name)), tab.bounding_box(css(".wall")))
+  tab.finger_down(css(".wall"), row.x - wall.x + x, row.y - wall.y + y)
+}
+
+fn tap_on(tab: BrowserTab, name: Str, x: F64, y: F64) {
+  finger_down_on(tab, name, x, y)
+  tab.finger_up()
+  wait(500ms)
+}
+
+// Returns whether the page scrolled.
+fn flick_up_from(tab: BrowserTab, name: Str, x: F64, y: F64) -> Bool {
+  top = tab.bounding_box(css(".wall")).y
+  finger_down_on(tab, name, x, y)
+  tab.finger_move(standing(name), x, y - 150.0)
+  tab.finger_up()
+  wait(500ms)
+  tab.bounding_box(css(".wall")).y < top - 50.0
+}
+
+// The example shop on a touch screen, with Glass vase kept, and as near the middle as it will go.
+fn open_at_kept_vase(width: Int = 390, height: Int = 800) -> BrowserTab {
+  tab = open_blank_tab()
+  tab.add_touch_screen()
+  tab.resize(width, height)
+  tab.visit("/")
+  tab.tap(standing("Glass vase"))
+  tab.tap("Keep here")
+  tab.reload()
+  tab.hover(css(".fixture h2", text: "Window case"))
+  vase = tab.bounding_box(standing("Glass vase"))
+  tab.scroll_by(
+    css(".fixture h2", text: "Window case"),
+    0.0,
+    vase.y + (vase.height - F64(height)) / 2.0,
+  )
+  wait(500ms)
+  tab
+}
+
+fn is_as_it_opened(tab: BrowserTab) -> Bool {
+  names_on(tab, "China") == ["Glass vase", "Fern teapot", "Fern mug"]
+    and tab.count(part_of("Glass vase", ".unit")) == 2
+    and tab.count(part_of("Glass vase", ".kept")) == 1
+    and tab.texts(css(".totals dd"))[..3] == ["478", "2 of 18", "£24.10"]
+    and tab.is_disabled("Undo")
+}
+
+test "a flick from a product's corner or its middle scrolls the page, and moves nothing" {
+  (width, height) = each((390, 800), (820, 1180))
+  (x, y) = each((12.0, 12.0), (44.0, 80.0))
+  tab = open_at_kept_vase(width: width, height: height)
+  has_scrolled = flick_up_from(tab, "Glass vase", x, y)
+  expect is_as_it_opened(tab)
+  expect has_scrolled
+}
+
+test "a tap on a product's corner selects it, and a tap on another then selects that" {
+  tab = open_at_kept_vase()
+  before = tab.bounding_box(standing("Glass vase"))
+  tap_on(tab, "Glass vase", 12.0, 12.0)
+  expect selected(tab) == ["Glass vase"] and tab.bounding_box(standing("Glass vase")) == before
+  expect tab.bounding_box(css(".inspector")).y > before.y + before.height / 2.0
+  tab.tap(standing("Cave bear"))
+  expect selected(tab) == ["Cave bear"] and is_as_it_opened(tab)
+}
+
+test "a finger that has rested on a product carries it, in sight, to another shelf" {
+  tab = open_at_kept_vase()
+  before = tab.bounding_box(standing("Glass vase"))
+  finger_down_on(tab, "Glass vase", 44.0, 80.0)
+  wait(1s)
+  expect tab.bounding_box(standing("Glass vase")).overlaps(before)
+  tab.finger_move(standing("Fern tea tin"), 10.0, 60.0)
+  wait(200ms)
+  tab.finger_up()
+  expect names_on(tab, "Gifts").has("Glass vase") and tab.count(css(".standing .kept")) == 0
+}
+
+test "a finger moves the selected product by its handle, without resting" {
+  tab = open_at_kept_vase()
+  tap_on(tab, "Glass vase", 44.0, 80.0)
+  finger_down_on(tab, "Glass vase", 12.0, 12.0)
+  tab.finger_move(standing("Snow globe"), 10.0, 60.0)
+  wait(200ms)
+  tab.finger_up()
+  expect names_on(tab, "Toys").has("Glass vase")
+}
+
+test "a mouse moves a product that isn't selected by a click on its handle, and one on its new place" {
+  tab = open_tab("/")
+  tab.tap(standing("Jigsaw"))
+  tab.hover(standing("Poster"))
+  tab.click("Move Poster")
+  tab.click(standing("Bird spotter"))
+  expect names_on(tab, "Books").has("Poster")
 }
