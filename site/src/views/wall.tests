@@ -1,6 +1,8 @@
+import json
 import test_tabs { BrowserTab, css, open_blank_tab, open_tab, wait }
 import ../reading { names_on, open_with, part_of, stockroom, tickets_on }
-import ../rules/samples { mug, pen, plan_of }
+import ../rules/product { Product }
+import ../rules/samples { cup, mug, pen, plan_of, shelf_a, shelf_b, shop_of }
 
 with test_tabs
 
@@ -113,8 +115,8 @@ fn tap_on(tab: BrowserTab, name: Str, x: F64, y: F64) {
 
 // Returns whether the page scrolled.
 fn flick_up_from(tab: BrowserTab, name: Str, x: F64, y: F64) -> Bool {
-  top = tab.bounding_box(css(".wall")).y
   finger_down_on(tab, name, x, y)
+  top = tab.bounding_box(css(".wall")).y
   tab.finger_move(standing(name), x, y - 150.0)
   tab.finger_up()
   wait(500ms)
@@ -197,4 +199,68 @@ test "a mouse moves a product that isn't selected by a click on its handle, and 
   tab.click("Move Poster")
   tab.click(standing("Bird spotter"))
   expect names_on(tab, "Books").has("Poster")
+}
+
+// What came just before a finger lands on a product that isn't selected.
+type Prelude = nothing | neighbor_selected | selected_and_let_go | mouse_left_on_it
+
+fn set_up(tab: BrowserTab, prelude: Prelude, name: Str) {
+  tab.press("escape")
+  match prelude {
+    :nothing => {}
+    :neighbor_selected => tap_on(tab, "Pen", 8.0, 100.0)
+    :selected_and_let_go => for _ in 0..2 { tap_on(tab, name, 8.0, 100.0) }
+    :mouse_left_on_it => tab.hover(standing(name))
+  }
+}
+
+test "wherever a finger lands on a product, a flick scrolls, a tap selects, and the plan stays" {
+  set_time_limit(120s)
+  tab = open_blank_tab()
+
+  // Without this it's a laptop, whose styles take it for having only a mouse.
+  if each(true, false) { tab.add_touch_screen() }
+  prelude = each(Prelude.nothing, :neighbor_selected, :selected_and_let_go, :mouse_left_on_it)
+
+  // Pen is narrower than a handle.
+  top_shelf = (shelf_a(50), [Product { ..pen, width: 2 }, mug, cup])
+  saved = json.encode(shop_of([top_shelf, (shelf_b(50), [])]))
+  tab.visit("/")
+  tab.store(:unsent, "shelf-plan", saved)
+  box = tab.bounding_box(standing("Mug"))
+  (right, bottom) = (box.width - 8.0, box.height - 8.0)
+  for (x, y) in [
+    (8.0, 8.0),
+    (right, 8.0),
+    (right / 2.0, bottom / 2.0),
+    (8.0, bottom),
+    (right, bottom),
+  ] {
+    set_up(tab, prelude, "Mug")
+    expect flick_up_from(tab, "Mug", x, y)
+    tab.scroll_by(css(".fixture h2"), 0.0, -1000.0)
+    set_up(tab, prelude, "Mug")
+    tap_on(tab, "Mug", x, y)
+    expect selected(tab) == ["Mug"] and tab.stored(:unsent, "shelf-plan") == saved
+  }
+}
+
+test "a slow tap anywhere on a wide product leaves it in its place, though the finger trembles" {
+  tab = open_with(plan_of([(mug, 3), (pen, 1), (cup, 1)]))
+  width = tab.bounding_box(standing("Mug")).width
+  for (x, tremble) in [(width - 8.0, 0.0), (width - 8.0, 2.0), (width / 2.0, 2.0), (8.0, 2.0)] {
+    finger_down_on(tab, "Mug", x, 100.0)
+    wait(1s)
+    if tremble > 0.0 { tab.finger_move(standing("Mug"), x + tremble, 100.0) }
+    tab.finger_up()
+    wait(500ms)
+    expect names_on(tab, "Ledge") == ["Mug", "Pen", "Cup"] and tab.is_disabled("Undo")
+  }
+}
+
+test "a flick scrolls, and puts nothing down, while a tap on its handle has a product lifted" {
+  tab = open_at_kept_vase()
+  for _ in 0..2 { tap_on(tab, "Glass vase", 12.0, 12.0) }
+  expect tab.count(css(".lifted")) == 1
+  expect flick_up_from(tab, "Snow globe", 30.0, 120.0) and tab.is_disabled("Undo")
 }
