@@ -38,6 +38,9 @@ one, and downloads or opens a backup. At the top, choose the kind of day and how
   keys `+` and `-` work too). Warnings and suggestions are beside the shelves. **Watch it sell** plays
   the day out. Ctrl+Z or ⌘Z undoes any change to the plan. A shelf that's so full that it runs past its
   panel says **More** at the edge, which scrolls to its last product.
+- **On a touch screen,** a swipe from a shelved product scrolls, and a tap selects it. A finger moves one
+  only by resting on it first, or by the handle that shows at its top left once it's selected. The
+  stockroom's handles always show. Scrolling or selecting never changes the plan.
 - **Products.** Enter sizes, profit and daily sales, one at a time or from a CSV file.
 - **Forecast.** See when each product sells out, and the profit that's missed.
 - **Print.** Print strips for the shelves' edges, and a restocking list.
@@ -190,6 +193,8 @@ can give two products one name, and an import then only finds the first.
 
 - **All that the page draws and prints.** That includes the wording of cards and lists, which day each screen
   uses, and that the totals "before" and "after" match those at the top of the page.
+- **Touch:** that a swipe scrolls and a tap selects, and neither changes the plan. The finger was Chromium's
+  emulated one, and not on a real phone.
 - **Sums and order:** how many rounds each choice of restocking means, adding up several products' figures,
   the order of the shelves, and how any tie is broken.
 - **Sets:** that their names match whatever the capitals, which member to move, and that a card is refused if

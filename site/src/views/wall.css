@@ -108,14 +108,10 @@ h2 { font-size: 1.1rem; }
   gap: 0;
   min-height: calc(var(--headroom) * var(--mm) + var(--plank));
 }
-.goods :global(.sortable-row) {
-  position: relative;
-  flex: none;
-  gap: 0;
-  padding: 0;
-  border: 0;
-  background: none;
-}
+.goods :global(.sortable-row) { flex: none; gap: 0; padding: 0; border: 0; background: none; }
+
+/* A row that's lifted has a position of its own, in the window. */
+.goods :global(.sortable-row:not(.lifted)) { position: relative; }
 
 /* The handle is how the keyboard moves a product, so it shows on focus as well as on hover. */
 .goods :global(.sortable-handle) {
@@ -125,7 +121,20 @@ h2 { font-size: 1.1rem; }
   left: 0;
   opacity: 0;
 }
-.goods :global(.sortable-row:is(:hover, :focus-within) .sortable-handle) { opacity: 0.9; }
+.wall:not(.by-touch) .goods :global(.sortable-row:is(:hover, :focus-within) .sortable-handle),
+.goods :global(.sortable-handle:focus-visible) { opacity: 0.9; }
+
+/* A handle moves its product at once, so a finger only gets the selected product's, which shows. */
+.goods :global(.sortable-row:has(.standing[aria-pressed="true"]) .sortable-handle) { opacity: 0.9; }
+.goods :global(.sortable-row:has(.standing[aria-pressed="false"]) .sortable-handle) {
+  touch-action: auto;
+}
+.by-touch :global(.sortable-row:has(.standing[aria-pressed="false"]) .sortable-handle) {
+  pointer-events: none;
+}
+
+/* A narrow product's handle mustn't catch a swipe from its neighbor. */
+.by-touch .goods :global(.sortable-handle) { min-width: 0; max-width: 100%; }
 
 /* A drag's gap takes the size of what was lifted, which is wrong when that's from the other kind of list. */
 .goods > :global(li:not(:has(.standing))) {
@@ -134,6 +143,9 @@ h2 { font-size: 1.1rem; }
   max-width: 5rem;
 }
 .crates > :global(li:not(:has(.waiting))) { max-height: 2.6rem; }
+
+/* If the gap were narrower, a neighbor would slide under a resting finger and swap places with it. */
+.by-touch .goods:has(:global(.lifted)) > :global(li:not(:has(.standing))) { max-width: none; }
 
 /* This lies over all of a shelf's rows. It's clipped away unless they're wider than the panel. */
 .run {

@@ -1,4 +1,5 @@
 // The stockroom and the shop's shelves, which products are dragged among.
+import browser
 import icons { Icon }
 import extra/sortable
 import ../editor
@@ -14,7 +15,20 @@ import ./words
 // The board's first list is the stockroom, and the shelves follow.
 live places: List<Int?> = [none] + layout.walking_order(planner.plan).map(shelf => some(shelf.id))
 
+const unselected_handle = ".sortable-row:has(.standing[aria-pressed=false]) .sortable-handle"
+
+// The styles keep such handles from a finger once one is in use. This is for the first touch after
+// a mouse, which has landed by the time that they change.
+fn guard_handles(wall: HTMLElement) {
+  wall.on_pointerdown(press => {
+    handle = press.target?.as<Element>()?.closest(unselected_handle)
+    if press.pointer_type != "mouse" and handle is not none { press.stop_propagation() }
+  }, capture: true)
+}
+
 pub view Wall() {
+  // A device may have both a mouse and a touch screen, so this follows whichever came last.
+  var is_by_touch = Window.matches_media("(pointer: coarse)")
   live lists = @places.map(place => planner.plan.slots_on(place))
   live board = sortable.board(
     @lists,
@@ -24,7 +38,12 @@ pub view Wall() {
     on.move: planner.move(value.id, @places[value.to.list], before: value.before),
   )
 
-  <div class="wall">
+  <div
+    class="wall"
+    on.mount={guard_handles(element)}
+    class.by-touch={@is_by_touch}
+    on.pointerover={@is_by_touch = event.touch or event.pen}
+  >
     <Stockroom board={@board}/>
     if not planner.displays.is_empty() { <ClockBar/> }
     <div class="fixtures">
