@@ -1,7 +1,7 @@
 import json
-import test_tabs { css, open_tab, role }
-import ../reading { fill, open_backup, open_with }
-import ../rules/samples { mug, plan_of }
+import test_tabs { BrowserTab, css, open_tab, role }
+import ../reading { fill, names_on, open_backup, open_with, select }
+import ../rules/samples { mug, on_shelf_a, pen, plan_of }
 
 with test_tabs
 
@@ -72,4 +72,21 @@ test "work isn't replaced by a file that isn't a plan, or without asking" {
 
   tab.click("Undo")
   expect tab.texts(css(".totals dd"))[2] == "£14.50"
+}
+
+test "a backup that's downloaded from the question brings the plan back after Undo has ended" {
+  tab = open_with(on_shelf_a([pen], 10))
+  tab.click(role(:button, "Plan"))
+  tab.click("Load the example shop")
+  tab.click(css("dialog button", text: "Download a backup"))
+  expect tab.is_visible("Replace your plan?") and names_on(tab, "A") == ["Pen"]
+  tab.click("Replace")
+
+  second = open_tab("/")
+  select(second, "Poster")
+  second.click("One row fewer")
+  expect tab.is_disabled("Undo")
+  open_backup(tab, tab.downloads()[0].text())
+  tab.click("Replace")
+  expect names_on(tab, "A") == ["Pen"]
 }
