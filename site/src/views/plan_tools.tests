@@ -90,3 +90,49 @@ test "a backup that's downloaded from the question brings the plan back after Un
   tab.click("Replace")
   expect names_on(tab, "A") == ["Pen"]
 }
+
+type Replacement = empty_shop | example_shop | backup
+
+fn ask_to_replace(tab: BrowserTab, way: Replacement) {
+  if way == :backup { return open_backup(tab, json.encode(plan_of([(mug, 1)]))) }
+  tab.click(role(:button, "Plan"))
+  tab.click(if way == :empty_shop { "Start an empty shop" } else { "Load the example shop" })
+}
+
+test "each way to replace a plan says what ends Undo, and offers the present plan as a backup" {
+  present = on_shelf_a([pen], 10)
+  tab = open_with(present)
+  ask_to_replace(tab, each(Replacement.empty_shop, :example_shop, :backup))
+  for limit in ["last 200 changes", "another tab changes the plan", "leave this page"] {
+    expect tab.has_text(css("dialog"), limit)
+  }
+
+  expect tab.is_focused("Cancel")
+  tab.click(css("dialog button", text: "Download a backup"))
+  expect tab.downloads().map(it => Plan.from_backup(it.text())) == [some(present)]
+  expect tab.is_visible("Replace your plan?")
+  tab.press("escape")
+  expect not tab.is_visible("Replace your plan?") and tab.is_disabled("Undo")
+  expect tab.stored(:unsent, "shelf-plan") == json.encode(present)
+}
+
+test "Undo reaches back just as many changes as the question says" {
+  set_time_limit(120s)
+  tab = open_with(on_shelf_a([pen], 10))
+  ask_to_replace(tab, :backup)
+  question = tab.texts(css("dialog p")).join(" ")
+  promised = question.words().list().filter_map(it => it.to_int()).first() else 0
+  expect promised > 0
+  tab.click("Replace")
+
+  // The replacement was a change too.
+  later_changes = each(promised - 1, promised)
+  select(tab, "Mug")
+  for n in 0..later_changes {
+    tab.press(if n % 2 == 0 { "=" } else { "-" })
+  }
+
+  for _ in 0..promised { tab.press("ctrl+z") }
+  expect tab.is_disabled("Undo")
+  expect tab.texts(css(".ticket b")) == [if later_changes < promised { "Pen" } else { "Mug" }]
+}
