@@ -36,7 +36,7 @@ one, and downloads or opens a backup. At the top, choose the kind of day and how
 
 - **Shelves.** Drag a product to a shelf, or select it to see where it fits and to set its rows (the
   keys `+` and `-` work too). Warnings and suggestions are beside the shelves. **Watch it sell** plays
-  the day out. Ctrl+Z or ⌘Z undoes any change to the plan. A shelf that's so full that it runs past its
+  the day out. Ctrl+Z or ⌘Z undoes a change to the plan. A shelf that's so full that it runs past its
   panel says **More** at the edge, which scrolls to its last product.
 - **On a touch screen,** a swipe from a shelved product scrolls, and a tap selects it. A finger moves one
   only by resting on it first, or by the handle that shows at its top left once it's selected. The
@@ -49,6 +49,10 @@ Each change is saved at once, and outlasts a crash of the browser. The page asks
 half-filled form, and before it's left with such a form or after a save has failed. If two tabs save
 within a few milliseconds, one change can be lost. If the saved plan can't be read, the page says so and
 offers its exact text as a download, until the next change to the plan.
+
+Undo holds your last 200 changes, and ends when another tab changes the plan or you leave the page. Before
+your plan is replaced by an empty shop, the example or a backup, the page asks, and gives those limits. The
+question's **Download a backup** downloads your present plan, and leaves the question open.
 
 ## Changeovers
 
@@ -255,4 +259,5 @@ The page uses Stet's look, icons, data_table, sortable, undo, uploads, dialog, t
 tooltips, shortcuts and combobox. It leaves out extra/panes, since the side column is of a fixed width
 and drops below the shelves on a phone, and extra/zoomable, whose drag to pan would compete with
 dragging products. A changeover's ticks use the combobox's picker, and not MultiSelect, which takes what's
-chosen out of its list.
+chosen out of its list. The question before a plan is replaced is an AlertDialog, since `dialog.confirm` has
+only its two buttons.

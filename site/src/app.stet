@@ -13,7 +13,7 @@ import ./selection { Screen }
 import ./views/changeover_form { ChangeoverForm }
 import ./views/day_bar { DayBar }
 import ./views/forecast_screen { ForecastScreen }
-import ./views/plan_tools { PlanTools }
+import ./views/plan_tools { PlanTools, ReplaceQuestion }
 import ./views/print_screen { PrintScreen }
 import ./views/product_form { ProductForm }
 import ./views/products_screen { ProductsScreen }
@@ -74,6 +74,7 @@ view Page() {
       </tabs.Panel>
     </main>
     <OpenForm/>
+    if files.replacement is not none { <ReplaceQuestion/> }
     <dialog.ConfirmDialog/>
     <toasts.ToastList/>
     <tooltips.Tooltips/>

@@ -1,7 +1,6 @@
 // Brings products and whole plans in from files, and sends them out again.
 import browser
 import json
-import widgets/dialog
 import widgets/toasts
 import ./planner
 import ./rules/plan { Plan }
@@ -10,6 +9,9 @@ import ./selection
 
 // For a message that says what to mend in a file.
 const time_to_read = 15s
+
+// The plan that will replace the present one, if the manager agrees.
+pub var replacement: Plan? = none
 
 pub fn download_products() {
   text = spreadsheet.write(planner.plan.slots.map(slot => slot.product))
@@ -48,24 +50,20 @@ pub action open_plan(file: File) {
   replace_plan(opened)
 }
 
-pub action replace_plan(new_plan: Plan) {
-  skip if running
+// Asks first, if there's any work to lose.
+pub fn replace_plan(new_plan: Plan) {
+  if @replacement is not none { return }
+  @replacement = new_plan
+  if not planner.has_own_plan { accept_replacement() }
+}
 
-  detail = "Undo can bring it back until you leave this page. To keep it, download a backup first."
-  if planner.has_own_plan {
-    if not await dialog.confirm(
-      "Replace your plan?",
-      detail: detail,
-      accept: "Replace",
-      is_destructive: true,
-    ) {
-      return
-    }
-  }
-
+pub fn accept_replacement() {
+  new_plan = @replacement.take() else return
   planner.change(it => it = copy new_plan)
   selection.select(none)
 }
+
+pub fn decline_replacement() { @replacement = none }
 
 fn refuse(reason: Str) {
   toasts.show("Nothing was changed. {reason}", kind: :error, duration: time_to_read)

@@ -14,8 +14,9 @@ import ./rules/shelf { Rows }
 import ./rules/slow_sellers { SlowSellers }
 
 const plan_key = "shelf-plan"
+pub const max_undo_steps = 200
 
-var history = History<Plan>.new(max_steps: 200)
+var history = History<Plan>.new(max_steps: max_undo_steps)
 
 // Earlier versions of the page saved the plan here. It stands in until the next change.
 live earlier_plan = storage.slot(plan_key, example.example_plan())

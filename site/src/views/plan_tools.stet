@@ -1,6 +1,7 @@
 // The masthead's buttons, which act on the plan as a whole.
 import icons { Icon }
 import uploads
+import widgets/dialog
 import widgets/menus
 import ../editor
 import ../files
@@ -65,4 +66,28 @@ view PlanPopover() {
       </uploads.FileButton>
     </div>
   </menus.Popover>
+}
+
+// `dialog.confirm` has no room for a button that leaves its question open.
+pub view ReplaceQuestion() {
+  <dialog.AlertDialog
+    class="confirm"
+    aria-label="Replace your plan?"
+    aria-describedby="undo-limits"
+    on.close={files.decline_replacement()}
+  >
+    <h2>"Replace your plan?"</h2>
+    <p id="undo-limits">
+      "Undo can bring it back, but only holds your last {planner.max_undo_steps} changes. "
+      "Undo ends when another tab changes the plan, or you leave this page. "
+      "To keep your plan, download a backup first."
+    </p>
+    <button class="backup" on.click={files.download_plan()}>
+      <Icon name={icons.download}/>"Download a backup"
+    </button>
+    <div class="confirm-buttons">
+      <button autofocus on.click={files.decline_replacement()}>"Cancel"</button>
+      <button class="danger" on.click={files.accept_replacement()}>"Replace"</button>
+    </div>
+  </dialog.AlertDialog>
 }

@@ -127,9 +127,8 @@ test "Undo reaches back just as many changes as the question says" {
 
   // The replacement was a change too.
   later_changes = each(promised - 1, promised)
-  select(tab, "Mug")
   for n in 0..later_changes {
-    tab.press(if n % 2 == 0 { "=" } else { "-" })
+    tab.type("Staff restock", ["twice a day", "every 2 days"][n % 2])
   }
 
   for _ in 0..promised { tab.press("ctrl+z") }
