@@ -1,4 +1,4 @@
-import ./samples { mug, plan_of }
+import ./samples { mug, plan_of, shop_of }
 
 const columns = "Name,Width,Height,Depth,Profit,Weekday,Weekend,Holiday,Opening"
 
@@ -242,4 +242,27 @@ test "if a backup gave two products one name, an import updates the first" {
   var plan = plan_of([(mug, 1), (mug, 1)])
   expect read_into(edit plan, listing(["Mug"])) == Imported { updated: 1 }
   expect plan.slots[0].product.width == 1 and plan.slots[1].product == mug
+}
+
+fn name_read_from(cell: Str) -> Text {
+  var plan = Plan()
+  _ = read_into(edit plan, listing([cell]))
+  plan.slots[0].product.name
+}
+
+test "the ' that a download put on a name comes off" {
+  expect ["'007", "'=1+1", "''66 World Cup mug", " '007 "].map(it => name_read_from(it))
+    == ["007", "=1+1", "'66 World Cup mug", "007"]
+}
+
+test "names that differ only by an apostrophe come back from a download as themselves" {
+  products = [Product { ..mug, name: "007", set_name: "80s" }]
+    + ["66 World Cup mug", "'66 World Cup mug", "'Tis the season", "=1+1"].map(name => {
+      Product { ..mug, name: Name(name), set_name: "'80s" }
+    })
+
+  var plan = shop_of([], stockroom: products), empty = Plan()
+  expect read_into(edit plan, write(products)) == Imported { updated: 5 }
+  expect read_into(edit empty, write(products)) == Imported { added: 5 }
+  expect plan == shop_of([], stockroom: products) and empty == plan
 }

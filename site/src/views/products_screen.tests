@@ -1,7 +1,8 @@
+import json
 import test_tabs { BrowserTab, css, open_tab, role, wait }
-import ../reading { fill, import_sheet, open_with, stockroom, tickets_on }
+import ../reading { fill, import_sheet, open_with, stockroom, tickets_on, top_profits }
 import ../rules/plan { Plan }
-import ../rules/samples { on_shelf_a, pen, vase }
+import ../rules/samples { mug, on_shelf_a, pen, selling, shelf_a, shop_of, vase }
 
 with test_tabs
 
@@ -97,4 +98,30 @@ test "a product's place leads to it on the shelves" {
   tab = open_products()
   tab.click("Show Gem box in Pocket money")
   expect tab.texts(css(".inspector h2")) == ["Gem box"]
+}
+
+fn open_products_of(plan: Plan) -> BrowserTab {
+  tab = open_with(plan)
+  tab.click(role(:tab, "Products"))
+  tab
+}
+
+fn saved_names(tab: BrowserTab) -> List<(Text, Text)> {
+  saved = json.decode<Plan>(tab.stored(:unsent, "shelf-plan") else "")
+  saved.slots.map(it => (Text(it.product.name), it.product.set_name))
+}
+
+test "a till's name and set keep the apostrophes that they begin with" {
+  cup_mug = Product { ..selling(mug, 2), name: "'66 World Cup mug", set_name: "'80s" }
+  sheet = "{header},set\n'66 World Cup mug,10,10,10,4,20,20,20,20,'80s"
+  tab = open_products_of(shop_of([(shelf_a(10), [cup_mug])]))
+  import_sheet(tab, sheet)
+  expect tab.is_visible("Added 0 products, and updated 1.")
+  expect saved_names(tab) == [("'66 World Cup mug", "'80s")]
+  tab.click(role(:tab, "Shelves"))
+  expect tickets_on(tab, "A") == ["3 · out 11:12"] and top_profits(tab) == ["£68.00", "£0.00"]
+
+  empty = open_products_of(Plan())
+  import_sheet(empty, sheet)
+  expect saved_names(empty) == [("'66 World Cup mug", "'80s")]
 }
