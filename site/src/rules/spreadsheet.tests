@@ -266,3 +266,46 @@ test "names that differ only by an apostrophe come back from a download as thems
   expect read_into(edit empty, write(products)) == Imported { added: 5 }
   expect plan == shop_of([], stockroom: products) and empty == plan
 }
+
+// What decides whether a download marks a name, or an import trims it.
+table Piece  | text: Str {
+  apostrophe | "'"
+  code       | "007"
+  number     | "12"
+  year       | "66 mug"
+  word       | "Tis"
+  truth      | "true"
+  formula    | "=1"
+  minus      | "-"
+  semicolon  | ";"
+  space      | " "
+  tab        | "\t"
+  line_break | "\n"
+}
+
+fn spelled(pieces: [Piece?; 4]) -> Text { pieces.map(it => it?.text else "").join("") }
+
+test "a name or a set is read just as it's written, unless that's how a download writes another" (
+  pieces: [Piece?; 4],
+) {
+  cell = Text("{each("", "'")}{spelled(pieces)}".trim())
+  if cell.replace("'", "").is_blank() { return }
+  var plan = Plan()
+  _ = read_into(edit plan, "{columns},Set\n\"{cell}\",1,1,1,1,1,1,1,1,\"{cell}\"")
+  for name in [Text(plan.slots[0].product.name), plan.slots[0].product.set_name] {
+    var download = csv.Writer.for_people(',', [:words])
+    download.write_row([name])
+    expect name == cell or csv.rows(download.take_text(), ',') == [[cell]]
+  }
+}
+
+// A backup may have spaces around a name, though the form never saves any.
+test "importing a download changes no product, whatever its name and set" (
+  name: [Piece?; 4],
+  set_name: [Piece?; 4],
+) {
+  saved = Product { ..mug, name: Name.of(spelled(name)) else return, set_name: spelled(set_name) }
+  var plan = plan_of([(saved, 2)])
+  expect read_into(edit plan, write([saved])) == Imported { updated: 1 }
+  expect plan == plan_of([(saved, 2)])
+}
