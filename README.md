@@ -177,8 +177,8 @@ screen shows, or that it asks about the right plan and day. That and the other g
 - **An import never clears a stackable, breakable or required mark unless that product's cell says no.** Nor
   does it mark a product that's already in the plan unless its cell says yes.
 - It loses no product, overwrites none with one of another name, and keeps every place and row count.
-- One that succeeds has brought in each line's name, sizes, profit and sales. One that's refused changes
-  nothing.
+- One that succeeds has brought in each line's name, sizes, profit and sales. A name that differs only by
+  the spaces around it may stay as it was. An import that's refused changes nothing.
 
 ### Checked as the page runs
 
@@ -245,7 +245,11 @@ were made to be hard took 4.5 s.
 - A file that lists a product twice is refused, with the name and both lines of the earliest repeat.
 - Cells are split by commas, semicolons, tabs or bars. Between semicolons a number may have a decimal
   comma, and one such as 1,200 or 1.200 is refused, since it could be in thousands. So is a file that
-  lists no products. A download puts a ' before a name such as 007, and an import takes it off.
+  lists no products.
+- A download puts a ' before a name or a set that a spreadsheet would change, such as `007` or `=1+1`. An
+  import takes a ' off only where a download would have put it, so `'66 World Cup mug` and `'80s` keep
+  theirs. A till's `'007` can't be told from a download's, and is read as `007`. To name `'007`, write `''007`.
+- Downloading your products and importing that file changes no product.
 
 ## The code
 

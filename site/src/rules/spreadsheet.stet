@@ -49,7 +49,7 @@ pub fn write(products: [Product]) -> Text {
 
   var out = csv.Writer.for_people(',', formats)
   for it in products {
-    out.write_cell(it.name)
+    out.write_cell(it.name.trim())
     for length in [it.width, it.height, it.depth] { out.write_cell("{length}") }
     out.write_cell("{it.profit}")
     for day in product.Day.all { out.write_cell("{it.sales.on(day)}") }
@@ -57,7 +57,7 @@ pub fn write(products: [Product]) -> Text {
       out.write_cell(if is_marked { "yes" } else { "no" })
     }
 
-    out.write_cell(it.set_name)
+    out.write_cell(it.set_name.trim())
     out.write_cell(it.shape.name)
     out.write_cell(it.color.name)
     out.end_row()
@@ -65,6 +65,16 @@ pub fn write(products: [Product]) -> Text {
 
   // Excel needs this mark to read accents.
   "\u{feff}{header}\r\n{out.take_text()}"
+}
+
+// The name that a download writes as this cell, as it does 007 as '007, or else the cell as it is.
+// By itself, `unescape_formula` would also take the ' off '80s, though 80s is never given one.
+fn name_in(cell: Str) -> Text {
+  name = csv.unescape_formula(cell)
+  if name == cell { return name }
+  var download = csv.Writer.for_people(',', [:words])
+  download.write_row([name])
+  if csv.rows(download.take_text(), ',') == [[cell]] { name } else { cell }
 }
 
 // What a cell can say of a mark.
@@ -127,6 +137,9 @@ fn decimal_mark(reader: csv.Reader, separator: csv.Separator) -> csv.DecimalMark
   mark
 }
 
+// What `trim_cells` takes off.
+const padding = ascii_set(" \t")
+
 fn read_entry(reader: csv.Reader, separator: csv.Separator) -> Entry {
   claim if succeeds {
     is_read_from(result.is_stackable, reader, "stackable")
@@ -134,16 +147,19 @@ fn read_entry(reader: csv.Reader, separator: csv.Separator) -> Entry {
       and is_read_from(result.is_required, reader, "required")
   }
 
+  line = reader.decode<Line>(csv.RecordOptions {
+    trim_cells: true,
+    unescape_formulas: true,
+    decimal_mark: decimal_mark(reader, separator),
+  })
+
+  name_cell = reader.get("name") else panic("the line has a name")
   Entry {
-    line: reader.decode<Line>(csv.RecordOptions {
-      trim_cells: true,
-      unescape_formulas: true,
-      decimal_mark: decimal_mark(reader, separator),
-    }),
+    line: Line { ..line, name: name_in(name_cell.trim_chars(padding)) },
     is_stackable: read_mark(reader, "stackable"),
     is_breakable: read_mark(reader, "breakable"),
     is_required: read_mark(reader, "required"),
-    set_name: reader.get("set").map(cell => csv.unescape_formula(cell.trim())),
+    set_name: reader.get("set").map(cell => name_in(cell.trim())),
     shape: Shape.from_name(unicode.name_key(reader.get("shape") else "")),
     color: Color.from_name(unicode.name_key(reader.get("color") else "")),
   }
@@ -170,10 +186,16 @@ fn Entry.product(self, in_plan: read Product?) -> Product {
   known = in_plan else bare
   Product {
     ..bare,
+    // A download leaves out any spaces that a backup had around a name, and that's not a change.
+    name: if known.name.trim() == name { known.name } else { name },
     is_stackable: @is_stackable else known.is_stackable,
     is_breakable: @is_breakable else known.is_breakable,
     is_required: @is_required else known.is_required,
-    set_name: @set_name else known.set_name,
+    set_name: if known.set_name.trim() == @set_name {
+      known.set_name
+    } else {
+      @set_name else known.set_name
+    },
     shape: @shape else known.shape,
     color: @color else known.color,
   }
@@ -244,7 +266,8 @@ spec fn is_updated_by(entries: [Entry], was: Product, now: Product) -> Bool {
 }
 
 spec fn Line.describes(self, it: Product) -> Bool {
-  (it.name, it.width, it.height, it.depth, it.profit) == (@name, @width, @height, @depth, @profit)
+  (it.name == @name or it.name.trim() == @name)
+    and (it.width, it.height, it.depth, it.profit) == (@width, @height, @depth, @profit)
     and (it.sales.weekday, it.sales.weekend) == (@weekday, @weekend)
     and (it.sales.holiday, it.sales.opening) == (@holiday, @opening)
 }
