@@ -2,7 +2,7 @@ import json
 import test_tabs { BrowserTab, css, open_tab }
 import ../reading { names_on, open_with, select, stockroom, tickets_on }
 import ../rules/product { Product, Sales }
-import ../rules/samples { mug, on_shelf_a, pen, plan_of, vase }
+import ../rules/samples { mug, on_shelf_a, pen, plan_of, shelf_a, shelf_b, shop_of, vase }
 
 with test_tabs
 
@@ -240,4 +240,12 @@ test "a card isn't followed if it has come to separate a set, unknown to this ta
   tab.click("Make this change on A")
   expect tab.is_visible("The plan has changed since that was suggested.")
   expect tab.texts(css(".suggestion p")) == ["Take off Saucer", "Separates Tea"]
+}
+
+test "a set is split though one of its products spells it with two spaces" {
+  tea_cup = Product { ..mug, name: "Cup", set_name: "Tea set" }
+  tea_pot = Product { ..mug, name: "Pot", set_name: "Tea  set" }
+  tab = open_with(shop_of([(shelf_a(10), [tea_cup]), (shelf_b(10), [tea_pot])]))
+  expect tab.texts(css(".finding[data-kind=separated] :is(b, small)"))
+    == ["Tea set is separated", "It’s split between A and B."]
 }

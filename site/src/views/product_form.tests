@@ -1,5 +1,9 @@
+import json
 import test_tabs { BrowserTab, css, open_tab, role }
-import ../reading { fill, names_on, part_of, pick_shelf, select, stockroom, tickets_on }
+import ../reading {
+  fill, names_on, open_backup, part_of, pick_shelf, select, stockroom, tickets_on,
+}
+import ../rules/samples { mug, shop_of }
 
 with test_tabs
 
@@ -130,4 +134,35 @@ test "the sales that are entered for each kind of day are the ones used on it" {
     tab.click(day)
     expect tab.texts(css(".figures dd")) == ["4 units", sales, forecast]
   }
+}
+
+test "a new product can't take a name by spacing it differently, but can by joining its words" {
+  tab = open_tab("/")
+  begin_soap(tab)
+  for name in ["Fern mug", "Fern  mug"] {
+    fill(tab, [("Name", name)])
+    tab.click("Save")
+    expect tab.is_visible("There’s already a product called Fern mug.")
+  }
+
+  fill(tab, [("Name", "Fernmug")])
+  tab.click("Save")
+  expect stockroom(tab).last() == "Fernmug"
+}
+
+test "a plan that has both spellings of a name opens, and either product can be edited" {
+  twins = [Product { ..mug, name: "Fern mug" }, Product { ..mug, name: "Fern  mug" }]
+  tab = open_tab("/")
+  if each(false, true) {
+    open_backup(tab, json.encode(shop_of([], stockroom: twins)))
+  } else {
+    tab.store(:unsent, "shelf-plan", json.encode(shop_of([], stockroom: twins)))
+  }
+
+  expect stockroom(tab) == ["Fern mug", "Fern mug"]
+  tab.click(css(".crates li:nth-child({each(1, 2)}) .waiting"))
+  tab.click("Edit")
+  fill(tab, [("Profit on each", "9")])
+  tab.click("Save")
+  expect tab.is_visible("10 × 10 × 10 cm · £9.00 profit")
 }

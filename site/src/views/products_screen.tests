@@ -125,3 +125,12 @@ test "a till's name and set keep the apostrophes that they begin with" {
   import_sheet(empty, sheet)
   expect saved_names(empty) == [("'66 World Cup mug", "'80s")]
 }
+
+test "a till's name with two spaces updates the product that has one" {
+  fern_mug = Product { ..selling(mug, 2), name: "Fern mug" }
+  tab = open_products_of(shop_of([(shelf_a(10), [fern_mug])]))
+  import_sheet(tab, "{header}\nFern  mug,10,10,10,4,20,20,20,20")
+  expect tab.is_visible("Added 0 products, and updated 1.") and top_profits(tab)[0] == "£68.00"
+  import_sheet(tab, "{header}\nFern mug,1,1,1,1,1,1,1,1\nFern  mug,1,1,1,1,1,1,1,1")
+  expect tab.is_visible("Nothing was changed. Fern mug is listed twice, on lines 2 and 3.")
+}
