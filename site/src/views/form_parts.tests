@@ -1,5 +1,7 @@
-import test_tabs { BrowserTab, css, open_tab, role }
-import ../reading { fill, select }
+import test_tabs { BrowserTab, css, open_tab, role, wait }
+import ../reading { fill, open_with, select }
+import ../rules/product { Product }
+import ../rules/samples { mug, pen, shelf_a, shop_of }
 
 with test_tabs
 
@@ -116,4 +118,27 @@ test "a form that's refused for its name is still unsaved, and can be put right"
   expect tab.count(css(".field-error")) == 0
   tab.click("Save")
   expect tab.texts(css(".inspector :is(h2, .badge)")) == ["Big bear", "77"]
+}
+
+test "every search for a product or a set counts a run of spaces as one" {
+  (saved, typed) = each(("Fern  tea", "fern tea"), ("Fern tea", "fern  tea"))
+  tab = open_with(shop_of([(shelf_a(10), [])], stockroom: [
+    Product { ..mug, name: "{saved} mug" },
+    Product { ..mug, name: "Pot", set_name: "{saved} set" },
+    pen,
+  ]))
+
+  tab.click("Plan a changeover")
+  tab.type("Products to bring in", typed)
+  expect tab.texts(css("[role=option] b")) == ["Fern tea mug", "Pot"]
+  tab.click("Cancel")
+
+  tab.click(role(:tab, "Products"))
+  tab.type(css("input[type=search]"), typed)
+  wait(1s)
+  expect tab.texts(css("tbody .named")) == ["Fern tea mug", "Pot"]
+
+  tab.click("New product")
+  fill(tab, [("Set", typed)])
+  expect tab.texts(role(:option)).has("Fern tea set")
 }

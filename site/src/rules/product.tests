@@ -1,0 +1,45 @@
+// Every rule that compares products' or sets' names has to agree on which are the same.
+import ./checks
+import ./plan { Plan }
+import ./samples { mug, shelf_a, shelf_b, shop_of }
+import ./spreadsheet
+
+table Gap  | text: Str {
+  joined   | ""
+  space    | " "
+  two      | "  "
+  five     | "     "
+  tab      | "\t"
+  no_break | "\u{a0}"
+  mixed    | " \n\u{a0}"
+}
+
+data Spelling { gaps: [Gap; 2], is_shouted: Bool }
+
+fn Spelling.name(self) -> Name {
+  name = "Fern{@gaps[0].text}tea{@gaps[1].text}mug"
+  if @is_shouted { name.upper_ascii() } else { name }
+}
+
+fn Spelling.word_breaks(self) -> List<Bool> { @gaps.map(it => it != :joined) }
+
+test "two names are one product's, or one set's, just when they have the same words" (
+  one: Spelling,
+  other: Spelling,
+) {
+  are_same = one.word_breaks() == other.word_breaks()
+  first = Product { ..mug, name: one.name(), set_name: one.name() }
+  second = Product { ..mug, name: other.name(), set_name: other.name() }
+
+  var plan = shop_of([], stockroom: [first])
+  expect (plan.slot_named(second.name) is not none) == are_same
+  expect (spreadsheet.read_into(edit plan, spreadsheet.write([second])).updated == 1) == are_same
+
+  var empty = Plan()
+  both = spreadsheet.write([first, second])
+  is_refused = (spreadsheet.read_into(edit empty, both).added == 0) catch _ { true }
+  expect is_refused == are_same
+
+  apart = shop_of([(shelf_a(10), [first]), (shelf_b(10), [second])])
+  expect checks.separated_sets(apart).size == if are_same { 1 } else { 0 }
+}
