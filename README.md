@@ -201,8 +201,8 @@ can give two products one name, and an import then only finds the first.
   emulated one, and not on a real phone.
 - **Sums and order:** how many rounds each choice of restocking means, adding up several products' figures,
   the order of the shelves, and how any tie is broken.
-- **Sets:** that their names match whatever the capitals, which member to move, and that a card is refused if
-  the sets that it separates have changed.
+- **Names:** which spellings are one product's name, or one set's. The proofs take that as given.
+- **Sets:** which member to move, and that a card is refused if the sets that it separates have changed.
 - **The rest of a changeover:** where products may go and in what order, that every shelf's rows are chosen
   and for the right day, that no nearby plan is better, when it offers nothing, and that the same shop gets
   the same proposal.
@@ -235,6 +235,10 @@ were made to be hard took 4.5 s.
   moves a product to another shelf.
 - A set is together if it's side by side on one shelf, or all in the stockroom. A card says "Separates
   Tea", with the set's name, for each set that's together now and wouldn't be afterward.
+- Wherever products' or sets' names are compared or searched, capitals don't count, and a run of spaces counts
+  as one. So does a tab or a no-break space. A saved plan or a backup that has both `Fern mug` and `Fern  mug`
+  still opens, and either can be edited. Until one is renamed or deleted, an import only finds the first, and
+  that plan's own download is refused as listing it twice.
 - An import matches products by name, and keeps their places. It needs the columns `name`, `width`,
   `height`, `depth`, `profit`, `weekday`, `weekend`, `holiday` and `opening`. If it leaves out `stackable`,
   `breakable`, `required`, `set`, `shape` or `color`, a product keeps what it had. Any other column is

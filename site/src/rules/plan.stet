@@ -2,7 +2,7 @@
 import json { Json }
 import unicode
 import ./forecast { Hours, Restocking, Trading, o_clock }
-import ./product { Day, Name, Product }
+import ./product { Day, Name, Product, name_key }
 import ./shelf { Elevation, Rows, Shelf }
 
 pub table Currency | code: Str | label: Str {
@@ -95,27 +95,27 @@ pub fn Plan.slot(self, id: Int?) -> read Slot? { @slots.first_where(slot => slot
 
 pub fn Plan.slot_named(self, name: Str) -> read Slot? {
   claim if result is some(found) {
-    @slots.has(found) and unicode.name_key(found.product.name) == unicode.name_key(name)
+    @slots.has(found) and name_key(found.product.name) == name_key(name)
   } else {
-    every it in @slots { unicode.name_key(it.product.name) != unicode.name_key(name) }
+    every it in @slots { name_key(it.product.name) != name_key(name) }
   }
 
-  key = unicode.name_key(name)
-  @slots.first_where(slot => unicode.name_key(slot.product.name) == key)
+  key = name_key(name)
+  @slots.first_where(slot => name_key(slot.product.name) == key)
 }
 
-// Where in `slots` each name is, by its `unicode.name_key`. This is for looking up many names,
+// Where in `slots` each name is, by its `name_key`. This is for looking up many names,
 // since `slot_named` goes through them all each time.
 pub fn Plan.positions_by_name(self) -> Map<Text, Size> {
   claim every key, at in result {
-    at < @slots.size and unicode.name_key(@slots[at].product.name) == key
+    at < @slots.size and name_key(@slots[at].product.name) == key
   }
 
-  claim every slot in @slots { result.has(unicode.name_key(slot.product.name)) }
+  claim every slot in @slots { result.has(name_key(slot.product.name)) }
 
   var positions = Map<Text, Size>()
   for at, slot in @slots {
-    _ = positions.get_or_insert(unicode.name_key(slot.product.name), at)
+    _ = positions.get_or_insert(name_key(slot.product.name), at)
   }
 
   positions

@@ -2,7 +2,7 @@
 import csv
 import unicode
 import ./plan { Plan, Slot }
-import ./product { Color, Length, Name, Product, Profit, Rate, Sales, Shape }
+import ./product { Color, Length, Name, Product, Profit, Rate, Sales, Shape, name_key }
 
 pub data Unreadable { reason: Text }
 
@@ -34,7 +34,7 @@ data Entry {
   color: Color?,
 }
 
-fn Entry.key(self) -> Text { unicode.name_key(@line.name) }
+fn Entry.key(self) -> Text { name_key(@line.name) }
 
 data Sheet { entries: List<Entry>, ignored_columns: List<Text> }
 
@@ -255,9 +255,9 @@ fn read_sheet(text: Str) -> Sheet {
 spec fn is_updated_by(entries: [Entry], was: Product, now: Product) -> Bool {
   opaque
 
-  key = unicode.name_key(was.name)
-  own = entries.filter(it => unicode.name_key(it.line.name) == key)
-  unicode.name_key(now.name) == key
+  key = name_key(was.name)
+  own = entries.filter(it => name_key(it.line.name) == key)
+  name_key(now.name) == key
     and (now.is_stackable == was.is_stackable
       or any it in own { it.is_stackable == now.is_stackable })
     and (now.is_breakable == was.is_breakable
@@ -334,7 +334,7 @@ pub fn read_into(edit plan: Plan, text: Str) -> Imported fails Unreadable {
 
   // No product is overwritten by one of another name.
   claim every i, slot in old plan.slots {
-    unicode.name_key(plan.slots[i].product.name) == unicode.name_key(slot.product.name)
+    name_key(plan.slots[i].product.name) == name_key(slot.product.name)
   }
 
   claim every i in (old plan.slots.size)..plan.slots.size { plan.slots[i].shelf_id is none }

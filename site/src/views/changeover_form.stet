@@ -1,6 +1,5 @@
 // Asks what a changeover should bring in, and then shows what's proposed.
 import icons { Icon }
-import text_search
 import worker
 import widgets/combobox
 import widgets/toasts
@@ -9,6 +8,7 @@ import ../planner
 import ../rules/changeover { Proposal }
 import ../rules/placings { MoveCost }
 import ../rules/plan { Slot }
+import ../rules/product { is_found_by }
 import ./art
 import ./form_parts { Field, FormDialog }
 import ./inspector { Badges }
@@ -75,8 +75,8 @@ view Picker(edit ticked: List<Int>) {
   live waiting = planner.plan.slots_on(none)
   live checked = placings.ticked_slots(planner.plan, @ticked)
   live matches = @waiting.filter(it => {
-    text_search.contains(it.product.name, @search.trim())
-      or text_search.contains(it.product.set_name, @search.trim())
+    is_found_by(it.product.name, @search)
+      or is_found_by(it.product.set_name, @search)
   })
 
   fn toggle(slot: Slot) {

@@ -2,10 +2,10 @@
 import editing { Draft }
 import form_state
 import router
-import text_search
 import widgets/combobox
 import widgets/dialog
 import ../editor
+import ../rules/product { is_found_by }
 
 // A half-filled form isn't lost to a stray click outside, to Escape or to a reload. The form inside
 // has to have the id "editor". `has_other_work` is for what's entered outside its fields.
@@ -60,7 +60,7 @@ pub view FormButtons(can_delete: Bool = false, on.delete) {
 // A field for a name that several records share, which offers the names that are already in use.
 pub view NameField(label: Str, hint: Str, edit value: Draft<Text>, known: List<Text>) {
   live typed = @value.text()
-  live offered = known.filter(name => name != @typed and text_search.contains(name, @typed))
+  live offered = known.filter(name => name != @typed and is_found_by(name, @typed))
 
   <Field>
     {label}

@@ -17,7 +17,10 @@ pub view ProductForm(id: Int?) {
 
   fn save(entered: Product) {
     product = Product { ..entered, name: entered.name.trim(), set_name: entered.set_name.trim() }
-    if planner.plan.slot_named(product.name) is some(other) and other.id != id {
+
+    // A plan may have two spellings of one name, and both products can still be edited.
+    is_new_name = product.name != @saved?.name
+    if is_new_name and planner.plan.slot_named(product.name) is some(other) and other.id != id {
       fail calls.invalid("There’s already a product called {other.product.name}.", field: "name")
     }
 
