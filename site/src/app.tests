@@ -1,6 +1,7 @@
 import json
-import test_tabs { TabStorageArea, css, open_tab, role }
-import ./reading { fill, open_with, select, tickets_on }
+import test_tabs { BrowserTab, TabStorageArea, css, open_tab, role }
+import ./reading { fill, import_sheet, open_with, part_of, select, tickets_on }
+import ./rules/plan { Plan }
 import ./rules/product { Product, Sales }
 import ./rules/samples { ledge, mug, plan_of }
 import ./rules/shelf { Shelf }
@@ -216,6 +217,56 @@ test "it stops asking once a save has worked, which brings the earlier changes w
   tab.type("Staff restock", "twice a day")
   tab.reload()
   expect tab.browser_messages().is_empty() and tickets_on(tab, "Toys")[0] == "holds 9"
+}
+
+fn rows_of(tab: BrowserTab, name: Str) -> Int { tab.count(part_of(name, ".unit")) }
+
+fn backup_has(tab: BrowserTab, name: Str) -> Bool {
+  tab.click(role(:button, "Plan"))
+  tab.click("Download a backup")
+  tab.press("escape")
+  backup = tab.downloads().last()?.text() else ""
+  json.decode<Plan>(backup).slot_named(name) is not none
+}
+
+fn import_mug_with_storage_full(tab: BrowserTab) {
+  tab.click(role(:tab, "Products"))
+  tab.set_storage_full(true)
+  import_sheet(
+    tab,
+    "name,width,height,depth,profit,weekday,weekend,holiday,opening\nMug,10,10,10,4,2,2,2,2",
+  )
+  tab.set_storage_full(false)
+  expect tab.is_visible("Your changes couldn't be saved on this device.")
+}
+
+test "after a failed save, Undo and Redo leave another tab's work, and the unsaved work too" {
+  first = open_tab("/")
+  select(first, "Poster")
+  first.click("One row fewer")
+  second = open_tab("/")
+  import_mug_with_storage_full(first)
+  for name in ["Cave bear", "Bronze cat"] {
+    select(second, name)
+    second.click("One row more")
+  }
+
+  for key in ["ctrl+z", "ctrl+z", "ctrl+shift+z", "ctrl+z"] {
+    first.press(key)
+    expect rows_of(second, "Cave bear") == 3 and rows_of(second, "Bronze cat") == 3
+  }
+
+  third = open_tab("/")
+  expect rows_of(third, "Cave bear") == 3 and rows_of(third, "Bronze cat") == 3
+  expect backup_has(first, "Mug") and first.is_disabled("Undo")
+}
+
+test "with no second tab, Undo takes out an import that couldn't be saved" {
+  tab = open_tab("/")
+  import_mug_with_storage_full(tab)
+  expect backup_has(tab, "Mug")
+  tab.click("Undo")
+  expect not backup_has(tab, "Mug")
 }
 
 test "the most extreme product that the forms allow is planned for" {
