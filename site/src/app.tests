@@ -1,7 +1,7 @@
 import json
 import test_tabs { BrowserTab, TabStorageArea, css, open_tab, role }
 import ./reading { fill, import_sheet, open_with, part_of, select, tickets_on }
-import ./rules/plan { Plan }
+import ./rules/plan { Plan, Slot }
 import ./rules/product { Product, Sales }
 import ./rules/samples { ledge, mug, plan_of }
 import ./rules/shelf { Shelf }
@@ -229,13 +229,14 @@ fn backup_has(tab: BrowserTab, name: Str) -> Bool {
   json.decode<Plan>(backup).slot_named(name) is not none
 }
 
+fn sheet_of(name: Str) -> Text {
+  "name,width,height,depth,profit,weekday,weekend,holiday,opening\n{name},10,10,10,4,2,2,2,2"
+}
+
 fn import_mug_with_storage_full(tab: BrowserTab) {
   tab.click(role(:tab, "Products"))
   tab.set_storage_full(true)
-  import_sheet(
-    tab,
-    "name,width,height,depth,profit,weekday,weekend,holiday,opening\nMug,10,10,10,4,2,2,2,2",
-  )
+  import_sheet(tab, sheet_of("Mug"))
   tab.set_storage_full(false)
   expect tab.is_visible("Your changes couldn't be saved on this device.")
 }
@@ -267,6 +268,46 @@ test "with no second tab, Undo takes out an import that couldn't be saved" {
   expect backup_has(tab, "Mug")
   tab.click("Undo")
   expect not backup_has(tab, "Mug")
+}
+
+type Tab = first | second
+type Deed = add | add_with_storage_full | undo | redo
+
+// A tab that's frozen misses what's saved meanwhile.
+type Step = act(Tab, Deed) | save_unheard
+
+fn saved_plan(tab: BrowserTab) -> Plan {
+  json.decode<Plan>(tab.stored(:unsent, "shelf-plan") else "")
+}
+
+// Each product's name begins with who added it.
+fn saved_by_others(tab: BrowserTab, who: Tab) -> List<Slot> {
+  saved_plan(tab).slots.filter(it => not it.product.name.starts_with(who.name))
+}
+
+test "nothing that one tab does changes what another has saved" (steps: [Step; 12]) {
+  set_time_limit(120s)
+  tabs = [open_with(Plan()), open_tab("/")]
+  for tab in tabs { tab.click(role(:tab, "Products")) }
+  for n, step in steps {
+    :act(who, deed) = step else {
+      var plan = saved_plan(tabs[0])
+      plan.add_product(Product { ..mug, name: "unheard {n}" })
+      tabs[0].store(:unsent, "shelf-plan", json.encode(plan), is_heard: false)
+      continue
+    }
+
+    tab = tabs[Int(who)]
+    before = saved_by_others(tab, who)
+    tab.set_storage_full(deed == :add_with_storage_full)
+    match deed {
+      :add | :add_with_storage_full => import_sheet(tab, sheet_of("{who.name} {n}"))
+      :undo => tab.press("ctrl+z")
+      :redo => tab.press("ctrl+shift+z")
+    }
+
+    expect saved_by_others(tab, who) == before
+  }
 }
 
 test "the most extreme product that the forms allow is planned for" {
