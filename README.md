@@ -54,6 +54,10 @@ Undo holds your last 200 changes, and ends when another tab changes the plan or 
 your plan is replaced by an empty shop, the example or a backup, the page asks, and gives those limits. The
 question's **Download a backup** downloads your present plan, and leaves the question open.
 
+Undo and Redo never erase what another tab has saved, unless both save at the same instant. If a tab's save
+has failed and another tab then saves, the first keeps its unsaved work on show, to download as a backup. Its
+Undo ends, and it saves nothing over the other's work. Reload it to go on from the saved plan.
+
 ## Changeovers
 
 **Plan a changeover**, on the Shelves screen, proposes shelves and rows for the whole shop, for the chosen

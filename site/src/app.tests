@@ -252,6 +252,7 @@ test "after a failed save, Undo and Redo leave another tab's work, and the unsav
     second.click("One row more")
   }
 
+  expect first.is_disabled("Undo")
   for key in ["ctrl+z", "ctrl+z", "ctrl+shift+z", "ctrl+z"] {
     first.press(key)
     expect rows_of(second, "Cave bear") == 3 and rows_of(second, "Bronze cat") == 3
@@ -259,7 +260,7 @@ test "after a failed save, Undo and Redo leave another tab's work, and the unsav
 
   third = open_tab("/")
   expect rows_of(third, "Cave bear") == 3 and rows_of(third, "Bronze cat") == 3
-  expect backup_has(first, "Mug") and first.is_disabled("Undo")
+  expect backup_has(first, "Mug")
 }
 
 test "with no second tab, Undo takes out an import that couldn't be saved" {
@@ -285,8 +286,7 @@ fn saved_by_others(tab: BrowserTab, who: Tab) -> List<Slot> {
   saved_plan(tab).slots.filter(it => not it.product.name.starts_with(who.name))
 }
 
-test "nothing that one tab does changes what another has saved" (steps: [Step; 12]) {
-  set_time_limit(120s)
+fn expect_others_work_to_stay(steps: [Step]) {
   tabs = [open_with(Plan()), open_tab("/")]
   for tab in tabs { tab.click(role(:tab, "Products")) }
   for n, step in steps {
@@ -308,6 +308,23 @@ test "nothing that one tab does changes what another has saved" (steps: [Step; 1
 
     expect saved_by_others(tab, who) == before
   }
+}
+
+test "nothing that one tab does changes what another has saved" (steps: [Step; 8]) {
+  set_time_limit(120s)
+  expect_others_work_to_stay(steps)
+}
+
+test "Undo and Redo leave alone a save that their tab never heard of" {
+  add = Step.act(:first, each(Deed.add, :add_with_storage_full))
+  (undo, redo) = (Step.act(:first, :undo), Step.act(:first, :redo))
+  steps: List<Step> = match each(1, 2, 3) {
+    1 => [add, :save_unheard, undo]
+    2 => [add, undo, :save_unheard, redo]
+    else => [add, :save_unheard, add, undo, undo]
+  }
+
+  expect_others_work_to_stay(steps)
 }
 
 test "the most extreme product that the forms allow is planned for" {

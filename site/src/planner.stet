@@ -18,6 +18,9 @@ pub const max_undo_steps = 200
 
 var history = History<Plan>.new(max_steps: max_undo_steps)
 
+// What storage held after this tab's last change, whether or not that could be saved.
+var last_stored: Text? = none
+
 // Earlier versions of the page saved the plan here. It stands in until the next change.
 live earlier_plan = storage.slot(plan_key, example.example_plan())
 
@@ -25,6 +28,9 @@ live earlier_plan = storage.slot(plan_key, example.example_plan())
 // that tab's work.
 live saved_plan =
   storage.slot(plan_key, @earlier_plan.value, area: :unsent, on.outside_change: @history.clear())
+
+// While its own save has failed, the slot doesn't report other tabs' saves.
+live other_tabs = storage.watch(plan_key, on.outside_change: end_undo_if_overtaken())
 
 // The day is a way of looking at the plan, so it's saved apart, and Undo leaves it alone.
 live saved_day = storage.slot("shelf-day", Day.weekend)
@@ -57,9 +63,23 @@ pub fn unreadable_text() -> Text? {
 
 pub fn choose_day(chosen: Day) { @saved_day.set(chosen) }
 
+// This looks in storage, since a tab that was frozen may have missed the news.
+fn end_undo_if_overtaken() {
+  if Storage.get(:unsent, plan_key) != @last_stored { @history.clear() }
+}
+
+// Every save of the plan is made here. Unlike `set`, the slot's `change` never writes over another
+// tab's work that it hasn't taken in.
+fn save<R: Owned, E>(make_change: pure fn(edit Plan) -> R fails E) -> R fails E {
+  outcome = @saved_plan.change(make_change)
+  @last_stored = Storage.get(:unsent, plan_key)
+  outcome
+}
+
 // Makes a change as one step for Undo, and returns the closure's result.
 pub fn change<R: Owned, E>(make_change: pure fn(edit Plan) -> R fails E) -> ignorable R fails E {
-  (before, outcome) = @saved_plan.change(newest => {
+  end_undo_if_overtaken()
+  (before, outcome) = save(newest => {
     was = copy newest
     (was, make_change(edit newest))
   })
@@ -69,13 +89,15 @@ pub fn change<R: Owned, E>(make_change: pure fn(edit Plan) -> R fails E) -> igno
 }
 
 pub fn undo() {
+  end_undo_if_overtaken()
   var restored = copy @plan
-  if @history.undo(edit restored) { @saved_plan.set(restored) }
+  if @history.undo(edit restored) { save(it => it = copy restored) }
 }
 
 pub fn redo() {
+  end_undo_if_overtaken()
   var restored = copy @plan
-  if @history.redo(edit restored) { @saved_plan.set(restored) }
+  if @history.redo(edit restored) { save(it => it = copy restored) }
 }
 
 pub fn save_product(id: Int?, product: Product) -> Int {
