@@ -134,3 +134,24 @@ test "a till's name with two spaces updates the product that has one" {
   import_sheet(tab, "{header}\nFern mug,1,1,1,1,1,1,1,1\nFern  mug,1,1,1,1,1,1,1,1")
   expect tab.is_visible("Nothing was changed. Fern mug is listed twice, on lines 2 and 3.")
 }
+
+test "columns that are ignored may share a heading, which is named once" {
+  (headings, message) = each(
+    ("notes,notes", "Added 1 product, and updated 0. Ignored columns: notes."),
+    ("notes,Notes", "Added 1 product, and updated 0. Ignored columns: notes."),
+    (",", "Added 1 product, and updated 0."),
+  )
+
+  tab = open_products_of(Plan())
+  import_sheet(tab, "{header},{headings}\nMug,10,10,10,4,1,1,1,1,a,b")
+  expect tab.is_visible(message) and saved_names(tab) == [("Mug", "")]
+}
+
+test "a repeated heading that the import reads refuses the file, and is named" {
+  (headings, cells, named) =
+    each(("Profit", "4", "Profit"), ("breakable,breakable", "y,y", "breakable"))
+  tab = open_products_of(Plan())
+  import_sheet(tab, "{header},{headings}\nMug,10,10,10,4,1,1,1,1,{cells}")
+  expect tab.is_visible("Nothing was changed. Two columns are headed {named}.")
+  expect saved_names(tab).is_empty()
+}
