@@ -163,6 +163,38 @@ test "a column is named as ignored just when it has a heading and makes no diffe
     == in_order.map(it => it.heading.trim()).join("|")
 }
 
+fn Extra.is_read(self) -> Bool { import_with([self], false).0 != mug }
+
+test "a repeated column makes no difference, unless it's read, and then the refusal names it" (
+  drawn: [Extra; 4],
+  are_first: Bool,
+) {
+  var once = List<Extra>(), repeats = List<Extra>()
+  for it in drawn {
+    if once.has(it) { repeats.push(it) } else { once.push(it) }
+  }
+
+  read_twice = repeats.filter(it => it.is_read())
+  (product, ignored) = import_with(drawn, are_first) catch e {
+    expect read_twice.any(it => e.reason == "Two columns are headed {it.heading.trim()}.")
+    return
+  }
+
+  (plain_product, plain_ignored) = import_with(once, are_first)
+  expect read_twice.is_empty() and product == plain_product
+  expect ignored.sorted() == plain_ignored.sorted()
+}
+
+test "repeated headings change neither a line's number nor what else is said of a file" {
+  notes = "\"Two\nlines\""
+  expect refusal("\n{columns},{notes},{notes},\nPen,0,1,1,1,1,1,1,1,,,")
+    == "Line 5, width: Enter 0.1 to 1,000 cm."
+  expect refusal("{columns},a,a\nPen,1,1,1,1,1,1,1,1,")
+    == refusal("{columns},a,b\nPen,1,1,1,1,1,1,1,1,")
+  expect refusal("{columns},a,a,a 10\nPen,1,1,1,1,1,1,1,1,,,") == "accepted"
+  expect refusal("a,a") == "The file lists no products."
+}
+
 test "any name that the form can save comes back from a download unchanged" (drawn: Product) {
   saved = Product { ..drawn, name: drawn.name.trim(), set_name: drawn.set_name.trim() }
   var plan = plan_of([(saved, 2)])
