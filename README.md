@@ -247,6 +247,8 @@ were made to be hard took 4.5 s.
   `height`, `depth`, `profit`, `weekday`, `weekend`, `holiday` and `opening`. If it leaves out `stackable`,
   `breakable`, `required`, `set`, `shape` or `color`, a product keeps what it had. Any other column is
   ignored, and the message names it unless its heading is blank. That message stays as long as a refusal.
+- Ignored columns may share a heading, which is named once. A repeated heading that the import does read
+  refuses the file, and the message names it.
 - A mark is set by `yes`, `y`, `true`, `1` or `x`, and cleared by `no`, `n`, `false` or `0`, in capitals
   or not. Any other word refuses the file. A blank cell keeps the mark, and means no for a new product.
   A blank `set` cell means no set.

@@ -214,11 +214,36 @@ fn header_size(text: Str, separator: csv.Separator) -> Int {
   reader.row.size
 }
 
-fn unknown_among(headings: [Text]) -> List<Text> {
+// Returns a text whose headings all differ, as `csv.named_reader` needs, and the headings that will
+// be ignored, once each. Only those may be repeated.
+fn sort_out_headings(text: Str, separator: csv.Separator) -> (Text, List<Text>) {
+  var top = csv.reader(text, separator)
+  _ = top.next()
   known = header.split(',').list()
-  headings
-    .filter(it => not it.is_blank() and not known.has(unicode.name_key(it)))
-    .map(it => Text(unicode.trim(it)))
+  var seen = Set<Text>(), ignored = List<Text>(), numbered = List<csv.Change>()
+  for column, heading in top.row {
+    key = unicode.name_key(heading)
+    is_repeat = not seen.add(key)
+    if known.has(key) {
+      if is_repeat {
+        fail Unreadable { reason: "Two columns are headed {unicode.trim(heading)}." }
+      }
+    } else {
+      if not is_repeat and not heading.is_blank() { ignored.push(unicode.trim(heading)) }
+      numbered.push(:set(top.row_number, column, "{heading} {column}"))
+    }
+  }
+
+  if seen.size == top.row.size { return (text, ignored) }
+  renamed = csv.with_changes(
+    text,
+    csv.Writer.for_programs(separator),
+    numbered,
+  ) catch csv.MissingRow(_) {
+    panic("the headings were read from that row")
+  }
+
+  (renamed, ignored)
 }
 
 spec fn are_named_once(entries: [Entry]) -> Bool { entries.all_distinct(it => it.key()) }
@@ -229,8 +254,8 @@ fn read_sheet(text: Str) -> Sheet {
   }
 
   separator = separator_of(text)
-  var reader = csv.named_reader(text, separator)
-  ignored_columns = unknown_among(reader.names)
+  (readable, ignored_columns) = sort_out_headings(text, separator)
+  var reader = csv.named_reader(readable, separator)
   reader.rename_columns(name => unicode.name_key(name))
   var entries = List<Entry>(), first_seen = Map<Text, (Text, Size)>()
   while reader.next() {

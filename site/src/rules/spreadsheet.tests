@@ -252,7 +252,7 @@ test "thousands of products are imported without a long wait" {
 }
 
 // The kinds of long file whose work test/import_growth.sh measures.
-type Bulk = new_products | known_products | repeat_at_the_end | unknown_columns
+type Bulk = new_products | known_products | repeat_at_the_end | unknown_columns | repeated_columns
 
 fn import_in_bulk(kind: Bulk, count: Int) -> Text {
   var plan = Plan()
@@ -264,6 +264,7 @@ fn import_in_bulk(kind: Bulk, count: Int) -> Text {
     :new_products | :known_products => numbered(count)
     :repeat_at_the_end => "{numbered(count)}\nProduct 0,1,1,1,1,1,1,1,1"
     :unknown_columns => "{columns}{List.filled_by(count, n => ",Note {n}").join("")}\nPen,1,1,1,1,1,1,1,1{",".repeat(count)}"
+    :repeated_columns => "{columns}{",Note".repeat(count)}\nPen,1,1,1,1,1,1,1,1{",".repeat(count)}"
   }
 
   imported = read_into(edit plan, text) catch e { return e.reason }
