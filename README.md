@@ -10,12 +10,6 @@ experimental, and it has only been tried in Chromium.
     stet prove          # proves the claims
     stet release        # writes the site to site/dist
 
-## Open questions
-
-- **Should "Find slow sellers" list a required product that earns less than the figure?** It doesn't. Its
-  ticket only lets off products marked "Keep here", but the brief says that a suggested change never removes
-  a required product's last row. To take one off, clear its Required mark or move it by hand.
-
 ## Limits
 
 The owner has accepted these.
@@ -28,6 +22,10 @@ The owner has accepted these.
 - Sales are steady, and restocks are evenly spaced.
 - Toddlers reach a shelf that's up to 110 cm from the floor. That's a guess to change in the settings,
   and not a safety standard.
+- A changeover may miss a way that takes three moves, and Escape closes its proposal without asking.
+- A backup that's edited by hand may repeat a name. An import then only finds the first such product.
+- Two saves at the same instant, from two tabs, can lose a change. A crash can lose the chosen day.
+- An unreadable plan's download ends at the next change to the plan.
 
 ## Using it
 
@@ -45,10 +43,9 @@ one, and downloads or opens a backup. At the top, choose the kind of day and how
 - **Forecast.** See when each product sells out, and the profit that's missed.
 - **Print.** Print strips for the shelves' edges, and a restocking list.
 
-Each change is saved at once, and outlasts a crash of the browser. The page asks before Escape closes a
-half-filled form, and before it's left with such a form or after a save has failed. If two tabs save
-within a few milliseconds, one change can be lost. If the saved plan can't be read, the page says so and
-offers its exact text as a download, until the next change to the plan.
+Each change to the plan is saved at once, and outlasts a crash of the browser. The page asks before Escape
+closes a half-filled form, and before it's left with such a form or after a save has failed. If the saved
+plan can't be read, the page says so and offers its exact text as a download, until the next change to the plan.
 
 Undo holds your last 200 changes, and ends when another tab changes the plan or you leave the page. Before
 your plan is replaced by an empty shop, the example or a backup, the page asks, and gives those limits. The
@@ -107,7 +104,8 @@ figure a day. That's 5 unless you set it, from 0 to 1,000, which lasts until the
 
 - What a product earns is the chosen day's sales times its profit, before rounding, however many units fit
   and however often staff restock. So one that earns £4.998 is under £5, though its line says £5.00.
-- A product that's required, or marked **Keep here**, is never listed.
+- A product that's required, or marked **Keep here**, is never listed. To take a required one off, clear its
+  mark or move it by hand.
 - The lowest earner comes first. Ties go in the shelves' walking order, and then from left to right.
 - The list gives both profit totals before and after, and says "Separates Tea" where a card would. With
   nothing to list, it says "No slow sellers to take off", and offers no change.
@@ -194,8 +192,7 @@ of these rules. A proposal that failed would be an error, and would never be sho
 - The shelves, the settings and the products' details are as they were.
 
 What's typed or imported is refused if it's outside its limits. So is a saved plan or a backup whose sizes,
-rows, ids or shelves aren't valid. Repeated names aren't looked for there, so a backup that's edited by hand
-can give two products one name, and an import then only finds the first.
+rows, ids or shelves aren't valid. Repeated names aren't looked for there.
 
 ### Only tested
 
@@ -211,10 +208,11 @@ can give two products one name, and an import then only finds the first.
   and for the right day, that no nearby plan is better, when it offers nothing, and that the same shop gets
   the same proposal.
 - **Reading and writing CSV:** that a sound file is accepted, that each name, number and mark is taken
-  correctly from its own cell, and that a yes or a no does change the product's mark. So are the messages
-  about repeats and ignored columns, and that an import's work grows in step with its file.
-- **Keeping your work:** saving, Undo, two tabs at once, asking before work is lost, downloading an unreadable
-  plan, and the forms' refusal of a name that's taken.
+  correctly from its own cell, and that a yes or a no does change the product's mark. So are which ' comes
+  off, that importing a download changes no product, the messages about repeats and ignored columns, and that
+  an import's work grows in step with its file.
+- **Keeping your work:** saving, Undo and its limits, that it never erases another tab's work, asking before
+  work is lost, downloading an unreadable plan, and the forms' refusal of a name that's taken.
 
 The warnings, totals and strips are compared with a plain model on generated shops, in site/src/planner.tests,
 and so are changeovers, in site/src/rules/changeover_model.tests. Printing was checked in Chromium's print
