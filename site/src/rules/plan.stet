@@ -114,9 +114,7 @@ pub fn Plan.positions_by_name(self) -> Map<Text, Size> {
   claim every slot in @slots { result.has(name_key(slot.product.name)) }
 
   var positions = Map<Text, Size>()
-  for at, slot in @slots {
-    _ = positions.get_or_insert(name_key(slot.product.name), at)
-  }
+  for at, slot in @slots { _ = positions.get_or_insert(name_key(slot.product.name), at) }
 
   positions
 }

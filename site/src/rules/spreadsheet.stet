@@ -168,6 +168,7 @@ fn read_entry(reader: csv.Reader, separator: csv.Separator) -> Entry {
 // What a line leaves unsaid stays as the plan has it, so new sales figures can't make a product
 // stop being required or breakable.
 fn Entry.product(self, in_plan: read Product?) -> Product {
+  proved require if in_plan is some(it) { name_key(it.name) == @key() }
   claim @line.describes(result)
   claim result.is_stackable == (@is_stackable else (in_plan?.is_stackable else false))
   claim result.is_breakable == (@is_breakable else (in_plan?.is_breakable else false))
@@ -291,7 +292,8 @@ spec fn is_updated_by(entries: [Entry], was: Product, now: Product) -> Bool {
 }
 
 spec fn Line.describes(self, it: Product) -> Bool {
-  (it.name == @name or it.name.trim() == @name)
+  name_key(it.name) == name_key(@name)
+    and (it.name == @name or it.name.trim() == @name)
     and (it.width, it.height, it.depth, it.profit) == (@width, @height, @depth, @profit)
     and (it.sales.weekday, it.sales.weekend) == (@weekday, @weekend)
     and (it.sales.holiday, it.sales.opening) == (@holiday, @opening)

@@ -75,8 +75,7 @@ view Picker(edit ticked: List<Int>) {
   live waiting = planner.plan.slots_on(none)
   live checked = placings.ticked_slots(planner.plan, @ticked)
   live matches = @waiting.filter(it => {
-    is_found_by(it.product.name, @search)
-      or is_found_by(it.product.set_name, @search)
+    is_found_by(it.product.name, @search) or is_found_by(it.product.set_name, @search)
   })
 
   fn toggle(slot: Slot) {
