@@ -155,3 +155,28 @@ test "a repeated heading that the import reads refuses the file, and is named" {
   expect tab.is_visible("Nothing was changed. Two columns are headed {named}.")
   expect saved_names(tab).is_empty()
 }
+
+test "an untidy file changes just what it says, and an unknown shape or color is passed over" {
+  spy = Product { ..mug, name: "007", is_required: true, shape: :mug, color: :red }
+  var plan = on_shelf_a([spy], 30)
+  plan.set_rows(2, 2)
+  tab = open_products_of(plan)
+  headings = "{header.replace(",", ";")};notes;set;Notes;shape;color;required"
+  import_sheet(tab, "{headings}\n '007 ;7,5;10;10;1,25;2;20;8;12;a; '80s ;b;blob;puce;")
+  expect tab.is_visible("Added 0 products, and updated 1. Ignored columns: notes.")
+
+  plan.change_product(2, Product { ..selling(spy, 20), width: 7.5, profit: 1.25, set_name: "'80s" })
+  expect tab.stored(:unsent, "shelf-plan") == json.encode(plan) and top_profits(tab)[0] == "£17.50"
+}
+
+test "a name or a set takes the file's spelling, unless only the spaces around it differ" {
+  padded = Product { ..mug, name: " Mug ", set_name: " Tea " }
+  fern_mug = Product { ..mug, name: "Fern mug", set_name: "Tea" }
+  tab = open_products_of(on_shelf_a([padded, fern_mug], 30))
+  lines = "Mug,10,10,10,4,2,6,8,12,Tea\nFERN  MUG,10,10,10,4,2,6,8,12,TEA"
+  import_sheet(tab, "{header},set\n{lines}")
+  expect tab.is_visible("Added 0 products, and updated 2.")
+  expect saved_names(tab) == [(" Mug ", " Tea "), ("FERN  MUG", "TEA")]
+  tab.click(role(:tab, "Shelves"))
+  expect tab.count(css(".standing")) == 2 and tab.count(css(".finding[data-kind=separated]")) == 0
+}

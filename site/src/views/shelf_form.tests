@@ -1,5 +1,6 @@
 import test_tabs { css, open_tab }
-import ../reading { fill, names_on, stockroom, tickets_on }
+import ../reading { fill, names_on, open_with, stockroom, tickets_on }
+import ../rules/samples { ledge, shop_of }
 
 with test_tabs
 
@@ -37,4 +38,15 @@ test "deleting a shelf keeps its products" {
   tab.click("Delete")
   expect tab.count(css(".shelf")) == 5
   expect stockroom(tab)[3..] == ["Cave bear", "Snow globe", "Jigsaw"]
+}
+
+test "capitals don't tell shelves or fixtures apart, but a second space does" {
+  tab = open_with(shop_of([(Shelf { ..ledge, name: "Top shelf", fixture: "Oak case" }, [])]))
+  tab.click("Add a shelf to Oak case")
+  fill(tab, [("Name", "TOP SHELF"), ("Height above the floor (cm)", "120")])
+  tab.click("Save")
+  expect tab.is_visible("There’s already a shelf called Top shelf.")
+  fill(tab, [("Fixture", "Oak  case"), ("Name", "Top  shelf")])
+  tab.click("Save")
+  expect tab.count(css(".shelf")) == 2 and tab.count(css(".fixture")) == 2
 }
