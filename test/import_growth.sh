@@ -4,7 +4,7 @@
 set -e
 
 for kind in new_products known_products repeat_at_the_end unknown_columns repeated_columns; do
-  stet eval site/src/rules/spreadsheet.tests --cost "import_in_bulk(:$kind, each(2000, 8000))" |
+  stet eval site/src/rules/spreadsheet/importing.tests --cost "import_in_bulk(:$kind, each(2000, 8000))" |
     sed -n 's/.*cost for .*: \([0-9]*\) units of work.*/\1/p' |
     awk -v kind="$kind" '
       { work[NR] = $1 }

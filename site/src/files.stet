@@ -4,7 +4,8 @@ import json
 import widgets/toasts
 import ./planner
 import ./rules/plan { Plan }
-import ./rules/spreadsheet
+import ./rules/spreadsheet/importing
+import ./rules/spreadsheet/writing
 import ./selection
 
 // For a message that says what to mend in a file.
@@ -14,7 +15,7 @@ const time_to_read = 15s
 pub var replacement: Plan? = none
 
 pub fn download_products() {
-  text = spreadsheet.write(planner.plan.slots.map(slot => slot.product))
+  text = writing.write(planner.plan.slots.map(slot => slot.product))
   Files.download(File([text], "products.csv"))
 }
 
@@ -22,7 +23,7 @@ pub action import_products(file: File) {
   queue if running
 
   text = await Files.read_text(file) else return refuse("Save the sheet as CSV in UTF-8.")
-  imported = planner.change(it => spreadsheet.read_into(edit it, text)) catch problem {
+  imported = planner.change(it => importing.read_into(edit it, text)) catch problem {
     return refuse(problem.reason)
   }
 

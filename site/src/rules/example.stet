@@ -2,13 +2,13 @@
 // and has one of each kind of trouble.
 import ./plan { Plan, Shop }
 import ./shelf { Rows, Shelf }
-import ./spreadsheet
+import ./spreadsheet/importing
 
 const products: Str = embed "example.csv"
 
 pub fn example_plan() -> Plan {
   var plan = Plan(Shop { name: "Example museum shop" })
-  _ = spreadsheet.read_into(edit plan, products) catch _ { panic("example.csv can't be read") }
+  _ = importing.read_into(edit plan, products) catch _ { panic("example.csv can't be read") }
   stock_entrance_bay(edit plan)
   stock_window_case(edit plan)
   plan

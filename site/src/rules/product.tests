@@ -2,7 +2,8 @@
 import ./checks
 import ./plan { Plan }
 import ./samples { mug, shelf_a, shelf_b, shop_of }
-import ./spreadsheet
+import ./spreadsheet/importing
+import ./spreadsheet/writing
 
 table Gap  | text: Str {
   joined   | ""
@@ -33,11 +34,11 @@ test "two names are one product's, or one set's, just when they have the same wo
 
   var plan = shop_of([], stockroom: [first])
   expect (plan.slot_named(second.name) is not none) == are_same
-  expect (spreadsheet.read_into(edit plan, spreadsheet.write([second])).updated == 1) == are_same
+  expect (importing.read_into(edit plan, writing.write([second])).updated == 1) == are_same
 
   var empty = Plan()
-  both = spreadsheet.write([first, second])
-  is_refused = (spreadsheet.read_into(edit empty, both).added == 0) catch _ { true }
+  both = writing.write([first, second])
+  is_refused = (importing.read_into(edit empty, both).added == 0) catch _ { true }
   expect is_refused == are_same
 
   apart = shop_of([(shelf_a(10), [first]), (shelf_b(10), [second])])
