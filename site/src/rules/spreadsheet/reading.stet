@@ -2,7 +2,7 @@
 import csv
 import unicode
 import ../product { Color, Length, Name, Profit, Rate, Shape, name_key }
-import ./writing { header }
+import ./columns { Column }
 
 pub data Unreadable { reason: Text }
 
@@ -36,15 +36,11 @@ internal fn Entry.key(self) -> Text { name_key(@line.name) }
 
 internal data Sheet { entries: List<Entry>, ignored_columns: List<Text> }
 
-// The name that a download writes as this cell, as it does 007 as '007, or else the cell as it is.
-// By itself, `unescape_formula` would also take the ' off '80s, though 80s is never given one.
-fn name_in(cell: Str) -> Text {
-  name = csv.unescape_formula(cell)
-  if name == cell { return name }
-  var download = csv.Writer.for_people(',', [:words])
-  download.write_row([name])
-  if csv.rows(download.take_text(), ',') == [[cell]] { name } else { cell }
-}
+// It's none if the file has no such column.
+fn cell_in(reader: csv.Reader, column: Column) -> Str? { reader.get(column.name) }
+
+// A heading, a yes or a no, a shape or a color, without its capitals or the spaces around it.
+fn word_in(cell: Str) -> Text { unicode.name_key(cell) }
 
 // What a cell can say of a mark.
 type Answer = yes | no | nothing | nonsense
@@ -68,15 +64,15 @@ spec fn is_read_from(mark: Bool?, reader: csv.Reader, column: Str) -> Bool {
 }
 
 // It's none if the cell is blank, or the file has no such column.
-fn read_mark(reader: csv.Reader, column: Str) -> Bool? {
-  claim fails == (answer_in(reader, column) == :nonsense)
-  claim if succeeds { is_read_from(result, reader, column) }
+fn read_mark(reader: csv.Reader, column: Column) -> Bool? {
+  claim fails == (answer_in(reader, column.name) == :nonsense)
+  claim if succeeds { is_read_from(result, reader, column.name) }
 
-  match unicode.name_key(try reader.get(column)) {
+  match word_in(try cell_in(reader, column)) {
     "yes" | "y" | "true" | "1" | "x" => true
     "no" | "n" | "false" | "0" => false
     "" => none
-    else => fail Unreadable { reason: "Line {reader.line}, {column}: Enter yes or no." }
+    else => fail Unreadable { reason: "Line {reader.line}, {column.name}: Enter yes or no." }
   }
 }
 
@@ -106,8 +102,28 @@ fn decimal_mark(reader: csv.Reader, separator: csv.Separator) -> csv.DecimalMark
   mark
 }
 
+// A ' only comes off where a download would have put it, as on '007. The library's `unescaped`
+// text has also lost the ' of '80s, which was part of the name, so such a cell stays as it is.
+fn without_download_mark(column: Column, cell: Str, unescaped: Str) -> Text {
+  if unescaped == cell or column.writes_as(unescaped, cell) { unescaped } else { cell }
+}
+
 // What `trim_cells` takes off.
 const padding = ascii_set(" \t")
+
+// The name is decoded with the figures, so that a line's first fault is the one that's reported.
+// Its cell has to be trimmed just as the decoder did, or the two couldn't be compared.
+fn settle_name(reader: csv.Reader, decoded: Name) -> Name {
+  cell = cell_in(reader, :name) else panic("a name was decoded")
+  without_download_mark(:name, cell.trim_chars(padding), decoded)
+}
+
+// The decoder never sees a set. It's trimmed as in the product form, so unlike a name it also loses
+// a line break at either end.
+fn read_set(reader: csv.Reader) -> Text? {
+  cell = (try cell_in(reader, :set)).trim()
+  without_download_mark(:set, cell, csv.unescape_formula(cell))
+}
 
 fn read_entry(reader: csv.Reader, separator: csv.Separator) -> Entry {
   claim if succeeds {
@@ -122,15 +138,14 @@ fn read_entry(reader: csv.Reader, separator: csv.Separator) -> Entry {
     decimal_mark: decimal_mark(reader, separator),
   })
 
-  name_cell = reader.get("name") else panic("the line has a name")
   Entry {
-    line: Line { ..line, name: name_in(name_cell.trim_chars(padding)) },
-    is_stackable: read_mark(reader, "stackable"),
-    is_breakable: read_mark(reader, "breakable"),
-    is_required: read_mark(reader, "required"),
-    set_name: reader.get("set").map(cell => name_in(cell.trim())),
-    shape: Shape.from_name(unicode.name_key(reader.get("shape") else "")),
-    color: Color.from_name(unicode.name_key(reader.get("color") else "")),
+    line: Line { ..line, name: settle_name(reader, line.name) },
+    is_stackable: read_mark(reader, :stackable),
+    is_breakable: read_mark(reader, :breakable),
+    is_required: read_mark(reader, :required),
+    set_name: read_set(reader),
+    shape: Shape.from_name(word_in(cell_in(reader, :shape) else "")),
+    color: Color.from_name(word_in(cell_in(reader, :color) else "")),
   }
 }
 
@@ -152,12 +167,11 @@ fn header_size(text: Str, separator: csv.Separator) -> Int {
 fn sort_out_headings(text: Str, separator: csv.Separator) -> (Text, List<Text>) {
   var top = csv.reader(text, separator)
   _ = top.next()
-  known = header.split(',').list()
   var seen = Set<Text>(), ignored = List<Text>(), numbered = List<csv.Change>()
   for column, heading in top.row {
-    key = unicode.name_key(heading)
+    key = word_in(heading)
     is_repeat = not seen.add(key)
-    if known.has(key) {
+    if Column.from_name(key) is not none {
       if is_repeat {
         fail Unreadable { reason: "Two columns are headed {unicode.trim(heading)}." }
       }
@@ -189,7 +203,7 @@ internal fn read_sheet(text: Str) -> Sheet {
   separator = separator_of(text)
   (readable, ignored_columns) = sort_out_headings(text, separator)
   var reader = csv.named_reader(readable, separator)
-  reader.rename_columns(name => unicode.name_key(name))
+  reader.rename_columns(word_in)
   var entries = List<Entry>(), first_seen = Map<Text, (Text, Size)>()
   while reader.next() {
     invariant are_named_once(entries) and every it in entries { first_seen.has(it.key()) }

@@ -147,3 +147,21 @@ test "the ' that a download put on a name comes off" {
   expect ["'007", "'=1+1", "''66 World Cup mug", " '007 "].map(it => name_read_from(it))
     == ["007", "=1+1", "'66 World Cup mug", "007"]
 }
+
+test "a name keeps a line break at either end, and a set doesn't" {
+  var plan = Plan()
+  _ = read_into(edit plan, "{columns},Set\n\" \nMug\n\t\",1,1,1,1,1,1,1,1,\" \nTea\n\t\"")
+  expect plan.slots[0].product.name == "\nMug\n" and plan.slots[0].product.set_name == "Tea"
+}
+
+test "a figure may have the ' that a spreadsheet's text is given" {
+  var plan = Plan()
+  _ = read_into(edit plan, "{columns}\nMug,'007,1,1,'10.50,1,1,1,1")
+  expect plan.slots[0].product.width == 7 and plan.slots[0].product.profit == 10.5
+}
+
+test "of a blank name and a bad figure, the one that comes first in the line is reported" {
+  expect refusal("{columns}\n ,0,1,1,1,1,1,1,1") == "Line 2, name: Enter a name."
+  backward = columns.split(',').list().reversed().join(",")
+  expect refusal("{backward}\n1,1,1,1,1,1,1,0, ") == "Line 2, width: Enter 0.1 to 1,000 cm."
+}

@@ -1,32 +1,40 @@
 // Writes the product list as CSV, for a spreadsheet to open.
 import csv
 import ../product { Product }
-
-internal const header = "name,width,height,depth,profit,weekday,weekend,holiday,opening,"
-  + "stackable,breakable,required,set,shape,color"
+import ./columns { Column }
 
 pub fn write(products: [Product]) -> Text {
-  // Otherwise a spreadsheet would turn a name such as 007 into a number.
-  formats = header.split(',').list().map(column => {
-    if column == "name" or column == "set" { csv.ColumnFormat.words } else { :general }
-  })
-
-  var out = csv.Writer.for_people(',', formats)
-  for it in products {
-    out.write_cell(it.name.trim())
-    for length in [it.width, it.height, it.depth] { out.write_cell("{length}") }
-    out.write_cell("{it.profit}")
-    for day in product.Day.all { out.write_cell("{it.sales.on(day)}") }
-    for is_marked in [it.is_stackable, it.is_breakable, it.is_required] {
-      out.write_cell(if is_marked { "yes" } else { "no" })
-    }
-
-    out.write_cell(it.set_name.trim())
-    out.write_cell(it.shape.name)
-    out.write_cell(it.color.name)
+  var out = csv.Writer.for_people(',', Column.all.map(column => column.format()))
+  out.write_row(Column.all.map(column => column.name))
+  for product in products {
+    for column in Column.all { out.write_cell(cell(product, column)) }
     out.end_row()
   }
 
   // Excel needs this mark to read accents.
-  "\u{feff}{header}\r\n{out.take_text()}"
+  "\u{feff}{out.take_text()}"
+}
+
+fn cell(it: Product, column: Column) -> Text {
+  match column {
+    :name => it.name.trim()
+    :width => "{it.width}"
+    :height => "{it.height}"
+    :depth => "{it.depth}"
+    :profit => "{it.profit}"
+    :weekday => "{it.sales.weekday}"
+    :weekend => "{it.sales.weekend}"
+    :holiday => "{it.sales.holiday}"
+    :opening => "{it.sales.opening}"
+    :stackable => yes_or_no(it.is_stackable)
+    :breakable => yes_or_no(it.is_breakable)
+    :required => yes_or_no(it.is_required)
+    :set => it.set_name.trim()
+    :shape => it.shape.name
+    :color => it.color.name
+  }
+}
+
+fn yes_or_no(is_marked: Bool) -> Text {
+  if is_marked { "yes" } else { "no" }
 }

@@ -5,6 +5,14 @@ import ../samples { mug, plan_of, shop_of }
 import ./importing { Imported, read_into }
 import ./sample_files { columns }
 
+test "a download has each column's own figure, under its heading" {
+  sizes = Product { ..mug, width: 1, height: 2, depth: 3, profit: 4.5 }
+  written = Product { ..sizes, is_breakable: true, set_name: "Tea", shape: :cat, color: :red }
+  expect write([written])
+    == "\u{feff}{columns.lower_ascii()},stackable,breakable,required,set,shape,color\r\n"
+      + "Mug,1.0,2.0,3.0,4.50,2.0,6.0,8.0,12.0,no,yes,no,Tea,cat,red\r\n"
+}
+
 test "any product reads back as it was written" (drawn: Product) {
   written = Product { ..drawn, name: `=Mug, "large"`, set_name: "Thé" }
   var plan = Plan()
