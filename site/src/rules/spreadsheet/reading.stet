@@ -162,35 +162,48 @@ fn header_size(text: Str, separator: csv.Separator) -> Int {
   reader.row.size
 }
 
-// Returns a text whose headings all differ, as `csv.named_reader` needs, and the headings that will
-// be ignored, once each. Only those may be repeated.
-fn sort_out_headings(text: Str, separator: csv.Separator) -> (Text, List<Text>) {
+// A heading that isn't read is ignored. A repeat has the same word as one further left.
+data Heading { text: Text, is_read: Bool, is_repeat: Bool }
+
+data Header { row_number: Size, headings: List<Heading> }
+
+fn read_header(text: Str, separator: csv.Separator) -> Header {
   var top = csv.reader(text, separator)
   _ = top.next()
-  var seen = Set<Text>(), ignored = List<Text>(), numbered = List<csv.Change>()
-  for column, heading in top.row {
-    key = word_in(heading)
-    is_repeat = not seen.add(key)
-    if Column.from_name(key) is not none {
-      if is_repeat {
-        fail Unreadable { reason: "Two columns are headed {unicode.trim(heading)}." }
-      }
-    } else {
-      if not is_repeat and not heading.is_blank() { ignored.push(unicode.trim(heading)) }
-      numbered.push(:set(top.row_number, column, "{heading} {column}"))
-    }
+  var seen = Set<Text>(), headings = List<Heading>()
+  for cell in top.row {
+    word = word_in(cell)
+    is_read = Column.from_name(word) is not none
+    headings.push(Heading { text: cell, is_read, is_repeat: not seen.add(word) })
   }
 
-  if seen.size == top.row.size { return (text, ignored) }
-  renamed = csv.with_changes(
-    text,
-    csv.Writer.for_programs(separator),
-    numbered,
-  ) catch csv.MissingRow(_) {
+  Header { row_number: top.row_number, headings }
+}
+
+// Nothing says which of the two columns was meant.
+fn Header.refuse_repeat_that_is_read(self) {
+  repeat = @headings.first_where(it => it.is_read and it.is_repeat) else return
+  fail Unreadable { reason: "Two columns are headed {unicode.trim(repeat.text)}." }
+}
+
+// Each is named once, and a blank one isn't named.
+fn Header.ignored_columns(self) -> List<Text> {
+  @headings.filter_map(it => {
+    if it.is_read or it.is_repeat or it.text.is_blank() { none } else { unicode.trim(it.text) }
+  })
+}
+
+// The same file, with no two ignored columns headed alike, since `csv.named_reader` refuses that.
+fn Header.with_ignored_columns_numbered(self, text: Str, separator: csv.Separator) -> Text {
+  if not @headings.any(it => it.is_repeat) { return text }
+  var changes = List<csv.Change>()
+  for at, it in @headings {
+    if not it.is_read { changes.push(:set(@row_number, at, "{it.text} {at}")) }
+  }
+
+  csv.with_changes(text, csv.Writer.for_programs(separator), changes) catch csv.MissingRow(_) {
     panic("the headings were read from that row")
   }
-
-  (renamed, ignored)
 }
 
 internal spec fn are_named_once(entries: [Entry]) -> Bool { entries.all_distinct(it => it.key()) }
@@ -201,7 +214,9 @@ internal fn read_sheet(text: Str) -> Sheet {
   }
 
   separator = separator_of(text)
-  (readable, ignored_columns) = sort_out_headings(text, separator)
+  header = read_header(text, separator)
+  header.refuse_repeat_that_is_read()
+  readable = header.with_ignored_columns_numbered(text, separator)
   var reader = csv.named_reader(readable, separator)
   reader.rename_columns(word_in)
   var entries = List<Entry>(), first_seen = Map<Text, (Text, Size)>()
@@ -219,5 +234,5 @@ internal fn read_sheet(text: Str) -> Sheet {
   }
 
   if entries.is_empty() { fail Unreadable { reason: "The file lists no products." } }
-  Sheet { entries, ignored_columns }
+  Sheet { entries, ignored_columns: header.ignored_columns() }
 }
