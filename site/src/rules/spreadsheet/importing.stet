@@ -6,6 +6,12 @@ import ./reading { Entry, Line, Unreadable, are_named_once, read_sheet }
 
 pub data Imported { added: Int = 0, updated: Int = 0, ignored_columns: List<Text> = [] }
 
+// The file's spelling replaces the plan's, unless it only lacks the spaces around it. A download
+// leaves out any that a backup had, and importing a download must change nothing.
+fn spelling(in_plan: Str, in_file: Str) -> Text {
+  if in_plan.trim() == in_file { in_plan } else { in_file }
+}
+
 // What a line leaves unsaid stays as the plan has it, so new sales figures can't make a product
 // stop being required or breakable.
 fn product_from(entry: Entry, in_plan: read Product?) -> Product {
@@ -28,16 +34,11 @@ fn product_from(entry: Entry, in_plan: read Product?) -> Product {
   known = in_plan else bare
   Product {
     ..bare,
-    // A download leaves out any spaces that a backup had around a name, and that's not a change.
-    name: if known.name.trim() == name { known.name } else { name },
+    name: spelling(known.name, name),
     is_stackable: entry.is_stackable else known.is_stackable,
     is_breakable: entry.is_breakable else known.is_breakable,
     is_required: entry.is_required else known.is_required,
-    set_name: if known.set_name.trim() == entry.set_name {
-      known.set_name
-    } else {
-      entry.set_name else known.set_name
-    },
+    set_name: entry.set_name.map(it => spelling(known.set_name, it)) else known.set_name,
     shape: entry.shape else known.shape,
     color: entry.color else known.color,
   }
