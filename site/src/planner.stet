@@ -4,14 +4,13 @@ import router
 import storage
 import extra/undo { History }
 import ./rules/advice
-import ./rules/changeover { Changeover }
 import ./rules/checks
 import ./rules/example
 import ./rules/layout
+import ./rules/offer { Offer }
 import ./rules/plan { Plan }
 import ./rules/product { Day, Product }
 import ./rules/shelf { Rows }
-import ./rules/slow_sellers { SlowSellers }
 
 const plan_key = "shelf-plan"
 pub const max_undo_steps = 200
@@ -131,14 +130,8 @@ pub fn follow_advice(
   })
 }
 
-// Returns false if the plan or the day has changed since it was proposed.
-pub fn make_changeover(proposed: Changeover) -> Bool {
+// Returns false if the plan or the day has changed since it was worked out.
+pub fn make(offer: Offer) -> Bool {
   chosen_day = copy @day
-  change(it => proposed.make(edit it, chosen_day))
-}
-
-// Returns false if the plan or the day has changed since the list was made.
-pub fn take_off(found: SlowSellers) -> Bool {
-  chosen_day = copy @day
-  change(it => found.take_off(edit it, chosen_day))
+  change(it => offer.make(edit it, chosen_day))
 }

@@ -1,28 +1,25 @@
-// Proposes shelves and rows for the whole shop, and makes that change.
+// Proposes shelves and rows for the whole shop.
 import ./advice
 import ./checks
 import ./layout
+import ./offer { Offer }
 import ./placings { MoveCost }
 import ./plan { Plan, Slot }
 import ./product { Day }
 import ./search
 import ./shelf { Shelf }
 
-// A change from one plan to another. All that's listed is read from the two plans, so it can't
-// differ from what's made.
 pub type Changeover {
-  pub readonly before: Plan,
-  pub readonly after: Plan,
-  pub readonly day: Day,
+  pub readonly offer: Offer,
   // The ticked products that stay in the stockroom.
   pub readonly left_out: List<Slot>,
 }
   // Every shelf fits.
-  claim @after.is_furnished_like(@before) and every shelf in @after.shelves {
-    layout.planned_width(@after.slots, shelf.id) <= shelf.width.units
+  claim @offer.after.is_furnished_like(@offer.before) and every shelf in @offer.after.shelves {
+    layout.planned_width(@offer.after.slots, shelf.id) <= shelf.width.units
   }
-  claim harms_no_product(@before, @after)
-  claim separates_no_set(@before, @after)
+  claim harms_no_product(@offer.before, @offer.after)
+  claim separates_no_set(@offer.before, @offer.after)
 
 spec fn harms_no_product(before: Plan, after: Plan) -> Bool {
   after.slots.size == before.slots.size and every was in before.slots {
@@ -53,7 +50,7 @@ spec fn separates_no_set(before: Plan, after: Plan) -> Bool {
 pub type Proposal = offered(Changeover) | blocked(List<Shelf>)
 
 pub fn propose(plan: Plan, day: Day, ticked: [Int], move_cost: MoveCost) -> Proposal {
-  claim if result is :offered(it) { it.before == plan and it.day == day }
+  claim if result is :offered(it) { it.offer.before == plan and it.offer.day == day }
   claim every shelf in plan.shelves {
     if result is :blocked(named) { named.has(shelf) == has_overhang(plan, shelf) }
   }
@@ -66,7 +63,7 @@ pub fn propose(plan: Plan, day: Day, ticked: [Int], move_cost: MoveCost) -> Prop
   refit_all(edit after, day)
   if not is_safe(plan, after) { panic("the search broke a rule of changeovers") }
   left_out = placings.ticked_slots(plan, ticked).filter(it => after.slot(it.id)?.shelf_id is none)
-  :offered(Changeover { before: plan, after, day, left_out })
+  :offered(Changeover { offer: Offer { before: plan, after, day }, left_out })
 }
 
 fn has_overhang(plan: Plan, shelf: Shelf) -> Bool {
@@ -141,21 +138,10 @@ fn gather(edit plan: Plan, members: [Slot], shelf_id: Int) {
 
 // The shelves whose products, order or rows change, in walking order.
 pub fn Changeover.changed_shelves(self) -> List<Shelf> {
-  claim every shelf in @after.shelves {
-    result.has(shelf) == (@after.slots_on(shelf.id) != @before.slots_on(shelf.id))
+  claim every shelf in @offer.after.shelves {
+    result.has(shelf) == (@offer.after.slots_on(shelf.id) != @offer.before.slots_on(shelf.id))
   }
 
-  layout.walking_order(@before).filter(it => @after.slots_on(it.id) != @before.slots_on(it.id))
-}
-
-pub fn Changeover.is_for(self, plan: Plan, day: Day) -> Bool { plan == @before and day == @day }
-
-// Returns false if the plan or the day has changed since it was proposed.
-pub fn Changeover.make(self, edit plan: Plan, day: Day) -> Bool {
-  claim result == (old plan == @before and day == @day)
-  claim if result { plan == @after } else { identical(plan, old plan) }
-
-  if not @is_for(plan, day) { return false }
-  plan = @after
-  true
+  Offer { before, after, .. } = @offer
+  layout.walking_order(before).filter(it => after.slots_on(it.id) != before.slots_on(it.id))
 }

@@ -4,7 +4,7 @@ import ./large_shops { Kind, large_shop }
 import ./product { Product, Sales }
 import ./samples { cup, id_of, mug, pen, shelf_a, shelf_b, shop_of, tea, vase, with_kept }
 
-fn offer(
+fn proposed(
   plan: Plan,
   ticked: [Str] = [],
   move_cost: MoveCost = 5,
@@ -18,7 +18,7 @@ fn offer(
 // Each shelf that changes, with its products and their rows.
 fn Changeover.summary(self) -> List<Text> {
   @changed_shelves().map(shelf => {
-    products = @after.slots_on(shelf.id).map(it => "{it.product.name} {it.rows}")
+    products = @offer.after.slots_on(shelf.id).map(it => "{it.product.name} {it.rows}")
     "{shelf.name}: {products.join(", ")}"
   })
 }
@@ -26,8 +26,8 @@ fn Changeover.summary(self) -> List<Text> {
 test "a product only moves if that gains more than the move costs" {
   slow_cup = Product { ..cup, sales: Sales { ..cup.sales, weekend: 3 } }
   plan = with_kept(shop_of([(shelf_a(20), [pen, slow_cup]), (shelf_b(20), [])]), ["Cup"])
-  expect offer(plan, move_cost: 11.99).summary() == ["A: Cup 1", "B: Pen 2"]
-  expect offer(plan, move_cost: 12).after == plan
+  expect proposed(plan, move_cost: 11.99).summary() == ["A: Cup 1", "B: Pen 2"]
+  expect proposed(plan, move_cost: 12).offer.after == plan
 }
 
 test "the cost of a move is weighed against one day's profit, however often staff restock" {
@@ -36,8 +36,8 @@ test "the cost of a move is weighed against one day's profit, however often staf
   plan.shop.restocking = :three_days
 
   // Cup's second row holds three more, which last for three days.
-  expect offer(plan, move_cost: 3.99).summary() == ["A: Cup 2", "B: Pen 1"]
-  expect offer(plan, move_cost: 4).after == plan
+  expect proposed(plan, move_cost: 3.99).summary() == ["A: Cup 2", "B: Pen 1"]
+  expect proposed(plan, move_cost: 4).offer.after == plan
 }
 
 test "a set stands from its leftmost product, and other arrivals go at the end" {
@@ -47,7 +47,7 @@ test "a set stands from its leftmost product, and other arrivals go at the end" 
     stockroom: [Product { ..mug, height: 20 }, tea("Pot")],
   )
 
-  expect offer(plan, ticked: ["Mug", "Pot"], move_cost: 1000).summary()
+  expect proposed(plan, ticked: ["Mug", "Pot"], move_cost: 1000).summary()
     == ["A: Pen 1, Cup 1, Jug 1, Saucer 1, Pot 1, Vase 1, Mug 1", "B: "]
 }
 
@@ -55,30 +55,30 @@ test "two sets that are mixed up on one shelf are sorted out there" {
   king = Product { ..mug, name: "King", set_name: "Chess" }
   queen = Product { ..king, name: "Queen" }
   plan = shop_of([(shelf_a(50), [tea("Cup"), king, pen, tea("Pot"), queen])])
-  expect offer(plan).summary() == ["A: Cup 1, Pot 1, King 1, Queen 1, Pen 1"]
+  expect proposed(plan).summary() == ["A: Cup 1, Pot 1, King 1, Queen 1, Pen 1"]
 }
 
 test "a set isn't rearranged for nothing, when some of it is left unticked" {
   plan = shop_of([(shelf_a(30), [tea("Cup"), pen, tea("Pot")])], stockroom: [tea("Jug")])
-  expect offer(plan).after == plan
+  expect proposed(plan).offer.after == plan
 }
 
 test "a product from the stockroom gets the rows that it needs, and not those that it had" {
   var plan = shop_of([(shelf_a(90), [])], stockroom: [mug])
   plan.set_rows(id_of(plan, "Mug"), 7)
-  expect offer(plan, ticked: ["Mug"]).summary() == ["A: Mug 2"]
+  expect proposed(plan, ticked: ["Mug"]).summary() == ["A: Mug 2"]
 }
 
 test "a shelf is made to fit, even if that misses more than leaving a row over its end" {
   kite = Product { ..mug, name: "Kite", height: 40 }
   var plan = shop_of([(shelf_a(20), [pen, kite])])
   plan.set_rows(id_of(plan, "Pen"), 2)
-  expect offer(plan).summary() == ["A: Pen 1, Kite 1"]
+  expect proposed(plan).summary() == ["A: Pen 1, Kite 1"]
 }
 
 test "a shop with no shelves leaves everything in the stockroom" {
-  found = offer(shop_of([], stockroom: [mug]), ticked: ["Mug"])
-  expect found.after == found.before and found.left_out.map(it => it.product) == [mug]
+  found = proposed(shop_of([], stockroom: [mug]), ticked: ["Mug"])
+  expect found.offer.after == found.offer.before and found.left_out.map(it => it.product) == [mug]
 }
 
 test "if any overhang remains, it names every shelf that has some now" {
@@ -90,17 +90,19 @@ test "if any overhang remains, it names every shelf that has some now" {
 
 test "it's only made on the plan and the day that it was proposed for" {
   var plan = shop_of([(shelf_a(20), [pen])])
-  found = offer(plan)
-  expect not found.make(edit plan, :weekday) and plan == found.before
+  found = proposed(plan)
+  expect not found.offer.make(edit plan, :weekday) and plan == found.offer.before
 
   var altered = with_kept(plan, ["Pen"])
-  expect not found.make(edit altered, :weekend) and altered == with_kept(plan, ["Pen"])
-  expect found.make(edit plan, :weekend) and plan == found.after and plan != found.before
+  expect not found.offer.make(edit altered, :weekend) and altered == with_kept(plan, ["Pen"])
+  expect found.offer.make(edit plan, :weekend)
+    and plan == found.offer.after
+    and plan != found.offer.before
 }
 
 test "two products change places to mend a hazard, whatever a move costs" {
   plan = shop_of([(shelf_a(10), [pen]), (Shelf { ..shelf_b(10), elevation: 110 }, [vase])])
-  expect offer(plan, move_cost: 1000).summary() == ["A: Vase 1", "B: Pen 1"]
+  expect proposed(plan, move_cost: 1000).summary() == ["A: Vase 1", "B: Pen 1"]
 }
 
 test "a product moves on to a third shelf, to make room for one from the stockroom" {
@@ -108,12 +110,12 @@ test "a product moves on to a third shelf, to make room for one from the stockro
     Product { ..mug, height: 20 },
   ])
 
-  expect offer(plan, ticked: ["Mug"], move_cost: 1000).summary() == ["A: Mug 1", "B: Pen 1"]
+  expect proposed(plan, ticked: ["Mug"], move_cost: 1000).summary() == ["A: Mug 1", "B: Pen 1"]
 }
 
 test "the example shop takes in its new products, and has nothing left to flag" {
   ticked = ["Plush diplodocus", "Giants mug", "Amber globe"]
-  after = offer(example.example_plan(), ticked: ticked, day: :opening).after
+  after = proposed(example.example_plan(), ticked: ticked, day: :opening).offer.after
   displays = layout.all_displays(after, :opening)
   expect displays.count(it => it.capacity() > 0) == 21 and layout.too_full(after).is_empty()
   expect not after.slots.any(it => checks.is_hazard(after, it))
@@ -131,9 +133,9 @@ test "a large shop gets the same proposal, however it was stocked and ticked" {
   }
 
   names = plan.slots_on(none).map(it => it.product.name[..])
-  found = offer(plan, ticked: names)
-  expect found.summary() == offer(restocked, ticked: names.reversed()).summary()
-  expect not found.summary().is_empty() and layout.too_full(found.after).is_empty()
+  found = proposed(plan, ticked: names)
+  expect found.summary() == proposed(restocked, ticked: names.reversed()).summary()
+  expect not found.summary().is_empty() and layout.too_full(found.offer.after).is_empty()
 }
 
 // For test/changeover_work.sh.
@@ -150,7 +152,7 @@ test "the most extreme products that the forms allow are planned for" {
   hall = Shelf { ..shelf_a(1000), depth: 1000, headroom: 1000 }
   var plan = shop_of([(hall, [slab, speck])], stockroom: [boulder])
   plan.shop.restocking = :weekly
-  expect offer(plan, ticked: ["Boulder"], move_cost: 1000).summary()
+  expect proposed(plan, ticked: ["Boulder"], move_cost: 1000).summary()
     == ["A: Slab 99, Speck 1, Boulder 1"]
 }
 

@@ -290,7 +290,7 @@ fn check(model: Model) {
     }
   }
 
-  standing = numbers(present.size).map(at => found.after.slots_on(at + 1))
+  standing = numbers(present.size).map(at => found.offer.after.slots_on(at + 1))
   lines = standing.map(slots => slots.map(it => it.id - model.id(0)))
   choices: Choices = units.map(unit => lines.find_where(line => is_side_by_side(unit, line)))
   for u, unit in units { expect model.options(unit).has(choices[u]) }

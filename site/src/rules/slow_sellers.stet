@@ -1,30 +1,30 @@
-// Finds the shelved products that earn too little, and takes them off.
+// Finds the shelved products that earn too little, and offers to take them off.
 import ./checks { ProductSet }
 import ./forecast { tenths_sold_on }
 import ./layout
+import ./offer { Offer }
 import ./plan { Plan, Slot }
 import ./product { Day, Money, Product }
 
 // What a product has to earn in a day to stay off the list.
 pub type Threshold = Money where 0 <= it <= 1000, "Enter 0 to 1,000."
 
-// The products to take off, and the plan with and without them.
+// The products to take off, and the offer to do that.
 pub type SlowSellers {
-  pub readonly before: Plan,
-  pub readonly after: Plan,
-  pub readonly day: Day,
+  pub readonly offer: Offer,
   pub readonly threshold: Threshold,
   pub readonly listed: List<Slot>,
 }
   // Just the slow sellers are listed, once each, with the lowest earner first.
-  claim every it in @listed { @before.slots.has(it) }
-  claim every slot in @before.slots {
-    @listed.count(it => it.id == slot.id) == if is_slow(slot, @day, @threshold) { 1 } else { 0 }
+  claim every it in @listed { @offer.before.slots.has(it) }
+  claim every slot in @offer.before.slots {
+    @listed.count(it => it.id == slot.id)
+      == if is_slow(slot, @offer.day, @threshold) { 1 } else { 0 }
   }
   claim every i in 1..@listed.size {
-    earned_on(@day, @listed[i - 1].product) <= earned_on(@day, @listed[i].product)
+    earned_on(@offer.day, @listed[i - 1].product) <= earned_on(@offer.day, @listed[i].product)
   }
-  claim are_the_only_change(@listed, @before, @after)
+  claim are_the_only_change(@listed, @offer.before, @offer.after)
 
 // This is written apart from `earnings`, so that one slip can't change both.
 spec fn earned_on(day: Day, product: Product) -> Int {
@@ -58,7 +58,7 @@ pub fn rounded_earnings(product: Product, day: Day) -> Money {
 }
 
 pub fn find(plan: Plan, day: Day, threshold: Threshold) -> SlowSellers {
-  claim result.before == plan and result.day == day and result.threshold == threshold
+  claim result.offer.before == plan and result.offer.day == day and result.threshold == threshold
 
   // The displays are in walking order and from left to right, which the sort keeps for ties.
   shelved = layout.all_displays(plan, day).map(it => it.slot)
@@ -85,45 +85,42 @@ pub fn find(plan: Plan, day: Day, threshold: Threshold) -> SlowSellers {
     after.take_off_shelf(slot.id)
   }
 
-  SlowSellers { before: plan, after, day, threshold, listed }
+  SlowSellers { offer: Offer { before: plan, after, day }, threshold, listed }
 }
 
 // The sets that are together now, and that taking these off would separate.
 pub fn SlowSellers.would_separate(self) -> List<ProductSet> {
-  claim every slot in @before.slots {
+  claim every slot in @offer.before.slots {
     key = checks.set_key(slot.product)
     (any set in result { set.members.has(slot) })
       == (not key.is_empty()
-        and not checks.is_scattered(key, @before)
-        and checks.is_scattered(key, @after))
+        and not checks.is_scattered(key, @offer.before)
+        and checks.is_scattered(key, @offer.after))
   }
 
   prove every key: Text {
-    if not checks.is_scattered(key, @before) {
-      checks.is_scattered(key, @after) == checks.is_divided(key, @before.slots, @listed)
+    if not checks.is_scattered(key, @offer.before) {
+      checks.is_scattered(key, @offer.after) == checks.is_divided(key, @offer.before.slots, @listed)
     }
   } by {
-    checks.only_dividing_separates(key, @listed, @before, @after)
+    checks.only_dividing_separates(key, @listed, @offer.before, @offer.after)
   }
 
-  checks.sets_divided_by(@before, @listed)
+  checks.sets_divided_by(@offer.before, @listed)
 }
 
-pub fn SlowSellers.is_for(self, plan: Plan, day: Day) -> Bool { plan == @before and day == @day }
-
-// Returns false if the plan or the day has changed since the list was made.
-pub fn SlowSellers.take_off(self, edit plan: Plan, day: Day) -> Bool {
-  claim result == (old plan == @before and day == @day)
-  claim if result { plan == @after } else { identical(plan, old plan) }
-
-  // Whatever was listed, no product is lost, and one that's kept, required or earns enough on the
-  // day that's chosen now is untouched.
-  claim plan.slots.size == old plan.slots.size and every i, slot in old plan.slots {
-    earns_enough = earned_on(day, slot.product) >= 10 * @threshold.units
-    if slot.is_kept or slot.product.is_required or earns_enough { plan.slots[i] == slot }
+// Whatever was listed, no product is lost, and one that's kept, required or earns enough on the day
+// that's chosen now is untouched.
+pub proof fn taking_off_spares_the_rest(found: SlowSellers, was: Plan, day: Day) {
+  spec now = after_trying(found.offer, was, day)
+  claim now.slots.size == was.slots.size and every i, slot in was.slots {
+    earns_enough = earned_on(day, slot.product) >= 10 * found.threshold.units
+    if slot.is_kept or slot.product.is_required or earns_enough { now.slots[i] == slot }
   }
+}
 
-  if not @is_for(plan, day) { return false }
-  plan = @after
-  true
+spec fn after_trying(offer: Offer, was: Plan, day: Day) -> Plan {
+  var plan = was
+  _ = offer.make(edit plan, day)
+  plan
 }

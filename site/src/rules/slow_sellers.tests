@@ -24,13 +24,13 @@ test "a required product stays however little it earns, though that separates it
   pot = Product { ..selling(tea("Pot"), 0), is_required: true }
   found = find(shop_of([(shelf_a(60), [pot, tea("Cup")])]), :weekend, 1000)
   expect found.names() == ["Cup"] and found.would_separate().map(it => it.name) == ["Tea"]
-  expect found.after.slots_on(1) == found.before.slots_on(1)[..1]
+  expect found.offer.after.slots_on(1) == found.offer.before.slots_on(1)[..1]
 }
 
 test "a shop with no shelves, or no products, has nothing to take off" {
   plan = each(Plan(), shop_of([], stockroom: [pen]), shop_of([(shelf_a(60), [])]))
   found = find(plan, :weekend, 1000)
-  expect found.listed.is_empty() and found.after == plan
+  expect found.listed.is_empty() and found.offer.after == plan
 }
 
 test "the product that earns the most that the forms allow is no slow seller" {
@@ -40,9 +40,10 @@ test "the product that earns the most that the forms allow is no slow seller" {
 
 test "the highest figure clears a shop of 300 products of all but those that are required" {
   found = find(large_shop(each(Kind.too_full, Kind.in_sets, Kind.one_heap)), :opening, 1000)
-  staying = found.before.slots.filter(it => it.shelf_id is not none and it.product.is_required)
+  staying =
+    found.offer.before.slots.filter(it => it.shelf_id is not none and it.product.is_required)
   expect not staying.is_empty()
-    and found.after.slots.filter(it => it.shelf_id is not none) == staying
+    and found.offer.after.slots.filter(it => it.shelf_id is not none) == staying
 }
 
 test "a list is refused for another plan or another day, and then nothing changes" {
@@ -54,7 +55,7 @@ test "a list is refused for another plan or another day, and then nothing change
     (plan, Day.weekday),
   )
   var tried = copy now
-  expect not found.take_off(edit tried, day) and tried == now
+  expect not found.offer.make(edit tried, day) and tried == now
 }
 
 // The rest compares the list with a plain model of the ticket's words. The numbers are few, so that
@@ -115,7 +116,7 @@ test "it lists and takes off what a plain model does" (
   expect found.names() == expected
 
   var plan = copy before
-  expect found.take_off(edit plan, day)
+  expect found.offer.make(edit plan, day)
   expect plan.slots == before.slots.map(it => {
     if expected.has(it.product.name) { Slot { ..it, shelf_id: none } } else { it }
   })

@@ -16,11 +16,11 @@ pub view ProposalDialog(proposal: Proposal, on.back) {
   <dialog.AlertDialog class="proposal" aria-labelledby="proposal-title" on.close={editor.close()}>
     match proposal {
       :blocked(shelves) => <Blocked shelves={shelves} on.back={on.back()}/>
-      :offered(offer) if offer.changed_shelves().is_empty() => <NoChange
-        offer={offer}
+      :offered(found) if found.changed_shelves().is_empty() => <NoChange
+        found={found}
         on.back={on.back()}
       />
-      :offered(offer) => <Offer offer={offer} on.back={on.back()}/>
+      :offered(found) => <Offer found={found} on.back={on.back()}/>
     }
   </dialog.AlertDialog>
 }
@@ -43,9 +43,9 @@ view Blocked(shelves: List<Shelf>, on.back) {
   <footer><Exits on.back={on.back()}/></footer>
 }
 
-view NoChange(offer: Changeover, on.back) {
+view NoChange(found: Changeover, on.back) {
   <Title text="Nothing to change"/>
-  <LeftOut offer={offer}/>
+  <LeftOut found={found}/>
   <footer><Exits on.back={on.back()}/></footer>
 }
 
@@ -56,28 +56,28 @@ pub view Exits(can_go_back: Bool = true, on.back) {
   <button on.click={editor.close()}>"Close"</button>
 }
 
-view Offer(offer: Changeover, on.back) {
+view Offer(found: Changeover, on.back) {
   var is_made = false
-  live is_stale = not @is_made and not offer.is_for(planner.plan, planner.day)
+  live is_stale = not @is_made and not found.offer.is_for(planner.plan, planner.day)
 
   fn make() {
-    @is_made = planner.make_changeover(offer)
+    @is_made = planner.make(found.offer)
     if @is_made { Window.focus("print-proposal") } else { toasts.show(refusal, kind: :warning) }
   }
 
   <header>
     <Title text="Changeover"/>
     <p class="muted">
-      "{offer.before.shop.name}, for {offer.day.phrase}, restocking "
-      "{offer.before.shop.restocking.label}."
+      "{found.offer.before.shop.name}, for {found.offer.day.phrase}, restocking "
+      "{found.offer.before.shop.restocking.label}."
     </p>
   </header>
-  <Totals before={offer.before} after={offer.after} day={offer.day}/>
+  <Totals before={found.offer.before} after={found.offer.after} day={found.offer.day}/>
   <div class="listing">
-    <LeftOut offer={offer}/>
+    <LeftOut found={found}/>
     <p class="order muted">"Each shelf is listed from left to right."</p>
     <div class="shelves">
-      for shelf in offer.changed_shelves() { <ShelfList offer={offer} shelf={shelf}/> }
+      for shelf in found.changed_shelves() { <ShelfList found={found} shelf={shelf}/> }
     </div>
   </div>
   <footer>
@@ -124,8 +124,8 @@ view Total(label: Str, before: Money, after: Money, currency: Currency) {
   </div>
 }
 
-view ShelfList(offer: Changeover, shelf: Shelf) {
-  live slots = offer.after.slots_on(shelf.id)
+view ShelfList(found: Changeover, shelf: Shelf) {
+  live slots = found.offer.after.slots_on(shelf.id)
 
   <section aria-label={shelf.name}>
     <h3>{shelf.name}</h3>
@@ -134,8 +134,8 @@ view ShelfList(offer: Changeover, shelf: Shelf) {
     } else {
       <ol>
         for slot in @slots {
-          was = offer.before.slot(slot.id) else panic("a changeover adds no product")
-          <li class.changed={was != slot}>{line(slot, was, offer.before)}</li>
+          was = found.offer.before.slot(slot.id) else panic("a changeover adds no product")
+          <li class.changed={was != slot}>{line(slot, was, found.offer.before)}</li>
         }
       </ol>
     }
@@ -151,10 +151,10 @@ fn line(slot: Slot, was: Slot, before: Plan) -> Text {
   if was.rows == slot.rows { now } else { "{now}, was {was.rows}" }
 }
 
-view LeftOut(offer: Changeover) {
-  if not offer.left_out.is_empty() {
+view LeftOut(found: Changeover) {
+  if not found.left_out.is_empty() {
     <p class="left-out">
-      "Left in the stockroom: {locale.list(offer.left_out.map(it => it.product.name))}."
+      "Left in the stockroom: {locale.list(found.left_out.map(it => it.product.name))}."
     </p>
   }
 }

@@ -53,7 +53,7 @@ pub view SlowSellersForm() {
 }
 
 view ListDialog(found: SlowSellers, on.back) {
-  live threshold = locale.money(found.threshold, found.before.shop.currency.code)
+  live threshold = locale.money(found.threshold, found.offer.before.shop.currency.code)
 
   <dialog.AlertDialog
     class="slow-sellers"
@@ -65,7 +65,7 @@ view ListDialog(found: SlowSellers, on.back) {
         text={if found.listed.is_empty() { "No slow sellers to take off" } else { "Slow sellers" }}
       />
       <p class="muted">
-        "Earning less than {@threshold} on {found.day.phrase}. Products that are required or marked "
+        "Earning less than {@threshold} on {found.offer.day.phrase}. Products that are required or marked "
         "“Keep here” are left out."
       </p>
     </header>
@@ -78,10 +78,10 @@ view ListDialog(found: SlowSellers, on.back) {
 }
 
 view Offer(found: SlowSellers, on.back) {
-  live is_stale = not found.is_for(planner.plan, planner.day)
+  live is_stale = not found.offer.is_for(planner.plan, planner.day)
 
   fn take_off() {
-    if planner.take_off(found) {
+    if planner.make(found.offer) {
       count = found.listed.size.with_noun("product", "products")
       toasts.show("Sent {count} to the stockroom.", kind: :success)
       editor.close()
@@ -90,7 +90,7 @@ view Offer(found: SlowSellers, on.back) {
     }
   }
 
-  <Totals before={found.before} after={found.after} day={found.day}/>
+  <Totals before={found.offer.before} after={found.offer.after} day={found.offer.day}/>
   <div class="listing">
     <Separations sets={found.would_separate()}/>
     <ol>
@@ -107,8 +107,8 @@ view Offer(found: SlowSellers, on.back) {
 }
 
 fn line(slot: Slot, found: SlowSellers) -> Text {
-  shelf = found.before.shelf(slot.shelf_id) else panic("a slow seller is on a shelf")
-  earned = slow_sellers.rounded_earnings(slot.product, found.day)
-  currency = found.before.shop.currency
+  shelf = found.offer.before.shelf(slot.shelf_id) else panic("a slow seller is on a shelf")
+  earned = slow_sellers.rounded_earnings(slot.product, found.offer.day)
+  currency = found.offer.before.shop.currency
   "{slot.product.name}, from {shelf.name}, earns {locale.money(earned, currency.code)} a day"
 }
