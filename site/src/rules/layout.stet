@@ -1,5 +1,6 @@
 // Stands the products on their shelves, and works out what comes of it.
 import unicode
+import ./earnings
 import ./forecast { Outlook, tenths_sold_on }
 import ./plan { Plan, Slot }
 import ./product { Day, Money }
@@ -197,6 +198,5 @@ pub fn profit_off_sale(plan: Plan, day: Day) -> Money {
 
   claim -5 < 10 * result.units - tenths_of_a_cent <= 5
 
-  exact = plan.slots_on(none).sum(it => it.product.sales.on(day).units * it.product.profit.units)
-  Money.units(exact).div(10, :half_up)
+  earnings.to_nearest_cent(plan.slots_on(none).sum(it => earnings.exact(it.product, day)))
 }

@@ -1,5 +1,6 @@
 // Finds the shelved products that earn too little, and offers to take them off.
 import ./checks { ProductSet }
+import ./earnings
 import ./forecast { tenths_sold_on }
 import ./layout
 import ./offer { Offer }
@@ -26,7 +27,7 @@ pub type SlowSellers {
   }
   claim are_the_only_change(@listed, @offer.before, @offer.after)
 
-// This is written apart from `earnings`, so that one slip can't change both.
+// This is written apart from `earnings.exact`, so that one slip can't change both.
 spec fn earned_on(day: Day, product: Product) -> Int {
   tenths_sold_on(day, product) * product.profit.units
 }
@@ -45,16 +46,11 @@ spec fn are_the_only_change(leaving: [Slot], was: Plan, now: Plan) -> Bool {
   }
 }
 
-// In tenths of a cent, so it's exact.
-fn earnings(product: Product, day: Day) -> Int {
-  product.sales.on(day).units * product.profit.units
-}
-
 // What a product's line says that it earns in a day.
 pub fn rounded_earnings(product: Product, day: Day) -> Money {
   claim -5 < 10 * result.units - earned_on(day, product) <= 5
 
-  Money.units(earnings(product, day)).div(10, :half_up)
+  earnings.to_nearest_cent(earnings.exact(product, day))
 }
 
 pub fn find(plan: Plan, day: Day, threshold: Threshold) -> SlowSellers {
@@ -66,9 +62,9 @@ pub fn find(plan: Plan, day: Day, threshold: Threshold) -> SlowSellers {
     .filter(it => {
       not it.is_kept
         and not it.product.is_required
-        and earnings(it.product, day) < 10 * threshold.units
+        and earnings.exact(it.product, day) < 10 * threshold.units
     })
-    .sorted_by(it => earnings(it.product, day))
+    .sorted_by(it => earnings.exact(it.product, day))
 
   prove every slot in plan.slots {
     shelved.count(it => it.id == slot.id) == if slot.shelf_id is none { 0 } else { 1 }
