@@ -1,32 +1,25 @@
-// A changeover's proposal, to read, make and print. It's drawn from the plans that it holds, so it
-// says the same after it has been made.
+// A changeover's proposal, to read, make and print. It stays open once it has been made, since
+// that's when staff need the printout.
 import icons { Icon }
 import locale
-import widgets/dialog
-import widgets/toasts
-import ../editor
-import ../planner
 import ../rules/changeover { Changeover, Proposal }
-import ../rules/layout
-import ../rules/plan { Currency, Plan, Slot }
-import ../rules/product { Day, Money }
+import ../rules/plan { Plan, Slot }
 import ../rules/shelf { Shelf }
+import ./offer_dialog { Decision, NoDecision, OfferDialog, Title, Totals }
+
+const refusal = "The plan or the day has changed since this was proposed, so it can’t be made."
 
 pub view ProposalDialog(proposal: Proposal, on.back) {
-  <dialog.AlertDialog class="proposal" aria-labelledby="proposal-title" on.close={editor.close()}>
+  <OfferDialog class="proposal">
     match proposal {
       :blocked(shelves) => <Blocked shelves={shelves} on.back={on.back()}/>
       :offered(found) if found.changed_shelves().is_empty() => <NoChange
         found={found}
         on.back={on.back()}
       />
-      :offered(found) => <Offer found={found} on.back={on.back()}/>
+      :offered(found) => <Changes found={found} on.back={on.back()}/>
     }
-  </dialog.AlertDialog>
-}
-
-pub view Title(text: Str) {
-  <h2 id="proposal-title" tabindex="-1" autofocus>{text}</h2>
+  </OfferDialog>
 }
 
 view Blocked(shelves: List<Shelf>, on.back) {
@@ -40,29 +33,21 @@ view Blocked(shelves: List<Shelf>, on.back) {
     "No way was found to move enough to other shelves. Send a product to the stockroom, or clear a "
     "“Keep here” mark, and try again."
   </p>
-  <footer><Exits on.back={on.back()}/></footer>
+  <NoDecision on.back={on.back()}/>
 }
 
 view NoChange(found: Changeover, on.back) {
   <Title text="Nothing to change"/>
   <LeftOut found={found}/>
-  <footer><Exits on.back={on.back()}/></footer>
+  <NoDecision on.back={on.back()}/>
 }
 
-pub view Exits(can_go_back: Bool = true, on.back) {
-  if can_go_back {
-    <button class="ghost back" on.click={on.back()}>"Back"</button>
-  }
-  <button on.click={editor.close()}>"Close"</button>
-}
-
-view Offer(found: Changeover, on.back) {
+view Changes(found: Changeover, on.back) {
   var is_made = false
-  live is_stale = not @is_made and not found.offer.is_for(planner.plan, planner.day)
 
-  fn make() {
-    @is_made = planner.make(found.offer)
-    if @is_made { Window.focus("print-proposal") } else { toasts.show(refusal, kind: :warning) }
+  fn finish() {
+    @is_made = true
+    Window.focus("print-proposal")
   }
 
   <header>
@@ -72,7 +57,7 @@ view Offer(found: Changeover, on.back) {
       "{found.offer.before.shop.restocking.label}."
     </p>
   </header>
-  <Totals before={found.offer.before} after={found.offer.after} day={found.offer.day}/>
+  <Totals offer={found.offer}/>
   <div class="listing">
     <LeftOut found={found}/>
     <p class="order muted">"Each shelf is listed from left to right."</p>
@@ -80,48 +65,18 @@ view Offer(found: Changeover, on.back) {
       for shelf in found.changed_shelves() { <ShelfList found={found} shelf={shelf}/> }
     </div>
   </div>
-  <footer>
-    if @is_made {
-      <p class="alert success" role="status">"These changes have been made."</p>
-    }
-    if @is_stale { <p class="alert warning" role="alert">{refusal}</p> }
-    <Exits can_go_back={not @is_made} on.back={on.back()}/>
+  <Decision
+    offer={found.offer}
+    label="Make these changes"
+    refusal={refusal}
+    is_made={@is_made}
+    on.made={finish()}
+    on.back={on.back()}
+  >
     <button id="print-proposal" class.primary={@is_made} on.click={Window.print()}>
       <Icon name={icons.printer}/>"Print this"
     </button>
-    if not @is_made {
-      <button class="primary" disabled={@is_stale} on.click={make()}>"Make these changes"</button>
-    }
-  </footer>
-}
-
-const refusal = "The plan or the day has changed since this was proposed, so it can’t be made."
-
-pub view Totals(before: Plan, after: Plan, day: Day) {
-  <dl class="profits">
-    <Total
-      label="Profit missed a day"
-      before={layout.profit_missed(before, day)}
-      after={layout.profit_missed(after, day)}
-      currency={before.shop.currency}
-    />
-    <Total
-      label="Profit off sale a day"
-      before={layout.profit_off_sale(before, day)}
-      after={layout.profit_off_sale(after, day)}
-      currency={before.shop.currency}
-    />
-  </dl>
-}
-
-view Total(label: Str, before: Money, after: Money, currency: Currency) {
-  <div>
-    <dt>{label}</dt>
-    <dd>
-      "{locale.money(before, currency.code)} before, "
-      <b>{locale.money(after, currency.code)}</b>" after"
-    </dd>
-  </div>
+  </Decision>
 }
 
 view ShelfList(found: Changeover, shelf: Shelf) {

@@ -1,7 +1,5 @@
-// Asks what a product has to earn, and then lists those that earn less. The list is drawn from the
-// plan that it was made for, so it never changes while it's being read.
+// Asks what a product has to earn, and then lists those that earn less.
 import locale
-import widgets/dialog
 import widgets/toasts
 import ../editor
 import ../planner
@@ -9,7 +7,7 @@ import ../rules/plan { Slot }
 import ../rules/slow_sellers { SlowSellers, Threshold }
 import ./art
 import ./form_parts { Field, FormDialog }
-import ./proposal { Exits, Title, Totals }
+import ./offer_dialog { Decision, NoDecision, OfferDialog, Title, Totals }
 import ./suggestion { Separations }
 
 const refusal = "The plan or the day has changed since this list was made. Go back for a new one."
@@ -55,11 +53,7 @@ pub view SlowSellersForm() {
 view ListDialog(found: SlowSellers, on.back) {
   live threshold = locale.money(found.threshold, found.offer.before.shop.currency.code)
 
-  <dialog.AlertDialog
-    class="slow-sellers"
-    aria-labelledby="proposal-title"
-    on.close={editor.close()}
-  >
+  <OfferDialog class="slow-sellers">
     <header>
       <Title
         text={if found.listed.is_empty() { "No slow sellers to take off" } else { "Slow sellers" }}
@@ -70,27 +64,21 @@ view ListDialog(found: SlowSellers, on.back) {
       </p>
     </header>
     if found.listed.is_empty() {
-      <footer><Exits on.back={on.back()}/></footer>
+      <NoDecision on.back={on.back()}/>
     } else {
-      <Offer found={found} on.back={on.back()}/>
+      <Products found={found} on.back={on.back()}/>
     }
-  </dialog.AlertDialog>
+  </OfferDialog>
 }
 
-view Offer(found: SlowSellers, on.back) {
-  live is_stale = not found.offer.is_for(planner.plan, planner.day)
-
-  fn take_off() {
-    if planner.make(found.offer) {
-      count = found.listed.size.with_noun("product", "products")
-      toasts.show("Sent {count} to the stockroom.", kind: :success)
-      editor.close()
-    } else {
-      toasts.show(refusal, kind: :warning)
-    }
+view Products(found: SlowSellers, on.back) {
+  fn finish() {
+    count = found.listed.size.with_noun("product", "products")
+    toasts.show("Sent {count} to the stockroom.", kind: :success)
+    editor.close()
   }
 
-  <Totals before={found.offer.before} after={found.offer.after} day={found.offer.day}/>
+  <Totals offer={found.offer}/>
   <div class="listing">
     <Separations sets={found.would_separate()}/>
     <ol>
@@ -99,11 +87,13 @@ view Offer(found: SlowSellers, on.back) {
       }
     </ol>
   </div>
-  <footer>
-    if @is_stale { <p class="alert warning" role="alert">{refusal}</p> }
-    <Exits on.back={on.back()}/>
-    <button class="primary" disabled={@is_stale} on.click={take_off()}>"Take these off"</button>
-  </footer>
+  <Decision
+    offer={found.offer}
+    label="Take these off"
+    refusal={refusal}
+    on.made={finish()}
+    on.back={on.back()}
+  />
 }
 
 fn line(slot: Slot, found: SlowSellers) -> Text {
