@@ -3,7 +3,7 @@ import test_tabs { BrowserTab, TabStorageArea, css, open_tab, role }
 import ./reading { fill, import_sheet, open_with, part_of, select, tickets_on }
 import ./rules/plan { Plan, Slot }
 import ./rules/product { Product, Sales }
-import ./rules/samples { ledge, mug, plan_of }
+import ./rules/samples { ledge, mug, shop_of }
 import ./rules/shelf { Shelf }
 
 with test_tabs
@@ -61,9 +61,9 @@ test "changes outlast a reload" {
 
 // A test can't kill its browser, so this looks in the one area that outlasts that.
 test "changes are saved where a crash can't take them" {
-  tab = open_with(plan_of([(mug, 1)]))
+  tab = open_with(shop_of([(ledge, [mug])]))
   tab.click("Make this change on Ledge")
-  expect tab.stored(:unsent, "shelf-plan") == json.encode(plan_of([(mug, 2)]))
+  expect tab.stored(:unsent, "shelf-plan") == json.encode(shop_of([(ledge, [mug])], rows: [2]))
 }
 
 test "a change is undone and redone, by button or by key" {
@@ -124,7 +124,7 @@ test "a damaged save can be downloaded exactly, which changes nothing" {
 
 test "the latest save is the one that's downloaded, whether or not an earlier one can be read" {
   tab = open_tab("/")
-  tab.store(:local, "shelf-plan", each("older nonsense", json.encode(plan_of([(mug, 1)]))))
+  tab.store(:local, "shelf-plan", each("older nonsense", json.encode(shop_of([(ledge, [mug])]))))
   tab.store(:unsent, "shelf-plan", "nonsense")
   tab.reload()
   tab.click("Download the saved text")
@@ -133,7 +133,7 @@ test "the latest save is the one that's downloaded, whether or not an earlier on
 
 test "a plan that an earlier version saved is opened, and work goes on from it" {
   tab = open_tab("/")
-  tab.store(:local, "shelf-plan", json.encode(plan_of([(mug, 1)])))
+  tab.store(:local, "shelf-plan", json.encode(shop_of([(ledge, [mug])])))
   tab.reload()
   tab.click(role(:button, "Plan"))
   tab.click("Start an empty shop")
@@ -340,7 +340,7 @@ test "the most extreme product that the forms allow is planned for" {
   }
 
   hall = Shelf { ..ledge, width: 1000, depth: 1000, headroom: 1000 }
-  tab = open_with(plan_of([(speck, 2), (boulder, 99)], hall))
+  tab = open_with(shop_of([(hall, [speck, boulder])], rows: [2, 99]))
   expect tab.texts(css(".totals dd")) == ["200,000,000", "1 of 2", "£100,000,000.00", "£0.00"]
   expect tab.texts(css(".step p")) == ["Take off Mug", "Give up 98 rows of Boulder"]
 }

@@ -1,10 +1,10 @@
 import ./forecast { Restocking }
 import ./product { Sales }
-import ./samples { ledge, mug, plan_of }
+import ./samples { ledge, mug, pen, shop_of, vase }
 import ./shelf { Rows }
 
-// The shelf has room for five rows of three.
-fn selling(a_day: u8, profit: u8 = 4) -> Product {
+// A mug that sells this many at weekends. The ledge has room for five rows of three.
+fn seller(a_day: u8, profit: u8 = 4) -> Product {
   sales = Sales { ..mug.sales, weekend: product.Tenths.units(Int(a_day) * 10) }
   Product { ..mug, sales, profit: product.Money.units(Int(profit) * 100) }
 }
@@ -17,44 +17,47 @@ fn advised_rows(plan: Plan, day: Day = :weekend) -> List<Size> {
 }
 
 test "the row to give up is the one that earns least" {
-  expect advised_rows(plan_of([(selling(9, profit: 5), 3), (selling(9), 3)])) == [3, 2]
-  expect advised_rows(plan_of([(selling(7, profit: 5), 3), (selling(9), 3)])) == [2, 3]
+  expect advised_rows(shop_of([(ledge, [seller(9, profit: 5), seller(9)])], rows: [3, 3])) == [3, 2]
+  expect advised_rows(shop_of([(ledge, [seller(7, profit: 5), seller(9)])], rows: [3, 3])) == [2, 3]
 }
 
 test "of two rows that earn nothing, the one with more stock to spare goes" {
-  expect advised_rows(plan_of([(selling(6), 3), (selling(1), 3)])) == [3, 2]
-  expect advised_rows(plan_of([(selling(1), 3), (selling(6), 3)])) == [2, 3]
+  expect advised_rows(shop_of([(ledge, [seller(6), seller(1)])], rows: [3, 3])) == [3, 2]
+  expect advised_rows(shop_of([(ledge, [seller(1), seller(6)])], rows: [3, 3])) == [2, 3]
 }
 
 test "a last row goes only if nothing else will do, and never a required one" {
-  expect advised_rows(plan_of([(selling(0), 1), (selling(99), 5)])) == [1, 4]
-  (dud, hit) = (Product { ..selling(0), width: 30 }, Product { ..selling(99), width: 30 })
-  expect advised_rows(plan_of([(dud, 1), (hit, 1)])) == [0, 1]
-  expect advised_rows(plan_of([(required(dud), 1), (hit, 1)])) == [1, 0]
-  plan = plan_of([(required(dud), 1), (required(hit), 1)])
+  expect advised_rows(shop_of([(ledge, [seller(0), seller(99)])], rows: [1, 5])) == [1, 4]
+  (dud, hit) = (Product { ..seller(0), width: 30 }, Product { ..seller(99), width: 30 })
+  expect advised_rows(shop_of([(ledge, [dud, hit])])) == [0, 1]
+  expect advised_rows(shop_of([(ledge, [required(dud), hit])])) == [1, 0]
+  plan = shop_of([(ledge, [required(dud), required(hit)])])
   expect advise(plan, plan.shelves[0], :weekend) == :stuck
 }
 
 test "rows that hold nothing go first" {
-  expect advised_rows(plan_of([(selling(0), 5), (Product { ..mug, height: 99 }, 1)])) == [5, 0]
+  expect advised_rows(shop_of([(ledge, [seller(0), Product { ..mug, height: 99 }])], rows: [5, 1]))
+    == [5, 0]
 }
 
 test "a set is spared before few rows are moved, but not at any cost in sales or profit" {
-  (stranger, of_set) = (selling(0), Product { ..selling(0), set_name: "Tea" })
+  (stranger, of_set) = (seller(0), Product { ..seller(0), set_name: "Tea" })
   (narrow, bulky) = (Product { ..stranger, width: 5 }, required(Product { ..stranger, width: 40 }))
-  expect advised_rows(plan_of([(bulky, 1), (narrow, 2), (of_set, 1)])) == [1, 0, 1]
-  expect advised_rows(plan_of([(selling(0), 5), (Product { ..of_set, height: 99 }, 1)])) == [4, 1]
-  expect advised_rows(plan_of([(Product { ..selling(1), width: 45 }, 1), (of_set, 1)])) == [1, 0]
+  expect advised_rows(shop_of([(ledge, [bulky, narrow, of_set])], rows: [1, 2, 1])) == [1, 0, 1]
+  too_tall = Product { ..of_set, height: 99 }
+  expect advised_rows(shop_of([(ledge, [seller(0), too_tall])], rows: [5, 1])) == [4, 1]
+  expect advised_rows(shop_of([(ledge, [Product { ..seller(1), width: 45 }, of_set])])) == [1, 0]
 }
 
 test "a product that sells out gets free room, and then a neighbor's spare row" {
-  expect advised_rows(plan_of([(selling(6), 1), (selling(1), 2)])) == [2, 2]
-  expect advised_rows(plan_of([(selling(99), 1), (selling(1), 2)])) == [4, 1]
-  expect advised_rows(plan_of([(selling(99), 1), (selling(1), 2)]), day: :weekday) == []
+  expect advised_rows(shop_of([(ledge, [seller(6), seller(1)])], rows: [1, 2])) == [2, 2]
+  expect advised_rows(shop_of([(ledge, [seller(99), seller(1)])], rows: [1, 2])) == [4, 1]
+  expect advised_rows(shop_of([(ledge, [seller(99), seller(1)])], rows: [1, 2]), day: :weekday)
+    == []
 }
 
 test "advice that's out of date is refused" {
-  var plan = plan_of([(Product { ..selling(0), width: 45 }, 1), (mug, 1)])
+  var plan = shop_of([(ledge, [Product { ..seller(0), width: 45 }, mug])])
   :rearrange(shares) = advise(plan, plan.shelves[0], :weekend) else panic("the shelf is too full")
   plan.change_product(2, required(plan.slots[0].product))
   expect not follow(edit plan, 1, :weekend, shares)
@@ -63,13 +66,10 @@ test "advice that's out of date is refused" {
 type Small = Int where 1 <= it <= 4
 data Drawn { width: u8, a_day: u8, profit: u8, is_required: Bool, is_of_a_set: Bool, rows: Small }
 
-fn Drawn.slot(self) -> (Product, Rows) {
+fn Drawn.product(self) -> Product {
   width = product.Tenths.units(Int(@width) + 20)
   set_name = if @is_of_a_set { "Tea" } else { " " }
-  (
-    Product { ..selling(@a_day / 8, profit: @profit), width, is_required: @is_required, set_name },
-    @rows,
-  )
+  Product { ..seller(@a_day / 8, profit: @profit), width, is_required: @is_required, set_name }
 }
 
 // How many products are on sale, what they earn, and how many of them are of a set, worked out
@@ -88,7 +88,7 @@ fn worth(drawn: [Drawn], rows: [Int]) -> (Int, Int, Int) {
 test "no other way to make room keeps more on sale, earns more, or spares more of a set" (
   drawn: [Drawn; 3],
 ) {
-  var plan = plan_of(drawn.map(it => it.slot()))
+  var plan = shop_of([(ledge, drawn.map(it => it.product()))], rows: drawn.map(it => Rows(it.rows)))
   shelf = copy plan.shelves[0]
   if layout.spare_width(plan, shelf) >= 0 { return }
 
@@ -112,8 +112,8 @@ test "no other way to make room keeps more on sale, earns more, or spares more o
 }
 
 test "following a suggestion sets all the rows that it showed, on that shelf alone" {
-  pin = Product { ..selling(255), width: 0.5 }
-  var plan = plan_of([(pin, 1), (pin, 7)])
+  pin = Product { ..seller(255), width: 0.5 }
+  var plan = shop_of([(ledge, [pin, pin])], rows: [1, 7])
   other = plan.add_shelf(ledge)
   plan.move(3, other)
   :rearrange(shares) = advise(plan, plan.shelves[0], :weekend) else panic("the pins sell out")
@@ -167,7 +167,7 @@ test "a shelf that fits is offered the best of all its choices, unless it has th
 ) {
   wished = sellers.map(it => Int(it.rows))
   present: List<Int> = if do_fit(sellers, wished) { wished } else { [1, 1, 1] }
-  var plan = plan_of([0, 1, 2].map(i => (sellers[i].product(), Rows(present[i]))))
+  var plan = shop_of([(ledge, sellers.map(it => it.product()))], rows: present.map(it => Rows(it)))
   plan.shop.restocking = restocking
   if is_low { plan.shop.toddler_reach = ledge.elevation }
   most = [0, 1, 2].map(i => if is_low and sellers[i].is_breakable { present[i] } else { 99 })
@@ -190,23 +190,22 @@ test "a shelf that fits is offered the best of all its choices, unless it has th
   }
 }
 
-fn refitted(products: [(Product, Rows)], shelf: Shelf = ledge) -> List<Int> {
-  var plan = plan_of(products, shelf: shelf)
+fn refitted(take plan: Plan) -> List<Int> {
   refit(edit plan, plan.shelves[0], :weekend)
   plan.slots.map(it => it.rows)
 }
 
 test "a changeover's rows both give up and add, on a shelf that's too full" {
-  expect refitted([(mug, 9), (samples.pen, 1)]) == [3, 2]
+  expect refitted(shop_of([(ledge, [mug, pen])], rows: [9, 1])) == [3, 2]
 }
 
 test "a changeover's rows add no breakable within reach" {
-  expect refitted([(samples.vase, 1), (mug, 1)], shelf: Shelf { ..ledge, elevation: 110 }) == [1, 2]
+  expect refitted(shop_of([(Shelf { ..ledge, elevation: 110 }, [vase, mug])])) == [1, 2]
 }
 
 test "of the rows that earn the same, a changeover takes those that change the fewest" {
   // Three narrow rows that never sell would do, but so would two wide ones that are needed.
   idle = Product { ..mug, width: 4, sales: Sales { ..mug.sales, weekend: 0 } }
   free_map = Product { ..mug, width: 6, profit: 0 }
-  expect refitted([(idle, 11), (free_map, 3)]) == [11, 1]
+  expect refitted(shop_of([(ledge, [idle, free_map])], rows: [11, 3])) == [11, 1]
 }

@@ -71,8 +71,7 @@ test "a product from the stockroom gets the rows that it needs, and not those th
 
 test "a shelf is made to fit, even if that misses more than leaving a row over its end" {
   kite = Product { ..mug, name: "Kite", height: 40 }
-  var plan = shop_of([(shelf_a(20), [pen, kite])])
-  plan.set_rows(id_of(plan, "Pen"), 2)
+  plan = shop_of([(shelf_a(20), [pen, kite])], rows: [2, 1])
   expect proposed(plan).summary() == ["A: Pen 1, Kite 1"]
 }
 
@@ -82,7 +81,7 @@ test "a shop with no shelves leaves everything in the stockroom" {
 }
 
 test "if any overhang remains, it names every shelf that has some now" {
-  (low, spare) = (Shelf { ..shelf_b(10), name: "C", elevation: 115 }, shelf_b(10))
+  (low, spare) = (Shelf { ..shelf_b(10), name: "C", elevation: 112 }, shelf_b(10))
   plan = shop_of([(low, [pen, cup]), (spare, []), (shelf_a(10), [mug, vase])])
   :blocked(shelves) = propose(plan, :weekend, [], 5) else panic("something was offered")
   expect shelves.map(it => it.name) == ["A", "C"]

@@ -1,12 +1,10 @@
-import ./samples { ledge, mug, plan_of }
-import ./shelf { Rows }
+import ./samples { ledge, mug, shop_of, vase }
 
-const vase = Product { ..mug, is_breakable: true }
-const cup = Product { ..mug, set_name: "Tea set" }
-const saucer = Product { ..mug, set_name: " tea SET" }
+const tea_cup = Product { ..mug, set_name: "Tea set" }
+const tea_saucer = Product { ..mug, set_name: " tea SET" }
 
 fn is_flagged(product: Product, shelf: Shelf) -> Bool {
-  plan = plan_of([(product, 1)], shelf)
+  plan = shop_of([(shelf, [product])])
   is_hazard(plan, plan.slots[0])
 }
 
@@ -17,8 +15,8 @@ test "a breakable is flagged up to the very height that a toddler reaches" {
 }
 
 test "a set is separated by a stranger between its members" {
-  expect separated_sets(plan_of([(mug, 1), (cup, 1), (saucer, 1), (mug, 1)])).is_empty()
-  split = separated_sets(plan_of([(cup, 1), (mug, 1), (saucer, 1)]))
+  expect separated_sets(shop_of([(ledge, [mug, tea_cup, tea_saucer, mug])])).is_empty()
+  split = separated_sets(shop_of([(ledge, [tea_cup, mug, tea_saucer])]))
   expect split.map(set => set.name) == ["Tea set"]
 }
 
@@ -28,7 +26,7 @@ test "a set is flagged just when two of its members are apart" (spots: List<(Boo
   var plan = Plan()
   places: [Int?; 3] = [none, plan.add_shelf(ledge), plan.add_shelf(ledge)]
   for (is_member, spot) in spots {
-    id = plan.add_product(if is_member { cup } else { mug })
+    id = plan.add_product(if is_member { tea_cup } else { mug })
     plan.move(id, places[Int(spot)])
   }
 
@@ -44,16 +42,16 @@ test "a set is flagged just when two of its members are apart" (spots: List<(Boo
   expect separated_sets(plan).size == if is_apart { 1 } else { 0 }
 }
 
-fn one_of(set_name: Str) -> (Product, Rows) { (Product { ..mug, set_name }, 1) }
+fn one_of(set_name: Str) -> Product { Product { ..mug, set_name } }
 
 test "every separated set is flagged, and no other" {
-  plan =
-    plan_of(["Tea", "Chess", "Tea", "Chess", "Pens", "Pens", "Maps", " ", "Maps", " "].map(one_of))
+  set_names = ["Tea", "Chess", "Tea", "Chess", "Pens", "Pens", "Maps", " ", "Maps", " "]
+  plan = shop_of([(ledge, set_names.map(one_of))])
   expect separated_sets(plan).map(set => set.name) == ["Tea", "Chess", "Maps"]
 }
 
 test "a product's mate on a shelf is of its own set, and one with no set has none" {
-  plan = plan_of(["", "Chess", "Tea", "tea", ""].map(one_of))
+  plan = shop_of([(ledge, ["", "Chess", "Tea", "tea", ""].map(one_of))])
   expect plan.slots.map(slot => set_mate_on(plan, slot, plan.shelves[0]))
     == [none, none, 5, 4, none]
 }

@@ -1,8 +1,8 @@
 import ./product { Product, Sales }
-import ./samples { ledge, mug, plan_of }
+import ./samples { ledge, mug, shop_of }
 
 test "products stand side by side, and only the rows that are on the shelf hold stock" {
-  plan = plan_of([(mug, 4), (mug, 2), (mug, 1)])
+  plan = shop_of([(ledge, [mug, mug, mug])], rows: [4, 2, 1])
   displays = all_displays(plan, :weekend)
   expect displays.map(it => it.start) == [0, 400, 600]
   expect displays.map(it => it.capacity()) == [12, 3, 0]
@@ -20,7 +20,7 @@ test "staff walk fixture by fixture, from the top down, however a fixture's name
 }
 
 test "twin products on twin shelves are each listed once, and the stockroom isn't listed" {
-  var plan = plan_of([(mug, 1), (mug, 1), (mug, 1), (mug, 1)])
+  var plan = shop_of([(ledge, [mug, mug, mug, mug])])
   twin = plan.add_shelf(ledge)
   plan.move(2, twin)
   plan.move(4, none)
@@ -30,7 +30,7 @@ test "twin products on twin shelves are each listed once, and the stockroom isn'
 
 test "the profit off sale is rounded once, after it's added up" {
   half_a_penny = Product { ..mug, profit: 0.05, sales: Sales { ..mug.sales, weekend: 0.1 } }
-  var plan = plan_of([(mug, 1)])
+  var plan = shop_of([(ledge, [mug])])
   expect profit_off_sale(plan, :weekend) == 0
   for pennies in [1, 1, 2] {
     plan.add_product(half_a_penny)

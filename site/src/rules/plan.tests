@@ -1,9 +1,9 @@
-import ./samples { ledge, mug, plan_of }
+import ./samples { ledge, mug, shop_of }
 
 fn ids_on(plan: Plan, shelf_id: Int?) -> List<Int> { plan.slots_on(shelf_id).map(slot => slot.id) }
 
 test "a moved product stands where it was put, and keeps its rows" {
-  var plan = plan_of([(mug, 1), (mug, 1), (mug, 3)])
+  var plan = shop_of([(ledge, [mug, mug, mug])], rows: [1, 1, 3])
   plan.move(4, 1, before: 3)
   expect ids_on(plan, 1) == [2, 4, 3]
   plan.move(2, 1)
@@ -13,13 +13,13 @@ test "a moved product stands where it was put, and keeps its rows" {
 }
 
 test "nothing moves to a shelf that has gone" {
-  var plan = plan_of([(mug, 1)])
+  var plan = shop_of([(ledge, [mug])])
   plan.move(2, 99)
   expect ids_on(plan, 1) == [2]
 }
 
 test "deleting a shelf sends only its own products to the stockroom" {
-  var plan = plan_of([(mug, 1), (mug, 1)])
+  var plan = shop_of([(ledge, [mug, mug])])
   other = plan.add_shelf(ledge)
   plan.move(3, other)
   plan.delete_shelf(1)
@@ -27,7 +27,7 @@ test "deleting a shelf sends only its own products to the stockroom" {
 }
 
 test "a saved plan reads back, unless it breaks a rule" {
-  plan = plan_of([(mug, 1), (mug, 2)])
+  plan = shop_of([(ledge, [mug, mug])], rows: [1, 2])
   text = json.encode(plan)
   expect json.try_decode<Plan>(text) == plan
   expect json.try_decode<Plan>(text.replace(`"shelf_id":1`, `"shelf_id":7`)) is none
@@ -36,19 +36,19 @@ test "a saved plan reads back, unless it breaks a rule" {
 }
 
 test "a change to something that another tab has deleted does nothing" {
-  var plan = plan_of([(mug, 2)])
+  var plan = shop_of([(ledge, [mug])], rows: [2])
   plan.move(99, none)
   plan.set_rows(99, 5)
   plan.take_off_shelf(99)
   plan.change_product(99, Product { ..mug, name: "Jug" })
   plan.delete_product(99)
   plan.delete_shelf(99)
-  expect plan == plan_of([(mug, 2)])
+  expect plan == shop_of([(ledge, [mug])], rows: [2])
 }
 
 test "saving a product changes it where it stands, or adds it again if it has been deleted" {
   jug = Product { ..mug, name: "Jug" }
-  var plan = plan_of([(mug, 2)])
+  var plan = shop_of([(ledge, [mug])], rows: [2])
   expect plan.save_product(2, jug) == 2
   expect plan.save_product(99, mug) == 3
   expect plan.slots
@@ -56,7 +56,7 @@ test "saving a product changes it where it stands, or adds it again if it has be
 }
 
 test "a product is kept until it leaves its shelf" {
-  var plan = plan_of([(mug, 1), (mug, 1)])
+  var plan = shop_of([(ledge, [mug, mug])])
   other = plan.add_shelf(ledge)
   plan.set_kept(2, true)
   plan.move(2, 1)

@@ -2,7 +2,7 @@ import ./forecast { Restocking }
 import ./large_shops { Kind, large_shop }
 import ./plan { Shop }
 import ./product { Sales, Tenths }
-import ./samples { cup, id_of, mug, pen, selling, shelf_a, shelf_b, shop_of, tea, with_kept }
+import ./samples { cup, mug, pen, selling, shelf_a, shelf_b, shop_of, tea, with_kept }
 import ./shelf { Shelf }
 
 fn SlowSellers.names(self) -> List<Text> { @listed.map(it => it.product.name) }

@@ -3,7 +3,7 @@ import test_tabs { BrowserTab, css, open_tab, role, wait }
 import ../reading { fill, names_on, open_with, profits, select, stockroom, tickets_on, top_profits }
 import ../rules/plan { Plan }
 import ../rules/product { Length, Product, Sales }
-import ../rules/samples { cup, id_of, mug, pen, shelf_a, shelf_b, shop_of, tea, vase, with_kept }
+import ../rules/samples { cup, mug, pen, shelf_a, shelf_b, shop_of, tea, vase, with_kept }
 import ../rules/shelf { Shelf }
 
 with test_tabs
@@ -30,14 +30,11 @@ fn listed(tab: BrowserTab) -> List<Text> { tab.texts(css(".proposal section :is(
 fn left_out(tab: BrowserTab) -> List<Text> { tab.texts(css(".left-out")) }
 
 fn pens_and_cups() -> Plan {
-  var plan = shop_of(
+  shop_of(
     [(shelf_a(40), [pen]), (Shelf { ..shelf_b(20), headroom: 15 }, [cup])],
+    rows: [3, 2],
     stockroom: [Product { ..mug, height: 20 }, Product { ..mug, name: "Bell" }],
   )
-
-  plan.set_rows(id_of(plan, "Pen"), 3)
-  plan.set_rows(id_of(plan, "Cup"), 2)
-  plan
 }
 
 test "case 1: what's listed is made, in one step for Undo" {
@@ -141,13 +138,12 @@ test "case 4: a set that can't all stand together stays as it is" {
 }
 
 test "case 5: a required product comes in before one that earns more" {
-  var plan = shop_of([(shelf_a(20), [pen])], stockroom: [
+  plan = shop_of([(shelf_a(20), [pen])], rows: [2], stockroom: [
     Product { ..mug, profit: 10 },
     Product { ..mug, name: "Guide", profit: 1, is_required: true },
     Product { ..mug, name: "Kite", height: 40 },
   ])
 
-  plan.set_rows(id_of(plan, "Pen"), 2)
   tab = open_with(plan)
   propose(tab, ticks: ["Mug", "Kite"])
   expect listed(tab) == ["A", "Pen, 1 row, was 2", "Guide, 1 row, from the stockroom"]

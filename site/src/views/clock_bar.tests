@@ -1,7 +1,7 @@
 import test_tabs { css, open_tab, wait }
 import ../reading { open_with, part_of, tickets_on }
 import ../rules/product { Product }
-import ../rules/samples { mug, plan_of }
+import ../rules/samples { ledge, mug, shop_of }
 
 with test_tabs
 
@@ -40,8 +40,10 @@ test "changing the plan stops the clock, and fills the shelves" {
 }
 
 test "a stack that's too high to draw in full still empties in proportion" {
-  // Fifty coasters are drawn as thirty layers, and five of them have sold by 15:40.
-  tab = open_with(plan_of([(Product { ..mug, height: 0.5, depth: 30, is_stackable: true }, 1)]))
+  // Fifty coasters are drawn as thirty layers, and five of them have sold by 16:40.
+  tab = open_with(shop_of([
+    (ledge, [Product { ..mug, height: 0.5, depth: 30, is_stackable: true }]),
+  ]))
   tab.type("Time", "400")
   expect tickets_on(tab, "Ledge") == ["45 of 50 left"]
   expect tab.count(css(".unit.sold")) == 3

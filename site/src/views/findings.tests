@@ -2,14 +2,14 @@ import json
 import test_tabs { BrowserTab, css, open_tab }
 import ../reading { names_on, open_with, select, stockroom, tickets_on }
 import ../rules/product { Product, Sales }
-import ../rules/samples { mug, on_shelf_a, pen, plan_of, shelf_a, shelf_b, shop_of, vase }
+import ../rules/samples { ledge, mug, pen, shelf_a, shelf_b, shop_of, tea, vase }
 
 with test_tabs
 
 const atlas = Product { ..mug, name: "Atlas", width: 30, profit: 1 }
 const bust = Product { ..mug, name: "Bust", width: 30, profit: 20 }
-const cup = Product { ..mug, name: "Cup", set_name: "Tea" }
-const saucer = Product { ..cup, name: "Saucer" }
+const tea_cup = tea("Cup")
+const tea_saucer = tea("Saucer")
 
 fn suggestions(tab: BrowserTab) -> List<Text> { tab.texts(css(".suggestion :is(h3, p, small, b)")) }
 
@@ -69,7 +69,7 @@ test "a trade of rows gains what it promised" {
 }
 
 test "a required product keeps its last row, even at a cost" {
-  tab = open_with(plan_of([(bust, 1), (Product { ..atlas, is_required: true }, 1)]))
+  tab = open_with(shop_of([(ledge, [bust, Product { ..atlas, is_required: true }])]))
   expect suggestions(tab)[1..] == [
     "Take off Bust",
     "It goes back to the stockroom",
@@ -80,9 +80,9 @@ test "a required product keeps its last row, even at a cost" {
 }
 
 test "it keeps it even if another tab has only just made it required" {
-  tab = open_with(plan_of([(bust, 1), (atlas, 1)]))
+  tab = open_with(shop_of([(ledge, [bust, atlas])]))
   expect tab.is_visible("Take off Atlas")
-  newer = plan_of([(bust, 1), (Product { ..atlas, is_required: true }, 1)])
+  newer = shop_of([(ledge, [bust, Product { ..atlas, is_required: true }])])
   tab.store(:unsent, "shelf-plan", json.encode(newer), is_heard: false)
   tab.click("Make this change on Ledge")
   expect tab.is_visible("The plan has changed since that was suggested.")
@@ -90,20 +90,20 @@ test "it keeps it even if another tab has only just made it required" {
 }
 
 test "nothing is suggested if the required products alone don't fit" {
-  tab = open_with(plan_of([bust, atlas].map(it => (Product { ..it, is_required: true }, 1))))
+  tab = open_with(shop_of([(ledge, [bust, atlas].map(it => Product { ..it, is_required: true }))]))
   expect suggestions(tab).is_empty() and tab.count(css(".stuck")) == 1
 }
 
 test "a product that's too tall is reported, and a sound plan is called ready" {
-  tab = open_with(plan_of([(Product { ..mug, height: 26 }, 2)]))
+  tab = open_with(shop_of([(ledge, [Product { ..mug, height: 26 }])], rows: [2]))
   expect tab.is_visible("It’s too tall for Ledge.") and tickets_on(tab, "Ledge") == ["too tall"]
   expect tab.is_visible("Empty from opening, missing £24.00 a day.")
   expect not tab.is_visible("Ready for a weekend day")
-  expect open_with(plan_of([(mug, 2)])).is_visible("Ready for a weekend day")
+  expect open_with(shop_of([(ledge, [mug])], rows: [2])).is_visible("Ready for a weekend day")
 }
 
 test "a plan isn't ready while a shelf is too full, even if nothing sells out" {
-  tab = open_with(plan_of([(mug, 6)]))
+  tab = open_with(shop_of([(ledge, [mug])], rows: [6]))
   expect not tab.is_visible("Ready for a weekend day")
   tab.click("Make this change on Ledge")
   expect tab.is_visible("Ready for a weekend day")
@@ -111,17 +111,20 @@ test "a plan isn't ready while a shelf is too full, even if nothing sells out" {
 
 test "a row that's given up costs the same, even if its product alone overfills the shelf" {
   hit = Product { ..mug, sales: Sales { ..mug.sales, weekend: 99 } }
-  for plan in [plan_of([(hit, 3), (Product { ..hit, name: "Jug" }, 3)]), plan_of([(hit, 6)])] {
+  for plan in [
+    shop_of([(ledge, [hit, Product { ..hit, name: "Jug" }])], rows: [3, 3]),
+    shop_of([(ledge, [hit])], rows: [6]),
+  ] {
     // The sixth row would hold three mugs at 4.00.
     expect suggestions(open_with(plan)).last() == "Earns £12.00 a day less than if every row fitted"
   }
 
-  beside_jug = open_with(plan_of([(hit, 6), (Product { ..mug, name: "Jug" }, 1)]))
+  beside_jug = open_with(shop_of([(ledge, [hit, Product { ..mug, name: "Jug" }])], rows: [6, 1]))
   expect suggestions(beside_jug).last() == "Earns £24.00 a day less than if every row fitted"
 }
 
 test "a suggestion is worked out, described and followed for the chosen day" {
-  tab = open_with(plan_of([(Product { ..mug, profit: 1 }, 1)]))
+  tab = open_with(shop_of([(ledge, [Product { ..mug, profit: 1 }])]))
   tab.click("Weekday")
   expect suggestions(tab).is_empty()
   tab.click("School holiday")
@@ -136,7 +139,7 @@ test "a suggestion is worked out, described and followed for the chosen day" {
 
 test "a card lists every change that it makes, however many and large" {
   pin = Product { ..mug, width: 1, depth: 30 }
-  tab = open_with(plan_of(List.filled_by(6, n => (Product { ..pin, name: "Pin {n}" }, 1))))
+  tab = open_with(shop_of([(ledge, List.filled_by(6, n => Product { ..pin, name: "Pin {n}" }))]))
   expect tab.texts(css(".step p")) == List.filled_by(6, n => "Add 5 rows of Pin {n}")
   tab.click("Make this change on Ledge")
   expect tickets_on(tab, "Ledge") == List.filled(6, "holds 6")
@@ -144,7 +147,7 @@ test "a card lists every change that it makes, however many and large" {
 
 test "each separated set is listed and marked, and keeps a plan from being ready" {
   names = ["Tea", "Chess", "Tea", "Chess"]
-  tab = open_with(plan_of(names.map(set_name => (Product { ..mug, set_name, depth: 1 }, 1))))
+  tab = open_with(shop_of([(ledge, names.map(set_name => Product { ..mug, set_name, depth: 1 }))]))
   expect tab.texts(css(".finding b")) == ["Tea is separated", "Chess is separated"]
   expect tab.texts(css(".finding small"))
     == List.filled(2, "Another product stands in its midst on Ledge.")
@@ -153,7 +156,7 @@ test "each separated set is listed and marked, and keeps a plan from being ready
 }
 
 test "a hazard alone, or a required product with no shelf, keeps a plan from being ready" {
-  var plan = plan_of([(Product { ..mug, is_breakable: true }, 2)])
+  var plan = shop_of([(ledge, [Product { ..mug, is_breakable: true }])], rows: [2])
   expect open_with(plan).is_visible("Ready for a weekend day")
   if each(false, true) {
     plan.shop.toddler_reach = 140
@@ -165,7 +168,7 @@ test "a hazard alone, or a required product with no shelf, keeps a plan from bei
 }
 
 test "a plan is only ready for the days on which nothing sells out" {
-  tab = open_with(plan_of([(mug, 1)]))
+  tab = open_with(shop_of([(ledge, [mug])]))
   expect not tab.is_visible("Ready for a weekend day")
   tab.click("Weekday")
   expect tab.is_visible("Ready for a weekday")
@@ -173,14 +176,14 @@ test "a plan is only ready for the days on which nothing sells out" {
 
 test "a card adds rows of a breakable only above toddlers' reach" {
   dear = Product { ..vase, profit: 10 }
-  expect suggestions(open_with(on_shelf_a([dear, pen], 30, elevation: 110)))[1..]
+  expect suggestions(open_with(shop_of([(shelf_a(30, elevation: 110), [dear, pen])])))[1..]
     == ["Add 1 row of Pen", "Holds 6 · Only just lasts", "Gains £12.00 a day"]
-  expect suggestions(open_with(on_shelf_a([dear, pen], 30, elevation: 110.1)))[1..]
+  expect suggestions(open_with(shop_of([(shelf_a(30, elevation: 110.1), [dear, pen])])))[1..]
     == ["Add 1 row of Vase", "Holds 6 · Only just lasts", "Gains £30.00 a day"]
 }
 
 test "a low shelf with only a breakable gets no card, though rows can be added by hand" {
-  var plan = on_shelf_a([Product { ..vase, profit: 10 }], 30, elevation: 110)
+  var plan = shop_of([(shelf_a(30, elevation: 110), [Product { ..vase, profit: 10 }])])
   plan.add_product(pen)
   tab = open_with(plan)
   expect suggestions(tab).is_empty() and tab.is_visible("Vase won’t last")
@@ -190,7 +193,8 @@ test "a low shelf with only a breakable gets no card, though rows can be added b
 }
 
 test "where it costs no more, a stranger is taken off and a set is left alone" {
-  tab = open_with(on_shelf_a(each([pen, cup, saucer], [cup, saucer, pen]), 25))
+  products = each([pen, tea_cup, tea_saucer], [tea_cup, tea_saucer, pen])
+  tab = open_with(shop_of([(shelf_a(25), products)]))
   expect suggestions(tab)[1..] == [
     "Take off Pen",
     "It goes back to the stockroom",
@@ -198,10 +202,10 @@ test "where it costs no more, a stranger is taken off and a set is left alone" {
   ]
 }
 
-const cheap_saucer = Product { ..saucer, profit: 3 }
+const cheap_saucer = Product { ..tea_saucer, profit: 3 }
 
 test "a card that separates a set says so" {
-  tab = open_with(on_shelf_a([pen, cup, cheap_saucer], 25))
+  tab = open_with(shop_of([(shelf_a(25), [pen, tea_cup, cheap_saucer])]))
   expect suggestions(tab)[1..] == [
     "Take off Saucer",
     "It goes back to the stockroom",
@@ -214,26 +218,27 @@ test "a card that separates a set says so" {
 }
 
 test "a card says nothing of a set that's separated already, or that it takes off whole" {
-  apart = open_with(on_shelf_a([cup, pen, cheap_saucer], 25))
+  apart = open_with(shop_of([(shelf_a(25), [tea_cup, pen, cheap_saucer])]))
   expect apart.texts(css(".suggestion p")) == ["Take off Saucer"]
-  whole = open_with(on_shelf_a([Product { ..pen, is_required: true }, cup, saucer], 10))
+  required = Product { ..pen, is_required: true }
+  whole = open_with(shop_of([(shelf_a(10), [required, tea_cup, tea_saucer])]))
   expect whole.texts(css(".suggestion p")) == ["Take off Cup", "Take off Saucer"]
 }
 
 test "a card names each set that it separates once, however its name was typed" {
   (jug, king) = (
     Product { ..cheap_saucer, name: "Jug", set_name: " TEA" },
-    Product { ..cup, name: "King", set_name: "Chess" },
+    Product { ..tea_cup, name: "King", set_name: "Chess" },
   )
   pawn = Product { ..king, name: "Pawn", profit: 1 }
-  tab = open_with(on_shelf_a([cup, cheap_saucer, jug, king, pawn], 20))
+  tab = open_with(shop_of([(shelf_a(20), [tea_cup, cheap_saucer, jug, king, pawn])]))
   expect tab.texts(css(".separates")) == ["Separates Tea", "Separates Chess"]
 }
 
 test "a card isn't followed if it has come to separate a set, unknown to this tab" {
-  newer = on_shelf_a([pen, cup, cheap_saucer], 25)
+  newer = shop_of([(shelf_a(25), [pen, tea_cup, cheap_saucer])])
   var older = copy newer
-  older.add_product(Product { ..cup, name: "Jug" })
+  older.add_product(Product { ..tea_cup, name: "Jug" })
   tab = open_with(older)
   expect tab.texts(css(".suggestion p")) == ["Take off Saucer"]
   tab.store(:unsent, "shelf-plan", json.encode(newer), is_heard: false)
@@ -243,9 +248,9 @@ test "a card isn't followed if it has come to separate a set, unknown to this ta
 }
 
 test "a set is split though one of its products spells it with two spaces" {
-  tea_cup = Product { ..mug, name: "Cup", set_name: "Tea set" }
-  tea_pot = Product { ..mug, name: "Pot", set_name: "Tea  set" }
-  tab = open_with(shop_of([(shelf_a(10), [tea_cup]), (shelf_b(10), [tea_pot])]))
+  one_space = Product { ..mug, name: "Cup", set_name: "Tea set" }
+  two_spaces = Product { ..mug, name: "Pot", set_name: "Tea  set" }
+  tab = open_with(shop_of([(shelf_a(10), [one_space]), (shelf_b(10), [two_spaces])]))
   expect tab.texts(css(".finding[data-kind=separated] :is(b, small)"))
     == ["Tea set is separated", "It’s split between A and B."]
 }

@@ -1,6 +1,6 @@
 import test_tabs { BrowserTab, css, open_tab, role }
 import ../reading { open_with }
-import ../rules/samples { mug, plan_of }
+import ../rules/samples { ledge, mug, shop_of }
 
 with test_tabs
 
@@ -29,7 +29,7 @@ test "a bar ends where the stock does" {
 }
 
 test "every shelved product has a line, even one that has no room" {
-  tab = open_with(plan_of([(mug, 5), (Product { ..mug, name: "Jug" }, 1)]))
+  tab = open_with(shop_of([(ledge, [mug, Product { ..mug, name: "Jug" }])], rows: [5, 1]))
   tab.click(role(:tab, "Forecast"))
   expect line(tab, 1) == ["Jug", "Ledge", "0", "6", "Empty from opening", "£24.00"]
   expect line(tab, 2) == ["Mug", "Ledge", "15", "6", "Lasts", "–"]

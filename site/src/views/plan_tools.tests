@@ -1,7 +1,7 @@
 import json
 import test_tabs { BrowserTab, css, open_tab, role }
 import ../reading { fill, names_on, open_backup, open_with, select }
-import ../rules/samples { mug, on_shelf_a, pen, plan_of }
+import ../rules/samples { ledge, mug, pen, shelf_a, shop_of }
 
 with test_tabs
 
@@ -38,7 +38,7 @@ test "a backup opens in another browser" {
 }
 
 test "a backup or the example replaces work only after asking, and can be undone and redone" {
-  tab = open_with(plan_of([(mug, 1)]))
+  tab = open_with(shop_of([(ledge, [mug])]))
   if each(false, true) {
     open_backup(tab, json.encode(example.example_plan()))
   } else {
@@ -75,7 +75,7 @@ test "work isn't replaced by a file that isn't a plan, or without asking" {
 }
 
 test "a backup that's downloaded from the question brings the plan back after Undo has ended" {
-  tab = open_with(on_shelf_a([pen], 10))
+  tab = open_with(shop_of([(shelf_a(10), [pen])]))
   tab.click(role(:button, "Plan"))
   tab.click("Load the example shop")
   tab.click(css("dialog button", text: "Download a backup"))
@@ -94,13 +94,16 @@ test "a backup that's downloaded from the question brings the plan back after Un
 type Replacement = empty_shop | example_shop | backup
 
 fn ask_to_replace(tab: BrowserTab, way: Replacement) {
-  if way == :backup { return open_backup(tab, json.encode(plan_of([(mug, 1)]))) }
+  if way == :backup {
+    return open_backup(tab, json.encode(shop_of([(ledge, [mug])])))
+  }
+
   tab.click(role(:button, "Plan"))
   tab.click(if way == :empty_shop { "Start an empty shop" } else { "Load the example shop" })
 }
 
 test "each way to replace a plan says what ends Undo, and offers the present plan as a backup" {
-  present = on_shelf_a([pen], 10)
+  present = shop_of([(shelf_a(10), [pen])])
   tab = open_with(present)
   ask_to_replace(tab, each(Replacement.empty_shop, :example_shop, :backup))
   for limit in ["last 200 changes", "another tab changes the plan", "leave this page"] {
@@ -118,7 +121,7 @@ test "each way to replace a plan says what ends Undo, and offers the present pla
 
 test "Undo reaches back just as many changes as the question says" {
   set_time_limit(120s)
-  tab = open_with(on_shelf_a([pen], 10))
+  tab = open_with(shop_of([(shelf_a(10), [pen])]))
   ask_to_replace(tab, :backup)
   question = tab.texts(css("dialog p")).join(" ")
   promised = question.words().list().filter_map(it => it.to_int()).first() else 0

@@ -1,7 +1,7 @@
 import test_tabs { BrowserTab, css, open_tab, role }
 import ../reading { open_with }
 import ../rules/product { Product }
-import ../rules/samples { ledge, mug, plan_of }
+import ../rules/samples { ledge, mug, shop_of, weekend }
 import ../rules/shelf { Shelf }
 
 with test_tabs
@@ -26,7 +26,9 @@ test "a strip says where each product stands, and how to fill it" {
 
 test "the restocking list brings what sells, and never more than fits" {
   (jug, urn) = (Product { ..mug, name: "Jug" }, Product { ..mug, name: "Urn", depth: 31 })
-  tab = open_with(plan_of([(mug, 1), (jug, 3), (urn, 1)]))
+  var plan = shop_of([(ledge, [mug, jug, urn])], rows: [1, 3, 1])
+  plan.shop.hours = weekend.hours
+  tab = open_with(plan)
   tab.click(role(:tab, "Print"))
   tab.click("Restocking list")
   expect cells(tab).join("|")
@@ -47,9 +49,9 @@ test "only the printout goes on paper" {
 }
 
 test "a long restocking list is printed whole" {
-  tab = open_with(
-    plan_of(List.filled_by(90, n => (Product { ..mug, name: "Pin {n}", width: 0.5, depth: 1 }, 1)))
-  )
+  tab = open_with(shop_of([
+    (ledge, List.filled_by(90, n => Product { ..mug, name: "Pin {n}", width: 0.5, depth: 1 })),
+  ]))
   tab.click(role(:tab, "Print"))
   tab.click("Restocking list")
   tab.set_printing(true)
@@ -57,13 +59,13 @@ test "a long restocking list is printed whole" {
 }
 
 test "a product that has no room gets no label" {
-  tab = open_with(plan_of([(mug, 5), (Product { ..mug, name: "Jug" }, 1)]))
+  tab = open_with(shop_of([(ledge, [mug, Product { ..mug, name: "Jug" }])], rows: [5, 1]))
   tab.click(role(:tab, "Print"))
   expect tab.texts(css(".strip .name")) == ["Mug"]
 }
 
 test "the restocking list covers every shelf from the top down, and names each that's too full" {
-  var plan = plan_of([(mug, 6), (Product { ..mug, name: "Jug" }, 3)])
+  var plan = shop_of([(ledge, [mug, Product { ..mug, name: "Jug" }])], rows: [6, 3])
   top = plan.add_shelf(Shelf { ..ledge, name: "Top", width: 20, elevation: 180 })
   plan.move(3, top)
   tab = open_with(plan)

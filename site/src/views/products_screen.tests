@@ -2,7 +2,7 @@ import json
 import test_tabs { BrowserTab, css, open_tab, role, wait }
 import ../reading { fill, import_sheet, open_with, stockroom, tickets_on, top_profits }
 import ../rules/plan { Plan }
-import ../rules/samples { mug, on_shelf_a, pen, selling, shelf_a, shop_of, vase }
+import ../rules/samples { mug, pen, selling, shelf_a, shop_of, vase }
 
 with test_tabs
 
@@ -35,9 +35,9 @@ test "an imported sheet adds some products and updates others" {
 }
 
 test "blank cells keep a product's marks, and a written no clears them" {
-  tab = open_with(
-    on_shelf_a([Product { ..vase, profit: 1, is_required: true }, pen], 15, elevation: 40)
-  )
+  tab = open_with(shop_of([
+    (shelf_a(15, elevation: 40), [Product { ..vase, profit: 1, is_required: true }, pen]),
+  ]))
   for (cells, marks, step) in [
     (",", "Required Breakable", "Take off Pen"),
     ("no,no", "", "Take off Vase"),
@@ -158,8 +158,7 @@ test "a repeated heading that the import reads refuses the file, and is named" {
 
 test "an untidy file changes just what it says, and an unknown shape or color is passed over" {
   spy = Product { ..mug, name: "007", is_required: true, shape: :mug, color: :red }
-  var plan = on_shelf_a([spy], 30)
-  plan.set_rows(2, 2)
+  var plan = shop_of([(shelf_a(30), [spy])], rows: [2])
   tab = open_products_of(plan)
   headings = "{header.replace(",", ";")};notes;set;Notes;shape;color;required"
   import_sheet(tab, "{headings}\n '007 ;7,5;10;10;1,25;2;20;8;12;a; '80s ;b;blob;puce;")
@@ -172,7 +171,7 @@ test "an untidy file changes just what it says, and an unknown shape or color is
 test "a name or a set takes the file's spelling, unless only the spaces around it differ" {
   padded = Product { ..mug, name: " Mug ", set_name: " Tea " }
   fern_mug = Product { ..mug, name: "Fern mug", set_name: "Tea" }
-  tab = open_products_of(on_shelf_a([padded, fern_mug], 30))
+  tab = open_products_of(shop_of([(shelf_a(30), [padded, fern_mug])]))
   lines = "Mug,10,10,10,4,2,6,8,12,Tea\nFERN  MUG,10,10,10,4,2,6,8,12,TEA"
   import_sheet(tab, "{header},set\n{lines}")
   expect tab.is_visible("Added 0 products, and updated 2.")

@@ -2,8 +2,8 @@
 import test_tabs { BrowserTab, css, open_tab }
 import ../reading { fill, names_on, open_with, profits, select, stockroom, tickets_on, top_profits }
 import ../rules/plan { Plan }
-import ../rules/product { Length, Name, Product, Profit, Rate, Sales }
-import ../rules/samples { cup, id_of, mug, pen, selling, shelf_a, shelf_b, shop_of, tea }
+import ../rules/product { Name, Product, Profit, Rate, Sales }
+import ../rules/samples { cup, mug, pen, selling, shelf_a, shelf_b, shop_of, tea }
 
 with test_tabs
 
@@ -28,23 +28,13 @@ fn ware(name: Name, sells: Rate = 6, profit: Profit = 4) -> Product {
 }
 
 // B is added first, though staff pass A first.
-fn shop(
-  a: List<Product>,
-  b: List<Product> = [],
-  doubled: [Str] = [],
-  stockroom: [Product] = [],
-  a_width: Length = 60,
-) -> Plan {
-  var plan = shop_of([(shelf_b(60), b), (shelf_a(a_width), a)], stockroom: stockroom)
-  for name in doubled { plan.set_rows(id_of(plan, name), 2) }
-  plan
-}
-
 fn first_shop() -> Plan {
-  shop(
-    [ware("Pen", sells: 1), mug, ware("Cup", sells: 2, profit: 2)],
-    b: [ware("Kite", sells: 1), ware("Map", profit: 0)],
-    doubled: ["Pen", "Mug"],
+  shop_of(
+    [
+      (shelf_b(60), [ware("Kite", sells: 1), ware("Map", profit: 0)]),
+      (shelf_a(60), [ware("Pen", sells: 1), mug, ware("Cup", sells: 2, profit: 2)]),
+    ],
+    rows: [1, 1, 2, 2, 1],
     stockroom: [ware("Bell", sells: 1)],
   )
 }
@@ -80,11 +70,12 @@ test "case 1: what's listed comes off, in one step for Undo" {
 }
 
 test "case 2: earnings are compared with the figure before they're rounded" {
-  tab = open_with(shop([
+  wares: List<Product> = [
     ware("Pen", sells: 1, profit: 5),
     ware("Cup", sells: 1.4, profit: 3.57),
     ware("Jar", sells: 0),
-  ]))
+  ]
+  tab = open_with(shop_of([(shelf_a(60), wares)]))
   under_five: List<Text> = ["Jar, from A, earns £0.00 a day", "Cup, from A, earns £5.00 a day"]
   ask(tab)
   expect listed(tab) == under_five
@@ -111,15 +102,11 @@ test "case 2: a figure that isn't from 0 to 1,000 is refused under its field" {
 }
 
 test "case 3: only the chosen day's sales count, and not what fits or how often it's restocked" {
+  weekend_pen = Product { ..pen, sales: Sales { ..pen.sales, weekday: 1, weekend: 6 } }
+  weekday_cup = Product { ..cup, sales: Sales { ..cup.sales, weekday: 6, weekend: 1 } }
+  kite = Product { ..mug, name: "Kite", height: 40, sales: Sales { ..mug.sales, weekday: 6 } }
   tab = open_with(
-    shop(
-      [
-        Product { ..pen, sales: Sales { ..pen.sales, weekday: 1, weekend: 6 } },
-        Product { ..cup, sales: Sales { ..cup.sales, weekday: 6, weekend: 1 } },
-      ],
-      b: [Product { ..mug, name: "Kite", height: 40, sales: Sales { ..mug.sales, weekday: 6 } }],
-      doubled: ["Pen", "Cup"],
-    )
+    shop_of([(shelf_b(60), [kite]), (shelf_a(60), [weekend_pen, weekday_cup])], rows: [1, 2, 2])
   )
 
   tab.type("Staff restock", each("once a day", "every 7 days"))
@@ -151,7 +138,7 @@ test "case 4: a product that's marked Keep here stays, with its mark" {
 }
 
 test "case 5: it says that it separates a set, unless all of the set comes off" {
-  tab = open_with(shop([selling(tea("Cup"), 1), selling(tea("Pot"), 3)]))
+  tab = open_with(shop_of([(shelf_a(60), [selling(tea("Cup"), 1), selling(tea("Pot"), 3)])]))
   ask(tab)
   expect listed(tab) == ["Cup, from A, earns £4.00 a day"]
   expect separations(tab) == ["Separates Tea"]
@@ -162,7 +149,7 @@ test "case 5: it says that it separates a set, unless all of the set comes off" 
 }
 
 test "case 6: the totals count the rows that no longer hang over the end" {
-  tab = open_with(shop([ware("Pen", sells: 1), mug], doubled: ["Pen", "Mug"], a_width: 20))
+  tab = open_with(shop_of([(shelf_a(20), [ware("Pen", sells: 1), mug])], rows: [2, 2]))
   expect tab.count(css(".spare.over")) == 1
   ask(tab)
   expect listed(tab) == ["Pen, from A, earns £4.00 a day"]
@@ -207,7 +194,7 @@ test "case 8: the example shop at its opening" {
 
 test "a required product isn't suggested, however little it earns" {
   guide = Product { ..ware("Guide", profit: 0), is_required: true }
-  tab = open_with(shop([guide, ware("Pen", sells: 1)]))
+  tab = open_with(shop_of([(shelf_a(60), [guide, ware("Pen", sells: 1)])]))
   ask(tab)
   expect listed(tab) == ["Pen, from A, earns £4.00 a day"]
   tab.click("Take these off")

@@ -2,7 +2,7 @@ import json
 import test_tabs { BrowserTab, css, open_blank_tab, open_tab, wait }
 import ../reading { names_on, open_with, part_of, stockroom, tickets_on }
 import ../rules/product { Product }
-import ../rules/samples { cup, mug, pen, plan_of, shelf_a, shelf_b, shop_of }
+import ../rules/samples { cup, ledge, mug, pen, shelf_a, shelf_b, shop_of }
 
 with test_tabs
 
@@ -75,7 +75,7 @@ test "tickets are colored by their forecast, and required products are pinned" {
 }
 
 test "a shelf that runs on past its panel says so at the edge, until its end is in view" {
-  tab = open_with(plan_of([(mug, 12), (pen, 1)]))
+  tab = open_with(shop_of([(ledge, [mug, pen])], rows: [12, 1]))
   tab.resize(each(1280, 360), 800)
   wait(100ms)
   (panel, sign) = (tab.bounding_box(css(".case")), tab.bounding_box(css(".more")))
@@ -90,7 +90,7 @@ test "a shelf that runs on past its panel says so at the edge, until its end is 
 }
 
 test "there's no such sign on a shelf that's too full but all in view" {
-  tab = open_with(plan_of([(mug, 6), (pen, 1)]))
+  tab = open_with(shop_of([(ledge, [mug, pen])], rows: [6, 1]))
   tab.resize(1280, 800)
   wait(100ms)
   expect tab.texts(css(".spare")) == ["20 cm too full"]
@@ -246,7 +246,7 @@ test "wherever a finger lands on a product, a flick scrolls, a tap selects, and 
 }
 
 test "a slow tap anywhere on a wide product leaves it in its place, though the finger trembles" {
-  tab = open_with(plan_of([(mug, 3), (pen, 1), (cup, 1)]))
+  tab = open_with(shop_of([(ledge, [mug, pen, cup])], rows: [3, 1, 1]))
   width = tab.bounding_box(standing("Mug")).width
   for (x, tremble) in [(width - 8.0, 0.0), (width - 8.0, 2.0), (width / 2.0, 2.0), (8.0, 2.0)] {
     finger_down_on(tab, "Mug", x, 100.0)

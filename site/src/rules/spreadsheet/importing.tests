@@ -1,8 +1,8 @@
-import ../samples { mug, plan_of }
+import ../samples { ledge, mug, shop_of }
 import ./sample_files { columns, listing }
 
 test "new figures keep a product's place and its marks" {
-  var plan = plan_of([(Product { ..mug, is_required: true, set_name: "Tea" }, 3)])
+  var plan = shop_of([(ledge, [Product { ..mug, is_required: true, set_name: "Tea" }])], rows: [3])
   imported = read_into(edit plan, "{columns}\nMUG,1,2,3,4,5,6,7,8\n,,,,,,,,\nPen,1,1,1,1,1,1,1,1")
   expect imported == Imported { added: 1, updated: 1 }
   slot = plan.slots[0]
@@ -15,7 +15,7 @@ const marked = Product { ..mug, is_stackable: true, is_breakable: true, is_requi
 
 // The marks that a product has after importing a line that ends with these columns.
 fn marks_after(known: Product, more_columns: Str, cells: Str) -> [Bool; 3] {
-  var plan = plan_of([(known, 1)])
+  var plan = shop_of([(ledge, [known])])
   _ = read_into(edit plan, "{columns},{more_columns}\nMug,1,1,1,1,1,1,1,1,{cells}")
   it = plan.slots[0].product
   [it.is_stackable, it.is_breakable, it.is_required]
@@ -47,7 +47,7 @@ test "a blank cell leaves each mark as it was, and gives a new product none" {
 }
 
 test "a blank set cell takes a product out of its set" {
-  var plan = plan_of([(Product { ..mug, set_name: "Tea" }, 1)])
+  var plan = shop_of([(ledge, [Product { ..mug, set_name: "Tea" }])])
   _ = read_into(edit plan, "{columns},Set\nMug,10,10,10,4,2,6,8,12,{each("", " ")}")
   expect plan.slots[0].product == mug
 }
@@ -55,7 +55,7 @@ test "a blank set cell takes a product out of its set" {
 test "columns may come in any order, and only the named product changes" {
   known = Product { ..marked, set_name: "Tea", shape: :mug, color: :red }
   jug = Product { ..mug, name: "Jug" }
-  var plan = plan_of([(jug, 1), (known, 1)])
+  var plan = shop_of([(ledge, [jug, known])])
   backward = columns.split(',').list().reversed().join(",")
   _ = read_into(edit plan, "{backward}\n8,7,6,5,4,3,2,1,Mug")
   sales = Sales { weekday: 5, weekend: 6, holiday: 7, opening: 8 }
@@ -64,12 +64,12 @@ test "columns may come in any order, and only the named product changes" {
 }
 
 test "a product that the plan has can't be listed twice either" {
-  var plan = plan_of([(mug, 1)])
+  var plan = shop_of([(ledge, [mug])])
   expect read_into(edit plan, listing(["Mug", "mug"])) fails Unreadable { .. }
 }
 
 test "if a backup gave two products one name, an import updates the first" {
-  var plan = plan_of([(mug, 1), (mug, 1)])
+  var plan = shop_of([(ledge, [mug, mug])])
   expect read_into(edit plan, listing(["Mug"])) == Imported { updated: 1 }
   expect plan.slots[0].product.width == 1 and plan.slots[1].product == mug
 }

@@ -1,7 +1,7 @@
 // What a download writes, and that an import reads it back.
 import ../plan { Plan }
 import ../product { Name }
-import ../samples { mug, plan_of, shop_of }
+import ../samples { ledge, mug, shop_of }
 import ./importing { Imported, read_into }
 import ./sample_files { columns }
 
@@ -22,9 +22,9 @@ test "any product reads back as it was written" (drawn: Product) {
 
 test "any name that the form can save comes back from a download unchanged" (drawn: Product) {
   saved = Product { ..drawn, name: drawn.name.trim(), set_name: drawn.set_name.trim() }
-  var plan = plan_of([(saved, 2)])
+  var plan = shop_of([(ledge, [saved])], rows: [2])
   expect read_into(edit plan, write([saved])) == Imported { updated: 1 }
-  expect plan == plan_of([(saved, 2)])
+  expect plan == shop_of([(ledge, [saved])], rows: [2])
 }
 
 test "a download is read back though a cell has several lines with tabs in them" {
@@ -37,9 +37,9 @@ test "a name that a spreadsheet would take for a number or a date is marked as t
   named = Product { ..mug, name, set_name: name }
   cells = csv.rows(write([named]), ',')[1]
   expect cells[0] == "'{name}" and cells[1] == "10.0" and cells[12] == "'{name}"
-  var plan = plan_of([(named, 1)])
+  var plan = shop_of([(ledge, [named])])
   _ = read_into(edit plan, write([named]))
-  expect plan == plan_of([(named, 1)])
+  expect plan == shop_of([(ledge, [named])])
 }
 
 test "names that differ only by an apostrophe come back from a download as themselves" {
@@ -92,7 +92,7 @@ test "importing a download changes no product, whatever its name and set" (
   set_name: [Piece?; 4],
 ) {
   saved = Product { ..mug, name: Name.of(spelled(name)) else return, set_name: spelled(set_name) }
-  var plan = plan_of([(saved, 2)])
+  var plan = shop_of([(ledge, [saved])], rows: [2])
   expect read_into(edit plan, write([saved])) == Imported { updated: 1 }
-  expect plan == plan_of([(saved, 2)])
+  expect plan == shop_of([(ledge, [saved])], rows: [2])
 }
