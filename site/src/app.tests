@@ -1,9 +1,12 @@
 import json
 import test_tabs { BrowserTab, TabStorageArea, css, open_tab, role }
-import ./reading { fill, import_sheet, open_with, part_of, select, tickets_on }
+import ./page_helpers {
+  fill, import_sheet, open_with, part_of, select, store_text, store_unheard, stored_plan,
+  stored_text, tickets_on,
+}
 import ./rules/plan { Plan, Slot }
 import ./rules/product { Product, Sales }
-import ./rules/samples { ledge, mug, shop_of }
+import ./rules/samples { csv_header, ledge, mug, shop_of }
 import ./rules/shelf { Shelf }
 
 with test_tabs
@@ -63,7 +66,7 @@ test "changes outlast a reload" {
 test "changes are saved where a crash can't take them" {
   tab = open_with(shop_of([(ledge, [mug])]))
   tab.click("Make this change on Ledge")
-  expect tab.stored(:unsent, "shelf-plan") == json.encode(shop_of([(ledge, [mug])], rows: [2]))
+  expect stored_text(tab) == json.encode(shop_of([(ledge, [mug])], rows: [2]))
 }
 
 test "a change is undone and redone, by button or by key" {
@@ -99,7 +102,7 @@ test "Undo can't erase another tab's work" {
 
 test "a damaged save is reported" {
   tab = open_tab("/")
-  tab.store(each(TabStorageArea.local, :unsent), "shelf-plan", "nonsense")
+  store_text(tab, "nonsense", area: each(TabStorageArea.local, :unsent))
   tab.reload()
   expect tab.is_visible("The saved plan couldn’t be read, so this is the example shop.")
 }
@@ -114,18 +117,18 @@ test "a damaged save can be downloaded exactly, which changes nothing" {
   )
   tab = open_tab("/")
   expect not tab.is_visible("Download the saved text")
-  tab.store(area, "shelf-plan", text)
+  store_text(tab, text, area: area)
   tab.reload()
   tab.click("Download the saved text")
   expect tab.downloads().map(it => it.body) == [text.bytes]
   expect tab.is_visible("The saved plan couldn’t be read, so this is the example shop.")
-  expect tab.stored(area, "shelf-plan") == text and tab.is_disabled("Undo")
+  expect stored_text(tab, area: area) == text and tab.is_disabled("Undo")
 }
 
 test "the latest save is the one that's downloaded, whether or not an earlier one can be read" {
   tab = open_tab("/")
-  tab.store(:local, "shelf-plan", each("older nonsense", json.encode(shop_of([(ledge, [mug])]))))
-  tab.store(:unsent, "shelf-plan", "nonsense")
+  store_text(tab, each("older nonsense", json.encode(shop_of([(ledge, [mug])]))), area: :local)
+  store_text(tab, "nonsense")
   tab.reload()
   tab.click("Download the saved text")
   expect tab.downloads()[0].text() == "nonsense"
@@ -133,7 +136,7 @@ test "the latest save is the one that's downloaded, whether or not an earlier on
 
 test "a plan that an earlier version saved is opened, and work goes on from it" {
   tab = open_tab("/")
-  tab.store(:local, "shelf-plan", json.encode(shop_of([(ledge, [mug])])))
+  store_text(tab, json.encode(shop_of([(ledge, [mug])])), area: :local)
   tab.reload()
   tab.click(role(:button, "Plan"))
   tab.click("Start an empty shop")
@@ -141,7 +144,7 @@ test "a plan that an earlier version saved is opened, and work goes on from it" 
   tab.click("Make this change on Ledge")
   tab.reload()
   expect tickets_on(tab, "Ledge") == ["holds 6"]
-  tab.store(:unsent, "shelf-plan", "nonsense")
+  store_text(tab, "nonsense")
   expect tab.is_visible("The saved plan couldn’t be read, so this is an earlier one.")
 }
 
@@ -229,9 +232,7 @@ fn backup_has(tab: BrowserTab, name: Str) -> Bool {
   json.decode<Plan>(backup).slot_named(name) is not none
 }
 
-fn sheet_of(name: Str) -> Text {
-  "name,width,height,depth,profit,weekday,weekend,holiday,opening\n{name},10,10,10,4,2,2,2,2"
-}
+fn sheet_of(name: Str) -> Text { "{csv_header}\n{name},10,10,10,4,2,2,2,2" }
 
 fn import_mug_with_storage_full(tab: BrowserTab) {
   tab.click(role(:tab, "Products"))
@@ -277,13 +278,9 @@ type Deed = add | add_with_storage_full | undo | redo
 // A tab that's frozen misses what's saved meanwhile.
 type Step = act(Tab, Deed) | save_unheard
 
-fn saved_plan(tab: BrowserTab) -> Plan {
-  json.decode<Plan>(tab.stored(:unsent, "shelf-plan") else "")
-}
-
 // Each product's name begins with who added it.
 fn saved_by_others(tab: BrowserTab, who: Tab) -> List<Slot> {
-  saved_plan(tab).slots.filter(it => not it.product.name.starts_with(who.name))
+  stored_plan(tab).slots.filter(it => not it.product.name.starts_with(who.name))
 }
 
 fn expect_others_work_to_stay(steps: [Step]) {
@@ -291,9 +288,9 @@ fn expect_others_work_to_stay(steps: [Step]) {
   for tab in tabs { tab.click(role(:tab, "Products")) }
   for n, step in steps {
     :act(who, deed) = step else {
-      var plan = saved_plan(tabs[0])
+      var plan = stored_plan(tabs[0])
       plan.add_product(Product { ..mug, name: "unheard {n}" })
-      tabs[0].store(:unsent, "shelf-plan", json.encode(plan), is_heard: false)
+      store_unheard(tabs[0], plan)
       continue
     }
 

@@ -2,7 +2,7 @@
 // what a view draws, so this is what notices if one drops a warning or uses the wrong day.
 import test_tabs { BrowserTab, css, role }
 import time { TimeOfDay }
-import ./reading { open_with }
+import ./page_helpers { open_with }
 import ./rules/forecast { Hours, Restocking }
 import ./rules/plan { Shop }
 import ./rules/product { Money, Sales, Tenths }

@@ -27,6 +27,9 @@ pub const weekend = Trading {
   hours: Hours { opens: o_clock(9), closes: o_clock(17) },
 }
 
+// The columns that every file of products has to have.
+pub const csv_header = "name,width,height,depth,profit,weekday,weekend,holiday,opening"
+
 // Two shelves of one fixture, both out of toddlers' reach. Staff pass A first.
 pub fn shelf_a(width: Length, elevation: Elevation = 120) -> Shelf {
   Shelf { name: "A", width, depth: 30, headroom: 30, elevation }

@@ -1,6 +1,8 @@
 // The ticket's cases for a changeover, as the page shows them.
 import test_tabs { BrowserTab, css, open_tab, role, wait }
-import ../reading { fill, names_on, open_with, profits, select, stockroom, tickets_on, top_profits }
+import ../page_helpers {
+  fill, names_on, open_with, profits, select, stockroom, stored_text, tickets_on, top_profits,
+}
 import ../rules/plan { Plan }
 import ../rules/product { Length, Product, Sales }
 import ../rules/samples { cup, mug, pen, shelf_a, shelf_b, shop_of, tea, vase, with_kept }
@@ -39,12 +41,12 @@ fn pens_and_cups() -> Plan {
 
 test "case 1: what's listed is made, in one step for Undo" {
   tab = open_with(pens_and_cups())
-  saved = tab.stored(:unsent, "shelf-plan")
+  saved = stored_text(tab)
   propose(tab, ticks: ["Mug"])
   lines: List<Text> = ["A", "Pen, 2 rows, was 3", "Mug, 2 rows, from the stockroom"]
   expect listed(tab) == lines and left_out(tab).is_empty()
   expect profits(tab) == ["£0.00 before, £0.00 after", "£48.00 before, £24.00 after"]
-  expect tab.stored(:unsent, "shelf-plan") == saved
+  expect stored_text(tab) == saved
 
   tab.click("Make these changes")
   expect tab.is_visible("These changes have been made.") and listed(tab) == lines
@@ -57,7 +59,7 @@ test "case 1: what's listed is made, in one step for Undo" {
   expect tab.is_visible("Nothing to change") and not tab.is_visible("Make these changes")
   tab.click("Close")
   tab.click("Undo")
-  expect tab.stored(:unsent, "shelf-plan") == saved and tab.is_disabled("Undo")
+  expect stored_text(tab) == saved and tab.is_disabled("Undo")
 }
 
 test "case 1: the list alone is printed, before the changes are made or after" {

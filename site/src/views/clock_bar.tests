@@ -1,5 +1,5 @@
 import test_tabs { css, open_tab, wait }
-import ../reading { open_with, part_of, tickets_on }
+import ../page_helpers { open_with, part_of, tickets_on }
 import ../rules/product { Product }
 import ../rules/samples { ledge, mug, shop_of }
 

@@ -1,6 +1,5 @@
-import json
 import test_tabs { BrowserTab, css, open_tab }
-import ../reading { names_on, open_with, select, stockroom, tickets_on }
+import ../page_helpers { names_on, open_with, select, stockroom, store_unheard, tickets_on }
 import ../rules/product { Product, Sales }
 import ../rules/samples { ledge, mug, pen, shelf_a, shelf_b, shop_of, tea, vase }
 
@@ -83,7 +82,7 @@ test "it keeps it even if another tab has only just made it required" {
   tab = open_with(shop_of([(ledge, [bust, atlas])]))
   expect tab.is_visible("Take off Atlas")
   newer = shop_of([(ledge, [bust, Product { ..atlas, is_required: true }])])
-  tab.store(:unsent, "shelf-plan", json.encode(newer), is_heard: false)
+  store_unheard(tab, newer)
   tab.click("Make this change on Ledge")
   expect tab.is_visible("The plan has changed since that was suggested.")
   expect names_on(tab, "Ledge") == ["Bust", "Atlas"]
@@ -241,7 +240,7 @@ test "a card isn't followed if it has come to separate a set, unknown to this ta
   older.add_product(Product { ..tea_cup, name: "Jug" })
   tab = open_with(older)
   expect tab.texts(css(".suggestion p")) == ["Take off Saucer"]
-  tab.store(:unsent, "shelf-plan", json.encode(newer), is_heard: false)
+  store_unheard(tab, newer)
   tab.click("Make this change on A")
   expect tab.is_visible("The plan has changed since that was suggested.")
   expect tab.texts(css(".suggestion p")) == ["Take off Saucer", "Separates Tea"]

@@ -1,5 +1,5 @@
 import test_tabs { BrowserTab, css, open_tab, role }
-import ../reading { open_with }
+import ../page_helpers { open_with }
 import ../rules/samples { ledge, mug, shop_of }
 
 with test_tabs

@@ -1,5 +1,5 @@
 import test_tabs { BrowserTab, css, open_tab, role, wait }
-import ../reading { fill, open_with, select }
+import ../page_helpers { fill, open_with, select }
 import ../rules/product { Product }
 import ../rules/samples { mug, pen, shelf_a, shop_of }
 

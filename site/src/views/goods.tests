@@ -1,9 +1,11 @@
 // The mark "Keep here", from the box that sets it to the drawing that shows it.
 import json
 import test_tabs { BrowserTab, css, open_tab, role }
-import ../reading { fill, import_sheet, names_on, open_backup, open_with, pick_shelf, select }
+import ../page_helpers {
+  fill, import_sheet, names_on, open_backup, open_with, pick_shelf, select, store_text,
+}
 import ../rules/product { Product }
-import ../rules/samples { cup, mug, pen, shelf_a, shelf_b, shop_of }
+import ../rules/samples { csv_header, cup, mug, pen, shelf_a, shelf_b, shop_of }
 
 with test_tabs
 
@@ -47,8 +49,7 @@ test "the mark outlasts an edit and an import" {
   tab.click("Save")
   expect tab.is_visible("10 × 10 × 10 cm · £7.00 profit") and kept(tab) == ["Pen"]
   tab.click(role(:tab, "Products"))
-  header = "name,width,height,depth,profit,weekday,weekend,holiday,opening"
-  import_sheet(tab, "{header}\nPen,10,10,10,9,1,1,1,1")
+  import_sheet(tab, "{csv_header}\nPen,10,10,10,9,1,1,1,1")
   tab.click(role(:tab, "Shelves"))
   expect tab.is_visible("10 × 10 × 10 cm · £9.00 profit") and kept(tab) == ["Pen"]
 }
@@ -101,7 +102,7 @@ test "a plan or a backup from before there was a mark opens with nothing kept" {
   if each(false, true) {
     open_backup(tab, saved_before)
   } else {
-    tab.store(:unsent, "shelf-plan", saved_before)
+    store_text(tab, saved_before)
     tab.reload()
   }
 

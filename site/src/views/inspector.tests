@@ -1,5 +1,5 @@
 import test_tabs { css, open_tab, role }
-import ../reading { names_on, pick_shelf, select, stockroom, tickets_on }
+import ../page_helpers { names_on, pick_shelf, select, stockroom, tickets_on }
 
 with test_tabs
 

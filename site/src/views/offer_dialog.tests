@@ -1,7 +1,6 @@
 // What a changeover's proposal and the list of slow sellers have in common, and where they differ.
-import json
 import test_tabs { BrowserTab, css, open_tab, wait }
-import ../reading { fill, open_with, profits, top_profits }
+import ../page_helpers { fill, open_with, profits, store_unheard, top_profits }
 import ../rules/plan { Plan }
 import ../rules/samples { cup, mug, pen, selling, shelf_a, shop_of }
 
@@ -87,7 +86,7 @@ test "an offer is refused if another tab has saved, though this one missed the n
   ask_for(tab, kind)
   var renamed = small_shop()
   renamed.shop.name = "Annex"
-  tab.store(:unsent, "shelf-plan", json.encode(renamed), is_heard: false)
+  store_unheard(tab, renamed)
   expect not tab.is_visible(refusal_of(kind))
 
   tab.click(kind.make)

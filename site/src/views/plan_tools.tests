@@ -1,6 +1,6 @@
 import json
 import test_tabs { BrowserTab, css, open_tab, role }
-import ../reading { fill, names_on, open_backup, open_with, select }
+import ../page_helpers { fill, names_on, open_backup, open_with, select, stored_text }
 import ../rules/samples { ledge, mug, pen, shelf_a, shop_of }
 
 with test_tabs
@@ -116,7 +116,7 @@ test "each way to replace a plan says what ends Undo, and offers the present pla
   expect tab.is_visible("Replace your plan?")
   tab.press("escape")
   expect not tab.is_visible("Replace your plan?") and tab.is_disabled("Undo")
-  expect tab.stored(:unsent, "shelf-plan") == json.encode(present)
+  expect stored_text(tab) == json.encode(present)
 }
 
 test "Undo reaches back just as many changes as the question says" {

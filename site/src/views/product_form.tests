@@ -1,7 +1,7 @@
 import json
 import test_tabs { BrowserTab, css, open_tab, role }
-import ../reading {
-  fill, names_on, open_backup, part_of, pick_shelf, select, stockroom, tickets_on,
+import ../page_helpers {
+  fill, names_on, open_backup, part_of, pick_shelf, select, stockroom, store_text, tickets_on,
 }
 import ../rules/samples { mug, shop_of }
 
@@ -156,7 +156,7 @@ test "a plan that has both spellings of a name opens, and either product can be 
   if each(false, true) {
     open_backup(tab, json.encode(shop_of([], stockroom: twins)))
   } else {
-    tab.store(:unsent, "shelf-plan", json.encode(shop_of([], stockroom: twins)))
+    store_text(tab, json.encode(shop_of([], stockroom: twins)))
   }
 
   expect stockroom(tab) == ["Fern mug", "Fern mug"]

@@ -1,12 +1,12 @@
 import json
 import test_tabs { BrowserTab, css, open_tab, role, wait }
-import ../reading { fill, import_sheet, open_with, stockroom, tickets_on, top_profits }
+import ../page_helpers {
+  fill, import_sheet, open_with, stockroom, stored_plan, stored_text, tickets_on, top_profits,
+}
 import ../rules/plan { Plan }
-import ../rules/samples { mug, pen, selling, shelf_a, shop_of, vase }
+import ../rules/samples { csv_header, mug, pen, selling, shelf_a, shop_of, vase }
 
 with test_tabs
-
-const header = "name,width,height,depth,profit,weekday,weekend,holiday,opening"
 
 fn open_products() -> BrowserTab {
   tab = open_tab("/")
@@ -28,7 +28,7 @@ test "the table shows a product's details, and opens them for editing" {
 
 test "an imported sheet adds some products and updates others" {
   tab = open_products()
-  import_sheet(tab, "{header}\nPen,1,14,1,1,1,1,1,1\nCave bear,18,22,12,7,1,12,1,1")
+  import_sheet(tab, "{csv_header}\nPen,1,14,1,1,1,1,1,1\nCave bear,18,22,12,7,1,12,1,1")
   expect tab.is_visible("Added 1 product, and updated 1.")
   tab.click(role(:tab, "Shelves"))
   expect stockroom(tab).last() == "Pen" and tickets_on(tab, "Toys")[0] == "6 · out 14:00"
@@ -44,7 +44,7 @@ test "blank cells keep a product's marks, and a written no clears them" {
   ] {
     tab.click(role(:tab, "Products"))
     lines = "Vase,10,10,10,1,2,6,8,12,{cells}\nBell,10,10,10,1,2,6,8,12,,"
-    import_sheet(tab, "{header},breakable,required\n{lines}")
+    import_sheet(tab, "{csv_header},breakable,required\n{lines}")
     expect tab.texts(css("tbody .badge")).join(" ") == marks
     tab.click(role(:tab, "Shelves"))
     expect tab.is_visible("Toddlers can reach Vase") == marks.contains("Breakable")
@@ -54,7 +54,7 @@ test "blank cells keep a product's marks, and a written no clears them" {
 
 test "a sheet with one bad line changes nothing" {
   tab = open_products()
-  import_sheet(tab, "{header}\nPen,1,14,1,1,1,1,1,1\nMap,1,1,1,1,-1,1,1,1")
+  import_sheet(tab, "{csv_header}\nPen,1,14,1,1,1,1,1,1\nMap,1,1,1,1,-1,1,1,1")
   expect tab.is_visible("Nothing was changed. Line 3, weekday: Enter 0 to 10,000 a day.")
   expect tab.count(css("tbody tr")) == 21 and tab.is_disabled("Undo")
 }
@@ -63,7 +63,7 @@ test "a sheet that lists a product twice is refused" {
   tab = open_with(Plan())
   tab.click(role(:tab, "Products"))
   lines = ["Mug", "Pen", "mug", "Pen"].map(name => "{name},10,10,10,4,2,6,8,12")
-  import_sheet(tab, "{header}\n{lines.join("\n")}")
+  import_sheet(tab, "{csv_header}\n{lines.join("\n")}")
   expect tab.is_visible("Nothing was changed. Mug is listed twice, on lines 2 and 4.")
   expect tab.is_visible("There are no products yet.") and tab.is_disabled("Undo")
 }
@@ -71,7 +71,7 @@ test "a sheet that lists a product twice is refused" {
 test "the columns that were ignored are named, for as long as a refusal stays" {
   tab = open_with(Plan())
   tab.click(role(:tab, "Products"))
-  import_sheet(tab, "{header},Fragile,COLOR,barcode\nVase,10,10,10,1,2,6,8,12,yes,red,123")
+  import_sheet(tab, "{csv_header},Fragile,COLOR,barcode\nVase,10,10,10,1,2,6,8,12,yes,red,123")
   message = "Added 1 product, and updated 0. Ignored columns: Fragile, barcode."
   expect tab.is_visible(message)
   expect tab.count(css("tbody [data-color=red]")) == 1 and tab.count(css("tbody .badge")) == 0
@@ -107,13 +107,12 @@ fn open_products_of(plan: Plan) -> BrowserTab {
 }
 
 fn saved_names(tab: BrowserTab) -> List<(Text, Text)> {
-  saved = json.decode<Plan>(tab.stored(:unsent, "shelf-plan") else "")
-  saved.slots.map(it => (Text(it.product.name), it.product.set_name))
+  stored_plan(tab).slots.map(it => (Text(it.product.name), it.product.set_name))
 }
 
 test "a till's name and set keep the apostrophes that they begin with" {
   cup_mug = Product { ..selling(mug, 2), name: "'66 World Cup mug", set_name: "'80s" }
-  sheet = "{header},set\n'66 World Cup mug,10,10,10,4,20,20,20,20,'80s"
+  sheet = "{csv_header},set\n'66 World Cup mug,10,10,10,4,20,20,20,20,'80s"
   tab = open_products_of(shop_of([(shelf_a(10), [cup_mug])]))
   import_sheet(tab, sheet)
   expect tab.is_visible("Added 0 products, and updated 1.")
@@ -129,9 +128,9 @@ test "a till's name and set keep the apostrophes that they begin with" {
 test "a till's name with two spaces updates the product that has one" {
   fern_mug = Product { ..selling(mug, 2), name: "Fern mug" }
   tab = open_products_of(shop_of([(shelf_a(10), [fern_mug])]))
-  import_sheet(tab, "{header}\nFern  mug,10,10,10,4,20,20,20,20")
+  import_sheet(tab, "{csv_header}\nFern  mug,10,10,10,4,20,20,20,20")
   expect tab.is_visible("Added 0 products, and updated 1.") and top_profits(tab)[0] == "£68.00"
-  import_sheet(tab, "{header}\nFern mug,1,1,1,1,1,1,1,1\nFern  mug,1,1,1,1,1,1,1,1")
+  import_sheet(tab, "{csv_header}\nFern mug,1,1,1,1,1,1,1,1\nFern  mug,1,1,1,1,1,1,1,1")
   expect tab.is_visible("Nothing was changed. Fern mug is listed twice, on lines 2 and 3.")
 }
 
@@ -143,7 +142,7 @@ test "columns that are ignored may share a heading, which is named once" {
   )
 
   tab = open_products_of(Plan())
-  import_sheet(tab, "{header},{headings}\nMug,10,10,10,4,1,1,1,1,a,b")
+  import_sheet(tab, "{csv_header},{headings}\nMug,10,10,10,4,1,1,1,1,a,b")
   expect tab.is_visible(message) and saved_names(tab) == [("Mug", "")]
 }
 
@@ -151,7 +150,7 @@ test "a repeated heading that the import reads refuses the file, and is named" {
   (headings, cells, named) =
     each(("Profit", "4", "Profit"), ("breakable,breakable", "y,y", "breakable"))
   tab = open_products_of(Plan())
-  import_sheet(tab, "{header},{headings}\nMug,10,10,10,4,1,1,1,1,{cells}")
+  import_sheet(tab, "{csv_header},{headings}\nMug,10,10,10,4,1,1,1,1,{cells}")
   expect tab.is_visible("Nothing was changed. Two columns are headed {named}.")
   expect saved_names(tab).is_empty()
 }
@@ -160,12 +159,12 @@ test "an untidy file changes just what it says, and an unknown shape or color is
   spy = Product { ..mug, name: "007", is_required: true, shape: :mug, color: :red }
   var plan = shop_of([(shelf_a(30), [spy])], rows: [2])
   tab = open_products_of(plan)
-  headings = "{header.replace(",", ";")};notes;set;Notes;shape;color;required"
+  headings = "{csv_header.replace(",", ";")};notes;set;Notes;shape;color;required"
   import_sheet(tab, "{headings}\n '007 ;7,5;10;10;1,25;2;20;8;12;a; '80s ;b;blob;puce;")
   expect tab.is_visible("Added 0 products, and updated 1. Ignored columns: notes.")
 
   plan.change_product(2, Product { ..selling(spy, 20), width: 7.5, profit: 1.25, set_name: "'80s" })
-  expect tab.stored(:unsent, "shelf-plan") == json.encode(plan) and top_profits(tab)[0] == "£17.50"
+  expect stored_text(tab) == json.encode(plan) and top_profits(tab)[0] == "£17.50"
 }
 
 test "a name or a set takes the file's spelling, unless only the spaces around it differ" {
@@ -173,7 +172,7 @@ test "a name or a set takes the file's spelling, unless only the spaces around i
   fern_mug = Product { ..mug, name: "Fern mug", set_name: "Tea" }
   tab = open_products_of(shop_of([(shelf_a(30), [padded, fern_mug])]))
   lines = "Mug,10,10,10,4,2,6,8,12,Tea\nFERN  MUG,10,10,10,4,2,6,8,12,TEA"
-  import_sheet(tab, "{header},set\n{lines}")
+  import_sheet(tab, "{csv_header},set\n{lines}")
   expect tab.is_visible("Added 0 products, and updated 2.")
   expect saved_names(tab) == [(" Mug ", " Tea "), ("FERN  MUG", "TEA")]
   tab.click(role(:tab, "Shelves"))

@@ -1,5 +1,5 @@
 import test_tabs { css, open_tab }
-import ../reading { fill, names_on, open_with, stockroom, tickets_on }
+import ../page_helpers { fill, names_on, open_with, stockroom, tickets_on }
 import ../rules/samples { ledge, shop_of }
 
 with test_tabs

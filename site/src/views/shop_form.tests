@@ -1,5 +1,5 @@
 import test_tabs { css, open_tab }
-import ../reading { tickets_on }
+import ../page_helpers { tickets_on }
 
 with test_tabs
 

@@ -1,6 +1,8 @@
 // The ticket's cases for slow sellers, as the page shows them.
 import test_tabs { BrowserTab, css, open_tab }
-import ../reading { fill, names_on, open_with, profits, select, stockroom, tickets_on, top_profits }
+import ../page_helpers {
+  fill, names_on, open_with, profits, select, stockroom, stored_text, tickets_on, top_profits,
+}
 import ../rules/plan { Plan }
 import ../rules/product { Name, Product, Profit, Rate, Sales }
 import ../rules/samples { cup, mug, pen, selling, shelf_a, shelf_b, shop_of, tea }
@@ -48,12 +50,12 @@ const first_list: List<Text> = [
 
 test "case 1: what's listed comes off, in one step for Undo" {
   tab = open_with(first_shop())
-  saved = tab.stored(:unsent, "shelf-plan")
+  saved = stored_text(tab)
   ask(tab)
   expect listed(tab) == first_list and separations(tab).is_empty()
   expect profits(tab) == ["£0.00 before, £0.00 after", "£4.00 before, £16.00 after"]
   tab.click("Close")
-  expect tab.stored(:unsent, "shelf-plan") == saved and tab.is_disabled("Undo")
+  expect stored_text(tab) == saved and tab.is_disabled("Undo")
 
   ask(tab)
   tab.click("Take these off")
@@ -66,7 +68,7 @@ test "case 1: what's listed comes off, in one step for Undo" {
   expect offers_nothing(tab)
   tab.click("Close")
   tab.click("Undo")
-  expect tab.stored(:unsent, "shelf-plan") == saved and tab.is_disabled("Undo")
+  expect stored_text(tab) == saved and tab.is_disabled("Undo")
 }
 
 test "case 2: earnings are compared with the figure before they're rounded" {

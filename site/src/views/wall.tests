@@ -1,6 +1,8 @@
 import json
 import test_tabs { BrowserTab, css, open_blank_tab, open_tab, wait }
-import ../reading { names_on, open_with, part_of, stockroom, tickets_on }
+import ../page_helpers {
+  names_on, open_with, part_of, stockroom, store_text, stored_text, tickets_on,
+}
 import ../rules/product { Product }
 import ../rules/samples { cup, ledge, mug, pen, shelf_a, shelf_b, shop_of }
 
@@ -226,7 +228,7 @@ test "wherever a finger lands on a product, a flick scrolls, a tap selects, and 
   top_shelf = (shelf_a(50), [Product { ..pen, width: 2 }, mug, cup])
   saved = json.encode(shop_of([top_shelf, (shelf_b(50), [])]))
   tab.visit("/")
-  tab.store(:unsent, "shelf-plan", saved)
+  store_text(tab, saved)
   box = tab.bounding_box(standing("Mug"))
   (right, bottom) = (box.width - 8.0, box.height - 8.0)
   for (x, y) in [
@@ -241,7 +243,7 @@ test "wherever a finger lands on a product, a flick scrolls, a tap selects, and 
     tab.scroll_by(css(".fixture h2"), 0.0, -1000.0)
     set_up(tab, prelude, "Mug")
     tap_on(tab, "Mug", x, y)
-    expect selected(tab) == ["Mug"] and tab.stored(:unsent, "shelf-plan") == saved
+    expect selected(tab) == ["Mug"] and stored_text(tab) == saved
   }
 }
 

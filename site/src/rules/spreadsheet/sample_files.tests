@@ -1,8 +1,10 @@
 // Files for the tests of reading and importing.
 import ../plan { Plan }
+import ../samples { csv_header }
 import ./importing { read_into }
 
-pub const columns = "Name,Width,Height,Depth,Profit,Weekday,Weekend,Holiday,Opening"
+// The page tests have these in lower case, so here they try that capitals make no difference.
+pub const columns = csv_header.upper_ascii()
 
 pub fn listing(names: [Str]) -> Text {
   "{columns}\n"

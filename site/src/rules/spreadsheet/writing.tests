@@ -1,7 +1,7 @@
 // What a download writes, and that an import reads it back.
 import ../plan { Plan }
 import ../product { Name }
-import ../samples { ledge, mug, shop_of }
+import ../samples { csv_header, ledge, mug, shop_of }
 import ./importing { Imported, read_into }
 import ./sample_files { columns }
 
@@ -9,7 +9,7 @@ test "a download has each column's own figure, under its heading" {
   sizes = Product { ..mug, width: 1, height: 2, depth: 3, profit: 4.5 }
   written = Product { ..sizes, is_breakable: true, set_name: "Tea", shape: :cat, color: :red }
   expect write([written])
-    == "\u{feff}{columns.lower_ascii()},stackable,breakable,required,set,shape,color\r\n"
+    == "\u{feff}{csv_header},stackable,breakable,required,set,shape,color\r\n"
       + "Mug,1.0,2.0,3.0,4.50,2.0,6.0,8.0,12.0,no,yes,no,Tea,cat,red\r\n"
 }
 
