@@ -1,5 +1,5 @@
-// Compares a changeover with a plain model of the ticket's rules, on small shops. The model uses
-// none of the rules' code, and tries every number of rows.
+// Compares a changeover with a plain model of the rules in README.md, on small shops. The model
+// uses none of the rules' code, and tries every number of rows.
 import random { Rng }
 import ./changeover
 import ./forecast { Restocking }
@@ -152,7 +152,7 @@ fn Model.options(self, unit: [Int]) -> Choices {
   [none] + shelves.map(at => some(at))
 }
 
-// The ticket leaves open the order within a set and among arrivals. This has the program's.
+// README.md leaves open the order within a set and among arrivals. This has the program's.
 fn Model.lines(self, choices: Choices) -> Lines {
   units = @units()
   numbers(@ledges.size).map(at => {

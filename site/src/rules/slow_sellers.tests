@@ -58,8 +58,8 @@ test "a list is refused for another plan or another day, and then nothing change
   expect not found.offer.make(edit tried, day) and tried == now
 }
 
-// The rest compares the list with a plain model of the ticket's words. The numbers are few, so that
-// products often tie, with each other and with the figure.
+// The rest compares the list with a plain model of the rules in README.md. The numbers are few, so
+// that products often tie, with each other and with the figure.
 type Spot = top | bottom | window | stockroom
 type Mark = plain | in_set | kept | required
 type Few = Int where 0 <= it <= 4

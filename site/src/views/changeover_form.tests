@@ -1,4 +1,4 @@
-// The ticket's cases for a changeover, as the page shows them.
+// A changeover as the page shows it, from its form to its proposal.
 import test_tabs { BrowserTab, css, open_tab, role, wait }
 import ../page_helpers {
   fill, names_on, open_with, profits, select, stockroom, stored_text, tickets_on, top_profits,
@@ -39,7 +39,7 @@ fn pens_and_cups() -> Plan {
   )
 }
 
-test "case 1: what's listed is made, in one step for Undo" {
+test "what a proposal lists is made, in one step for Undo" {
   tab = open_with(pens_and_cups())
   saved = stored_text(tab)
   propose(tab, ticks: ["Mug"])
@@ -62,7 +62,7 @@ test "case 1: what's listed is made, in one step for Undo" {
   expect stored_text(tab) == saved and tab.is_disabled("Undo")
 }
 
-test "case 1: the list alone is printed, before the changes are made or after" {
+test "the proposal alone is printed, before the changes are made or after" {
   tab = open_with(pens_and_cups())
   propose(tab, ticks: ["Mug"])
   if each(false, true) { tab.click("Make these changes") }
@@ -73,7 +73,7 @@ test "case 1: the list alone is printed, before the changes are made or after" {
   expect tab.is_visible("Pen, 2 rows, was 3") and tab.is_visible("£48.00 before, £24.00 after")
 }
 
-test "case 1: it can't be made once another tab has changed the plan or the day" {
+test "a proposal can't be made once another tab has changed the plan or the day" {
   tab = open_with(pens_and_cups())
   propose(tab, ticks: ["Mug"])
   expect not tab.is_visible(stale) and not tab.is_disabled("Make these changes")
@@ -86,7 +86,7 @@ test "case 1: it can't be made once another tab has changed the plan or the day"
   expect stockroom(other) == ["Mug", "Bell"]
 }
 
-test "case 2: a hazard is mended at any cost, unless a kept product is in the way" {
+test "a hazard is mended at any cost, unless a kept product is in the way" {
   low = Shelf { ..shelf_b(10), elevation: 110 }
   tab = open_with(shop_of([(shelf_a(10), [pen]), (low, [vase])]))
   propose(tab, move_cost: "1000")
@@ -100,7 +100,7 @@ test "case 2: a hazard is mended at any cost, unless a kept product is in the wa
   expect again.texts(css(".finding b")).has("Toddlers can reach Vase")
 }
 
-test "case 3: a product moves for a penny, and not for a tie" {
+test "a product moves for a penny, and not for a tie" {
   slow_cup = Product { ..cup, sales: Sales { ..cup.sales, weekend: 3 } }
   tab = open_with(with_kept(shop_of([(shelf_a(20), [pen, slow_cup]), (shelf_b(20), [])]), ["Cup"]))
   propose(tab, move_cost: "11.99")
@@ -120,7 +120,7 @@ fn open_tea_shop(width: Length) -> BrowserTab {
   open_with(with_kept(plan, ["Pen"]))
 }
 
-test "case 4: a set is brought together, though more profit is missed" {
+test "a set is brought together, though more profit is missed" {
   tab = open_tea_shop(40)
   propose(tab, ticks: ["Pot"])
   expect listed(tab) == [
@@ -130,7 +130,7 @@ test "case 4: a set is brought together, though more profit is missed" {
   expect profits(tab) == ["£39.00 before, £51.00 after", "£24.00 before, £0.00 after"]
 }
 
-test "case 4: a set that can't all stand together stays as it is" {
+test "a set that can't all stand together stays as it is" {
   tab = open_tea_shop(30)
   propose(tab, ticks: ["Pot"])
   expect listed(tab) == ["A", "Cup, 1 row", "Pen, 2 rows, was 1"]
@@ -139,7 +139,7 @@ test "case 4: a set that can't all stand together stays as it is" {
   expect tab.texts(css(".finding b")).has("Tea is separated")
 }
 
-test "case 5: a required product comes in before one that earns more" {
+test "a required product comes in before one that earns more" {
   plan = shop_of([(shelf_a(20), [pen])], rows: [2], stockroom: [
     Product { ..mug, profit: 10 },
     Product { ..mug, name: "Guide", profit: 1, is_required: true },
@@ -166,14 +166,14 @@ fn three_on_a() -> Plan {
   shop_of([(shelf_a(20), [pen, cup, Product { ..mug, name: "Jar" }]), (shelf_b(10), [])])
 }
 
-test "case 6: overhang is cleared at any cost" {
+test "overhang is cleared at any cost" {
   tab = open_with(with_kept(three_on_a(), ["Pen", "Cup"]))
   propose(tab, move_cost: "1000")
   expect listed(tab) == ["A", "Pen, 1 row", "Cup, 1 row", "B", "Jar, 1 row, from A"]
   expect profits(tab)[0] == "£48.00 before, £36.00 after"
 }
 
-test "case 6: overhang that can't be cleared blocks it, and the shelf's card is the same" {
+test "overhang that can't be cleared blocks a changeover, and the shelf's card is the same" {
   tab = open_with(three_on_a())
   card = tab.texts(css(".suggestion"))
   marked = open_with(with_kept(three_on_a(), ["Pen", "Cup", "Jar"]))
@@ -183,7 +183,7 @@ test "case 6: overhang that can't be cleared blocks it, and the shelf's card is 
   expect listed(marked).is_empty() and not marked.is_visible("Make these changes")
 }
 
-test "case 8: the example shop is ready for its opening" {
+test "the example shop is ready for its opening" {
   tab = open_tab("/")
   tab.click("Exhibition opening")
   propose(tab, ticks: ["Giants mug", "Amber globe"])

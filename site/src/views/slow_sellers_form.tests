@@ -1,4 +1,4 @@
-// The ticket's cases for slow sellers, as the page shows them.
+// Slow sellers as the page shows them, from the form to the list.
 import test_tabs { BrowserTab, css, open_tab }
 import ../page_helpers {
   fill, names_on, open_with, profits, select, stockroom, stored_text, tickets_on, top_profits,
@@ -48,7 +48,7 @@ const first_list: List<Text> = [
   "Kite, from B, earns £4.00 a day",
 ]
 
-test "case 1: what's listed comes off, in one step for Undo" {
+test "what's listed comes off, in one step for Undo" {
   tab = open_with(first_shop())
   saved = stored_text(tab)
   ask(tab)
@@ -71,7 +71,7 @@ test "case 1: what's listed comes off, in one step for Undo" {
   expect stored_text(tab) == saved and tab.is_disabled("Undo")
 }
 
-test "case 2: earnings are compared with the figure before they're rounded" {
+test "earnings are compared with the figure before they're rounded" {
   wares: List<Product> = [
     ware("Pen", sells: 1, profit: 5),
     ware("Cup", sells: 1.4, profit: 3.57),
@@ -90,7 +90,7 @@ test "case 2: earnings are compared with the figure before they're rounded" {
   expect offers_nothing(tab)
 }
 
-test "case 2: a figure that isn't from 0 to 1,000 is refused under its field" {
+test "a figure that isn't from 0 to 1,000 is refused under its field" {
   tab = open_with(first_shop())
   typed = each("-1", "1000.01", "abc", "")
   ask(tab, figure: typed)
@@ -103,7 +103,7 @@ test "case 2: a figure that isn't from 0 to 1,000 is refused under its field" {
   expect listed(tab) == first_list + ["Mug, from A, earns £24.00 a day"]
 }
 
-test "case 3: only the chosen day's sales count, and not what fits or how often it's restocked" {
+test "only the chosen day's sales count, and not what fits or how often it's restocked" {
   weekend_pen = Product { ..pen, sales: Sales { ..pen.sales, weekday: 1, weekend: 6 } }
   weekday_cup = Product { ..cup, sales: Sales { ..cup.sales, weekday: 6, weekend: 1 } }
   kite = Product { ..mug, name: "Kite", height: 40, sales: Sales { ..mug.sales, weekday: 6 } }
@@ -125,7 +125,7 @@ fn keep(tab: BrowserTab, name: Str) {
   tab.click("Keep here")
 }
 
-test "case 4: a product that's marked Keep here stays, with its mark" {
+test "a product that's marked Keep here stays, with its mark" {
   tab = open_with(first_shop())
   for name in ["Pen", "Map"] { keep(tab, name) }
   ask(tab)
@@ -139,7 +139,7 @@ test "case 4: a product that's marked Keep here stays, with its mark" {
   }
 }
 
-test "case 5: it says that it separates a set, unless all of the set comes off" {
+test "a list says that it separates a set, unless all of the set comes off" {
   tab = open_with(shop_of([(shelf_a(60), [selling(tea("Cup"), 1), selling(tea("Pot"), 3)])]))
   ask(tab)
   expect listed(tab) == ["Cup, from A, earns £4.00 a day"]
@@ -150,7 +150,7 @@ test "case 5: it says that it separates a set, unless all of the set comes off" 
   expect separations(tab).is_empty()
 }
 
-test "case 6: the totals count the rows that no longer hang over the end" {
+test "the totals count the rows that no longer hang over the end" {
   tab = open_with(shop_of([(shelf_a(20), [ware("Pen", sells: 1), mug])], rows: [2, 2]))
   expect tab.count(css(".spare.over")) == 1
   ask(tab)
@@ -161,7 +161,7 @@ test "case 6: the totals count the rows that no longer hang over the end" {
   expect top_profits(tab) == ["£0.00", "£4.00"]
 }
 
-test "case 7: a list can't be taken off once another tab has changed the plan or the day" {
+test "a list can't be taken off once another tab has changed the plan or the day" {
   tab = open_with(first_shop())
   ask(tab)
   expect not tab.is_visible(refusal) and not tab.is_disabled("Take these off")
@@ -177,7 +177,7 @@ test "case 7: a list can't be taken off once another tab has changed the plan or
   expect listed(tab) != first_list and not tab.is_disabled("Take these off")
 }
 
-test "case 8: the example shop at its opening" {
+test "at its opening, the example shop has no slow seller under 5, and three under 16" {
   tab = open_tab("/")
   tab.click("Exhibition opening")
   ask(tab)
