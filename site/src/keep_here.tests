@@ -1,11 +1,11 @@
 // The mark "Keep here", from the box that sets it to the drawing that shows it.
 import json
 import test_tabs { BrowserTab, css, open_tab, role }
-import ../page_helpers {
+import ./page_helpers {
   fill, import_sheet, names_on, open_backup, open_with, pick_shelf, select, store_text,
 }
-import ../rules/product { Product }
-import ../rules/samples { csv_header, cup, mug, pen, shelf_a, shelf_b, shop_of }
+import ./rules/product { Product }
+import ./rules/samples { csv_header, cup, mug, pen, shelf_a, shelf_b, shop_of }
 
 with test_tabs
 
