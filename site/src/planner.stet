@@ -10,6 +10,7 @@ import ./rules/layout
 import ./rules/offer { Offer }
 import ./rules/plan { Plan }
 import ./rules/product { Day, Product }
+import ./rules/share { Share }
 import ./rules/shelf { Rows }
 
 const plan_key = "shelf-plan"
@@ -118,11 +119,7 @@ pub fn add_rows(id: Int, count: Int) {
 }
 
 // Returns false if the card is out of date, in its rows or in the sets that it says it separates.
-pub fn follow_advice(
-  shelf_id: Int,
-  shares: [advice.Share],
-  separated: [checks.ProductSet],
-) -> Bool {
+pub fn follow_advice(shelf_id: Int, shares: [Share], separated: [checks.ProductSet]) -> Bool {
   chosen_day = copy @day
   change(it => {
     advice.would_separate(it, shares) == separated

@@ -1,11 +1,11 @@
 // Proposes shelves and rows for the whole shop.
-import ./advice
 import ./checks
 import ./layout
 import ./offer { Offer }
 import ./placings { MoveCost }
 import ./plan { Plan, Slot }
 import ./product { Day }
+import ./refitting
 import ./search
 import ./shelf { Shelf }
 
@@ -76,7 +76,7 @@ fn refit_all(edit plan: Plan, day: Day) {
     layout.planned_width(plan.slots, shelf.id) <= shelf.width.units
   }
 
-  for shelf in copy plan.shelves { advice.refit(edit plan, shelf, day) }
+  for shelf in copy plan.shelves { refitting.refit(edit plan, shelf, day) }
 }
 
 // The search isn't proved, so its answer is checked before anyone sees it.

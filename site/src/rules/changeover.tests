@@ -1,3 +1,4 @@
+import ./advice
 import ./checks
 import ./example
 import ./large_shops { Kind, large_shop }

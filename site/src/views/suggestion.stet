@@ -2,9 +2,10 @@
 import icons { Icon }
 import widgets/toasts
 import ../planner
-import ../rules/advice { Share }
+import ../rules/advice
 import ../rules/checks { ProductSet }
 import ../rules/layout
+import ../rules/share { Share }
 import ../rules/shelf { Shelf }
 import ./art
 import ./words

@@ -1,5 +1,5 @@
 // Ties the search's counts and costs to rows and profit.
-part of advice
+part of best_rows
 
 // The search's count that stands for this many rows.
 spec fn count_for(choice: Choice, slot: Slot, rows: Int, goal: Goal) -> Int {
@@ -61,27 +61,7 @@ spec fn counts_for(shares: [Share], choices: [Choice], goal: Goal) -> [Size] {
     + [count_for(choices[shares.size - 1], last.slot, last.rows, goal)]
 }
 
-proof fn all_stay_on_sale(shares: [Share], shelf: Shelf, trading: Trading) {
+internal proof fn all_stay_on_sale(shares: [Share], shelf: Shelf, trading: Trading) {
   require every it in shares { it.rows >= 1 }
   claim harm(shares, shelf, trading).0 == 0
-}
-
-// Once a shelf's products have their shares, they miss what the shares do.
-proof fn rows_as_given(shares: [Share], was: [Slot], now: [Slot], shelf: Shelf, trading: Trading) {
-  require shares.map(it => it.slot) == was.filter(it => it.shelf_id == shelf.id)
-  require now.size == was.size and every i, slot in was {
-    now[i] == Slot { ..slot, rows: now[i].rows }
-      and every it in shares { it.slot != slot or now[i].rows == it.rows }
-  }
-
-  claim now
-      .filter(it => it.shelf_id == shelf.id)
-      .sum(it => missed(it.product, it.rows, shelf, trading))
-    == missed_with(shares, shelf, trading)
-
-  if was.size > 0 {
-    last = was.size - 1
-    rest = if was[last].shelf_id == shelf.id { shares[..shares.size - 1] } else { shares[..] }
-    rows_as_given(rest, was[..last], now[..last], shelf, trading)
-  }
 }
