@@ -1,7 +1,5 @@
 // The cards beside the shelves. Each suggests a shelf's rows, to fit its products or to earn more.
-import ./best_rows {
-  Goal, all_stay_on_sale, best_shares, fewest_rows, is_best, is_option, is_sound,
-}
+import ./best_rows { Goal, best_shares, is_best, is_option, is_sound, most_earning_shares }
 import ./checks { ProductSet }
 import ./forecast { Trading }
 import ./layout
@@ -49,26 +47,18 @@ pub fn advise(plan: Plan, shelf: Shelf, day: Day) -> Advice {
 
   (slots, trading) = (plan.slots_on(shelf.id), plan.trading(day))
   if slots.sum(it => it.width()) > shelf.width.units {
-    return :rearrange(best_shares(slots, :make_room, shelf, trading) else return :stuck)
+    return :rearrange(
+      best_shares(slots, :make_room, :stock_to_spare, shelf, trading) else return :stuck
+    )
   }
 
   loss_now = total_loss(as_they_are(slots), shelf, trading)
   if loss_now == 0 { return :leave_alone }
 
-  earn_more = Goal.earn_more(checks.is_in_reach(plan, shelf))
-
   // So the search can't come back empty.
-  prove slots.sum(it => fewest_rows(it, earn_more) * it.product.width.units) <= shelf.width.units
-  shares = best_shares(slots, earn_more, shelf, trading) else panic("the present rows fit")
-  prove every other: List<Share> {
-    if is_option(other, slots, earn_more, shelf) {
-      missed_with(shares, shelf, trading) <= missed_with(other, shelf, trading)
-    }
-  } by {
-    all_stay_on_sale(shares, shelf, trading)
-    all_stay_on_sale(other, shelf, trading)
-  }
-
+  prove slots.sum(it => it.product.width.units) <= shelf.width.units
+  is_in_reach = checks.is_in_reach(plan, shelf)
+  shares = most_earning_shares(slots, is_in_reach, :stock_to_spare, shelf, trading)
   if total_loss(shares, shelf, trading) < loss_now { :rearrange(shares) } else { :leave_alone }
 }
 

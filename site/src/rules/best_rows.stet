@@ -9,20 +9,22 @@ import ./shelf { Shelf, max_rows }
 
 part proofs/best_rows
 
-// A shelf that's too full only gives rows up. One that isn't may trade them, but drops no product.
-// If it's in toddlers' reach, it gains no row of a breakable. A changeover trades rows in the same
-// way, however full the shelf is.
-internal type Goal = make_room | earn_more(is_in_reach: Bool) | change_over(is_in_reach: Bool)
+// To make room, a shelf only gives rows up. To earn more, it may trade them, but drops no product,
+// and if it's in toddlers' reach it gains no row of a breakable.
+internal type Goal = make_room | earn_more(is_in_reach: Bool)
 
-internal fn fewest_rows(slot: Slot, goal: Goal) -> Size {
+// What decides between rows that do the same harm. A changeover only counts the rows that change.
+// A card also prefers to take them from the products that have the most stock to spare.
+internal type TieBreak = rows_changed | stock_to_spare
+
+fn fewest_rows(slot: Slot, goal: Goal) -> Size {
   if goal == :make_room and not slot.product.is_required { 0 } else { 1 }
 }
 
 fn may_add_rows(slot: Slot, goal: Goal) -> Bool {
   match goal {
     :make_room => false
-    :earn_more(is_in_reach) | :change_over(is_in_reach) =>
-      not (is_in_reach and slot.product.is_breakable)
+    :earn_more(is_in_reach) => not (is_in_reach and slot.product.is_breakable)
   }
 }
 
@@ -42,39 +44,58 @@ fn most_rows(slot: Slot, goal: Goal, shelf: Shelf, trading: Trading) -> Size {
   trading.needed(slot.product).ceil_div(per_row).clamp(slot.rows, max_rows)
 }
 
-// It's worst to take a product off sale, next worst to miss profit, and then to take off one of a
-// set. After that, the best change moves few rows, and takes them from the products that have the
-// most stock to spare. A changeover only counts the rows.
-fn cost_of(it: Share, goal: Goal, shelf: Shelf, trading: Trading) -> Cost {
-  claim result.0 == off_sale(it.slot.product, it.rows, shelf)
-  claim result.1 == missed(it.slot.product, it.rows, shelf, trading)
-  claim result.2 == taken_from_set(it.slot.product, it.rows)
+fn cost_of(it: Share, tie_break: TieBreak, shelf: Shelf, trading: Trading) -> Cost {
+  claim result.off_sale == off_sale(it.slot.product, it.rows, shelf)
+  claim result.missed == missed(it.slot.product, it.rows, shelf, trading)
+  claim result.from_sets == taken_from_set(it.slot.product, it.rows)
 
-  from_set = if it.rows == 0 and not checks.set_key(it.slot.product).is_empty() { 1 } else { 0 }
-  moved = (it.rows - it.slot.rows).abs()
-  if shelf.misfit(it.slot.product) is not none {
-    return (0, it.loss(shelf, trading), from_set, moved)
+  fits = shelf.misfit(it.slot.product) is none
+  weight = if fits and tie_break == :stock_to_spare { row_weight(it, shelf, trading) } else { 1 }
+  Cost {
+    off_sale: Int(it.rows == 0 and fits),
+    missed: it.loss(shelf, trading),
+    from_sets: Int(it.rows == 0 and not checks.set_key(it.slot.product).is_empty()),
+    upheaval: (it.rows - it.slot.rows).abs() * weight,
   }
+}
 
-  percent_sold = min(100 * trading.needed(it.slot.product) / max(it.capacity(shelf), 1), 100)
-  weight = if goal is :change_over(_) { 1 } else { 100 + percent_sold }
-  (if it.rows == 0 { 1 } else { 0 }, it.loss(shelf, trading), from_set, moved * weight)
+const hundred_percent = 100
+
+// A changed row counts as a whole one, plus the part of its product's stock that would then sell.
+// Without that first 100%, any number of rows could be taken for free from one that never sells.
+// With it, a row from a product that sells out weighs just twice as much.
+fn row_weight(it: Share, shelf: Shelf, trading: Trading) -> Int {
+  percent_sold = hundred_percent * trading.needed(it.slot.product) / max(it.capacity(shelf), 1)
+  hundred_percent + min(percent_sold, hundred_percent)
 }
 
 // The fewest rows aren't the search's to take, so it only chooses how many to add to them.
-fn extra_rows(slot: Slot, goal: Goal, shelf: Shelf, trading: Trading) -> Choice {
+fn extra_rows(
+  slot: Slot,
+  goal: Goal,
+  tie_break: TieBreak,
+  shelf: Shelf,
+  trading: Trading,
+) -> Choice {
   claim is_priced(result, slot, goal, shelf, trading)
 
   fewest = fewest_rows(slot, goal)
   options = most_rows(slot, goal, shelf, trading) - fewest + 1
   costs = List.filled_by(
     options,
-    extra => cost_of(Share { slot, rows: fewest + extra }, goal, shelf, trading),
+    extra => cost_of(Share { slot, rows: fewest + extra }, tie_break, shelf, trading),
   )
   Choice { width: slot.product.width.units, costs }
 }
 
-internal fn best_shares(slots: [Slot], goal: Goal, shelf: Shelf, trading: Trading) -> List<Share>? {
+// It's none if the fewest rows that the goal allows don't fit.
+internal fn best_shares(
+  slots: [Slot],
+  goal: Goal,
+  tie_break: TieBreak,
+  shelf: Shelf,
+  trading: Trading,
+) -> List<Share>? {
   spec reserved = slots.sum(slot => fewest_rows(slot, goal) * slot.product.width.units)
   claim (result is none) == (reserved > shelf.width.units)
   claim if result is some(shares) { is_sound(shares, slots, shelf) }
@@ -83,7 +104,7 @@ internal fn best_shares(slots: [Slot], goal: Goal, shelf: Shelf, trading: Tradin
   room = shelf.width.units - slots.sum(slot => fewest_rows(slot, goal) * slot.product.width.units)
   if room < 0 { return none }
 
-  choices = slots.map(slot => extra_rows(slot, goal, shelf, trading))
+  choices = slots.map(slot => extra_rows(slot, goal, tie_break, shelf, trading))
   extras = knapsack.cheapest(choices, room)
   var shares = List<Share>()
   for i, slot in slots {
@@ -110,6 +131,36 @@ internal fn best_shares(slots: [Slot], goal: Goal, shelf: Shelf, trading: Tradin
   shares
 }
 
+// Every product keeps a row, so the least harm is just the least profit missed.
+internal fn most_earning_shares(
+  slots: [Slot],
+  is_in_reach: Bool,
+  tie_break: TieBreak,
+  shelf: Shelf,
+  trading: Trading,
+) -> List<Share> {
+  spec goal = Goal.earn_more(is_in_reach)
+  claim is_best(result, slots, goal, shelf, trading)
+  claim every other: List<Share> {
+    if is_option(other, slots, goal, shelf) {
+      missed_with(result, shelf, trading) <= missed_with(other, shelf, trading)
+    }
+  }
+
+  shares = best_shares(slots, :earn_more(is_in_reach), tie_break, shelf, trading)
+    else panic("one row of each product fits")
+  prove every other: List<Share> {
+    if is_option(other, slots, goal, shelf) {
+      missed_with(shares, shelf, trading) <= missed_with(other, shelf, trading)
+    }
+  } by {
+    all_stay_on_sale(shares, shelf)
+    all_stay_on_sale(other, shelf)
+  }
+
+  shares
+}
+
 // The rest is for the claims, and never runs.
 
 // Every product gets a share, a required one keeps a row, and all the rows fit on the shelf, so
@@ -124,8 +175,8 @@ internal spec fn is_sound(shares: [Share], slots: [Slot], shelf: Shelf) -> Bool 
 spec fn is_allowed(slot: Slot, rows: Int, goal: Goal) -> Bool {
   match goal {
     :make_room => rows <= slot.rows and (rows >= 1 or not slot.product.is_required)
-    :earn_more(true) | :change_over(true) if slot.product.is_breakable => 1 <= rows <= slot.rows
-    :earn_more(_) | :change_over(_) => 1 <= rows <= max_rows
+    :earn_more(true) if slot.product.is_breakable => 1 <= rows <= slot.rows
+    :earn_more(_) => 1 <= rows <= max_rows
   }
 }
 

@@ -2,8 +2,37 @@
 // Taking the cheapest row each time wouldn't do, since two narrow rows can cost less than a wide
 // one.
 
-// Costs are compared by their first parts, and then by the next if those tie.
-pub type Cost = (Int, Int, Int, Int)
+// Costs are compared by their first fields, and then by the next if those tie. So it's worst to
+// take a product off sale, next worst to miss profit, and then to take off one of a set. Last comes
+// the upheaval of the rows that change.
+pub data Cost { off_sale: Int = 0, missed: Int = 0, from_sets: Int = 0, upheaval: Int = 0 }
+
+pub Cost is Ordered
+
+fn Cost.plus(self, other: Cost) -> Cost {
+  Cost {
+    off_sale: @off_sale + other.off_sale,
+    missed: @missed + other.missed,
+    from_sets: @from_sets + other.from_sets,
+    upheaval: @upheaval + other.upheaval,
+  }
+}
+
+// A sum of costs in a claim, where a number has no limit.
+pub spec data Total { off_sale: Int = 0, missed: Int = 0, from_sets: Int = 0, upheaval: Int = 0 }
+
+pub Total is Ordered
+
+spec fn Total.plus(self, cost: Cost) -> Total {
+  Total {
+    off_sale: @off_sale + cost.off_sale,
+    missed: @missed + cost.missed,
+    from_sets: @from_sets + cost.from_sets,
+    upheaval: @upheaval + cost.upheaval,
+  }
+}
+
+spec fn Cost.total(self) -> Total { Total {}.plus(self) }
 
 // `costs[n]` is the cost of having n rows, each of this width.
 pub data Choice { width: Size, costs: List<Cost> } where costs.size > 0
@@ -22,13 +51,12 @@ pub spec fn total_width(choices: [Choice], counts: [Size]) -> Int {
   total_width(choices, counts[..last]) + counts[last] * choices[last].width
 }
 
-pub spec fn total_cost(choices: [Choice], counts: [Size]) -> (Int, Int, Int, Int) {
+pub spec fn total_cost(choices: [Choice], counts: [Size]) -> Total {
   require are_offered(choices, counts)
 
-  if counts.is_empty() { return (0, 0, 0, 0) }
+  if counts.is_empty() { return Total {} }
   last = counts.size - 1
-  (rest, own) = (total_cost(choices, counts[..last]), choices[last].costs[counts[last]])
-  (rest.0 + own.0, rest.1 + own.1, rest.2 + own.2, rest.3 + own.3)
+  total_cost(choices, counts[..last]).plus(choices[last].costs[counts[last]])
 }
 
 spec fn is_answer(choices: [Choice], counts: [Size], room: Size) -> Bool {
@@ -49,7 +77,7 @@ export fn cheapest(choices: [Choice], room: Size) -> List<Size> {
   best = fill_table(choices, room)
   prove every other: List<Size> {
     if is_answer(choices, other, room) {
-      best[choices.size][room].cost <= total_cost(choices, other)
+      best[choices.size][room].cost.total() <= total_cost(choices, other)
     }
   } by {
     nothing_costs_less(choices, best, other, room)
@@ -59,18 +87,17 @@ export fn cheapest(choices: [Choice], room: Size) -> List<Size> {
 }
 
 // The least that the first few choices can cost in some width, and the last one's rows if they do.
-data Best { cost: Cost = (0, 0, 0, 0), count: Size = 0 }
+data Best { cost: Cost = Cost {}, count: Size = 0 }
 
 spec fn fits(choice: Choice, count: Int, room: Int) -> Bool {
   0 <= count < choice.costs.size and count * choice.width <= room
 }
 
 // What it costs to give `count` rows to a choice, and the rest of `room` to those before it.
-spec fn cost_with(choice: Choice, earlier: [Best], room: Int, count: Int) -> (Int, Int, Int, Int) {
+spec fn cost_with(choice: Choice, earlier: [Best], room: Int, count: Int) -> Total {
   require room < earlier.size and fits(choice, count, room)
 
-  (rest, own) = (earlier[room - count * choice.width].cost, choice.costs[count])
-  (rest.0 + own.0, rest.1 + own.1, rest.2 + own.2, rest.3 + own.3)
+  earlier[room - count * choice.width].cost.total().plus(choice.costs[count])
 }
 
 // Whether `best` is the best of the counts that are below `limit`.
@@ -78,25 +105,23 @@ spec fn is_best(best: Best, choice: Choice, earlier: [Best], room: Int, limit: I
   require room < earlier.size
 
   fits(choice, best.count, room)
-    and best.cost == cost_with(choice, earlier, room, best.count)
+    and best.cost.total() == cost_with(choice, earlier, room, best.count)
     and every count in 0..limit {
-      if fits(choice, count, room) { best.cost <= cost_with(choice, earlier, room, count) }
+      if fits(choice, count, room) { best.cost.total() <= cost_with(choice, earlier, room, count) }
     }
 }
-
-fn plus(a: Cost, b: Cost) -> Cost { (a.0 + b.0, a.1 + b.1, a.2 + b.2, a.3 + b.3) }
 
 fn best_for(choice: Choice, earlier: [Best], room: Size) -> Best {
   require room < earlier.size
   claim is_best(result, choice, earlier, room, choice.costs.size)
 
-  var best = Best { cost: plus(earlier[room].cost, choice.costs[0]) }
+  var best = Best { cost: earlier[room].cost.plus(choice.costs[0]) }
   for count in 1..choice.costs.size {
     // No count that has been tried so far costs less than `best`.
     invariant is_best(best, choice, earlier, room, count)
 
     if count * choice.width > room { break }
-    cost = plus(earlier[room - count * choice.width].cost, choice.costs[count])
+    cost = earlier[room - count * choice.width].cost.plus(choice.costs[count])
     if cost < best.cost { best = Best { cost, count } }
   }
 
@@ -107,7 +132,7 @@ fn best_for(choice: Choice, earlier: [Best], room: Size) -> Best {
 spec fn is_table(choices: [Choice], best: [List<Best>], room: Int) -> Bool {
   1 <= best.size <= choices.size + 1
     and (every line in best { room < line.size })
-    and (every width in 0..=room { best[0][width].cost == (0, 0, 0, 0) })
+    and (every width in 0..=room { best[0][width].cost == Cost {} })
     and every n in 1..best.size {
       every width in 0..=room {
         is_best(best[n][width], choices[n - 1], best[n - 1], width, choices[n - 1].costs.size)
@@ -134,7 +159,7 @@ fn read_back(choices: [Choice], best: [List<Best>], n: Size, room: Size) -> List
   proved require is_table(choices, best, room) and n < best.size
   claim result.size == n and are_offered(choices, result)
   claim total_width(choices, result) <= room
-  claim total_cost(choices, result) == best[n][room].cost
+  claim total_cost(choices, result) == best[n][room].cost.total()
 
   if n == 0 { return [] }
   count = best[n][room].count
@@ -146,7 +171,7 @@ fn read_back(choices: [Choice], best: [List<Best>], n: Size, room: Size) -> List
 proof fn nothing_costs_less(choices: [Choice], best: [List<Best>], counts: [Size], room: Int) {
   require is_table(choices, best, room) and counts.size < best.size
   require are_offered(choices, counts) and total_width(choices, counts) <= room
-  claim best[counts.size][room].cost <= total_cost(choices, counts)
+  claim best[counts.size][room].cost.total() <= total_cost(choices, counts)
 
   if counts.size > 0 {
     last = counts.size - 1

@@ -1,5 +1,5 @@
 fn choice(width: Size, costs: [Int]) -> Choice {
-  Choice { width, costs: costs.map(cost => (0, cost, 0, 0)) }
+  Choice { width, costs: costs.map(missed => Cost { missed }) }
 }
 
 test "two narrow rows go if they cost less than one wide one, and stay if they don't" {
@@ -8,7 +8,7 @@ test "two narrow rows go if they cost less than one wide one, and stay if they d
 }
 
 test "the first part of a cost outweighs the others" {
-  precious = Choice { width: 10, costs: [(1, 0, 0, 0), (0, 0, 0, 0)] }
+  precious = Choice { width: 10, costs: [Cost { off_sale: 1 }, Cost {}] }
   expect cheapest([choice(10, [999, 0]), precious], 19) == [0, 1]
 }
 

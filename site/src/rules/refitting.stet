@@ -1,5 +1,5 @@
 // Sets a shelf's rows once a changeover has decided which products stand on it.
-import ./best_rows { Goal, all_stay_on_sale, best_shares, is_option }
+import ./best_rows { Goal, is_option, most_earning_shares }
 import ./checks
 import ./forecast { Trading }
 import ./layout
@@ -20,27 +20,18 @@ pub fn refit(edit plan: Plan, shelf: Shelf, day: Day) {
   }
 
   // No other rows that fit, and give toddlers no more to break, would miss less profit.
-  spec allowed = Goal.change_over(shelf.elevation <= (old plan).shop.toddler_reach)
+  spec allowed = Goal.earn_more(shelf.elevation <= (old plan).shop.toddler_reach)
   claim every other: List<Share> {
     if is_option(other, (old plan).slots_on(shelf.id), allowed, shelf) {
       missed_now(plan, shelf, day) <= missed_with(other, shelf, plan.trading(day))
     }
   }
 
-  goal = Goal.change_over(checks.is_in_reach(plan, shelf))
-  shares = best_shares(plan.slots_on(shelf.id), goal, shelf, plan.trading(day))
-    else panic("one row of each product fits")
+  (slots, trading) = (plan.slots_on(shelf.id), plan.trading(day))
+  shares =
+    most_earning_shares(slots, checks.is_in_reach(plan, shelf), :rows_changed, shelf, trading)
   give_all(edit plan, shelf.id, shares)
-  spec trading = plan.trading(day)
   proof rows_as_given(shares, (old plan).slots, plan.slots, shelf, trading)
-  prove every other: List<Share> {
-    if is_option(other, (old plan).slots_on(shelf.id), goal, shelf) {
-      missed_with(shares, shelf, trading) <= missed_with(other, shelf, trading)
-    }
-  } by {
-    all_stay_on_sale(shares, shelf, trading)
-    all_stay_on_sale(other, shelf, trading)
-  }
 }
 
 // Once a shelf's products have their shares, they miss what the shares do.

@@ -1,5 +1,5 @@
 import random { Rng }
-import ./knapsack { Choice }
+import ./knapsack { Choice, Cost }
 
 // Rows are hardest to choose among when they all gain about as much for their width.
 fn any_bid(edit rng: Rng, spread: Int) -> Bid {
@@ -20,7 +20,10 @@ test "the best gain is that of the proved knapsack, and is within its bound" (se
   standing = offered[withdrawn..]
   choices = standing.map(bid => Choice {
     width: bid.width,
-    costs: List.filled_by(bid.count + 1, n => (-n * bid.gain.profit, -n * bid.gain.rows, 0, 0)),
+    costs: List.filled_by(bid.count + 1, n => Cost {
+      missed: -n * bid.gain.profit,
+      upheaval: -n * bid.gain.rows,
+    }),
   })
 
   var best = Gain {}

@@ -15,9 +15,9 @@ spec fn is_priced(choice: Choice, slot: Slot, goal: Goal, shelf: Shelf, trading:
     and every rows in 0..=max_rows {
       cost = choice.costs[count_for(choice, slot, rows, goal)]
       if is_allowed(slot, rows, goal) {
-        cost.0 == off_sale(slot.product, rows, shelf)
-          and cost.1 == missed(slot.product, rows, shelf, trading)
-          and cost.2 == taken_from_set(slot.product, rows)
+        cost.off_sale == off_sale(slot.product, rows, shelf)
+          and cost.missed == missed(slot.product, rows, shelf, trading)
+          and cost.from_sets == taken_from_set(slot.product, rows)
       }
     }
 }
@@ -38,9 +38,8 @@ proof fn counts_match(
       and counts[i] == count_for(choices[i], it.slot, it.rows, goal)
   }
 
-  claim knapsack.total_cost(choices, counts).0 == harm(shares, shelf, trading).0
-  claim knapsack.total_cost(choices, counts).1 == harm(shares, shelf, trading).1
-  claim knapsack.total_cost(choices, counts).2 == harm(shares, shelf, trading).2
+  spec total = knapsack.total_cost(choices, counts)
+  claim (total.off_sale, total.missed, total.from_sets) == harm(shares, shelf, trading)
   claim knapsack.total_width(choices, counts)
       + shares.sum(it => fewest_rows(it.slot, goal) * it.slot.product.width.units)
     <= width_of(shares)
@@ -61,7 +60,7 @@ spec fn counts_for(shares: [Share], choices: [Choice], goal: Goal) -> [Size] {
     + [count_for(choices[shares.size - 1], last.slot, last.rows, goal)]
 }
 
-internal proof fn all_stay_on_sale(shares: [Share], shelf: Shelf, trading: Trading) {
+proof fn all_stay_on_sale(shares: [Share], shelf: Shelf) {
   require every it in shares { it.rows >= 1 }
-  claim harm(shares, shelf, trading).0 == 0
+  claim shares.sum(it => off_sale(it.slot.product, it.rows, shelf)) == 0
 }
