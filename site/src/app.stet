@@ -6,6 +6,7 @@ import widgets/shortcuts { Command }
 import widgets/tabs
 import widgets/toasts
 import widgets/tooltips
+import ./commands
 import ./editor
 import ./files
 import ./planner
@@ -27,7 +28,7 @@ const config = site.Config { wasm: ["site/src/rules/knapsack", "site/src/rules/s
 
 type Shortcut = undo | redo | more_rows | fewer_rows | deselect
 
-live commands = [
+live key_commands = [
   Command { id: Shortcut.undo, label: "Undo", keys: "mod+z" },
   Command { id: Shortcut.redo, label: "Redo", keys: "mod+shift+z" },
   // The number pad has a + of its own, and elsewhere it usually takes Shift.
@@ -50,7 +51,7 @@ fn run(shortcut: Shortcut) {
 
 // A key never changes a product that's out of sight.
 fn add_rows(count: Int) {
-  if selection.screen == :shelves and selection.id is some(id) { planner.add_rows(id, count) }
+  if selection.screen == :shelves and selection.id is some(id) { commands.add_rows(id, count) }
 }
 
 view Page() {
@@ -58,7 +59,7 @@ view Page() {
 
   <div
     class="page"
-    on.keydown={if @listener.press(event, @commands) is some(shortcut) { run(shortcut) }}
+    on.keydown={if @listener.press(event, @key_commands) is some(shortcut) { run(shortcut) }}
   >
     <Masthead/>
     <main>

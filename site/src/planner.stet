@@ -3,15 +3,11 @@
 import router
 import storage
 import extra/undo { History }
-import ./rules/advice
 import ./rules/checks
 import ./rules/example
 import ./rules/layout
-import ./rules/offer { Offer }
 import ./rules/plan { Plan }
-import ./rules/product { Day, Product }
-import ./rules/share { Share }
-import ./rules/shelf { Rows }
+import ./rules/product { Day }
 
 const plan_key = "shelf-plan"
 pub const max_undo_steps = 200
@@ -98,37 +94,4 @@ pub fn redo() {
   end_undo_if_overtaken()
   var restored = copy @plan
   if @history.redo(edit restored) { save(it => it = copy restored) }
-}
-
-pub fn save_product(id: Int?, product: Product) -> Int {
-  change(it => it.save_product(id, product))
-}
-
-pub fn move(id: Int, shelf_id: Int?, before: Int? = none) {
-  change(it => it.move(id, shelf_id, before: before))
-}
-
-pub fn set_kept(id: Int, is_kept: Bool) { change(it => it.set_kept(id, is_kept)) }
-
-// Does nothing if that would leave no rows, or too many.
-pub fn add_rows(id: Int, count: Int) {
-  change(it => {
-    rows = it.slot(id)?.rows else return
-    it.set_rows(id, Rows.of(rows + count) else return)
-  })
-}
-
-// Returns false if the card is out of date, in its rows or in the sets that it says it separates.
-pub fn follow_advice(shelf_id: Int, shares: [Share], separated: [checks.ProductSet]) -> Bool {
-  chosen_day = copy @day
-  change(it => {
-    advice.would_separate(it, shares) == separated
-      and advice.follow(edit it, shelf_id, chosen_day, shares)
-  })
-}
-
-// Returns false if the plan or the day has changed since it was worked out.
-pub fn make(offer: Offer) -> Bool {
-  chosen_day = copy @day
-  change(it => offer.make(edit it, chosen_day))
 }

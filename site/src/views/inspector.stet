@@ -2,6 +2,7 @@
 import icons { Icon }
 import locale
 import widgets/menus
+import ../commands
 import ../editor
 import ../planner
 import ../rules/checks
@@ -58,7 +59,7 @@ view RowStepper(slot: Slot) {
       data-tip="One row fewer"
       data-tip-keys="-"
       disabled={slot.rows == 1}
-      on.click={planner.add_rows(slot.id, -1)}
+      on.click={commands.add_rows(slot.id, -1)}
     >
       <Icon name={icons.minus}/>
     </button>
@@ -69,7 +70,7 @@ view RowStepper(slot: Slot) {
       data-tip="One row more"
       data-tip-keys="+"
       disabled={slot.rows == max_rows}
-      on.click={planner.add_rows(slot.id, 1)}
+      on.click={commands.add_rows(slot.id, 1)}
     >
       <Icon name={icons.plus}/>
     </button>
@@ -82,7 +83,7 @@ view KeepBox(slot: Slot) {
       type="checkbox"
       aria-label="Keep here"
       checked={slot.is_kept}
-      on.change={planner.set_kept(slot.id, checked)}
+      on.change={commands.set_kept(slot.id, checked)}
     />
     "Keep here"
     <small>"No changeover takes it off this shelf."</small>
@@ -110,7 +111,7 @@ view PlaceMenu(slot: Slot) {
       if shelf.id != slot.shelf_id { <Place slot={slot} shelf={shelf}/> }
     }
     if slot.shelf_id is not none {
-      <menus.MenuItem on.click={planner.move(slot.id, none)}>
+      <menus.MenuItem on.click={commands.move(slot.id, none)}>
         "Back to the stockroom"
       </menus.MenuItem>
     }
@@ -122,7 +123,7 @@ view Place(slot: Slot, shelf: Shelf) {
   live mate = checks.set_mate_on(planner.plan, slot, shelf)
   live left_over = layout.spare_width(planner.plan, shelf) - slot.width()
 
-  <menus.MenuItem on.click={planner.move(slot.id, shelf.id, before: @mate)}>
+  <menus.MenuItem on.click={commands.move(slot.id, shelf.id, before: @mate)}>
     <span class="place">
       <b>{shelf.name}</b>
       if @mate is not none { <span class="badge set">"with its set"</span> }

@@ -3,6 +3,7 @@
 import locale
 import widgets/dialog
 import widgets/toasts
+import ../commands
 import ../editor
 import ../planner
 import ../rules/layout
@@ -63,7 +64,7 @@ pub view Decision(
 
   // It may still be refused here, if this tab missed another's save.
   fn make() {
-    if planner.make(offer) { on.made() } else { toasts.show(refusal, kind: :warning) }
+    if commands.make(offer) { on.made() } else { toasts.show(refusal, kind: :warning) }
   }
 
   <footer>

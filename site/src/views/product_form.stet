@@ -3,6 +3,7 @@ import calls
 import editing { Draft }
 import form_state
 import widgets/toasts
+import ../commands
 import ../editor
 import ../planner
 import ../rules/checks
@@ -24,7 +25,7 @@ pub view ProductForm(id: Int?) {
       fail calls.invalid("There’s already a product called {other.product.name}.", field: "name")
     }
 
-    selection.select(planner.save_product(id, product))
+    selection.select(commands.save_product(id, product))
     editor.close()
   }
 

@@ -1,6 +1,7 @@
 // A card that offers a change to one shelf's rows, and says what would come of it.
 import icons { Icon }
 import widgets/toasts
+import ../commands
 import ../planner
 import ../rules/advice
 import ../rules/checks { ProductSet }
@@ -16,7 +17,7 @@ pub view Suggestion(shelf: Shelf, shares: List<Share>) {
   live separated = advice.would_separate(planner.plan, shares)
 
   fn follow() {
-    if planner.follow_advice(shelf.id, shares, @separated) {
+    if commands.follow_advice(shelf.id, shares, @separated) {
       toasts.show("Changed the rows on {shelf.name}.", kind: :success)
     } else {
       toasts.show("The plan has changed since that was suggested.", kind: :warning)

@@ -2,6 +2,7 @@
 import browser
 import icons { Icon }
 import extra/sortable
+import ../commands
 import ../editor
 import ../planner
 import ../rules/checks
@@ -35,7 +36,7 @@ pub view Wall() {
     slot => slot.id,
     slot => slot.product.name,
     flow: :across,
-    on.move: planner.move(value.id, @places[value.to.list], before: value.before),
+    on.move: commands.move(value.id, @places[value.to.list], before: value.before),
   )
 
   <div
