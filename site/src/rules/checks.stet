@@ -1,6 +1,7 @@
 // Finds breakables that a toddler could reach, and sets that have been separated.
+import ./names { product_or_set_key }
 import ./plan { Plan, Slot }
-import ./product { Product, name_key }
+import ./product { Product }
 import ./shelf { Shelf }
 
 part proofs/checks
@@ -19,12 +20,12 @@ pub fn is_hazard(plan: Plan, slot: Slot) -> Bool {
 }
 
 // It's the same however a set's name is spaced or capitalized, and empty if there's no set.
-pub fn set_key(product: Product) -> Text { name_key(product.set_name) }
+pub fn set_key(product: Product) -> Text { product_or_set_key(product.set_name) }
 
 // The claims below all go by `set_key`, so this says which products it puts in one set.
 pub proof fn sets_go_by_their_names(one: Product, other: Product) {
-  spec name = name_key(one.set_name)
-  claim (set_key(one) == set_key(other)) == (name == name_key(other.set_name))
+  spec name = product_or_set_key(one.set_name)
+  claim (set_key(one) == set_key(other)) == (name == product_or_set_key(other.set_name))
   claim set_key(one).is_empty() == name.is_empty()
 }
 

@@ -1,7 +1,7 @@
 // Stands the products on their shelves, and works out what comes of it.
-import unicode
 import ./earnings
 import ./forecast { Outlook, tenths_sold_on }
+import ./names { shelf_or_fixture_key }
 import ./plan { Plan, Slot }
 import ./product { Day, Money }
 import ./shelf { Block, Shelf }
@@ -23,7 +23,7 @@ pub fn fixtures(plan: Plan) -> List<Fixture> {
     }
 
     empty = Fixture { name: shelf.fixture.trim(), shelves: [] }
-    found.get_or_insert(unicode.name_key(shelf.fixture), empty).shelves.push(shelf)
+    found.get_or_insert(shelf_or_fixture_key(shelf.fixture), empty).shelves.push(shelf)
   }
 
   found.map((_, it) => Fixture {

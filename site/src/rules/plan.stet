@@ -1,8 +1,8 @@
 // The whole plan: the shelves, the products, and where each product stands.
 import json { Json }
-import unicode
 import ./forecast { Hours, Restocking, Trading, o_clock }
-import ./product { Day, Name, Product, name_key }
+import ./names { product_or_set_key, shelf_or_fixture_key }
+import ./product { Day, Name, Product }
 import ./shelf { Elevation, Rows, Shelf }
 
 pub table Currency | code: Str | label: Str {
@@ -95,26 +95,30 @@ pub fn Plan.slot(self, id: Int?) -> read Slot? { @slots.first_where(slot => slot
 
 pub fn Plan.slot_named(self, name: Str) -> read Slot? {
   claim if result is some(found) {
-    @slots.has(found) and name_key(found.product.name) == name_key(name)
+    @slots.has(found) and product_or_set_key(found.product.name) == product_or_set_key(name)
   } else {
-    every it in @slots { name_key(it.product.name) != name_key(name) }
+    every it in @slots {
+      product_or_set_key(it.product.name) != product_or_set_key(name)
+    }
   }
 
-  key = name_key(name)
-  @slots.first_where(slot => name_key(slot.product.name) == key)
+  key = product_or_set_key(name)
+  @slots.first_where(slot => product_or_set_key(slot.product.name) == key)
 }
 
-// Where in `slots` each name is, by its `name_key`. This is for looking up many names,
+// Where in `slots` each name is, by its `product_or_set_key`. This is for looking up many names,
 // since `slot_named` goes through them all each time.
 pub fn Plan.positions_by_name(self) -> Map<Text, Size> {
   claim every key, at in result {
-    at < @slots.size and name_key(@slots[at].product.name) == key
+    at < @slots.size and product_or_set_key(@slots[at].product.name) == key
   }
 
-  claim every slot in @slots { result.has(name_key(slot.product.name)) }
+  claim every slot in @slots { result.has(product_or_set_key(slot.product.name)) }
 
   var positions = Map<Text, Size>()
-  for at, slot in @slots { _ = positions.get_or_insert(name_key(slot.product.name), at) }
+  for at, slot in @slots {
+    _ = positions.get_or_insert(product_or_set_key(slot.product.name), at)
+  }
 
   positions
 }
@@ -122,8 +126,8 @@ pub fn Plan.positions_by_name(self) -> Map<Text, Size> {
 pub fn Plan.shelf(self, id: Int?) -> read Shelf? { @shelves.first_where(shelf => shelf.id == id) }
 
 pub fn Plan.shelf_named(self, name: Str) -> read Shelf? {
-  key = unicode.name_key(name)
-  @shelves.first_where(shelf => unicode.name_key(shelf.name) == key)
+  key = shelf_or_fixture_key(name)
+  @shelves.first_where(shelf => shelf_or_fixture_key(shelf.name) == key)
 }
 
 pub fn Plan.slots_on(self, shelf_id: Int?) -> List<Slot> {

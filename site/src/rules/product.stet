@@ -1,23 +1,11 @@
 // What the manager knows about a product. The upper limits are far beyond any gift shop's needs,
 // and are there to catch a slip of the finger.
 import json { Json }
-import text_search
-import unicode
 
 pub type Tenths = Decimal(1)
 pub type Money = Decimal(2)
 
 pub type Name = Text where not it.is_blank(), "Enter a name."
-
-// The page shows a run of spaces as one, so it counts as one wherever names are compared.
-fn single_spaced(name: Str) -> Text { unicode.words(name).join(" ") }
-
-// Two products' names, or two sets', are the same if their keys are.
-pub fn name_key(name: Str) -> Text { single_spaced(unicode.name_key(name)) }
-
-pub fn is_found_by(name: Str, search: Str) -> Bool {
-  text_search.contains(single_spaced(name), single_spaced(search))
-}
 
 // In centimeters, so its `units` are millimeters.
 pub type Length = Tenths where 0.1 <= it <= 1000, "Enter 0.1 to 1,000 cm."

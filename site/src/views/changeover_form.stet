@@ -6,9 +6,9 @@ import widgets/toasts
 import ../editor
 import ../planner
 import ../rules/changeover { Proposal }
+import ../rules/names { is_found_by }
 import ../rules/placings { MoveCost }
 import ../rules/plan { Slot }
-import ../rules/product { is_found_by }
 import ./art
 import ./form_parts { Field, FormDialog }
 import ./inspector { Badges }

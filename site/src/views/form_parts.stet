@@ -5,7 +5,7 @@ import router
 import widgets/combobox
 import widgets/dialog
 import ../editor
-import ../rules/product { is_found_by }
+import ../rules/names { is_found_by }
 
 // A half-filled form isn't lost to a stray click outside, to Escape or to a reload. The form inside
 // has to have the id "editor". `has_other_work` is for what's entered outside its fields.

@@ -1,7 +1,8 @@
 // Brings a file's entries into the plan, matching products by name.
 import csv
+import ../names { product_or_set_key }
 import ../plan { Plan, Slot }
-import ../product { Product, Sales, name_key }
+import ../product { Product, Sales }
 import ./reading { Entry, Line, Unreadable, are_named_once, read_sheet }
 
 pub data Imported { added: Int = 0, updated: Int = 0, ignored_columns: List<Text> = [] }
@@ -15,7 +16,7 @@ fn spelling(in_plan: Str, in_file: Str) -> Text {
 // What a line leaves unsaid stays as the plan has it, so new sales figures can't make a product
 // stop being required or breakable.
 fn product_from(entry: Entry, in_plan: read Product?) -> Product {
-  proved require if in_plan is some(it) { name_key(it.name) == entry.key() }
+  proved require if in_plan is some(it) { product_or_set_key(it.name) == entry.key() }
   claim describes(entry.line, result)
   claim result.is_stackable == (entry.is_stackable else (in_plan?.is_stackable else false))
   claim result.is_breakable == (entry.is_breakable else (in_plan?.is_breakable else false))
@@ -49,9 +50,9 @@ fn product_from(entry: Entry, in_plan: read Product?) -> Product {
 spec fn is_updated_by(entries: [Entry], was: Product, now: Product) -> Bool {
   opaque
 
-  key = name_key(was.name)
-  own = entries.filter(it => name_key(it.line.name) == key)
-  name_key(now.name) == key
+  key = product_or_set_key(was.name)
+  own = entries.filter(it => product_or_set_key(it.line.name) == key)
+  product_or_set_key(now.name) == key
     and (now.is_stackable == was.is_stackable
       or any it in own { it.is_stackable == now.is_stackable })
     and (now.is_breakable == was.is_breakable
@@ -60,7 +61,7 @@ spec fn is_updated_by(entries: [Entry], was: Product, now: Product) -> Bool {
 }
 
 spec fn describes(line: Line, it: Product) -> Bool {
-  name_key(it.name) == name_key(line.name)
+  product_or_set_key(it.name) == product_or_set_key(line.name)
     and (it.name == line.name or it.name.trim() == line.name)
     and (it.width, it.height, it.depth, it.profit)
       == (line.width, line.height, line.depth, line.profit)
@@ -130,7 +131,7 @@ pub fn read_into(edit plan: Plan, text: Str) -> Imported fails Unreadable {
 
   // No product is overwritten by one of another name.
   claim every i, slot in old plan.slots {
-    name_key(plan.slots[i].product.name) == name_key(slot.product.name)
+    product_or_set_key(plan.slots[i].product.name) == product_or_set_key(slot.product.name)
   }
 
   claim every i in (old plan.slots.size)..plan.slots.size { plan.slots[i].shelf_id is none }

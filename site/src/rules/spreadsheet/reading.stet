@@ -1,7 +1,8 @@
 // Reads a CSV file of products, such as a till's report. It knows nothing of the plan.
 import csv
 import unicode
-import ../product { Color, Length, Name, Profit, Rate, Shape, name_key }
+import ../names { product_or_set_key }
+import ../product { Color, Length, Name, Profit, Rate, Shape }
 import ./columns { Column }
 
 pub data Unreadable { reason: Text }
@@ -32,7 +33,7 @@ internal data Entry {
   color: Color?,
 }
 
-internal fn Entry.key(self) -> Text { name_key(@line.name) }
+internal fn Entry.key(self) -> Text { product_or_set_key(@line.name) }
 
 internal data Sheet { entries: List<Entry>, ignored_columns: List<Text> }
 

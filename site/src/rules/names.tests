@@ -1,7 +1,10 @@
-// Every rule that compares products' or sets' names has to agree on which are the same.
+// Every rule that compares one kind of name has to agree on which are the same.
 import ./checks
+import ./layout
 import ./plan { Plan }
+import ./product { Name, Product }
 import ./samples { mug, shelf_a, shelf_b, shop_of }
+import ./shelf { Shelf }
 import ./spreadsheet/importing
 import ./spreadsheet/writing
 
@@ -43,4 +46,15 @@ test "two names are one product's, or one set's, just when they have the same wo
 
   apart = shop_of([(shelf_a(10), [first]), (shelf_b(10), [second])])
   expect checks.separated_sets(apart).size == if are_same { 1 } else { 0 }
+}
+
+test "two names are one shelf's, or one fixture's, just when they have the same spaces too" (
+  one: Spelling,
+  other: Spelling,
+) {
+  are_same = one.gaps == other.gaps
+  first = Shelf { ..shelf_a(10), name: one.name(), fixture: one.name() }
+  second = Shelf { ..first, fixture: other.name() }
+  expect (shop_of([(first, [])]).shelf_named(other.name()) is not none) == are_same
+  expect layout.fixtures(shop_of([(first, []), (second, [])])).size == if are_same { 1 } else { 2 }
 }
