@@ -226,11 +226,12 @@ internal fn read_sheet(text: Str) -> Sheet {
 
     if reader.row.all(cell => cell.is_blank()) { continue }
     entry = read_entry(reader, separator)
-    if first_seen.get(entry.key()) is some((name, line)) {
+    key = entry.key()
+    if first_seen.get(key) is some((name, line)) {
       fail Unreadable { reason: "{name} is listed twice, on lines {line} and {reader.line}." }
     }
 
-    first_seen[entry.key()] = (entry.line.name, reader.line)
+    first_seen[key] = (entry.line.name, reader.line)
     entries.push(entry)
   }
 

@@ -7,7 +7,7 @@ pub fn write(products: [Product]) -> Text {
   var out = csv.Writer.for_people(',', Column.all.map(column => column.format()))
   out.write_row(Column.all.map(column => column.name))
   for product in products {
-    for column in Column.all { out.write_cell(cell(product, column)) }
+    for column in Column.all { write_cell(edit out, product, column) }
     out.end_row()
   }
 
@@ -15,26 +15,26 @@ pub fn write(products: [Product]) -> Text {
   "\u{feff}{out.take_text()}"
 }
 
-fn cell(it: Product, column: Column) -> Text {
+fn write_cell(edit out: csv.Writer, it: Product, column: Column) {
   match column {
-    :name => it.name.trim()
-    :width => "{it.width}"
-    :height => "{it.height}"
-    :depth => "{it.depth}"
-    :profit => "{it.profit}"
-    :weekday => "{it.sales.weekday}"
-    :weekend => "{it.sales.weekend}"
-    :holiday => "{it.sales.holiday}"
-    :opening => "{it.sales.opening}"
-    :stackable => yes_or_no(it.is_stackable)
-    :breakable => yes_or_no(it.is_breakable)
-    :required => yes_or_no(it.is_required)
-    :set => it.set_name.trim()
-    :shape => it.shape.name
-    :color => it.color.name
+    :name => out.write_cell(it.name.trim())
+    :width => out.write_cell("{it.width}")
+    :height => out.write_cell("{it.height}")
+    :depth => out.write_cell("{it.depth}")
+    :profit => out.write_cell("{it.profit}")
+    :weekday => out.write_cell("{it.sales.weekday}")
+    :weekend => out.write_cell("{it.sales.weekend}")
+    :holiday => out.write_cell("{it.sales.holiday}")
+    :opening => out.write_cell("{it.sales.opening}")
+    :stackable => out.write_cell(yes_or_no(it.is_stackable))
+    :breakable => out.write_cell(yes_or_no(it.is_breakable))
+    :required => out.write_cell(yes_or_no(it.is_required))
+    :set => out.write_cell(it.set_name.trim())
+    :shape => out.write_cell(it.shape.name)
+    :color => out.write_cell(it.color.name)
   }
 }
 
-fn yes_or_no(is_marked: Bool) -> Text {
+fn yes_or_no(is_marked: Bool) -> Str {
   if is_marked { "yes" } else { "no" }
 }
